@@ -1,0 +1,17 @@
+# Notes
+
+## Open questions
+- **How large may the integers be?** SPEC.md only says "bounded". Corners go up to a billion either
+  way, which is the largest round number at which a position's denominator still fits in an Int.
+- **Which position wins a tie?** SPEC.md doesn't say. The lower one does, and then the one further
+  left, so the answer never depends on the order of the input.
+- **May a polygon be a point or a line?** It's refused. A shape with no thickness could slip along
+  the seam between two polygons of one obstacle.
+
+## Rules that must always hold
+1. A position that's called free keeps my shape in the container, and out of every obstacle.
+2. A position where my shape fits is never refused, even if it touches on every side.
+3. A search gives me a free position whenever there is one, and no free position is lower or nearer.
+4. I'm told of every obstacle that my shape touches there, and of no other.
+5. Positions are exact. Nothing is rounded, and nothing overflows at the largest coordinates.
+6. A polygon that isn't convex is refused, and never quietly treated as some other polygon.
