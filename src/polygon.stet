@@ -1,0 +1,98 @@
+// Convex polygons, which are checked and put in one standard form as they're made.
+
+import ./vector {
+  Coordinate, Point, Vector, between, cross, dot, has_smaller_angle, max_coordinate,
+}
+
+// A convex polygon that has some area. Its corners run counterclockwise from the lowest, or from
+// the leftmost of those, so two polygons are equal exactly when they cover the same points.
+pub type Polygon { pub readonly corners: List<Point> } where corners.size >= 3
+
+Polygon is Equal
+
+pub type PolygonError = out_of_range(Int) | no_area | not_convex
+
+PolygonError is Shown {
+  fn text(self) -> Text {
+    match self {
+      :out_of_range(number) => "the coordinate {number} is further than {max_coordinate} from 0"
+      :no_area => "the polygon has no area"
+      :not_convex => "the polygon isn't convex"
+    }
+  }
+}
+
+// Makes a polygon from the (x, y) of each corner, in order around it in either direction. It's
+// fine to give a corner twice in a row, to end on the first one, or to give points along an edge.
+pub fn Polygon.new(outline: [(Int, Int)]) -> Polygon fails PolygonError {
+  var points = List<Point>()
+  for (x, y) in outline { points.push(checked_point(x, y)) }
+  points.dedup()
+  if points.size > 1 and points[0] == points[points.size - 1] { _ = points.pop() }
+  if is_flat(points) { fail :no_area }
+
+  corners = in_standard_order(turning_points(points))
+  if corners.size < 3 or not goes_around_once(corners) { fail :not_convex }
+  Polygon { corners }
+}
+
+// Makes an upright rectangle from two opposite corners.
+pub fn Polygon.rectangle(left: Int, bottom: Int, right: Int, top: Int) -> Polygon
+    fails PolygonError {
+  Polygon([(left, bottom), (right, bottom), (right, top), (left, top)])
+}
+
+// Returns the vector from a corner to the next one.
+pub fn step_from(corners: [Point], at: Size) -> Vector {
+  require at < corners.size
+
+  between(corners[at], corners[if at + 1 == corners.size { 0 } else { at + 1 }])
+}
+
+fn step_to(corners: [Point], at: Size) -> Vector {
+  require at < corners.size
+
+  step_from(corners, if at == 0 { corners.size - 1 } else { at - 1 })
+}
+
+fn checked_point(x: Int, y: Int) -> Point fails PolygonError {
+  Point {
+    x: Coordinate.of(x) else fail :out_of_range(x),
+    y: Coordinate.of(y) else fail :out_of_range(y),
+  }
+}
+
+// Whether the points are all on one line. The first two have to differ.
+fn is_flat(points: [Point]) -> Bool {
+  [first, second, ..] = points else return true
+  points.all(point => cross(between(first, second), between(first, point)) == 0)
+}
+
+// Leaves out the points where the outline carries straight on. One where it doubles back is kept,
+// so that the outline is then refused.
+fn turning_points(points: [Point]) -> List<Point> {
+  var corners = List<Point>()
+  for at, point in points {
+    (before, after) = (step_to(points, at), step_from(points, at))
+    if cross(before, after) != 0 or dot(before, after) < 0 { corners.push(point) }
+  }
+
+  corners
+}
+
+// Starts an outline at its lowest corner, and has it turn left there.
+fn in_standard_order(corners: [Point]) -> List<Point> {
+  lowest = corners.find_min_by(corner => (corner.y, corner.x)) else return []
+  var ordered = copy corners[lowest..]
+  ordered.extend(corners[..lowest])
+  if cross(step_to(corners, lowest), step_from(corners, lowest)) < 0 { ordered[1..].reverse() }
+  ordered
+}
+
+// Whether each edge has a larger angle than the last. Turning left at each corner isn't enough to
+// be convex, since a star does that too.
+fn goes_around_once(corners: [Point]) -> Bool {
+  every at in 1..corners.size {
+    has_smaller_angle(step_from(corners, at - 1), step_from(corners, at))
+  }
+}

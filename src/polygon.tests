@@ -1,0 +1,74 @@
+fn outline(polygon: Polygon) -> List<(Int, Int)> {
+  polygon.corners.map(corner => (Int(corner.x), Int(corner.y)))
+}
+
+test "a polygon starts at its lowest corner, however it's given" {
+  given: List<(Int, Int)> = [(3, 0), (5, 0), (6, 4), (0, 2)]
+  first = each(0..4)
+  var points = copy given[first..]
+  points.extend(given[..first])
+  if each(false, true) { points.reverse() }
+  expect outline(Polygon(points)) == given
+}
+
+test "repeated corners, and points along an edge, are dropped" {
+  square = Polygon([(1, 0), (2, 0), (2, 0), (2, 1), (2, 2), (0, 2), (0, 0), (1, 0)])
+  expect square == Polygon.rectangle(0, 0, 2, 2)
+  expect square == Polygon.rectangle(2, 0, 0, 2)
+}
+
+test "an outline with no area is refused" {
+  expect Polygon([]) fails :no_area
+  expect Polygon([(1, 1), (1, 1), (1, 1)]) fails :no_area
+  expect Polygon([(0, 0), (1, 1), (3, 3)]) fails :no_area
+  expect Polygon.rectangle(0, 0, 5, 0) fails :no_area
+}
+
+test "a dent, a bow tie, a spike, a star and a second lap are refused" {
+  expect Polygon([(0, 0), (4, 0), (4, 4), (2, 3), (0, 4)]) fails :not_convex
+  expect Polygon([(0, 0), (4, 4), (4, 0), (0, 4)]) fails :not_convex
+  expect Polygon([(0, 0), (6, 0), (4, 0), (4, 4)]) fails :not_convex
+  expect Polygon([(0, 0), (5, 3), (-1, 3), (4, 0), (2, 5)]) fails :not_convex
+  expect Polygon([(0, 0), (4, 0), (0, 4), (0, 0), (4, 0), (0, 4)]) fails :not_convex
+}
+
+test "coordinates go up to a billion" {
+  billion = 1_000_000_000
+  expect Polygon.rectangle(-billion, -billion, billion, billion).corners.size == 4
+  expect Polygon.rectangle(0, 0, billion + 1, 1) fails :out_of_range(1_000_000_001)
+  expect Polygon.rectangle(0, -billion - 1, 1, 1) fails :out_of_range(-1_000_000_001)
+}
+
+fn turn(a: (Int, Int), b: (Int, Int), c: (Int, Int)) -> Int {
+  (b.0 - a.0) * (c.1 - a.1) - (b.1 - a.1) * (c.0 - a.0)
+}
+
+// Distinct points outline a convex polygon if every three of them, in order, turn the same way.
+fn is_convex(points: [(Int, Int)]) -> Bool {
+  var turns = List<Int>()
+  for c in 0..points.size {
+    for b in 0..c {
+      for a in 0..b { turns.push(turn(points[a], points[b], points[c]).sign()) }
+    }
+  }
+
+  turns.has(1) != turns.has(-1)
+}
+
+test "of all five-point outlines on a small grid, just the convex ones are accepted" {
+  for code in 0..9.pow(5) {
+    cells = List.filled_by(5, at => code / 9.pow(at) % 9)
+    points = cells.map(cell => (cell % 3, cell / 3))
+    if Set.of(points).size < 5 { continue }
+    if not is_convex(points) {
+      expect Polygon(points) fails :not_convex
+      continue
+    }
+
+    corners = outline(Polygon(points))
+    expect corners.all(corner => points.has(corner))
+    for at, corner in corners {
+      expect points.all(point => turn(corner, corners[(at + 1) % corners.size], point) >= 0)
+    }
+  }
+}
