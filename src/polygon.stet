@@ -42,6 +42,22 @@ pub fn Polygon.rectangle(left: Int, bottom: Int, right: Int, top: Int) -> Polygo
   Polygon([(left, bottom), (right, bottom), (right, top), (left, top)])
 }
 
+// Reflects a polygon through (0, 0), which makes its highest corner the lowest.
+pub fn mirrored(polygon: Polygon) -> Polygon {
+  corners = polygon.corners
+  var highest: Size = 0
+  while highest < corners.size and step_from(corners, highest).is_rising() { highest += 1 }
+
+  var reflected = List<Point>()
+  for count in 0..corners.size {
+    at = highest + count
+    corner = corners[if at < corners.size { at } else { at - corners.size }]
+    reflected.push(Point { x: -corner.x, y: -corner.y })
+  }
+
+  Polygon { corners: reflected }
+}
+
 // Returns the vector from a corner to the next one.
 pub fn step_from(corners: [Point], at: Size) -> Vector {
   require at < corners.size

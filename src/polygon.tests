@@ -39,6 +39,11 @@ test "coordinates go up to a billion" {
   expect Polygon.rectangle(0, -billion - 1, 1, 1) fails :out_of_range(-1_000_000_001)
 }
 
+test "a mirrored polygon is in the standard form too" {
+  expect mirrored(Polygon.rectangle(1, 2, 3, 5)) == Polygon.rectangle(-3, -5, -1, -2)
+  expect mirrored(Polygon([(0, 0), (4, 1), (1, 3)])) == Polygon([(0, 0), (-4, -1), (-1, -3)])
+}
+
 fn turn(a: (Int, Int), b: (Int, Int), c: (Int, Int)) -> Int {
   (b.0 - a.0) * (c.1 - a.1) - (b.1 - a.1) * (c.0 - a.0)
 }

@@ -1,0 +1,86 @@
+// Convex sets of positions. These turn a question about a whole shape into one about a point.
+
+import ./polygon { Polygon, step_from }
+import ./position { Position }
+import ./vector { Point, Vector, between, cross, has_smaller_angle }
+
+// A line segment from start to start + step.
+pub data Edge { start: Vector, step: Vector }
+
+// The positions that are on or to the left of every edge's line. Its whole boundary is on the
+// edges themselves, though they may reach beyond it.
+pub data Region { edges: List<Edge> }
+
+pub type Location = inside | on_boundary | outside
+
+// Returns the Minkowski sum of an obstacle's polygon and a piece of the shape, mirrored. The piece
+// overlaps the obstacle at the positions inside it, and touches it at those on its boundary.
+pub fn grow(obstacle: Polygon, mirrored_piece: Polygon) -> Region {
+  first = obstacle.corners
+  second = mirrored_piece.corners
+  var edges = List<Edge>(), i: Size = 0, j: Size = 0
+  edges.reserve(first.size + second.size)
+
+  // Both polygons' edges are in order of angle, so merging them walks around the sum. Parallel
+  // edges aren't joined, since the step could then be too long for a Vector.
+  while i < first.size or j < second.size {
+    a = first[if i < first.size { i } else { 0 }]
+    b = second[if j < second.size { j } else { 0 }]
+    start = Vector { x: a.x + b.x, y: a.y + b.y }
+    is_seconds_turn = i == first.size
+      or (j < second.size and has_smaller_angle(step_from(second, j), step_from(first, i)))
+    if is_seconds_turn {
+      edges.push(Edge { start, step: step_from(second, j) })
+      j += 1
+    } else {
+      edges.push(Edge { start, step: step_from(first, i) })
+      i += 1
+    }
+  }
+
+  Region { edges }
+}
+
+// Returns the positions at which all of a shape's corners are in the container. That may be a
+// polygon, a segment, a single point or nothing.
+pub fn shrink(container: Polygon, shape_corners: [Point]) -> Region {
+  require shape_corners.size > 0
+
+  var edges = List<Edge>()
+  for at, corner in container.corners {
+    step = step_from(container.corners, at)
+    edges.push(Edge { start: between(furthest_right(shape_corners, step), corner), step })
+  }
+
+  Region { edges }
+}
+
+// Returns the point that's furthest to the right, for someone who faces in the given direction.
+fn furthest_right(points: [Point], direction: Vector) -> Point {
+  require points.size > 0
+
+  var furthest = points[0]
+  for point in points {
+    if cross(direction, between(furthest, point)) < 0 { furthest = point }
+  }
+
+  furthest
+}
+
+pub fn Region.locate(self, position: Position) -> Location {
+  var location = Location.inside
+  for edge in @edges {
+    side = edge.side_of(position)
+    if side < 0 { return :outside }
+    if side == 0 { location = :on_boundary }
+  }
+
+  location
+}
+
+// This is positive to the left of the edge's line, 0 on it, and negative to its right.
+fn Edge.side_of(self, position: Position) -> i128 {
+  x = position.x_numerator - i128(@start.x) * position.denominator
+  y = position.y_numerator - i128(@start.y) * position.denominator
+  y * @step.x - x * @step.y
+}
