@@ -1,4 +1,7 @@
 // Finds where a shape can be set down, without turning, inside a container and clear of obstacles.
+//
+// A position is free if the shape, moved by that much, stays in the container and overlaps no
+// obstacle's interior. Touching is allowed, and all arithmetic is exact.
 
 pub module
 
@@ -6,17 +9,82 @@ must only panic explicitly
 
 import ./src/polygon
 import ./src/position
+import ./src/region { Region }
 import ./src/vector
-
-pub type Denominator = position.Denominator
-
-pub type Numerator = position.Numerator
-
-pub type Coordinate = vector.Coordinate
 
 pub const max_coordinate = vector.max_coordinate
 
+pub type Coordinate = vector.Coordinate
 pub type Point = vector.Point
 pub type Polygon = polygon.Polygon
 pub type PolygonError = polygon.PolygonError
+pub type Numerator = position.Numerator
+pub type Denominator = position.Denominator
 pub type Position = position.Position
+
+// A free position, and what the shape touches there, even at a single point. `touched` has indexes
+// into the list of obstacles, in rising order.
+pub data Placement { position: Position, touched: List<Size>, touches_container: Bool }
+
+// `overlaps` lists all the obstacles that are in the way, in rising order. A shape that sticks out
+// is `outside_container`, whatever else it overlaps.
+pub type Verdict = free(Placement) | outside_container | overlaps(List<Size>)
+
+// A shape with no polygons would fit everywhere, and so have no lowest position.
+pub data EmptyShape {}
+
+EmptyShape is Shown {
+  fn text(self) -> Text { "the moving shape has no polygons" }
+}
+
+// All the positions of one shape, in one container, among some obstacles. Make it once, and then
+// ask it as many questions as you like.
+pub type Space { room: Region, grown: List<Region>, owners: List<Size> }
+  where owners.size == grown.size
+
+// The shape and each obstacle are groups of polygons, which may overlap or lie apart. Obstacles may
+// also overlap each other, or reach outside the container.
+pub fn Space.new(shape: [Polygon], container: Polygon, obstacles: [List<Polygon>]) -> Space
+    fails EmptyShape {
+  if shape.is_empty() { fail EmptyShape {} }
+
+  mirrored_pieces = shape.map(piece => polygon.mirrored(piece))
+  var grown = List<Region>(), owners = List<Size>()
+  for owner, obstacle in obstacles {
+    for part in obstacle {
+      for piece in mirrored_pieces {
+        grown.push(region.grow(part, piece))
+        owners.push(owner)
+      }
+    }
+  }
+
+  Space { room: region.shrink(container, shape), grown, owners }
+}
+
+// Says whether the shape fits at a position, and what it touches or overlaps there.
+pub fn Space.check(self, position: Position) -> Verdict {
+  in_room = @room.locate(position)
+  if in_room == :outside { return :outside_container }
+
+  var overlapped = List<Size>(), touched = List<Size>()
+  for at, grown in @grown {
+    match grown.locate(position) {
+      :inside => overlapped.push(@owners[at])
+      :on_boundary => touched.push(@owners[at])
+      :outside => {}
+    }
+  }
+
+  if not overlapped.is_empty() { return :overlaps(distinct(overlapped)) }
+  touches_container = in_room == :on_boundary
+  :free(Placement { position, touched: distinct(touched), touches_container })
+}
+
+pub fn Space.is_free(self, position: Position) -> Bool { @check(position) is :free(_) }
+
+fn distinct(take indexes: List<Size>) -> List<Size> {
+  indexes.sort()
+  indexes.dedup()
+  indexes
+}

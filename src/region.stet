@@ -41,27 +41,29 @@ pub fn grow(obstacle: Polygon, mirrored_piece: Polygon) -> Region {
   Region { edges }
 }
 
-// Returns the positions at which all of a shape's corners are in the container. That may be a
-// polygon, a segment, a single point or nothing.
-pub fn shrink(container: Polygon, shape_corners: [Point]) -> Region {
-  require shape_corners.size > 0
+// Returns the positions at which all of a shape is in the container. That may be a polygon, a
+// segment, a single point or nothing.
+pub fn shrink(container: Polygon, shape: [Polygon]) -> Region {
+  require shape.size > 0
 
   var edges = List<Edge>()
   for at, corner in container.corners {
     step = step_from(container.corners, at)
-    edges.push(Edge { start: between(furthest_right(shape_corners, step), corner), step })
+    edges.push(Edge { start: between(furthest_right(shape, step), corner), step })
   }
 
   Region { edges }
 }
 
-// Returns the point that's furthest to the right, for someone who faces in the given direction.
-fn furthest_right(points: [Point], direction: Vector) -> Point {
-  require points.size > 0
+// Returns the corner that's furthest to the right, for someone who faces in the given direction.
+fn furthest_right(shape: [Polygon], direction: Vector) -> Point {
+  require shape.size > 0
 
-  var furthest = points[0]
-  for point in points {
-    if cross(direction, between(furthest, point)) < 0 { furthest = point }
+  var furthest = shape[0].corners[0]
+  for piece in shape {
+    for corner in piece.corners {
+      if cross(direction, between(furthest, corner)) < 0 { furthest = corner }
+    }
   }
 
   furthest

@@ -15,16 +15,16 @@ test "a square grown by a mirrored triangle is a pentagon" {
 
 test "a container shrinks to a segment, a point or nothing" {
   container = Polygon.rectangle(0, 0, 4, 4)
-  roomy = shrink(container, Polygon.rectangle(1, 1, 3, 3).corners)
+  roomy = shrink(container, [Polygon.rectangle(1, 1, 3, 3)])
   expect roomy.locate(Position(0, 0)) == :inside
   expect roomy.locate(Position(1, 0)) == :on_boundary
 
-  segment = shrink(container, Polygon.rectangle(0, 0, 4, 2).corners)
+  segment = shrink(container, [Polygon.rectangle(0, 0, 4, 2)])
   expect segment.locate(Position(0, 1, 3)) == :on_boundary
   expect segment.locate(Position(1, 1, 1000)) == :outside
 
-  expect shrink(container, container.corners).locate(Position(0, 0)) == :on_boundary
-  too_wide = shrink(container, Polygon.rectangle(0, 0, 5, 1).corners)
+  expect shrink(container, [container]).locate(Position(0, 0)) == :on_boundary
+  too_wide = shrink(container, [Polygon.rectangle(0, 0, 5, 1)])
   expect too_wide.locate(Position(each(-1, 0, 1), 1)) == :outside
 }
 

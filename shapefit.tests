@@ -1,0 +1,40 @@
+fn box(left: Int, bottom: Int, right: Int, top: Int) -> List<Polygon> {
+  [Polygon.rectangle(left, bottom, right, top)]
+}
+
+fn sheet(width: Int, height: Int) -> Polygon { Polygon.rectangle(0, 0, width, height) }
+
+fn placed(position: Position, touched: [Size], touches_container: Bool = true) -> Placement {
+  Placement { position, touched, touches_container }
+}
+
+test "a shape fits a gap of its own width, and not a hair to either side" {
+  space = Space(box(0, 0, 2, 2), sheet(10, 10), [box(0, 0, 4, 5), box(6, 0, 10, 5)])
+  expect space.check(Position(4, 1)) == :free(placed(Position(4, 1), [0, 1], false))
+  hair = 1_000_000_000_000_000_000
+  expect space.check(Position(4 * hair - 1, hair, hair)) == :overlaps([0])
+  expect space.check(Position(4 * hair + 1, hair, hair)) == :overlaps([1])
+  expect space.check(Position(4 * hair, -1, hair)) == :outside_container
+}
+
+test "corners that meet count as touching" {
+  space = Space(box(0, 0, 2, 2), sheet(10, 10), [[], box(3, 3, 5, 5)])
+  expect space.check(Position(1, 1)) == :free(placed(Position(1, 1), [1], false))
+  expect space.check(Position(0, 1)) == :free(placed(Position(0, 1), []))
+}
+
+test "a shape overlaps an obstacle that it covers, equals or lies within" {
+  obstacle = each(box(4, 4, 5, 5), box(3, 3, 6, 6), box(1, 1, 9, 9))
+  expect not Space(box(0, 0, 3, 3), sheet(10, 10), [obstacle]).is_free(Position(3, 3))
+}
+
+test "an obstacle is listed once, however many of its polygons are met" {
+  halves = box(0, 0, 2, 2) + box(2, 0, 4, 2)
+  space = Space(box(0, 0, 1, 1) + box(1, 0, 2, 1), sheet(10, 10), [halves])
+  expect space.check(Position(1, 1)) == :overlaps([0])
+  expect space.check(Position(1, 2)) == :free(placed(Position(1, 2), [0], false))
+}
+
+test "a shape needs at least one polygon" {
+  expect Space([], sheet(10, 10), []) fails EmptyShape {}
+}

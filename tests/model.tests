@@ -1,0 +1,88 @@
+// A slow model of SPEC.md, for small coordinates. It moves the shape and looks at what it has in
+// common with each obstacle, with no Minkowski sums and none of the package's code.
+
+// The corners of a convex polygon, counterclockwise.
+pub type Outline = List<(Int, Int)>
+
+pub data Scene { shape: List<Outline>, container: Outline, obstacles: List<List<Outline>> }
+
+// The point (x / scale, y / scale), where scale is positive.
+pub data Spot { x: Int, y: Int, scale: Int }
+
+// The points where a * x + b * y + c is 0. It's positive on the inner side of a polygon's edge.
+data Line { a: Int, b: Int, c: Int }
+
+pub type Contact = apart | touching | overlapping
+
+fn Line.height(self, spot: Spot) -> Int { @a * spot.x + @b * spot.y + @c * spot.scale }
+
+fn lines_of(outline: Outline) -> List<Line> {
+  List.filled_by(outline.size, at => {
+    ((x, y), (next_x, next_y)) = (outline[at], outline[(at + 1) % outline.size])
+    Line { a: y - next_y, b: next_x - x, c: x * next_y - y * next_x }
+  })
+}
+
+// Returns every point where two of the lines cross.
+fn crossings(lines: [Line]) -> List<Spot> {
+  var spots = List<Spot>()
+  for at, p in lines {
+    for q in lines[..at] {
+      scale = p.a * q.b - p.b * q.a
+      if scale == 0 { continue }
+      (x, y) = (p.b * q.c - p.c * q.b, p.c * q.a - p.a * q.c)
+      spots.push(Spot { x: x * scale.sign(), y: y * scale.sign(), scale: scale.abs() })
+    }
+  }
+
+  spots
+}
+
+// Finds the corners of what two polygons share. If each edge has one of those strictly on its inner
+// side, then their average is in both interiors. Otherwise all that's shared is on an edge.
+fn contact(piece: Outline, at: Spot, part: Outline) -> Contact {
+  moved = piece.map(((x, y)) => (x * at.scale + at.x, y * at.scale + at.y))
+  fixed = part.map(((x, y)) => (x * at.scale, y * at.scale))
+
+  // Dividing out the scale keeps the numbers small, and leaves the lines where they are.
+  lines = (lines_of(moved) + lines_of(fixed)).map(line => {
+    Line { a: line.a / at.scale, b: line.b / at.scale, c: line.c / at.scale }
+  })
+
+  shared = crossings(lines).filter(spot => lines.all(line => line.height(spot) >= 0))
+  if shared.is_empty() { return :apart }
+  if lines.all(line => shared.any(spot => line.height(spot) > 0)) {
+    :overlapping
+  } else {
+    :touching
+  }
+}
+
+// This is negative if the shape sticks out of the container, and 0 if it only reaches the edge.
+pub fn Scene.margin(self, at: Spot) -> Int {
+  var least = Int.max_value()
+  for line in lines_of(@container) {
+    for piece in @shape {
+      for (x, y) in piece {
+        corner = Spot { x: x * at.scale + at.x, y: y * at.scale + at.y, scale: at.scale }
+        least = min(least, line.height(corner))
+      }
+    }
+  }
+
+  least
+}
+
+fn Scene.has_contact(self, at: Spot, obstacle: [Outline], kind: Contact) -> Bool {
+  obstacle.any(part => @shape.any(piece => contact(piece, at, part) == kind))
+}
+
+// Returns the obstacles that have this kind of contact with some piece of the shape.
+pub fn Scene.contacts(self, at: Spot, kind: Contact) -> List<Size> {
+  var found = List<Size>()
+  for index, obstacle in @obstacles {
+    if @has_contact(at, obstacle, kind) { found.push(index) }
+  }
+
+  found
+}
