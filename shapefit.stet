@@ -7,9 +7,11 @@ pub module
 
 must only panic explicitly
 
+import ./src/goal { Goal }
 import ./src/polygon
 import ./src/position
 import ./src/region { Region }
+import ./src/search
 import ./src/vector
 
 pub const max_coordinate = vector.max_coordinate
@@ -82,6 +84,16 @@ pub fn Space.check(self, position: Position) -> Verdict {
 }
 
 pub fn Space.is_free(self, position: Position) -> Bool { @check(position) is :free(_) }
+
+// Returns the free position with the least y, and of those the one with the least x. Returns none
+// if the shape fits nowhere.
+pub fn Space.lowest(self) -> Placement? { @best_on_boundary(:lowest) }
+
+fn Space.best_on_boundary(self, goal: Goal) -> Placement? {
+  position = try search.best_on_boundary(goal, @room, @grown)
+  :free(placement) = @check(position) else panic("the search only keeps free positions")
+  placement
+}
 
 fn distinct(take indexes: List<Size>) -> List<Size> {
   indexes.sort()

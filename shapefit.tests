@@ -38,3 +38,32 @@ test "an obstacle is listed once, however many of its polygons are met" {
 test "a shape needs at least one polygon" {
   expect Space([], sheet(10, 10), []) fails EmptyShape {}
 }
+
+test "the lowest position on a flat floor is the leftmost" {
+  expect Space(box(5, 5, 7, 7), sheet(10, 10), []).lowest() == placed(Position(-5, -5), [])
+  expect Space(box(0, 0, 2, 2), sheet(10, 10), [box(1, 0, 3, 1)]).lowest()
+    == placed(Position(3, 0), [0])
+}
+
+test "a shape comes to rest at a fraction" {
+  funnel = Polygon([(0, 0), (7, 7), (-14, 7)])
+  expect Space(box(0, 0, 2, 2), funnel, []).lowest() == placed(Position(-4, 2, 3), [])
+}
+
+test "a hole of exactly the shape's size is found, and a smaller one isn't" {
+  frame = [box(0, 0, 10, 4), box(0, 6, 10, 10), box(0, 0, 3, 10), box(5, 0, 10, 10)]
+  expect Space(box(0, 0, 2, 2), sheet(10, 10), frame).lowest()
+    == placed(Position(3, 4), [0, 1, 2, 3], false)
+  expect Space(each(box(0, 0, 3, 2), box(0, 0, 2, 3)), sheet(10, 10), frame).lowest() is none
+}
+
+test "a shape can fill its container, but not exceed it" {
+  triangle = Polygon([(0, 0), (5, 1), (2, 4)])
+  expect Space([triangle], triangle, []).lowest() == placed(Position(0, 0), [])
+  expect Space([triangle], sheet(4, 100), []).lowest() is none
+}
+
+test "a shape with a notch closes around a peg" {
+  clamp = box(0, 0, 1, 3) + box(0, 0, 3, 1) + box(0, 2, 3, 3)
+  expect Space(clamp, sheet(4, 3), [box(1, 1, 4, 2)]).lowest() == placed(Position(0, 0), [0])
+}

@@ -35,3 +35,22 @@ test "every verdict is the model's" {
   // The scenes have to keep reaching the cases that matter.
   expect touching > 500 and overlapping > 500
 }
+
+fn expect_placement(seed: Int, scene: Scene, found: Placement?, expected: Spot?) {
+  verdict = found.map(placement => Verdict.free(placement))
+  expect (seed, verdict) == (seed, expected.map(spot => expected_verdict(scene, spot)))
+}
+
+test "the lowest position is the model's" {
+  var missing = 0, fractions = 0
+  for seed in 0..1000 {
+    var rng = random.new(seed)
+    scene = random_scene(edit rng)
+    found = space_of(scene).lowest()
+    expect_placement(seed, scene, found, scene.lowest())
+    if found is none { missing += 1 }
+    if found is some(placement) and placement.position.denominator > 1 { fractions += 1 }
+  }
+
+  expect missing > 100 and fractions > 100
+}

@@ -86,3 +86,53 @@ pub fn Scene.contacts(self, at: Spot, kind: Contact) -> List<Size> {
 
   found
 }
+
+pub fn Scene.is_free(self, at: Spot) -> Bool {
+  @margin(at) >= 0 and not @obstacles.any(obstacle => @has_contact(at, obstacle, :overlapping))
+}
+
+// Returns a line for each way that a corner can rest on an edge. It holds the positions that put
+// the corner on that edge's line.
+fn Scene.resting_lines(self) -> List<Line> {
+  var lines = List<Line>()
+  for piece in @shape {
+    for line in lines_of(@container) {
+      lines.push_unique(Line { ..line, c: least_height(line, piece) })
+    }
+
+    for part in @obstacles.flat_map(obstacle => obstacle) {
+      for line in lines_of(part) {
+        outward = Line { a: -line.a, b: -line.b, c: -line.c }
+        lines.push_unique(Line { ..outward, c: least_height(outward, piece) })
+      }
+
+      for line in lines_of(piece) {
+        outward = Line { a: -line.a, b: -line.b, c: -line.c }
+        lines.push_unique(Line { ..line, c: least_height(outward, part) })
+      }
+    }
+  }
+
+  lines
+}
+
+fn least_height(line: Line, outline: Outline) -> Int {
+  outline.map(((x, y)) => line.height(Spot { x, y, scale: 1 })).min() else panic("it has corners")
+}
+
+pub fn is_lower(a: Spot, b: Spot) -> Bool {
+  (a.y * b.scale, a.x * b.scale) < (b.y * a.scale, b.x * a.scale)
+}
+
+fn Scene.first_free(self, take spots: List<Spot>, is_better: fn(Spot, Spot) -> Bool) -> Spot? {
+  spots.retain(spot => @margin(spot) >= 0)
+  spots.sort_with(is_better)
+  for spot in spots {
+    if @is_free(spot) { return spot }
+  }
+
+  none
+}
+
+// The lowest position rests in two ways at once, so this tries every pair.
+pub fn Scene.lowest(self) -> Spot? { @first_free(crossings(@resting_lines()), is_lower) }
