@@ -12,11 +12,12 @@ import ./src/polygon
 import ./src/position
 import ./src/region { Region }
 import ./src/search
-import ./src/vector
+import ./src/vector { Vector }
 
 pub const max_coordinate = vector.max_coordinate
 
 pub type Coordinate = vector.Coordinate
+pub type Offset = vector.Offset
 pub type Point = vector.Point
 pub type Polygon = polygon.Polygon
 pub type PolygonError = polygon.PolygonError
@@ -88,6 +89,14 @@ pub fn Space.is_free(self, position: Position) -> Bool { @check(position) is :fr
 // Returns the free position with the least y, and of those the one with the least x. Returns none
 // if the shape fits nowhere.
 pub fn Space.lowest(self) -> Placement? { @best_on_boundary(:lowest) }
+
+// Returns the free position that's the shortest straight line from (x, y). Of several, it returns
+// the lowest, and then the leftmost. Returns none if the shape fits nowhere.
+pub fn Space.nearest(self, x: Offset, y: Offset) -> Placement? {
+  target = Vector { x, y }
+  if @check(position.whole(target)) is :free(placement) { return placement }
+  @best_on_boundary(:nearest(target))
+}
 
 fn Space.best_on_boundary(self, goal: Goal) -> Placement? {
   position = try search.best_on_boundary(goal, @room, @grown)

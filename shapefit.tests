@@ -67,3 +67,44 @@ test "a shape with a notch closes around a peg" {
   clamp = box(0, 0, 1, 3) + box(0, 0, 3, 1) + box(0, 2, 3, 3)
   expect Space(clamp, sheet(4, 3), [box(1, 1, 4, 2)]).lowest() == placed(Position(0, 0), [0])
 }
+
+test "a target that's free is its own nearest position" {
+  space = Space(box(0, 0, 2, 2), sheet(10, 10), [box(0, 0, 3, 3)])
+  expect space.nearest(5, 6) == placed(Position(5, 6), [], false)
+  expect space.nearest(-50, 70) == placed(Position(0, 8), [])
+}
+
+test "a shape leaves a slope at right angles to it" {
+  space = Space(box(0, 0, 1, 1), sheet(10, 10), [[Polygon([(0, 0), (6, 0), (0, 3)])]])
+  expect space.nearest(2, 1) == placed(Position(12, 9, 5), [0], false)
+}
+
+test "of positions that are equally near, the lowest wins, and then the leftmost" {
+  shape = box(-1, -1, 1, 1)
+  expect Space(shape, sheet(10, 10), [box(4, 4, 6, 6)]).nearest(5, 5)?.position == Position(5, 3)
+  expect Space(shape, sheet(10, 10), [box(4, 0, 6, 9)]).nearest(5, 5)?.position == Position(3, 5)
+}
+
+test "distances that floats couldn't tell apart are told apart" {
+  far = 999_999_999
+  blocked = [box(-far + 1, 0, far, 2), box(-far, 0, 0, 1), box(0, 1, far + 1, 2)]
+  space = Space(box(0, 0, 1, 1), Polygon.rectangle(-far, 0, far + 1, 2), blocked)
+  expect space.nearest(0, 1)?.position == Position(-far, 1)
+}
+
+// The answers were worked out separately, with Python's fractions.
+test "the largest coordinates give exact answers" {
+  billion = 1_000_000_000
+  wedge = Polygon([(3, -billion), (billion, billion - 7), (12 - billion, billion)])
+  space = Space(box(0, 0, 10, 10), wedge, [])
+  expect space.lowest()?.position == Position(
+    -7_999_999_843_000_000_441,
+    -3_999_999_929_000_000_203_000_000_000,
+    3_999_999_969_000_000_063,
+  )
+  expect space.nearest(2 * billion, -billion)?.position == Position(
+    1_999_999_960_000_000_213_999_999_657,
+    -999_999_978_000_000_106_999_999_853,
+    4_999_999_966_000_000_058,
+  )
+}

@@ -4,11 +4,18 @@ import big { Integer }
 import ./position { Denominator, Numerator, Position }
 import ./region { Edge }
 import ./track { Share }
+import ./vector { Vector, dot }
 
-pub type Goal = lowest
+pub type Goal = lowest | nearest(Vector)
 
-// Whether a is strictly better than b. Of two different positions, one always is.
+// Whether a is strictly better than b. Of two different positions, one always is, since a tie goes
+// to the lower and then to the one further left.
 pub fn Goal.prefers(self, a: Position, b: Position) -> Bool {
+  if self is :nearest(target) {
+    by_distance = compare_distances(a, b, target)
+    if by_distance != 0 { return by_distance < 0 }
+  }
+
   by_y = compare_fractions(a.y_numerator, a.denominator, b.y_numerator, b.denominator)
   if by_y != 0 { return by_y < 0 }
   compare_fractions(a.x_numerator, a.denominator, b.x_numerator, b.denominator) < 0
@@ -16,7 +23,36 @@ pub fn Goal.prefers(self, a: Position, b: Position) -> Bool {
 
 // Returns the best point of an edge. Positions get steadily worse on either side of it.
 pub fn Goal.best_along(self, edge: Edge) -> Share {
-  if edge.step.is_rising() { track.at_start } else { track.at_end }
+  match self {
+    :lowest => if edge.step.is_rising() { track.at_start } else { track.at_end }
+    :nearest(target) => nearest_along(edge, target)
+  }
+}
+
+fn nearest_along(edge: Edge, target: Vector) -> Share {
+  part = i128(dot(edge.step, target)) - dot(edge.step, edge.start)
+  whole = dot(edge.step, edge.step)
+  if part <= 0 { return track.at_start }
+  if part >= whole { return track.at_end }
+  Share { part: Int(part), whole }
+}
+
+// Returns -1, 0 or 1. Each distance is squared, and multiplied by both denominators squared.
+fn compare_distances(a: Position, b: Position, target: Vector) -> Int {
+  for_a = scaled_distance(a, target).mul(square(b.denominator))
+  for_a.compare(scaled_distance(b, target).mul(square(a.denominator)))
+}
+
+// Returns the square of the distance times the position's denominator.
+fn scaled_distance(position: Position, target: Vector) -> Integer {
+  x = position.x_numerator - i128(target.x) * position.denominator
+  y = position.y_numerator - i128(target.y) * position.denominator
+  square(x).add(square(y))
+}
+
+fn square(number: i128) -> Integer {
+  wide = Integer.from_i128(number)
+  wide.mul(wide)
 }
 
 // Returns -1, 0 or 1. The products can take 157 bits.

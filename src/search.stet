@@ -1,7 +1,8 @@
 // Finds the best position that's in the room and inside no grown obstacle.
 //
-// The free positions form a closed set, so the best one is on its boundary, which is made of parts
-// of the regions' edges. So it's enough to find the best free point of each edge.
+// The free positions form a closed set, so unless the best one is the target itself, it's on that
+// set's boundary. The boundary is made of parts of the regions' edges, so it's enough to find the
+// best free point of each edge.
 
 import ./goal { Goal }
 import ./position { Position }

@@ -1,7 +1,7 @@
 import random
 import shapefit { Placement, Position, Verdict }
-import ./model { Scene, Spot }
-import ./scenes { random_scene, space_of }
+import ./model { Scene, Spot, is_lower, is_nearer }
+import ./scenes { enlarged, random_scene, space_of }
 
 fn position_of(spot: Spot) -> Position { Position(spot.x, spot.y, spot.scale) }
 
@@ -53,4 +53,59 @@ test "the lowest position is the model's" {
   }
 
   expect missing > 100 and fractions > 100
+}
+
+test "the nearest position is the model's" {
+  for seed in 1000..2000 {
+    var rng = random.new(seed)
+    scene = random_scene(edit rng)
+    space = space_of(scene)
+    for reach in [3, 9] {
+      (x, y) = (rng.between(-reach, reach), rng.between(-reach, reach))
+      expect_placement(seed, scene, space.nearest(x, y), scene.nearest(Spot { x, y, scale: 1 }))
+    }
+  }
+}
+
+fn spot_of(placement: Placement) -> Spot {
+  at = placement.position
+  Spot { x: Int(at.x_numerator), y: Int(at.y_numerator), scale: at.denominator }
+}
+
+// Unlike the model's searches, this assumes nothing about where the best position can be.
+test "no free position on a fine grid beats a search's answer" {
+  for seed in 2000..2100 {
+    var rng = random.new(seed)
+    scene = random_scene(edit rng)
+    space = space_of(scene)
+    target = Spot { x: rng.between(-5, 5), y: rng.between(-5, 5), scale: 1 }
+    lowest = space.lowest().map(spot_of)
+    nearest = space.nearest(target.x, target.y).map(spot_of)
+    for x in -72..=72 {
+      for y in -72..=72 {
+        spot = Spot { x, y, scale: 6 }
+        if not space.is_free(position_of(spot)) { continue }
+        expect lowest is some(best) and not is_lower(spot, best)
+        expect nearest is some(best) and not is_nearer(spot, best, target)
+      }
+    }
+  }
+}
+
+fn enlarged_placement(placement: Placement, factor: Int) -> Placement {
+  spot = spot_of(placement)
+  Placement { ..placement, position: Position(spot.x * factor, spot.y * factor, spot.scale) }
+}
+
+test "a scene that's enlarged to the limit has the same answers, enlarged" {
+  factor = 124_999_999  // The furthest corner of a scene is 8 from 0.
+  for seed in 3000..3500 {
+    var rng = random.new(seed)
+    scene = random_scene(edit rng)
+    (small, large) = (space_of(scene), space_of(enlarged(scene, factor)))
+    (x, y) = (rng.between(-16, 16), rng.between(-16, 16))
+    expect large.lowest() == small.lowest().map(found => enlarged_placement(found, factor))
+    expect large.nearest(x * factor, y * factor)
+      == small.nearest(x, y).map(found => enlarged_placement(found, factor))
+  }
 }

@@ -136,3 +136,30 @@ fn Scene.first_free(self, take spots: List<Spot>, is_better: fn(Spot, Spot) -> B
 
 // The lowest position rests in two ways at once, so this tries every pair.
 pub fn Scene.lowest(self) -> Spot? { @first_free(crossings(@resting_lines()), is_lower) }
+
+// Returns the square of the distance, as a numerator and a denominator.
+fn distance(spot: Spot, target: Spot) -> (i128, i128) {
+  (x, y) = (spot.x - target.x * spot.scale, spot.y - target.y * spot.scale)
+  (x * x + y * y, spot.scale * spot.scale)
+}
+
+// The target's scale has to be 1.
+pub fn is_nearer(a: Spot, b: Spot, target: Spot) -> Bool {
+  ((over_a, under_a), (over_b, under_b)) = (distance(a, target), distance(b, target))
+  (for_a, for_b) = (over_a * under_b, over_b * under_a)
+  for_a < for_b or (for_a == for_b and is_lower(a, b))
+}
+
+// The nearest position is the target, or rests in one way straight across from it, or rests in two.
+pub fn Scene.nearest(self, target: Spot) -> Spot? {
+  lines = @resting_lines()
+  var spots = crossings(lines)
+  spots.push(target)
+  for line in lines {
+    (scale, height) = (line.a * line.a + line.b * line.b, line.height(target))
+    (x, y) = (target.x * scale - line.a * height, target.y * scale - line.b * height)
+    spots.push(Spot { x, y, scale })
+  }
+
+  @first_free(spots, (a, b) => is_nearer(a, b, target))
+}

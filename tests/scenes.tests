@@ -29,6 +29,18 @@ pub fn space_of(scene: Scene) -> Space {
   Space(polygons(scene.shape), Polygon(scene.container), obstacles)
 }
 
+pub fn enlarged(scene: Scene, factor: Int) -> Scene {
+  Scene {
+    shape: scene.shape.map(piece => times(piece, factor)),
+    container: times(scene.container, factor),
+    obstacles: scene.obstacles.map(obstacle => obstacle.map(part => times(part, factor))),
+  }
+}
+
+fn times(outline: Outline, factor: Int) -> Outline {
+  outline.map(((x, y)) => (x * factor, y * factor))
+}
+
 fn polygons(outlines: [Outline]) -> List<Polygon> { outlines.map(outline => Polygon(outline)) }
 
 fn random_group(edit rng: Rng, left: Int, bottom: Int, reach: Int) -> List<Outline> {
