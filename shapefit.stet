@@ -12,6 +12,7 @@ import ./src/polygon
 import ./src/position
 import ./src/region { Region }
 import ./src/search
+import ./src/tree { Node }
 import ./src/vector { Vector }
 
 pub const max_coordinate = vector.max_coordinate
@@ -42,7 +43,7 @@ EmptyShape is Shown {
 
 // All the positions of one shape, in one container, among some obstacles. Make it once, and then
 // ask it as many questions as you like.
-pub type Space { room: Region, grown: List<Region>, owners: List<Size> }
+pub type Space { room: Region, grown: List<Region>, owners: List<Size>, roots: List<Node> }
   where owners.size == grown.size
 
 // The shape and each obstacle are groups of polygons, which may overlap or lie apart. Obstacles may
@@ -62,7 +63,7 @@ pub fn Space.new(shape: [Polygon], container: Polygon, obstacles: [List<Polygon>
     }
   }
 
-  Space { room: region.shrink(container, shape), grown, owners }
+  Space { room: region.shrink(container, shape), grown, owners, roots: tree.build(grown) }
 }
 
 // Says whether the shape fits at a position, and what it touches or overlaps there.
@@ -70,9 +71,10 @@ pub fn Space.check(self, position: Position) -> Verdict {
   in_room = @room.locate(position)
   if in_room == :outside { return :outside_container }
 
-  var overlapped = List<Size>(), touched = List<Size>()
-  for at, grown in @grown {
-    match grown.locate(position) {
+  var nearby = List<Size>(), overlapped = List<Size>(), touched = List<Size>()
+  tree.find_holding(@roots, position, edit nearby)
+  for at in nearby {
+    match @grown[at].locate(position) {
       :inside => overlapped.push(@owners[at])
       :on_boundary => touched.push(@owners[at])
       :outside => {}
@@ -99,7 +101,7 @@ pub fn Space.nearest(self, x: Offset, y: Offset) -> Placement? {
 }
 
 fn Space.best_on_boundary(self, goal: Goal) -> Placement? {
-  position = try search.best_on_boundary(goal, @room, @grown)
+  position = try search.best_on_boundary(goal, @room, @grown, @roots)
   :free(placement) = @check(position) else panic("the search only keeps free positions")
   placement
 }

@@ -4,9 +4,13 @@ import big { Integer }
 import ./position { Denominator, Numerator, Position }
 import ./region { Edge }
 import ./track { Share }
+import ./tree { Bounds }
 import ./vector { Vector, dot }
 
 pub type Goal = lowest | nearest(Vector)
+
+// The square of the distance to any target, and then y and x. Less is better.
+pub type Rank = (i128, Int, Int)
 
 // Whether a is strictly better than b. Of two different positions, one always is, since a tie goes
 // to the lower and then to the one further left.
@@ -19,6 +23,21 @@ pub fn Goal.prefers(self, a: Position, b: Position) -> Bool {
   by_y = compare_fractions(a.y_numerator, a.denominator, b.y_numerator, b.denominator)
   if by_y != 0 { return by_y < 0 }
   compare_fractions(a.x_numerator, a.denominator, b.x_numerator, b.denominator) < 0
+}
+
+// Puts whole positions in the same order as `prefers`, without big integers.
+pub fn Goal.rank(self, point: Vector) -> Rank {
+  :nearest(target) = self else return (0, point.y, point.x)
+  (x, y) = (i128(point.x - target.x), i128(point.y - target.y))
+  (x * x + y * y, point.y, point.x)
+}
+
+pub fn Goal.best_within(self, bounds: Bounds) -> Vector {
+  :nearest(target) = self else return Vector { x: bounds.left, y: bounds.bottom }
+  Vector {
+    x: min(max(target.x, bounds.left), bounds.right),
+    y: min(max(target.y, bounds.bottom), bounds.top),
+  }
 }
 
 // Returns the best point of an edge. Positions get steadily worse on either side of it.
