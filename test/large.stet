@@ -1,0 +1,78 @@
+// Runs scenes that are far larger than the tests', and prints how long each takes.
+
+import shapefit { Placement, Polygon, Position, Space }
+
+data WrongAnswer { found: Text, expected: Text }
+
+fn expect_at(placement: Placement?, expected: Position) {
+  found = placement else fail WrongAnswer { found: "nothing", expected: "{expected}" }
+  if found.position != expected {
+    fail WrongAnswer { found: "{found.position}", expected: "{expected}" }
+  }
+}
+
+// A floor of 100,000 tiles, with one missing at the top. The search has to rule out all the rest.
+fn missing_tile() {
+  var tiles = List<List<Polygon>>()
+  for row in 0..250 {
+    for column in 0..400 {
+      (x, y) = (column * 10, row * 10)
+      if (column, row) != (390, 249) { tiles.push([Polygon.rectangle(x, y, x + 10, y + 10)]) }
+    }
+  }
+
+  space = Space([Polygon.rectangle(0, 0, 10, 10)], Polygon.rectangle(0, 0, 4000, 2500), tiles)
+  expect_at(space.lowest(), Position(3900, 2490))
+  expect_at(space.nearest(0, 0), Position(3900, 2490))
+}
+
+// A shape that covers 400 of the 40,000 pegs wherever it goes, until it's above them all.
+fn bed_of_pegs() {
+  var pegs = List<List<Polygon>>()
+  for x in 0..2000 by 10 {
+    for y in 0..2000 by 10 { pegs.push([Polygon([(x, y), (x + 2, y), (x + 1, y + 2)])]) }
+  }
+
+  shape = [Polygon.rectangle(0, 0, 200, 100), Polygon.rectangle(0, 100, 100, 300)]
+  space = Space(shape, Polygon.rectangle(0, 0, 2000, 3000), pegs)
+  expect_at(space.lowest(), Position(0, 1992))
+  for x in 1..1800 by 10 { expect_at(space.nearest(x, 1990), Position(x, 1992)) }
+}
+
+// 3,000 long diagonal slats, whose bounding boxes all overlap, with one missing.
+fn slats() {
+  var slats = List<List<Polygon>>()
+  for x in 0..30_000 by 10 {
+    if x != 29_000 { slats.push([slat(x, x + 10)]) }
+  }
+
+  expect_at(Space([slat(0, 10)], slat(0, 30_000), slats).lowest(), Position(29_000, 0))
+}
+
+fn slat(left: Int, right: Int) -> Polygon {
+  Polygon([(left, 0), (right, 0), (right + 90_000, 90_000), (left + 90_000, 90_000)])
+}
+
+// A bowl with 10,001 corners, whose rim is 25,000,000 times its size above its base.
+fn bowl(size: Int) -> Polygon {
+  Polygon(List.filled_by(10_001, at => ((at - 5000) * 5000 * size, (at - 5000).pow(2) * size)))
+}
+
+// A bowl can only rest on another of its size by the other's flat rim.
+fn bowls() {
+  space = Space([bowl(1)], bowl(2), [[bowl(1)]])
+  expect_at(space.nearest(0, 0), Position(0, 25_000_000))
+}
+
+fn timed<E>(name: Str, scene: fn() fails E) fails E {
+  start = Clock.monotonic()
+  scene()
+  Console.print("{name}: {Clock.monotonic() - start}")
+}
+
+fn main() {
+  timed("missing tile", missing_tile)
+  timed("bed of pegs", bed_of_pegs)
+  timed("slats", slats)
+  timed("bowls", bowls)
+}
