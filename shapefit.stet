@@ -43,8 +43,7 @@ EmptyShape is Shown {
 
 // All the positions of one shape, in one container, among some obstacles. Make it once, and then
 // ask it as many questions as you like.
-pub type Space { room: Region, grown: List<Region>, owners: List<Size>, roots: List<Node> }
-  where owners.size == grown.size
+pub type Space { room: Region, roots: List<Node> }
 
 // The shape and each obstacle are groups of polygons, which may overlap or lie apart. Obstacles may
 // also overlap each other, or reach outside the container.
@@ -53,17 +52,14 @@ pub fn Space.new(shape: [Polygon], container: Polygon, obstacles: [List<Polygon>
   if shape.is_empty() { fail EmptyShape {} }
 
   mirrored_pieces = shape.map(piece => polygon.mirrored(piece))
-  var grown = List<Region>(), owners = List<Size>()
-  for owner, obstacle in obstacles {
+  var leaves = List<Node>()
+  for index, obstacle in obstacles {
     for part in obstacle {
-      for piece in mirrored_pieces {
-        grown.push(region.grow(part, piece))
-        owners.push(owner)
-      }
+      for piece in mirrored_pieces { leaves.push(tree.leaf(index, region.grow(part, piece))) }
     }
   }
 
-  Space { room: region.shrink(container, shape), grown, owners, roots: tree.build(grown) }
+  Space { room: region.shrink(container, shape), roots: tree.grouped(leaves) }
 }
 
 // Says whether the shape fits at a position, and what it touches or overlaps there.
@@ -71,19 +67,11 @@ pub fn Space.check(self, position: Position) -> Verdict {
   in_room = @room.locate(position)
   if in_room == :outside { return :outside_container }
 
-  var nearby = List<Size>(), overlapped = List<Size>(), touched = List<Size>()
-  tree.find_holding(@roots, position, edit nearby)
-  for at in nearby {
-    match @grown[at].locate(position) {
-      :inside => overlapped.push(@owners[at])
-      :on_boundary => touched.push(@owners[at])
-      :outside => {}
-    }
-  }
-
-  if not overlapped.is_empty() { return :overlaps(distinct(overlapped)) }
+  var hits = tree.Hits {}
+  tree.find_hits(@roots, position, edit hits)
+  if not hits.overlapped.is_empty() { return :overlaps(distinct(hits.overlapped)) }
   touches_container = in_room == :on_boundary
-  :free(Placement { position, touched: distinct(touched), touches_container })
+  :free(Placement { position, touched: distinct(hits.touched), touches_container })
 }
 
 pub fn Space.is_free(self, position: Position) -> Bool { @check(position) is :free(_) }
@@ -101,7 +89,7 @@ pub fn Space.nearest(self, x: Offset, y: Offset) -> Placement? {
 }
 
 fn Space.best_on_boundary(self, goal: Goal) -> Placement? {
-  position = try search.best_on_boundary(goal, @room, @grown, @roots)
+  position = try search.best_on_boundary(goal, @room, @roots)
   :free(placement) = @check(position) else panic("the search only keeps free positions")
   placement
 }

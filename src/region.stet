@@ -2,10 +2,14 @@
 
 import ./polygon { Polygon, step_from }
 import ./position { Position }
-import ./vector { Point, Vector, between, cross, has_smaller_angle }
+import ./vector { Point, Vector, between, cross, has_smaller_angle, max_offset }
 
 // A line segment from start to start + step.
 pub data Edge { start: Vector, step: Vector }
+  where -max_offset <= start.x + step.x <= max_offset
+    and -max_offset <= start.y + step.y <= max_offset
+
+pub fn Edge.end(self) -> Vector { Vector { x: @start.x + @step.x, y: @start.y + @step.y } }
 
 // The positions that are on or to the left of every edge's line. Its whole boundary is on the
 // edges themselves, though they may reach beyond it.

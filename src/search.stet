@@ -16,7 +16,7 @@ type Place = edge(Edge) | node(read Node)
 // Somewhere that's still to be searched. No position there is better than `ideal`.
 type Lead { place: Place, ideal: Vector, rank: Rank }
 
-pub fn best_on_boundary(goal: Goal, room: Region, grown: [Region], roots: [Node]) -> Position? {
+pub fn best_on_boundary(goal: Goal, room: Region, roots: [Node]) -> Position? {
   var leads = Heap<Lead>(), best: Position? = none
   for edge in room.edges { leads.push(lead_to(:edge(edge), goal), is_sooner) }
   for root in roots { leads.push(lead_to(:node(root), goal), is_sooner) }
@@ -26,14 +26,14 @@ pub fn best_on_boundary(goal: Goal, room: Region, grown: [Region], roots: [Node]
     match lead.place {
       :edge(edge) => {
         var track = Track.within(edge, room)
-        cut_out_nearby(edit track, tree.bounds_of_edge(edge), roots, grown)
+        cut_out_nearby(edit track, tree.bounds_of_edge(edge), roots)
         for found in track.positions_around(goal.best_along(edge)) {
           if improves(goal, found, best) { best = found }
         }
       }
       :node(node) => match node.content {
-        :leaf(index) => {
-          for edge in grown[index].edges { leads.push(lead_to(:edge(edge), goal), is_sooner) }
+        :leaf(grown) => {
+          for edge in grown.region.edges { leads.push(lead_to(:edge(edge), goal), is_sooner) }
         }
         :fork(children) => {
           for child in children { leads.push(lead_to(:node(child), goal), is_sooner) }
@@ -61,13 +61,13 @@ fn improves(goal: Goal, position: Position, best: Position?) -> Bool {
   goal.prefers(position, rival)
 }
 
-fn cut_out_nearby(edit track: Track, reach: Bounds, nodes: [Node], grown: [Region]) {
+fn cut_out_nearby(edit track: Track, reach: Bounds, nodes: [Node]) {
   for node in nodes {
     if track.stretches.is_empty() { return }
     if not node.bounds.is_entered_by(reach) { continue }
     match node.content {
-      :leaf(index) => track.cut_out(grown[index])
-      :fork(children) => cut_out_nearby(edit track, reach, children, grown)
+      :leaf(grown) => track.cut_out(grown.region)
+      :fork(children) => cut_out_nearby(edit track, reach, children)
     }
   }
 }

@@ -84,6 +84,7 @@ inline fn crossing(first: i128, last: i128) -> Share {
 }
 
 fn position_at(edge: Edge, share: Share) -> Position {
+  if not (0 <= share.part <= share.whole) { panic("what's left of an edge is on that edge") }
   x = i128(edge.start.x) * share.whole + i128(edge.step.x) * share.part
   y = i128(edge.start.y) * share.whole + i128(edge.step.y) * share.part
   Position(Numerator(x), Numerator(y), share.whole)

@@ -8,35 +8,55 @@ const max_children = 4
 
 pub data Bounds { left: Offset, bottom: Offset, right: Offset, top: Offset }
 
-// A leaf has the index of a region.
-pub type Content = leaf(Size) | fork(List<Node>)
+// One polygon of an obstacle, grown by one piece of the shape.
+pub data Grown { obstacle: Size, region: Region }
+
+pub type Content = leaf(Grown) | fork(List<Node>)
 pub data Node { bounds: Bounds, content: Content }
 
-// Returns the top nodes of a tree. Each region's edges have to form a loop.
-pub fn build(regions: [Region]) -> List<Node> {
-  var leaves = List<Node>()
-  for index, region in regions {
-    leaves.push(Node { bounds: bounds_of_loop(region.edges), content: :leaf(index) })
-  }
+// The obstacles whose regions have a position inside them, and on their boundaries. They're in no
+// order, and may repeat.
+pub data Hits { overlapped: List<Size> = [], touched: List<Size> = [] }
 
-  grouped(leaves)
+// The region's edges have to form a loop.
+pub fn leaf(obstacle: Size, take region: Region) -> Node {
+  first = region.edges.first() else panic("a loop has edges")
+  var bounds = around(first.start)
+  for edge in region.edges { bounds = bounds.union(around(edge.start)) }
+  Node { bounds, content: :leaf(Grown { obstacle, region }) }
 }
 
-// Adds the index of each region whose bounds hold the position.
-pub fn find_holding(nodes: [Node], position: Position, edit found: List<Size>) {
+// Halves the nodes until few are left, each time across the way that they're most spread out.
+// allow(deep-input): each level halves the list, so there are fewer than 56.
+pub fn grouped(take nodes: List<Node>) -> List<Node> {
+  decreases nodes.size
+
+  if nodes.size <= max_children { return nodes }
+
+  var centers = around(nodes[0].bounds.center())
+  for node in nodes { centers = centers.union(around(node.bounds.center())) }
+  is_wide = centers.right - centers.left > centers.top - centers.bottom
+  nodes.sort_by_int(node => if is_wide { node.bounds.center().x } else { node.bounds.center().y })
+
+  second_half = nodes.split_off(nodes.size / 2)
+  [fork(grouped(nodes)), fork(grouped(second_half))]
+}
+
+pub fn find_hits(nodes: [Node], position: Position, edit hits: Hits) {
   for node in nodes {
     if not node.bounds.holds(position) { continue }
     match node.content {
-      :leaf(index) => found.push(index)
-      :fork(children) => find_holding(children, position, edit found)
+      :leaf(grown) => match grown.region.locate(position) {
+        :inside => hits.overlapped.push(grown.obstacle)
+        :on_boundary => hits.touched.push(grown.obstacle)
+        :outside => {}
+      }
+      :fork(children) => find_hits(children, position, edit hits)
     }
   }
 }
 
-pub fn bounds_of_edge(edge: Edge) -> Bounds {
-  end = Vector { x: edge.start.x + edge.step.x, y: edge.start.y + edge.step.y }
-  around(edge.start).union(around(end))
-}
+pub fn bounds_of_edge(edge: Edge) -> Bounds { around(edge.start).union(around(edge.end())) }
 
 // Whether anything in `other` is strictly inside these bounds.
 pub fn Bounds.is_entered_by(self, other: Bounds) -> Bool {
@@ -49,32 +69,11 @@ fn Bounds.holds(self, position: Position) -> Bool {
     and scale * @bottom <= position.y_numerator <= scale * @top
 }
 
-// Halves the nodes until few are left, each time across the way that they're most spread out.
-fn grouped(take nodes: List<Node>) -> List<Node> {
-  if nodes.size <= max_children { return nodes }
-
-  var centers = around(nodes[0].bounds.center())
-  for node in nodes { centers = centers.union(around(node.bounds.center())) }
-  is_wide = centers.right - centers.left > centers.top - centers.bottom
-  nodes.sort_by_int(node => if is_wide { node.bounds.center().x } else { node.bounds.center().y })
-
-  second_half = nodes.split_off(nodes.size / 2)
-  [fork(nodes), fork(second_half)]
-}
-
-fn fork(take nodes: List<Node>) -> Node {
-  require nodes.size > 0
-
-  var bounds = nodes[0].bounds
-  for node in nodes { bounds = bounds.union(node.bounds) }
-  Node { bounds, content: :fork(grouped(nodes)) }
-}
-
-fn bounds_of_loop(edges: [Edge]) -> Bounds {
-  first = edges.first() else panic("a loop has edges")
-  var bounds = around(first.start)
-  for edge in edges { bounds = bounds.union(around(edge.start)) }
-  bounds
+fn fork(take children: List<Node>) -> Node {
+  first = children.first() else panic("half of a long list isn't empty")
+  var bounds = first.bounds
+  for child in children { bounds = bounds.union(child.bounds) }
+  Node { bounds, content: :fork(children) }
 }
 
 fn around(point: Vector) -> Bounds {
