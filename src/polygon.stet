@@ -1,5 +1,6 @@
 // Convex polygons, which are checked and put in one standard form as they're made.
 
+import ./position { Denominator, Numerator, Position }
 import ./vector {
   Coordinate, Point, Vector, between, cross, dot, has_smaller_angle, max_coordinate,
 }
@@ -10,7 +11,7 @@ pub type Polygon { pub readonly corners: List<Point> } where corners.size >= 3
 
 Polygon is Equal
 
-pub type PolygonError = out_of_range(Int) | no_area | not_convex
+pub type PolygonError = out_of_range(i128) | no_area | not_convex
 
 PolygonError is Shown {
   fn text(self) -> Text {
@@ -42,6 +43,22 @@ pub fn Polygon.rectangle(left: Int, bottom: Int, right: Int, top: Int) -> Polygo
   Polygon([(left, bottom), (right, bottom), (right, top), (left, top)])
 }
 
+// Returns the polygon as it stands at a position, so that it can be an obstacle for the next shape.
+// That's exact if the position is whole. Corners have to be whole, so along an axis where it isn't,
+// the result covers the polygon at the whole numbers on both sides, and is 1 longer.
+pub fn Polygon.footprint(self, at: Position) -> Polygon fails PolygonError {
+  var points = List<Point>()
+  for x in floor_and_ceiling(at.x_numerator, at.denominator) {
+    for y in floor_and_ceiling(at.y_numerator, at.denominator) {
+      for corner in @corners { points.push(checked_point(x + corner.x, y + corner.y)) }
+    }
+  }
+
+  points.sort_by(point => (point.x, point.y))
+  outline = half_hull(points) + half_hull(points.reversed())
+  Polygon(outline.map(point => (Int(point.x), Int(point.y))))
+}
+
 // Reflects a polygon through (0, 0), which makes its highest corner the lowest.
 pub fn mirrored(polygon: Polygon) -> Polygon {
   corners = polygon.corners
@@ -71,11 +88,31 @@ fn step_to(corners: [Point], at: Size) -> Vector {
   step_from(corners, if at == 0 { corners.size - 1 } else { at - 1 })
 }
 
-fn checked_point(x: Int, y: Int) -> Point fails PolygonError {
+fn checked_point(x: i128, y: i128) -> Point fails PolygonError {
   Point {
     x: Coordinate.of(x) else fail :out_of_range(x),
     y: Coordinate.of(y) else fail :out_of_range(y),
   }
+}
+
+fn floor_and_ceiling(numerator: Numerator, denominator: Denominator) -> [Numerator; 2] {
+  [numerator.floor_div(denominator), -(-numerator).floor_div(denominator)]
+}
+
+// Returns the lower half of the convex hull of sorted points. Reversed, they give the upper half.
+fn half_hull(points: [Point]) -> List<Point> {
+  var hull = List<Point>()
+  for point in points {
+    while hull.size >= 2 {
+      (before, last) = (hull[hull.size - 2], hull[hull.size - 1])
+      if cross(between(before, last), between(last, point)) > 0 { break }
+      _ = hull.pop()
+    }
+
+    hull.push(point)
+  }
+
+  hull
 }
 
 // Whether the points are all on one line. The first two have to differ.

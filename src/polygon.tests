@@ -44,6 +44,26 @@ test "a mirrored polygon is in the standard form too" {
   expect mirrored(Polygon([(0, 0), (4, 1), (1, 3)])) == Polygon([(0, 0), (-4, -1), (-1, -3)])
 }
 
+test "a footprint is only widened along an axis where the position is a fraction" {
+  triangle = Polygon([(0, 0), (4, 0), (0, 3)])
+  expect triangle.footprint(Position(10, -20)) == Polygon([(10, -20), (14, -20), (10, -17)])
+  expect triangle.footprint(Position(-1, 0, 2)) == Polygon([(-1, 0), (4, 0), (0, 3), (-1, 3)])
+  expect triangle.footprint(Position(1, 2, 3)) == Polygon([(0, 0), (5, 0), (5, 1), (1, 4), (0, 4)])
+  expect triangle.footprint(Position(0, 999_999_998)) fails :out_of_range(1_000_000_001)
+}
+
+test "a footprint covers the moved polygon" (points: [(i8, i8); 3], x: i16, y: i16, below: u8) {
+  triangle = Polygon(points.map(((a, b)) => (Int(a), Int(b)))) catch :no_area { return }
+  scale = Int(below) + 1
+  cover = outline(triangle.footprint(Position(x, y, scale))).map(((a, b)) => (a * scale, b * scale))
+  for (a, b) in points {
+    moved = (Int(a) * scale + x, Int(b) * scale + y)
+    for at, corner in cover {
+      expect turn(corner, cover[(at + 1) % cover.size], moved) >= 0
+    }
+  }
+}
+
 fn turn(a: (Int, Int), b: (Int, Int), c: (Int, Int)) -> Int {
   (b.0 - a.0) * (c.1 - a.1) - (b.1 - a.1) * (c.0 - a.0)
 }
