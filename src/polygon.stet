@@ -1,13 +1,17 @@
 // Convex polygons, which are checked and put in one standard form as they're made.
 
+part proofs/polygon
+
 import ./position { Denominator, Numerator, Position }
+import ./proofs/angles { in_between, is_up_to, is_zero }
 import ./vector {
-  Coordinate, Point, Vector, between, cross, dot, has_smaller_angle, max_coordinate,
+  Coordinate, Point, Vector, between, cross, dot, has_smaller_angle, max_coordinate, opposite,
 }
 
 // A convex polygon that has some area. Its corners run counterclockwise from the lowest, or from
 // the leftmost of those, so two polygons are equal exactly when they cover the same points.
 pub type Polygon { pub readonly corners: List<Point> } where corners.size >= 3
+  claim is_in_angle_order(@corners)
 
 Polygon is Equal
 
@@ -61,25 +65,44 @@ pub fn Polygon.footprint(self, at: Position) -> Polygon fails PolygonError {
 
 // Reflects a polygon through (0, 0), which makes its highest corner the lowest.
 pub fn mirrored(polygon: Polygon) -> Polygon {
+  claim every corner in polygon.corners { result.corners.has(opposite(corner)) }
+  claim every corner in result.corners { polygon.corners.has(opposite(corner)) }
+
   corners = polygon.corners
   var highest: Size = 0
-  while highest < corners.size and step_from(corners, highest).is_rising() { highest += 1 }
+  while highest < corners.size and step_from(corners, highest).is_rising() {
+    invariant highest <= corners.size
+    invariant every at in 0..highest { nth_step(corners, at).is_rising() }
+
+    highest += 1
+  }
 
   var reflected = List<Point>()
   for count in 0..corners.size {
-    at = highest + count
-    corner = corners[if at < corners.size { at } else { at - corners.size }]
-    reflected.push(Point { x: -corner.x, y: -corner.y })
+    invariant reflected.size == count
+    invariant every at in 0..count { reflected[at] == opposite(nth_corner(corners, highest + at)) }
+
+    reflected.push(opposite(corner_at(corners, highest + count)))
   }
 
+  proof reflection_is_in_order(corners, highest, reflected)
+  proof reflection_has_all(corners, highest, reflected)
   Polygon { corners: reflected }
+}
+
+// Counts on around the polygon, for up to one more lap.
+pub fn corner_at(corners: [Point], at: Int) -> Point {
+  require 0 <= at < 2 * corners.size
+
+  corners[if at < corners.size { at } else { at - corners.size }]
 }
 
 // Returns the vector from a corner to the next one.
 pub fn step_from(corners: [Point], at: Size) -> Vector {
   require at < corners.size
+  claim result == nth_step(corners, at)
 
-  between(corners[at], corners[if at + 1 == corners.size { 0 } else { at + 1 }])
+  between(corners[at], corner_at(corners, at + 1))
 }
 
 fn step_to(corners: [Point], at: Size) -> Vector {
@@ -145,7 +168,24 @@ fn in_standard_order(corners: [Point]) -> List<Point> {
 // Whether each edge has a larger angle than the last. Turning left at each corner isn't enough to
 // be convex, since a star does that too.
 fn goes_around_once(corners: [Point]) -> Bool {
+  claim result == is_in_angle_order(corners)
+
   every at in 1..corners.size {
     has_smaller_angle(step_from(corners, at - 1), step_from(corners, at))
   }
+}
+
+pub spec fn is_in_angle_order(corners: [Point]) -> Bool {
+  every at in 1..corners.size {
+    has_smaller_angle(nth_step(corners, at - 1), nth_step(corners, at))
+  }
+}
+
+// These two are `corner_at` and `step_from` for claims, and have a value for every index.
+pub spec fn nth_corner(corners: [Point], at: Int) -> Point {
+  corners.get(if at < corners.size { at } else { at - corners.size }) else Point { x: 0, y: 0 }
+}
+
+pub spec fn nth_step(corners: [Point], at: Int) -> Vector {
+  between(nth_corner(corners, at), nth_corner(corners, at + 1))
 }

@@ -69,7 +69,7 @@ fn turn(a: (Int, Int), b: (Int, Int), c: (Int, Int)) -> Int {
 }
 
 // Distinct points outline a convex polygon if every three of them, in order, turn the same way.
-fn is_convex(points: [(Int, Int)]) -> Bool {
+fn outlines_convex(points: [(Int, Int)]) -> Bool {
   var turns = List<Int>()
   for c in 0..points.size {
     for b in 0..c {
@@ -85,7 +85,7 @@ test "of all five-point outlines on a small grid, just the convex ones are accep
     cells = List.filled_by(5, at => code / 9.pow(at) % 9)
     points = cells.map(cell => (cell % 3, cell / 3))
     if Set.of(points).size < 5 { continue }
-    if not is_convex(points) {
+    if not outlines_convex(points) {
       expect Polygon(points) fails :not_convex
       continue
     }

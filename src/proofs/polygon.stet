@@ -1,0 +1,238 @@
+// Why a polygon whose edges are in order of angle is convex.
+
+part of polygon
+
+// If the first edges all rise, their end is above or to the right of the first corner.
+proof fn rises_up_to(corners: [Point], end: Int) {
+  require is_in_angle_order(corners), 0 < end <= corners.size
+  require nth_step(corners, end - 1).is_rising()
+  claim between(corners[0], nth_corner(corners, end)).is_rising()
+  decreases end
+
+  if end > 1 { rises_up_to(corners, end - 1) }
+}
+
+pub proof fn step_has_length(corners: [Point], at: Int) {
+  require is_in_angle_order(corners), corners.size >= 3, 0 <= at < corners.size
+  claim not is_zero(nth_step(corners, at))
+
+  if at + 1 < corners.size {
+    prove has_smaller_angle(nth_step(corners, at), nth_step(corners, at + 1))
+  } else {
+    prove has_smaller_angle(nth_step(corners, at - 1), nth_step(corners, at))
+    if nth_step(corners, at - 1).is_rising() { rises_up_to(corners, at) }
+  }
+}
+
+pub proof fn steps_are_in_order(corners: [Point], i: Int, j: Int) {
+  require is_in_angle_order(corners), corners.size >= 3, 0 <= i <= j < corners.size
+  claim is_up_to(nth_step(corners, i), nth_step(corners, j))
+  decreases j
+
+  step_has_length(corners, j)
+  if i < j {
+    steps_are_in_order(corners, i, j - 1)
+    prove has_smaller_angle(nth_step(corners, j - 1), nth_step(corners, j))
+    in_between(nth_step(corners, i), nth_step(corners, j - 1), nth_step(corners, j))
+  }
+}
+
+// Measures how far a point is to the left, for someone who faces in the given direction.
+pub spec fn leftness(direction: Vector, point: Point) -> Int {
+  direction.x * point.y - direction.y * point.x
+}
+
+proof fn one_step(corners: [Point], direction: Vector, at: Int) {
+  claim leftness(direction, nth_corner(corners, at + 1))
+    == leftness(direction, nth_corner(corners, at)) + cross(direction, nth_step(corners, at))
+}
+
+proof fn moves_left(corners: [Point], direction: Vector, from: Int, to: Int) {
+  require from <= to, every at in from..to { cross(direction, nth_step(corners, at)) >= 0 }
+  claim leftness(direction, nth_corner(corners, from))
+    <= leftness(direction, nth_corner(corners, to))
+  decreases to - from
+
+  if from < to {
+    moves_left(corners, direction, from, to - 1)
+    one_step(corners, direction, to - 1)
+  }
+}
+
+proof fn moves_right(corners: [Point], direction: Vector, from: Int, to: Int) {
+  require from <= to, every at in from..to { cross(direction, nth_step(corners, at)) <= 0 }
+  claim leftness(direction, nth_corner(corners, from))
+    >= leftness(direction, nth_corner(corners, to))
+  decreases to - from
+
+  if from < to {
+    moves_right(corners, direction, from, to - 1)
+    one_step(corners, direction, to - 1)
+  }
+}
+
+// The direction's angle is between those of the edges before and after this corner.
+pub spec fn turns_through(corners: [Point], at: Int, direction: Vector) -> Bool {
+  (at == 0 or is_up_to(nth_step(corners, at - 1), direction))
+    and (at == corners.size or is_up_to(direction, nth_step(corners, at)))
+}
+
+// Where the outline turns through a direction, it's as far to the right of that as it ever gets.
+pub proof fn is_furthest_right(corners: [Point], at: Int, direction: Vector) {
+  require is_in_angle_order(corners), corners.size >= 3, 0 <= at <= corners.size
+  require turns_through(corners, at, direction)
+  claim every corner in corners {
+    leftness(direction, nth_corner(corners, at)) <= leftness(direction, corner)
+  }
+
+  size = corners.size
+  prove every k in 0..at { is_up_to(nth_step(corners, k), direction) } by {
+    steps_are_in_order(corners, k, at - 1)
+    in_between(nth_step(corners, k), nth_step(corners, at - 1), direction)
+  }
+
+  prove every k in at..size { is_up_to(direction, nth_step(corners, k)) } by {
+    steps_are_in_order(corners, at, k)
+    in_between(direction, nth_step(corners, at), nth_step(corners, k))
+  }
+
+  // One way or the other around, the first corner is less than half a turn away.
+  if direction.is_rising() {
+    moves_right(corners, direction, 0, at)
+  } else {
+    moves_left(corners, direction, at, size)
+  }
+
+  prove leftness(direction, nth_corner(corners, at)) <= leftness(direction, corners[0])
+  prove every other in 0..size {
+    leftness(direction, nth_corner(corners, at)) <= leftness(direction, corners[other])
+  } by {
+    if other >= at {
+      later_corner(corners, at, direction, other)
+    } else {
+      earlier_corner(corners, at, direction, other)
+    }
+  }
+}
+
+// The edges after the turn move left and then right, so no corner there is beyond both ends.
+proof fn later_corner(corners: [Point], at: Int, direction: Vector, other: Int) {
+  require is_in_angle_order(corners), corners.size >= 3, 0 <= at <= other < corners.size
+  require every k in at..corners.size { is_up_to(direction, nth_step(corners, k)) }
+  claim leftness(direction, corners[other])
+    >= min(leftness(direction, nth_corner(corners, at)), leftness(direction, corners[0]))
+
+  step = nth_step(corners, other)
+  if cross(direction, step) >= 0 {
+    prove every k in at..other { cross(direction, nth_step(corners, k)) >= 0 } by {
+      steps_are_in_order(corners, k, other)
+      in_between(direction, nth_step(corners, k), step)
+    }
+
+    moves_left(corners, direction, at, other)
+  } else {
+    prove every k in other..corners.size { cross(direction, nth_step(corners, k)) <= 0 } by {
+      steps_are_in_order(corners, other, k)
+      in_between(direction, step, nth_step(corners, k))
+    }
+
+    moves_right(corners, direction, other, corners.size)
+  }
+}
+
+// The same goes for the edges before it.
+proof fn earlier_corner(corners: [Point], at: Int, direction: Vector, other: Int) {
+  require is_in_angle_order(corners), corners.size >= 3, 0 <= other < at <= corners.size
+  require every k in 0..at { is_up_to(nth_step(corners, k), direction) }
+  claim leftness(direction, corners[other])
+    >= min(leftness(direction, nth_corner(corners, at)), leftness(direction, corners[0]))
+
+  step = nth_step(corners, other)
+  if cross(direction, step) <= 0 {
+    prove every k in other..at { cross(direction, nth_step(corners, k)) <= 0 } by {
+      steps_are_in_order(corners, other, k)
+      in_between(step, nth_step(corners, k), direction)
+    }
+
+    moves_right(corners, direction, other, at)
+  } else {
+    prove every k in 0..other { cross(direction, nth_step(corners, k)) >= 0 } by {
+      steps_are_in_order(corners, k, other)
+      in_between(nth_step(corners, k), step, direction)
+    }
+
+    moves_left(corners, direction, 0, other)
+  }
+}
+
+// No corner of any Polygon is to the right of any of its edges.
+pub proof fn is_convex(polygon: Polygon, at: Int) {
+  require 0 <= at < polygon.corners.size
+  claim every corner in polygon.corners {
+    cross(nth_step(polygon.corners, at), between(polygon.corners[at], corner)) >= 0
+  }
+
+  corners = polygon.corners
+  steps_are_in_order(corners, max(at - 1, 0), at)
+  is_furthest_right(corners, at, nth_step(corners, at))
+}
+
+spec fn is_reflection(corners: [Point], first: Int, reflected: [Point]) -> Bool {
+  0 <= first <= corners.size
+    and reflected.size == corners.size
+    and every at in 0..corners.size { reflected[at] == opposite(nth_corner(corners, first + at)) }
+}
+
+proof fn reflection_has_all(corners: [Point], first: Int, reflected: [Point]) {
+  require is_reflection(corners, first, reflected)
+  claim every corner in corners { reflected.has(opposite(corner)) }
+  claim every corner in reflected { corners.has(opposite(corner)) }
+
+  prove every at in 0..corners.size { reflected.has(opposite(corners[at])) } by {
+    prove reflected[if at >= first { at - first } else { at - first + corners.size }]
+      == opposite(corners[at])
+  }
+
+  prove every at in 0..corners.size { corners.has(opposite(reflected[at])) } by {
+    prove opposite(reflected[at]) == nth_corner(corners, first + at)
+  }
+}
+
+proof fn reflected_step(corners: [Point], first: Int, reflected: [Point], at: Int, source: Int) {
+  require is_reflection(corners, first, reflected), 0 <= at < corners.size
+  require source == if first + at < corners.size { first + at } else { first + at - corners.size }
+  claim nth_step(reflected, at).x == -nth_step(corners, source).x
+  claim nth_step(reflected, at).y == -nth_step(corners, source).y
+
+  prove nth_corner(reflected, at) == opposite(nth_corner(corners, source))
+  prove nth_corner(reflected, at + 1) == opposite(nth_corner(corners, source + 1))
+}
+
+// Reflection swaps the edges that rise with those that don't, and keeps each group in order.
+proof fn reflection_is_in_order(corners: [Point], highest: Int, reflected: [Point]) {
+  require is_in_angle_order(corners), corners.size >= 3, is_reflection(corners, highest, reflected)
+  require every at in 0..highest { nth_step(corners, at).is_rising() }
+  require highest == corners.size or not nth_step(corners, highest).is_rising()
+  claim is_in_angle_order(reflected)
+
+  size = corners.size
+  prove every at in 1..size {
+    has_smaller_angle(nth_step(reflected, at - 1), nth_step(reflected, at))
+  } by {
+    i = if highest + at - 1 < size { highest + at - 1 } else { highest + at - 1 - size }
+    j = if highest + at < size { highest + at } else { highest + at - size }
+    reflected_step(corners, highest, reflected, at - 1, i)
+    reflected_step(corners, highest, reflected, at, j)
+    step_has_length(corners, i)
+    step_has_length(corners, j)
+    if i >= highest { steps_are_in_order(corners, highest, i) }
+    if j >= highest { steps_are_in_order(corners, highest, j) }
+    prove nth_step(reflected, at - 1).is_rising() == (i >= highest)
+    prove nth_step(reflected, at).is_rising() == (j >= highest)
+    prove cross(nth_step(reflected, at - 1), nth_step(reflected, at))
+      == cross(nth_step(corners, i), nth_step(corners, j))
+    if j > 0 {
+      prove has_smaller_angle(nth_step(corners, i), nth_step(corners, j))
+    }
+  }
+}
