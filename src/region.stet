@@ -1,8 +1,13 @@
 // Convex sets of positions. These turn a question about a whole shape into one about a point.
 
-import ./polygon { Polygon, step_from }
+part proofs/region
+
+import ./meaning { Arrow, can_separate, overlaps, separates, side_seen, touches }
+import ./polygon { Polygon, corner_at, leftness, nth_corner, nth_step, step_from, turns_through }
 import ./position { Position }
-import ./vector { Point, Vector, between, cross, has_smaller_angle, max_offset }
+import ./proofs/angles { is_up_to, is_zero }
+import ./proofs/loops { arrow_to, is_loop, side, surrounds }
+import ./vector { Point, Vector, between, cross, has_smaller_angle, max_offset, opposite, sum }
 
 // A line segment from start to start + step.
 pub data Edge { start: Vector, step: Vector }
@@ -20,6 +25,8 @@ pub type Location = inside | on_boundary | outside
 // Returns the Minkowski sum of an obstacle's polygon and a piece of the shape, mirrored. The piece
 // overlaps the obstacle at the positions inside it, and touches it at those on its boundary.
 pub fn grow(obstacle: Polygon, mirrored_piece: Polygon) -> Region {
+  claim is_sum(result.edges, obstacle.corners, mirrored_piece.corners)
+
   first = obstacle.corners
   second = mirrored_piece.corners
   var edges = List<Edge>(), i: Size = 0, j: Size = 0
@@ -28,20 +35,34 @@ pub fn grow(obstacle: Polygon, mirrored_piece: Polygon) -> Region {
   // Both polygons' edges are in order of angle, so merging them walks around the sum. Parallel
   // edges aren't joined, since the step could then be too long for a Vector.
   while i < first.size or j < second.size {
-    a = first[if i < first.size { i } else { 0 }]
-    b = second[if j < second.size { j } else { 0 }]
-    start = Vector { x: a.x + b.x, y: a.y + b.y }
+    invariant i <= first.size and j <= second.size and edges.size == i + j
+    invariant is_merged_up_to(first, i, second, j)
+    invariant is_path(
+      edges,
+      sum(first[0], second[0]),
+      sum(nth_corner(first, i), nth_corner(second, j)),
+    )
+    invariant every edge in edges { bounds_sum(edge, first, second) }
+    invariant every at in 0..i { has_step(edges, nth_step(first, at)) }
+
+    spec before = edges
+    start = sum(corner_at(first, i), corner_at(second, j))
     is_seconds_turn = i == first.size
       or (j < second.size and has_smaller_angle(step_from(second, j), step_from(first, i)))
     if is_seconds_turn {
+      proof take_from_second(first, i, second, j)
       edges.push(Edge { start, step: step_from(second, j) })
       j += 1
     } else {
+      proof take_from_first(first, i, second, j)
       edges.push(Edge { start, step: step_from(first, i) })
       i += 1
     }
+
+    proof path_grows(before, edges[edges.size - 1], sum(first[0], second[0]))
   }
 
+  proof has_a_turn(first, edges)
   Region { edges }
 }
 
@@ -74,11 +95,14 @@ fn furthest_right(shape: [Polygon], direction: Vector) -> Point {
 }
 
 pub fn Region.locate(self, position: Position) -> Location {
+  claim (result != :outside) == every edge in @edges { side(edge, position) >= 0 }
+  claim (result == :inside) == every edge in @edges { side(edge, position) > 0 }
+
   var location = Location.inside
   for edge in @edges {
-    side = edge.side_of(position)
-    if side < 0 { return :outside }
-    if side == 0 { location = :on_boundary }
+    leftward = edge.side_of(position)
+    if leftward < 0 { return :outside }
+    if leftward == 0 { location = :on_boundary }
   }
 
   location
@@ -86,6 +110,8 @@ pub fn Region.locate(self, position: Position) -> Location {
 
 // This is positive to the left of the edge's line, 0 on it, and negative to its right.
 fn Edge.side_of(self, position: Position) -> i128 {
+  claim result == side(self, position)
+
   x = position.x_numerator - i128(@start.x) * position.denominator
   y = position.y_numerator - i128(@start.y) * position.denominator
   y * @step.x - x * @step.y

@@ -16,6 +16,8 @@ pub data Vector { x: Offset, y: Offset }
 // Returns the vector that leads from one point to another.
 pub fn between(from: Point, to: Point) -> Vector { Vector { x: to.x - from.x, y: to.y - from.y } }
 
+pub fn sum(a: Point, b: Point) -> Vector { Vector { x: a.x + b.x, y: a.y + b.y } }
+
 pub fn opposite(point: Point) -> Point { Point { x: -point.x, y: -point.y } }
 
 // This is positive if b points to the left of a, and 0 if they're parallel.

@@ -1,0 +1,198 @@
+// Why merging two polygons' edges gives their Minkowski sum.
+
+part of region
+
+// The edge starts at the sum of two corners, and no such sum is to its right.
+pub spec fn bounds_sum(edge: Edge, first: [Point], second: [Point]) -> Bool {
+  not is_zero(edge.step)
+    and (any a in first {
+      any b in second { edge.start == sum(a, b) }
+    })
+    and is_on_the_right(edge.start, edge.step, first, second)
+}
+
+pub spec fn is_on_the_right(start: Vector, step: Vector, first: [Point], second: [Point]) -> Bool {
+  every a in first {
+    every b in second { cross(step, start) <= leftness(step, a) + leftness(step, b) }
+  }
+}
+
+pub spec fn is_sum(edges: [Edge], first: [Point], second: [Point]) -> Bool {
+  is_loop(edges) and every edge in edges { bounds_sum(edge, first, second) }
+}
+
+spec fn is_path(edges: [Edge], from: Vector, to: Vector) -> Bool {
+  if edges.size == 0 { return from == to }
+  edges[0].start == from
+    and (every at in 1..edges.size { edges[at - 1].end() == edges[at].start })
+    and edges[edges.size - 1].end() == to
+}
+
+spec fn has_step(edges: [Edge], step: Vector) -> Bool {
+  any edge in edges { edge.step == step }
+}
+
+// No edge that's been taken has a larger angle than one that's left.
+spec fn is_merged_up_to(first: [Point], i: Int, second: [Point], j: Int) -> Bool {
+  (i == 0 or j == second.size or is_up_to(nth_step(first, i - 1), nth_step(second, j)))
+    and (j == 0 or i == first.size or is_up_to(nth_step(second, j - 1), nth_step(first, i)))
+}
+
+proof fn path_grows(edges: [Edge], edge: Edge, from: Vector) {
+  require is_path(edges, from, edge.start)
+  claim is_path(edges + [edge], from, edge.end())
+}
+
+proof fn take_from_first(first: [Point], i: Int, second: [Point], j: Int) {
+  require polygon.is_in_angle_order(first), first.size >= 3, 0 <= i < first.size
+  require polygon.is_in_angle_order(second), second.size >= 3, 0 <= j <= second.size
+  require is_merged_up_to(first, i, second, j)
+  require j == second.size or not has_smaller_angle(nth_step(second, j), nth_step(first, i))
+
+  spec start = sum(nth_corner(first, i), nth_corner(second, j))
+  claim is_merged_up_to(first, i + 1, second, j) and not is_zero(nth_step(first, i))
+  claim is_on_the_right(start, nth_step(first, i), first, second)
+  claim any a in first {
+    any b in second { start == sum(a, b) }
+  }
+
+  step = nth_step(first, i)
+  polygon.steps_are_in_order(first, max(i - 1, 0), i)
+  if j < second.size { polygon.step_has_length(second, j) }
+  if j > 0 and i + 1 < first.size {
+    polygon.steps_are_in_order(first, i, i + 1)
+    angles.in_between(nth_step(second, j - 1), step, nth_step(first, i + 1))
+  }
+
+  polygon.is_furthest_right(first, i, step)
+  polygon.is_furthest_right(second, j, step)
+  prove cross(step, start)
+    == leftness(step, nth_corner(first, i)) + leftness(step, nth_corner(second, j))
+  prove start == sum(first[i], second[if j < second.size { j } else { 0 }])
+}
+
+proof fn take_from_second(first: [Point], i: Int, second: [Point], j: Int) {
+  require polygon.is_in_angle_order(first), first.size >= 3, 0 <= i <= first.size
+  require polygon.is_in_angle_order(second), second.size >= 3, 0 <= j < second.size
+  require is_merged_up_to(first, i, second, j)
+  require i == first.size or has_smaller_angle(nth_step(second, j), nth_step(first, i))
+
+  spec start = sum(nth_corner(first, i), nth_corner(second, j))
+  claim is_merged_up_to(first, i, second, j + 1) and not is_zero(nth_step(second, j))
+  claim is_on_the_right(start, nth_step(second, j), first, second)
+  claim any a in first {
+    any b in second { start == sum(a, b) }
+  }
+
+  take_from_first(second, j, first, i)
+  prove start == sum(first[if i < first.size { i } else { 0 }], second[j])
+}
+
+// Two of a polygon's first three edges are in the same half turn, so they aren't parallel.
+proof fn has_a_turn(corners: [Point], edges: [Edge]) {
+  require polygon.is_in_angle_order(corners), corners.size >= 3
+  require every at in 0..3 { has_step(edges, nth_step(corners, at)) }
+  claim any a in edges {
+    any b in edges { cross(a.step, b.step) != 0 }
+  }
+
+  (a, b, c) = (nth_step(corners, 0), nth_step(corners, 1), nth_step(corners, 2))
+  prove has_smaller_angle(a, b) and has_smaller_angle(b, c)
+  prove cross(a, b) > 0 or cross(b, c) > 0
+  prove has_step(edges, a) and has_step(edges, b) and has_step(edges, c)
+}
+
+spec fn is_mirror(mirror: Polygon, piece: Polygon) -> Bool {
+  (every corner in piece.corners { mirror.corners.has(opposite(corner)) })
+    and every corner in mirror.corners { piece.corners.has(opposite(corner)) }
+}
+
+// An edge that doesn't have the position to its left gives a line that separates the two polygons.
+proof fn edge_separates(
+  edge: Edge,
+  part: Polygon,
+  piece: Polygon,
+  mirror: Polygon,
+  at: Position,
+  margin: Int,
+) {
+  require bounds_sum(edge, part.corners, mirror.corners), is_mirror(mirror, piece)
+  require side(edge, at) <= -margin
+  claim can_separate(piece, at, part, margin)
+
+  direction = loops.arrow(edge.step)
+  prove every corner in piece.corners {
+    every fixed in part.corners { side_seen(direction, corner, at, fixed) >= margin }
+  } by {
+    slack = leftness(edge.step, fixed)
+      + leftness(edge.step, opposite(corner))
+      - cross(edge.step, edge.start)
+    prove mirror.corners.has(opposite(corner))
+    prove slack >= 0
+    prove side_seen(direction, corner, at, fixed) == slack * at.denominator - side(edge, at)
+  }
+
+  prove separates(direction, piece, at, part, margin)
+}
+
+// A line that separates the two polygons has all the corners of their sum to one side.
+proof fn corner_is_beyond(
+  edge: Edge,
+  part: Polygon,
+  piece: Polygon,
+  mirror: Polygon,
+  at: Position,
+  direction: Arrow,
+  margin: Int,
+) {
+  require bounds_sum(edge, part.corners, mirror.corners), is_mirror(mirror, piece)
+  require separates(direction, piece, at, part, margin)
+  claim loops.turn(direction, arrow_to(edge.start, at)) >= margin
+
+  prove every a in part.corners {
+    every b in mirror.corners { loops.turn(direction, arrow_to(sum(a, b), at)) >= margin }
+  } by {
+    prove piece.corners.has(opposite(b))
+    prove loops.turn(direction, arrow_to(sum(a, b), at)) == side_seen(direction, opposite(b), at, a)
+  }
+}
+
+// The piece overlaps the part just inside their sum, and touches it just on the sum's boundary.
+pub proof fn sum_decides(
+  region: Region,
+  part: Polygon,
+  piece: Polygon,
+  mirror: Polygon,
+  at: Position,
+) {
+  require is_sum(region.edges, part.corners, mirror.corners), is_mirror(mirror, piece)
+  claim overlaps(piece, at, part) == (region.locate(at) == :inside)
+  claim touches(piece, at, part) == (region.locate(at) == :on_boundary)
+
+  edges = region.edges
+  if edges.first_where(edge => side(edge, at) <= 0) is some(edge) {
+    edge_separates(edge, part, piece, mirror, at, 0)
+  } else {
+    prove every direction: Arrow {
+      if separates(direction, piece, at, part, 0) { false }
+    } by {
+      loops.strictly_surrounds(edges, at, direction)
+      prove every edge in edges { loops.turn(direction, arrow_to(edge.start, at)) >= 0 } by {
+        corner_is_beyond(edge, part, piece, mirror, at, direction, 0)
+      }
+    }
+  }
+
+  if edges.first_where(edge => side(edge, at) < 0) is some(edge) {
+    edge_separates(edge, part, piece, mirror, at, 1)
+  } else {
+    prove every direction: Arrow {
+      if separates(direction, piece, at, part, 1) { false }
+    } by {
+      surrounds(edges, at, direction)
+      prove every edge in edges { loops.turn(direction, arrow_to(edge.start, at)) >= 1 } by {
+        corner_is_beyond(edge, part, piece, mirror, at, direction, 1)
+      }
+    }
+  }
+}
