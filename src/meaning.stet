@@ -2,7 +2,7 @@
 
 import ./polygon { Polygon, nth_step }
 import ./position { Position }
-import ./vector { Point }
+import ./vector { Point, Vector }
 
 // A vector of any size.
 pub spec data Arrow { x: Int, y: Int }
@@ -40,4 +40,38 @@ pub spec fn overlaps(piece: Polygon, at: Position, part: Polygon) -> Bool {
 
 pub spec fn touches(piece: Polygon, at: Position, part: Polygon) -> Bool {
   can_separate(piece, at, part, 0) and not can_separate(piece, at, part, 1)
+}
+
+pub spec fn overlaps_obstacle(shape: [Polygon], at: Position, obstacle: [Polygon]) -> Bool {
+  any part in obstacle {
+    any piece in shape { overlaps(piece, at, part) }
+  }
+}
+
+pub spec fn touches_obstacle(shape: [Polygon], at: Position, obstacle: [Polygon]) -> Bool {
+  any part in obstacle {
+    any piece in shape { touches(piece, at, part) }
+  }
+}
+
+// Whether every corner of the moved shape is on the inner side of every edge of the container. With
+// a margin of 0 it may be on the edge, and with 1 it may not.
+pub spec fn is_within(shape: [Polygon], at: Position, container: Polygon, margin: Int) -> Bool {
+  every index, fixed in container.corners {
+    keeps_left(shape, at, fixed, nth_step(container.corners, index), margin)
+  }
+}
+
+pub spec fn keeps_left(
+  shape: [Polygon],
+  at: Position,
+  from: Point,
+  step: Vector,
+  margin: Int,
+) -> Bool {
+  every piece in shape {
+    every corner in piece.corners {
+      side_seen(Arrow { x: step.x, y: step.y }, corner, at, from) <= -margin
+    }
+  }
 }

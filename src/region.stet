@@ -1,8 +1,10 @@
 // Convex sets of positions. These turn a question about a whole shape into one about a point.
 
-part proofs/region
+part proofs/region, proofs/room
 
-import ./meaning { Arrow, can_separate, overlaps, separates, side_seen, touches }
+import ./meaning {
+  Arrow, can_separate, is_within, keeps_left, overlaps, separates, side_seen, touches,
+}
 import ./polygon { Polygon, corner_at, leftness, nth_corner, nth_step, step_from, turns_through }
 import ./position { Position }
 import ./proofs/angles { is_up_to, is_zero }
@@ -70,9 +72,13 @@ pub fn grow(obstacle: Polygon, mirrored_piece: Polygon) -> Region {
 // segment, a single point or nothing.
 pub fn shrink(container: Polygon, shape: [Polygon]) -> Region {
   require shape.size > 0
+  claim is_room(result.edges, container, shape)
 
   var edges = List<Edge>()
   for at, corner in container.corners {
+    invariant edges.size == at
+    invariant every index in 0..at { is_wall(edges[index], container, index, shape) }
+
     step = step_from(container.corners, at)
     edges.push(Edge { start: between(furthest_right(shape, step), corner), step })
   }
@@ -83,10 +89,21 @@ pub fn shrink(container: Polygon, shape: [Polygon]) -> Region {
 // Returns the corner that's furthest to the right, for someone who faces in the given direction.
 fn furthest_right(shape: [Polygon], direction: Vector) -> Point {
   require shape.size > 0
+  claim is_corner_of(shape, result) and is_right_of_all(shape, direction, result)
 
   var furthest = shape[0].corners[0]
-  for piece in shape {
-    for corner in piece.corners {
+  for index, piece in shape {
+    invariant is_corner_of(shape, furthest) and is_right_of_all(shape[..index], direction, furthest)
+
+    for at, corner in piece.corners {
+      invariant is_corner_of(shape, furthest)
+        and is_right_of_all(shape[..index], direction, furthest)
+      invariant every seen in piece.corners[..at] {
+        leftness(direction, furthest) <= leftness(direction, seen)
+      }
+
+      prove cross(direction, between(furthest, corner))
+        == leftness(direction, corner) - leftness(direction, furthest)
       if cross(direction, between(furthest, corner)) < 0 { furthest = corner }
     }
   }
