@@ -1,7 +1,11 @@
 // A tree of bounding boxes, so that a question only looks at the regions that are close to it.
 
+part proofs/tree
+
+import ./meaning { Arrow }
 import ./position { Position }
-import ./region { Edge, Region }
+import ./proofs/loops { is_loop, surrounds }
+import ./region { Edge, Location, Region }
 import ./vector { Offset, Vector }
 
 const max_children = 4
@@ -18,17 +22,36 @@ pub data Node { bounds: Bounds, content: Content }
 // order, and may repeat.
 pub data Hits { overlapped: List<Size> = [], touched: List<Size> = [] }
 
-// The region's edges have to form a loop.
 pub fn leaf(obstacle: Size, take region: Region) -> Node {
-  first = region.edges.first() else panic("a loop has edges")
-  var bounds = around(first.start)
-  for edge in region.edges { bounds = bounds.union(around(edge.start)) }
+  proved require is_loop(region.edges)
+  claim every hit: Hit {
+    gives(result, hit)
+      == (hit.obstacle == obstacle
+        and hit.location != :outside
+        and region.locate(hit.position) == hit.location)
+  }
+
+  var bounds = around(region.edges[0].start)
+  for at, edge in region.edges {
+    invariant every seen in region.edges[..at] { encloses(bounds, around(seen.start)) }
+
+    bounds = bounds.union(around(edge.start))
+  }
+
+  prove every position: Position {
+    if region.locate(position) != :outside { bounds.holds(position) }
+  } by {
+    holds_loop(bounds, region.edges, position)
+  }
+
   Node { bounds, content: :leaf(Grown { obstacle, region }) }
 }
 
 // Halves the nodes until few are left, each time across the way that they're most spread out.
 // allow(deep-input): each level halves the list, so there are fewer than 56.
 pub fn grouped(take nodes: List<Node>) -> List<Node> {
+  claim every hit: Hit { any_gives(result, hit) == any_gives(nodes, hit) }
+  claim if nodes.size > 0 { result.size > 0 }
   decreases nodes.size
 
   if nodes.size <= max_children { return nodes }
@@ -38,12 +61,29 @@ pub fn grouped(take nodes: List<Node>) -> List<Node> {
   is_wide = centers.right - centers.left > centers.top - centers.bottom
   nodes.sort_by_int(node => if is_wide { node.bounds.center().x } else { node.bounds.center().y })
 
+  spec sorted = nodes
+  prove every hit: Hit { any_gives(sorted, hit) == any_gives(old nodes, hit) }
   second_half = nodes.split_off(nodes.size / 2)
+  prove sorted == nodes + second_half
+  prove every hit: Hit {
+    any_gives(sorted, hit) == (any_gives(nodes, hit) or any_gives(second_half, hit))
+  } by {
+    gives_of_join(nodes, second_half, hit)
+  }
+
   [fork(grouped(nodes)), fork(grouped(second_half))]
 }
 
 pub fn find_hits(nodes: [Node], position: Position, edit hits: Hits) {
-  for node in nodes {
+  claim is_gathered(old hits, nodes, position, hits)
+
+  for at, node in nodes {
+    invariant is_gathered(old hits, nodes[..at], position, hits)
+
+    prove every hit: Hit {
+      any_gives(nodes[..at + 1], hit) == (any_gives(nodes[..at], hit) or gives(node, hit))
+    }
+
     if not node.bounds.holds(position) { continue }
     match node.content {
       :leaf(grown) => match grown.region.locate(position) {
@@ -70,9 +110,24 @@ fn Bounds.holds(self, position: Position) -> Bool {
 }
 
 fn fork(take children: List<Node>) -> Node {
-  first = children.first() else panic("half of a long list isn't empty")
-  var bounds = first.bounds
-  for child in children { bounds = bounds.union(child.bounds) }
+  proved require children.size > 0
+  claim every hit: Hit { gives(result, hit) == any_gives(children, hit) }
+
+  var bounds = children[0].bounds
+  for at, child in children {
+    invariant every seen in children[..at] { encloses(bounds, seen.bounds) }
+
+    bounds = bounds.union(child.bounds)
+  }
+
+  prove every hit: Hit {
+    every child in children {
+      if gives(child, hit) { bounds.holds(hit.position) }
+    }
+  } by {
+    holds_more(bounds, child.bounds, hit.position)
+  }
+
   Node { bounds, content: :fork(children) }
 }
 
@@ -90,3 +145,34 @@ fn Bounds.union(self, other: Bounds) -> Bounds {
 }
 
 fn Bounds.center(self) -> Vector { Vector { x: (@left + @right) / 2, y: (@bottom + @top) / 2 } }
+
+// A position that's inside one of an obstacle's regions, or on its boundary.
+pub data Hit { position: Position, obstacle: Size, location: Location }
+
+// Whether a search from this node would find the hit.
+pub spec fn gives(node: Node, hit: Hit) -> Bool {
+  node.bounds.holds(hit.position) and match node.content {
+    :leaf(grown) => hit.obstacle == grown.obstacle
+      and hit.location != :outside
+      and grown.region.locate(hit.position) == hit.location
+    :fork(children) => any child in children { gives(child, hit) }
+  }
+}
+
+pub spec fn any_gives(nodes: [Node], hit: Hit) -> Bool {
+  any node in nodes { gives(node, hit) }
+}
+
+// `after` is `before`, plus all that these nodes give at the position.
+pub spec fn is_gathered(before: Hits, nodes: [Node], position: Position, after: Hits) -> Bool {
+  (every obstacle: Size {
+    after.overlapped.has(obstacle)
+      == (before.overlapped.has(obstacle)
+        or any_gives(nodes, Hit { position, obstacle, location: :inside }))
+  })
+    and every obstacle: Size {
+      after.touched.has(obstacle)
+        == (before.touched.has(obstacle)
+          or any_gives(nodes, Hit { position, obstacle, location: :on_boundary }))
+    }
+}
