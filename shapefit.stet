@@ -8,11 +8,13 @@ pub module
 must only panic explicitly
 
 import ./src/goal { Goal }
+import ./src/meaning { Layout }
+import ./src/growing { grow_all, is_real }
 import ./src/polygon
 import ./src/position
 import ./src/region { Region }
 import ./src/search
-import ./src/tree { Node }
+import ./src/tree { Hit, Node, any_gives }
 import ./src/vector { Vector }
 
 pub const max_coordinate = vector.max_coordinate
@@ -43,59 +45,101 @@ EmptyShape is Shown {
 
 // All the positions of one shape, in one container, among some obstacles. Make it once, and then
 // ask it as many questions as you like.
-pub type Space { room: Region, roots: List<Node> }
+pub type Space { room: Region, roots: List<Node>, layout: ProofOnly<Layout> }
+  claim @layout.obstacles.size <= Size.max_items()
+  claim region.is_room(@room.edges, @layout.container, @layout.shape)
+  claim every hit: Hit {
+    any_gives(@roots, hit) == is_real(hit, @layout.shape, @layout.obstacles)
+  }
 
 // The shape and each obstacle are groups of polygons, which may overlap or lie apart. Obstacles may
 // also overlap each other, or reach outside the container.
 pub fn Space.new(shape: [Polygon], container: Polygon, obstacles: [List<Polygon>]) -> Space
     fails EmptyShape {
+  claim fails == shape.is_empty()
+  claim if succeeds { result.layout == Layout { shape, container, obstacles } }
+
   if shape.is_empty() { fail EmptyShape {} }
-
-  mirrored_pieces = shape.map(piece => polygon.mirrored(piece))
-  var leaves = List<Node>()
-  for index, obstacle in obstacles {
-    for part in obstacle {
-      for piece in mirrored_pieces { leaves.push(tree.leaf(index, region.grow(part, piece))) }
-    }
+  Space {
+    room: region.shrink(container, shape),
+    roots: tree.grouped(grow_all(shape, obstacles)),
+    layout: proof_only(Layout { shape, container, obstacles }),
   }
-
-  Space { room: region.shrink(container, shape), roots: tree.grouped(leaves) }
 }
 
 // Says whether the shape fits at a position, and what it touches or overlaps there.
 pub fn Space.check(self, position: Position) -> Verdict {
+  claim (result is :free(_)) == @layout.fits(position)
+  claim (result is :outside_container) == not @layout.contains(position)
+  claim if result is :free(placement) { placement.position == position and @is_true(placement) }
+  claim if result is :overlaps(listed) {
+    every index: Size { listed.has(index) == @layout.overlaps(position, index) }
+  }
+
+  proof region.room_decides(@room, @layout.container, @layout.shape, position)
   in_room = @room.locate(position)
   if in_room == :outside { return :outside_container }
 
   var hits = tree.Hits {}
   tree.find_hits(@roots, position, edit hits)
+  prove every index: Size {
+    hits.overlapped.has(index) == @layout.overlaps(position, index)
+  }
+
+  prove every index: Size { hits.touched.has(index) == @layout.touches(position, index) }
   if not hits.overlapped.is_empty() { return :overlaps(distinct(hits.overlapped)) }
   touches_container = in_room == :on_boundary
   :free(Placement { position, touched: distinct(hits.touched), touches_container })
 }
 
-pub fn Space.is_free(self, position: Position) -> Bool { @check(position) is :free(_) }
+pub fn Space.is_free(self, position: Position) -> Bool {
+  claim result == @layout.fits(position)
+
+  @check(position) is :free(_)
+}
 
 // Returns the free position with the least y, and of those the one with the least x. Returns none
 // if the shape fits nowhere.
-pub fn Space.lowest(self) -> Placement? { @best_on_boundary(:lowest) }
+pub fn Space.lowest(self) -> Placement? {
+  claim if result is some(placement) { @is_true(placement) }
+
+  @best_on_boundary(:lowest)
+}
 
 // Returns the free position that's the shortest straight line from (x, y). Of several, it returns
 // the lowest, and then the leftmost. Returns none if the shape fits nowhere.
 pub fn Space.nearest(self, x: Offset, y: Offset) -> Placement? {
+  claim if result is some(placement) { @is_true(placement) }
+  claim if @layout.fits(position.whole(Vector { x, y })) {
+    result?.position == position.whole(Vector { x, y })
+  }
+
   target = Vector { x, y }
   if @check(position.whole(target)) is :free(placement) { return placement }
   @best_on_boundary(:nearest(target))
 }
 
 fn Space.best_on_boundary(self, goal: Goal) -> Placement? {
+  claim if result is some(placement) { @is_true(placement) }
+
   position = try search.best_on_boundary(goal, @room, @roots)
   :free(placement) = @check(position) else panic("the search only keeps free positions")
   placement
 }
 
 fn distinct(take indexes: List<Size>) -> List<Size> {
+  claim every index: Size { result.has(index) == indexes.has(index) }
+
   indexes.sort()
   indexes.dedup()
   indexes
+}
+
+// The shape fits there, and touches just what the placement says.
+spec fn Space.is_true(self, placement: Placement) -> Bool {
+  at = placement.position
+  @layout.fits(at)
+    and (every index: Size { placement.touched.has(index) == @layout.touches(at, index) })
+    and placement.touches_container
+      == not meaning.is_within(@layout.shape, at, @layout.container, 1)
 }

@@ -4,6 +4,22 @@ import ./polygon { Polygon, nth_step }
 import ./position { Position }
 import ./vector { Point, Vector }
 
+pub spec data Layout { shape: List<Polygon>, container: Polygon, obstacles: List<List<Polygon>> }
+
+pub spec fn Layout.fits(self, at: Position) -> Bool {
+  @contains(at) and every obstacle in @obstacles { not overlaps_obstacle(@shape, at, obstacle) }
+}
+
+pub spec fn Layout.contains(self, at: Position) -> Bool { is_within(@shape, at, @container, 0) }
+
+pub spec fn Layout.overlaps(self, at: Position, index: Int) -> Bool {
+  0 <= index < @obstacles.size and overlaps_obstacle(@shape, at, @obstacles[index])
+}
+
+pub spec fn Layout.touches(self, at: Position, index: Int) -> Bool {
+  0 <= index < @obstacles.size and touches_obstacle(@shape, at, @obstacles[index])
+}
+
 // A vector of any size.
 pub spec data Arrow { x: Int, y: Int }
 

@@ -102,7 +102,7 @@ proof fn has_a_turn(corners: [Point], edges: [Edge]) {
   prove has_step(edges, a) and has_step(edges, b) and has_step(edges, c)
 }
 
-spec fn is_mirror(mirror: Polygon, piece: Polygon) -> Bool {
+pub spec fn is_mirror(mirror: Polygon, piece: Polygon) -> Bool {
   (every corner in piece.corners { mirror.corners.has(opposite(corner)) })
     and every corner in mirror.corners { piece.corners.has(opposite(corner)) }
 }

@@ -1,0 +1,80 @@
+// Turns a shape and its obstacles into the leaves of a tree.
+
+import ./meaning
+import ./polygon { Polygon }
+import ./region
+import ./tree { Hit, Node, any_gives }
+
+// Grows each polygon of each obstacle by each piece of the shape.
+pub fn grow_all(shape: [Polygon], obstacles: [List<Polygon>]) -> List<Node> {
+  claim every hit: Hit { any_gives(result, hit) == is_real(hit, shape, obstacles) }
+
+  mirrors = shape.map(piece => polygon.mirrored(piece))
+  prove every at in 0..shape.size { region.is_mirror(mirrors[at], shape[at]) }
+  var leaves = List<Node>()
+  for index, obstacle in obstacles {
+    invariant every hit: Hit {
+      any_gives(leaves, hit) == is_real(hit, shape, obstacles[..index])
+    }
+
+    spec before_obstacle = leaves
+    for done, part in obstacle {
+      invariant every hit: Hit {
+        any_gives(leaves, hit)
+          == (any_gives(before_obstacle, hit)
+            or (hit.obstacle == index and meets_any(hit, shape, obstacle[..done])))
+      }
+
+      spec before_part = leaves
+      for at, mirror in mirrors {
+        invariant every hit: Hit {
+          any_gives(leaves, hit)
+            == (any_gives(before_part, hit)
+              or (hit.obstacle == index and meets_part(hit, shape[..at], part)))
+        }
+
+        grown = region.grow(part, mirror)
+        prove every hit: Hit {
+          meets(hit, shape[at], part)
+            == (hit.location != :outside and grown.locate(hit.position) == hit.location)
+        } by {
+          region.sum_decides(grown, part, shape[at], mirror, hit.position)
+        }
+
+        spec before = leaves
+        leaves.push(tree.leaf(index, grown))
+        prove every hit: Hit {
+          any_gives(leaves, hit) == (any_gives(before, hit) or tree.gives(leaves[before.size], hit))
+        }
+
+        prove every hit: Hit {
+          meets_part(hit, shape[..at + 1], part)
+            == (meets_part(hit, shape[..at], part) or meets(hit, shape[at], part))
+        }
+      }
+    }
+  }
+
+  leaves
+}
+
+// The shape really does overlap or touch that obstacle at that position.
+pub spec fn is_real(hit: Hit, shape: [Polygon], obstacles: [List<Polygon>]) -> Bool {
+  hit.obstacle < obstacles.size and meets_any(hit, shape, obstacles[hit.obstacle])
+}
+
+spec fn meets_any(hit: Hit, shape: [Polygon], parts: [Polygon]) -> Bool {
+  any part in parts { meets_part(hit, shape, part) }
+}
+
+spec fn meets_part(hit: Hit, shape: [Polygon], part: Polygon) -> Bool {
+  any piece in shape { meets(hit, piece, part) }
+}
+
+spec fn meets(hit: Hit, piece: Polygon, part: Polygon) -> Bool {
+  match hit.location {
+    :inside => meaning.overlaps(piece, hit.position, part)
+    :on_boundary => meaning.touches(piece, hit.position, part)
+    :outside => false
+  }
+}
