@@ -86,7 +86,6 @@ pub fn Space.check(self, position: Position) -> Verdict {
     hits.overlapped.has(index) == @layout.overlaps(position, index)
   }
 
-  prove every index: Size { hits.touched.has(index) == @layout.touches(position, index) }
   if not hits.overlapped.is_empty() { return :overlaps(distinct(hits.overlapped)) }
   touches_container = in_room == :on_boundary
   :free(Placement { position, touched: distinct(hits.touched), touches_container })

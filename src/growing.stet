@@ -10,13 +10,8 @@ pub fn grow_all(shape: [Polygon], obstacles: [List<Polygon>]) -> List<Node> {
   claim every hit: Hit { any_gives(result, hit) == is_real(hit, shape, obstacles) }
 
   mirrors = shape.map(piece => polygon.mirrored(piece))
-  prove every at in 0..shape.size { region.is_mirror(mirrors[at], shape[at]) }
   var leaves = List<Node>()
   for index, obstacle in obstacles {
-    invariant every hit: Hit {
-      any_gives(leaves, hit) == is_real(hit, shape, obstacles[..index])
-    }
-
     spec before_obstacle = leaves
     for done, part in obstacle {
       invariant every hit: Hit {
@@ -41,16 +36,7 @@ pub fn grow_all(shape: [Polygon], obstacles: [List<Polygon>]) -> List<Node> {
           region.sum_decides(grown, part, shape[at], mirror, hit.position)
         }
 
-        spec before = leaves
         leaves.push(tree.leaf(index, grown))
-        prove every hit: Hit {
-          any_gives(leaves, hit) == (any_gives(before, hit) or tree.gives(leaves[before.size], hit))
-        }
-
-        prove every hit: Hit {
-          meets_part(hit, shape[..at + 1], part)
-            == (meets_part(hit, shape[..at], part) or meets(hit, shape[at], part))
-        }
       }
     }
   }

@@ -70,12 +70,7 @@ pub fn mirrored(polygon: Polygon) -> Polygon {
 
   corners = polygon.corners
   var highest: Size = 0
-  while highest < corners.size and step_from(corners, highest).is_rising() {
-    invariant highest <= corners.size
-    invariant every at in 0..highest { nth_step(corners, at).is_rising() }
-
-    highest += 1
-  }
+  while highest < corners.size and step_from(corners, highest).is_rising() { highest += 1 }
 
   var reflected = List<Point>()
   for count in 0..corners.size {

@@ -33,8 +33,6 @@ pub fn Position.new(x: Numerator, y: Numerator, denominator: Denominator = 1) ->
   common = common_factor(x, common_factor(y, denominator))
   proof divides_in_turn(y, common_factor(y, denominator), common)
   proof divides_in_turn(denominator, common_factor(y, denominator), common)
-  proof cancels(x, denominator, common)
-  proof cancels(y, denominator, common)
   Position { x_numerator: x / common, y_numerator: y / common, denominator: denominator / common }
 }
 
@@ -65,11 +63,4 @@ fn fraction_text(numerator: Numerator, denominator: Denominator) -> Text {
 proof fn divides_in_turn(number: Int, factor: Int, smaller: Int) {
   require factor > 0, smaller > 0, number % factor == 0, factor % smaller == 0
   claim number % smaller == 0
-
-  prove number == number / factor * (factor / smaller) * smaller
-}
-
-proof fn cancels(numerator: Int, denominator: Int, factor: Int) {
-  require factor > 0, numerator % factor == 0, denominator % factor == 0
-  claim numerator / factor * denominator == numerator * (denominator / factor)
 }

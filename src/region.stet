@@ -38,6 +38,8 @@ pub fn grow(obstacle: Polygon, mirrored_piece: Polygon) -> Region {
   // edges aren't joined, since the step could then be too long for a Vector.
   while i < first.size or j < second.size {
     invariant i <= first.size and j <= second.size and edges.size == i + j
+
+    // This is why each new edge has the whole sum on its left.
     invariant is_merged_up_to(first, i, second, j)
     invariant is_path(
       edges,
@@ -47,7 +49,6 @@ pub fn grow(obstacle: Polygon, mirrored_piece: Polygon) -> Region {
     invariant every edge in edges { bounds_sum(edge, first, second) }
     invariant every at in 0..i { has_step(edges, nth_step(first, at)) }
 
-    spec before = edges
     start = sum(corner_at(first, i), corner_at(second, j))
     is_seconds_turn = i == first.size
       or (j < second.size and has_smaller_angle(step_from(second, j), step_from(first, i)))
@@ -60,8 +61,6 @@ pub fn grow(obstacle: Polygon, mirrored_piece: Polygon) -> Region {
       edges.push(Edge { start, step: step_from(first, i) })
       i += 1
     }
-
-    proof path_grows(before, edges[edges.size - 1], sum(first[0], second[0]))
   }
 
   proof has_a_turn(first, edges)
@@ -76,9 +75,6 @@ pub fn shrink(container: Polygon, shape: [Polygon]) -> Region {
 
   var edges = List<Edge>()
   for at, corner in container.corners {
-    invariant edges.size == at
-    invariant every index in 0..at { is_wall(edges[index], container, index, shape) }
-
     step = step_from(container.corners, at)
     edges.push(Edge { start: between(furthest_right(shape, step), corner), step })
   }
@@ -93,8 +89,6 @@ fn furthest_right(shape: [Polygon], direction: Vector) -> Point {
 
   var furthest = shape[0].corners[0]
   for index, piece in shape {
-    invariant is_corner_of(shape, furthest) and is_right_of_all(shape[..index], direction, furthest)
-
     for at, corner in piece.corners {
       invariant is_corner_of(shape, furthest)
         and is_right_of_all(shape[..index], direction, furthest)
@@ -102,8 +96,6 @@ fn furthest_right(shape: [Polygon], direction: Vector) -> Point {
         leftness(direction, furthest) <= leftness(direction, seen)
       }
 
-      prove cross(direction, between(furthest, corner))
-        == leftness(direction, corner) - leftness(direction, furthest)
       if cross(direction, between(furthest, corner)) < 0 { furthest = corner }
     }
   }

@@ -32,11 +32,7 @@ pub fn leaf(obstacle: Size, take region: Region) -> Node {
   }
 
   var bounds = around(region.edges[0].start)
-  for at, edge in region.edges {
-    invariant every seen in region.edges[..at] { encloses(bounds, around(seen.start)) }
-
-    bounds = bounds.union(around(edge.start))
-  }
+  for edge in region.edges { bounds = bounds.union(around(edge.start)) }
 
   prove every position: Position {
     if region.locate(position) != :outside { bounds.holds(position) }
@@ -61,15 +57,7 @@ pub fn grouped(take nodes: List<Node>) -> List<Node> {
   is_wide = centers.right - centers.left > centers.top - centers.bottom
   nodes.sort_by_int(node => if is_wide { node.bounds.center().x } else { node.bounds.center().y })
 
-  spec sorted = nodes
-  prove every hit: Hit { any_gives(sorted, hit) == any_gives(old nodes, hit) }
   second_half = nodes.split_off(nodes.size / 2)
-  prove sorted == nodes + second_half
-  prove every hit: Hit {
-    any_gives(sorted, hit) == (any_gives(nodes, hit) or any_gives(second_half, hit))
-  } by {
-    gives_of_join(nodes, second_half, hit)
-  }
 
   [fork(grouped(nodes)), fork(grouped(second_half))]
 }
@@ -79,10 +67,6 @@ pub fn find_hits(nodes: [Node], position: Position, edit hits: Hits) {
 
   for at, node in nodes {
     invariant is_gathered(old hits, nodes[..at], position, hits)
-
-    prove every hit: Hit {
-      any_gives(nodes[..at + 1], hit) == (any_gives(nodes[..at], hit) or gives(node, hit))
-    }
 
     if not node.bounds.holds(position) { continue }
     match node.content {
@@ -114,19 +98,7 @@ fn fork(take children: List<Node>) -> Node {
   claim every hit: Hit { gives(result, hit) == any_gives(children, hit) }
 
   var bounds = children[0].bounds
-  for at, child in children {
-    invariant every seen in children[..at] { encloses(bounds, seen.bounds) }
-
-    bounds = bounds.union(child.bounds)
-  }
-
-  prove every hit: Hit {
-    every child in children {
-      if gives(child, hit) { bounds.holds(hit.position) }
-    }
-  } by {
-    holds_more(bounds, child.bounds, hit.position)
-  }
+  for child in children { bounds = bounds.union(child.bounds) }
 
   Node { bounds, content: :fork(children) }
 }

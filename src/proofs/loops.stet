@@ -79,9 +79,6 @@ proof fn keeps_turning(edges: [Edge], position: Position, facing: Arrow, count: 
 proof fn both_parallel(line: Arrow, a: Vector, b: Vector) {
   require line.x != 0 or line.y != 0, turn(line, arrow(a)) == 0, turn(line, arrow(b)) == 0
   claim cross(a, b) == 0
-
-  prove cross(a, b) * line.x == turn(line, arrow(b)) * a.x - turn(line, arrow(a)) * b.x
-  prove cross(a, b) * line.y == turn(line, arrow(b)) * a.y - turn(line, arrow(a)) * b.y
 }
 
 // Whichever way you face, from in or on a loop, its corners aren't all strictly to your left.

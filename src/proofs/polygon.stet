@@ -16,12 +16,8 @@ pub proof fn step_has_length(corners: [Point], at: Int) {
   require is_in_angle_order(corners), corners.size >= 3, 0 <= at < corners.size
   claim not is_zero(nth_step(corners, at))
 
-  if at + 1 < corners.size {
-    prove has_smaller_angle(nth_step(corners, at), nth_step(corners, at + 1))
-  } else {
-    prove has_smaller_angle(nth_step(corners, at - 1), nth_step(corners, at))
-    if nth_step(corners, at - 1).is_rising() { rises_up_to(corners, at) }
-  }
+  // If all the edges before the last one rise, then it has to come back down.
+  if at + 1 == corners.size and nth_step(corners, at - 1).is_rising() { rises_up_to(corners, at) }
 }
 
 pub proof fn steps_are_in_order(corners: [Point], i: Int, j: Int) {
@@ -32,7 +28,8 @@ pub proof fn steps_are_in_order(corners: [Point], i: Int, j: Int) {
   step_has_length(corners, j)
   if i < j {
     steps_are_in_order(corners, i, j - 1)
-    prove has_smaller_angle(nth_step(corners, j - 1), nth_step(corners, j))
+
+    // Neighbors are in order, and the order is transitive.
     in_between(nth_step(corners, i), nth_step(corners, j - 1), nth_step(corners, j))
   }
 }
@@ -42,21 +39,13 @@ pub spec fn leftness(direction: Vector, point: Point) -> Int {
   direction.x * point.y - direction.y * point.x
 }
 
-proof fn one_step(corners: [Point], direction: Vector, at: Int) {
-  claim leftness(direction, nth_corner(corners, at + 1))
-    == leftness(direction, nth_corner(corners, at)) + cross(direction, nth_step(corners, at))
-}
-
 proof fn moves_left(corners: [Point], direction: Vector, from: Int, to: Int) {
   require from <= to, every at in from..to { cross(direction, nth_step(corners, at)) >= 0 }
   claim leftness(direction, nth_corner(corners, from))
     <= leftness(direction, nth_corner(corners, to))
   decreases to - from
 
-  if from < to {
-    moves_left(corners, direction, from, to - 1)
-    one_step(corners, direction, to - 1)
-  }
+  if from < to { moves_left(corners, direction, from, to - 1) }
 }
 
 proof fn moves_right(corners: [Point], direction: Vector, from: Int, to: Int) {
@@ -65,10 +54,7 @@ proof fn moves_right(corners: [Point], direction: Vector, from: Int, to: Int) {
     >= leftness(direction, nth_corner(corners, to))
   decreases to - from
 
-  if from < to {
-    moves_right(corners, direction, from, to - 1)
-    one_step(corners, direction, to - 1)
-  }
+  if from < to { moves_right(corners, direction, from, to - 1) }
 }
 
 // The direction's angle is between those of the edges before and after this corner.
@@ -88,12 +74,10 @@ pub proof fn is_furthest_right(corners: [Point], at: Int, direction: Vector) {
   size = corners.size
   prove every k in 0..at { is_up_to(nth_step(corners, k), direction) } by {
     steps_are_in_order(corners, k, at - 1)
-    in_between(nth_step(corners, k), nth_step(corners, at - 1), direction)
   }
 
   prove every k in at..size { is_up_to(direction, nth_step(corners, k)) } by {
     steps_are_in_order(corners, at, k)
-    in_between(direction, nth_step(corners, at), nth_step(corners, k))
   }
 
   // One way or the other around, the first corner is less than half a turn away.
@@ -103,7 +87,6 @@ pub proof fn is_furthest_right(corners: [Point], at: Int, direction: Vector) {
     moves_left(corners, direction, at, size)
   }
 
-  prove leftness(direction, nth_corner(corners, at)) <= leftness(direction, corners[0])
   prove every other in 0..size {
     leftness(direction, nth_corner(corners, at)) <= leftness(direction, corners[other])
   } by {
@@ -126,14 +109,12 @@ proof fn later_corner(corners: [Point], at: Int, direction: Vector, other: Int) 
   if cross(direction, step) >= 0 {
     prove every k in at..other { cross(direction, nth_step(corners, k)) >= 0 } by {
       steps_are_in_order(corners, k, other)
-      in_between(direction, nth_step(corners, k), step)
     }
 
     moves_left(corners, direction, at, other)
   } else {
     prove every k in other..corners.size { cross(direction, nth_step(corners, k)) <= 0 } by {
       steps_are_in_order(corners, other, k)
-      in_between(direction, step, nth_step(corners, k))
     }
 
     moves_right(corners, direction, other, corners.size)
@@ -151,14 +132,12 @@ proof fn earlier_corner(corners: [Point], at: Int, direction: Vector, other: Int
   if cross(direction, step) <= 0 {
     prove every k in other..at { cross(direction, nth_step(corners, k)) <= 0 } by {
       steps_are_in_order(corners, other, k)
-      in_between(step, nth_step(corners, k), direction)
     }
 
     moves_right(corners, direction, other, at)
   } else {
     prove every k in 0..other { cross(direction, nth_step(corners, k)) >= 0 } by {
       steps_are_in_order(corners, k, other)
-      in_between(nth_step(corners, k), step, direction)
     }
 
     moves_left(corners, direction, 0, other)
@@ -192,10 +171,6 @@ proof fn reflection_has_all(corners: [Point], first: Int, reflected: [Point]) {
     prove reflected[if at >= first { at - first } else { at - first + corners.size }]
       == opposite(corners[at])
   }
-
-  prove every at in 0..corners.size { corners.has(opposite(reflected[at])) } by {
-    prove opposite(reflected[at]) == nth_corner(corners, first + at)
-  }
 }
 
 proof fn reflected_step(corners: [Point], first: Int, reflected: [Point], at: Int, source: Int) {
@@ -203,9 +178,6 @@ proof fn reflected_step(corners: [Point], first: Int, reflected: [Point], at: In
   require source == if first + at < corners.size { first + at } else { first + at - corners.size }
   claim nth_step(reflected, at).x == -nth_step(corners, source).x
   claim nth_step(reflected, at).y == -nth_step(corners, source).y
-
-  prove nth_corner(reflected, at) == opposite(nth_corner(corners, source))
-  prove nth_corner(reflected, at + 1) == opposite(nth_corner(corners, source + 1))
 }
 
 // Reflection swaps the edges that rise with those that don't, and keeps each group in order.
@@ -221,18 +193,7 @@ proof fn reflection_is_in_order(corners: [Point], highest: Int, reflected: [Poin
   } by {
     i = if highest + at - 1 < size { highest + at - 1 } else { highest + at - 1 - size }
     j = if highest + at < size { highest + at } else { highest + at - size }
-    reflected_step(corners, highest, reflected, at - 1, i)
     reflected_step(corners, highest, reflected, at, j)
-    step_has_length(corners, i)
-    step_has_length(corners, j)
     if i >= highest { steps_are_in_order(corners, highest, i) }
-    if j >= highest { steps_are_in_order(corners, highest, j) }
-    prove nth_step(reflected, at - 1).is_rising() == (i >= highest)
-    prove nth_step(reflected, at).is_rising() == (j >= highest)
-    prove cross(nth_step(reflected, at - 1), nth_step(reflected, at))
-      == cross(nth_step(corners, i), nth_step(corners, j))
-    if j > 0 {
-      prove has_smaller_angle(nth_step(corners, i), nth_step(corners, j))
-    }
   }
 }

@@ -38,11 +38,6 @@ spec fn is_merged_up_to(first: [Point], i: Int, second: [Point], j: Int) -> Bool
     and (j == 0 or i == first.size or is_up_to(nth_step(second, j - 1), nth_step(first, i)))
 }
 
-proof fn path_grows(edges: [Edge], edge: Edge, from: Vector) {
-  require is_path(edges, from, edge.start)
-  claim is_path(edges + [edge], from, edge.end())
-}
-
 proof fn take_from_first(first: [Point], i: Int, second: [Point], j: Int) {
   require polygon.is_in_angle_order(first), first.size >= 3, 0 <= i < first.size
   require polygon.is_in_angle_order(second), second.size >= 3, 0 <= j <= second.size
@@ -57,18 +52,10 @@ proof fn take_from_first(first: [Point], i: Int, second: [Point], j: Int) {
   }
 
   step = nth_step(first, i)
-  polygon.steps_are_in_order(first, max(i - 1, 0), i)
   if j < second.size { polygon.step_has_length(second, j) }
-  if j > 0 and i + 1 < first.size {
-    polygon.steps_are_in_order(first, i, i + 1)
-    angles.in_between(nth_step(second, j - 1), step, nth_step(first, i + 1))
-  }
 
   polygon.is_furthest_right(first, i, step)
   polygon.is_furthest_right(second, j, step)
-  prove cross(step, start)
-    == leftness(step, nth_corner(first, i)) + leftness(step, nth_corner(second, j))
-  prove start == sum(first[i], second[if j < second.size { j } else { 0 }])
 }
 
 proof fn take_from_second(first: [Point], i: Int, second: [Point], j: Int) {
@@ -85,7 +72,6 @@ proof fn take_from_second(first: [Point], i: Int, second: [Point], j: Int) {
   }
 
   take_from_first(second, j, first, i)
-  prove start == sum(first[if i < first.size { i } else { 0 }], second[j])
 }
 
 // Two of a polygon's first three edges are in the same half turn, so they aren't parallel.
@@ -95,11 +81,6 @@ proof fn has_a_turn(corners: [Point], edges: [Edge]) {
   claim any a in edges {
     any b in edges { cross(a.step, b.step) != 0 }
   }
-
-  (a, b, c) = (nth_step(corners, 0), nth_step(corners, 1), nth_step(corners, 2))
-  prove has_smaller_angle(a, b) and has_smaller_angle(b, c)
-  prove cross(a, b) > 0 or cross(b, c) > 0
-  prove has_step(edges, a) and has_step(edges, b) and has_step(edges, c)
 }
 
 pub spec fn is_mirror(mirror: Polygon, piece: Polygon) -> Bool {
@@ -127,12 +108,8 @@ proof fn edge_separates(
     slack = leftness(edge.step, fixed)
       + leftness(edge.step, opposite(corner))
       - cross(edge.step, edge.start)
-    prove mirror.corners.has(opposite(corner))
     prove slack >= 0
-    prove side_seen(direction, corner, at, fixed) == slack * at.denominator - side(edge, at)
   }
-
-  prove separates(direction, piece, at, part, margin)
 }
 
 // A line that separates the two polygons has all the corners of their sum to one side.
@@ -153,7 +130,6 @@ proof fn corner_is_beyond(
     every b in mirror.corners { loops.turn(direction, arrow_to(sum(a, b), at)) >= margin }
   } by {
     prove piece.corners.has(opposite(b))
-    prove loops.turn(direction, arrow_to(sum(a, b), at)) == side_seen(direction, opposite(b), at, a)
   }
 }
 

@@ -37,16 +37,6 @@ proof fn wall_decides(
   require wall.start == between(outermost, from)
   require is_corner_of(shape, outermost), is_right_of_all(shape, wall.step, outermost)
   claim keeps_left(shape, at, from, wall.step, margin) == (side(wall, at) >= margin)
-
-  direction = Arrow { x: wall.step.x, y: wall.step.y }
-  prove side_seen(direction, outermost, at, from) == -side(wall, at)
-  prove every piece in shape {
-    every corner in piece.corners { side_seen(direction, corner, at, from) <= -side(wall, at) }
-  } by {
-    slack = leftness(wall.step, corner) - leftness(wall.step, outermost)
-    prove slack >= 0
-    prove side_seen(direction, corner, at, from) == -side(wall, at) - slack * at.denominator
-  }
 }
 
 proof fn walls_decide(
@@ -64,7 +54,6 @@ proof fn walls_decide(
       == (side(walls[index], at) >= margin)
   } by {
     wall = walls[index]
-    prove is_wall(wall, container, index, shape)
     prove every corner: Point {
       if wall.start == between(corner, from)
           and is_corner_of(shape, corner)
@@ -83,5 +72,5 @@ pub proof fn room_decides(room: Region, container: Polygon, shape: [Polygon], at
   claim is_within(shape, at, container, 1) == (room.locate(at) == :inside)
 
   walls_decide(room.edges, container, shape, at, 0)
-  walls_decide(room.edges, container, shape, at, 1)
+  walls_decide(room.edges, container, shape, at, 1)  // The same, with touching ruled out.
 }
