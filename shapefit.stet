@@ -8,8 +8,8 @@ pub module
 must only panic explicitly
 
 import ./src/goal { Goal }
-import ./src/meaning { Layout }
 import ./src/growing { grow_all, is_real }
+import ./src/meaning { Layout }
 import ./src/polygon
 import ./src/position
 import ./src/region { Region }

@@ -42,6 +42,10 @@ pub fn Position.to_floats(self) -> (F64, F64) {
 }
 
 pub fn whole(offset: Vector) -> Position {
+  claim result.x_numerator == offset.x
+    and result.y_numerator == offset.y
+    and result.denominator == 1
+
   Position { x_numerator: offset.x, y_numerator: offset.y, denominator: 1 }
 }
 

@@ -14,7 +14,11 @@ pub data Point { x: Coordinate, y: Coordinate }
 pub data Vector { x: Offset, y: Offset }
 
 // Returns the vector that leads from one point to another.
-pub fn between(from: Point, to: Point) -> Vector { Vector { x: to.x - from.x, y: to.y - from.y } }
+pub fn between(from: Point, to: Point) -> Vector {
+  claim from.x + result.x == to.x and from.y + result.y == to.y
+
+  Vector { x: to.x - from.x, y: to.y - from.y }
+}
 
 pub fn sum(a: Point, b: Point) -> Vector { Vector { x: a.x + b.x, y: a.y + b.y } }
 
