@@ -73,7 +73,7 @@ pub fn Space.check(self, position: Position) -> Verdict {
   claim (result is :outside_container) == not @layout.contains(position)
   claim if result is :free(placement) { placement.position == position and @is_true(placement) }
   claim if result is :overlaps(listed) {
-    every index: Size { listed.has(index) == @layout.overlaps(position, index) }
+    rises(listed) and every index: Size { listed.has(index) == @layout.overlaps(position, index) }
   }
 
   proof region.room_decides(@room, @layout.container, @layout.shape, position)
@@ -127,7 +127,7 @@ fn Space.best_on_boundary(self, goal: Goal) -> Placement? {
 }
 
 fn distinct(take indexes: List<Size>) -> List<Size> {
-  claim every index: Size { result.has(index) == indexes.has(index) }
+  claim rises(result) and every index: Size { result.has(index) == indexes.has(index) }
 
   indexes.sort()
   indexes.dedup()
@@ -138,7 +138,13 @@ fn distinct(take indexes: List<Size>) -> List<Size> {
 spec fn Space.is_true(self, placement: Placement) -> Bool {
   at = placement.position
   @layout.fits(at)
+    and rises(placement.touched)
     and (every index: Size { placement.touched.has(index) == @layout.touches(at, index) })
     and placement.touches_container
       == not meaning.is_within(@layout.shape, at, @layout.container, 1)
+}
+
+// Each index is larger than the last, so none is repeated.
+spec fn rises(indexes: [Size]) -> Bool {
+  every at in 1..indexes.size { indexes[at - 1] < indexes[at] }
 }

@@ -1,5 +1,7 @@
 // Positions as exact fractions.
 
+part proofs/position
+
 import ./vector { Vector }
 
 // This is enough for the largest offset over the largest denominator.
@@ -15,6 +17,7 @@ pub type Position {
   pub readonly y_numerator: Numerator,
   pub readonly denominator: Denominator,
 }
+  claim is_in_lowest_terms(@x_numerator, @y_numerator, @denominator)
 
 Position is Equal
 
@@ -33,6 +36,7 @@ pub fn Position.new(x: Numerator, y: Numerator, denominator: Denominator = 1) ->
   common = common_factor(x, common_factor(y, denominator))
   proof divides_in_turn(y, common_factor(y, denominator), common)
   proof divides_in_turn(denominator, common_factor(y, denominator), common)
+  proof leaves_lowest_terms(x, y, denominator, common)
   Position { x_numerator: x / common, y_numerator: y / common, denominator: denominator / common }
 }
 
@@ -51,6 +55,17 @@ pub fn whole(offset: Vector) -> Position {
 
 fn common_factor(numerator: Numerator, denominator: Denominator) -> Denominator {
   claim numerator % result == 0 and denominator % result == 0
+  claim every factor: Denominator {
+    if numerator % factor == 0 and denominator % factor == 0 { result % factor == 0 }
+  }
+
+  prove every factor: Denominator {
+    if numerator % factor == 0 and denominator % factor == 0 {
+      numerator % denominator % factor == 0
+    }
+  } by {
+    divides_remainder(numerator, denominator, factor)
+  }
 
   denominator.gcd(Int(numerator % denominator))
 }
@@ -64,7 +79,24 @@ fn fraction_text(numerator: Numerator, denominator: Denominator) -> Text {
   }
 }
 
-proof fn divides_in_turn(number: Int, factor: Int, smaller: Int) {
-  require factor > 0, smaller > 0, number % factor == 0, factor % smaller == 0
-  claim number % smaller == 0
+pub spec fn is_in_lowest_terms(x: Int, y: Int, denominator: Int) -> Bool {
+  opaque
+  every factor: Denominator { factor == 1 or not divides_all(factor, x, y, denominator) }
+}
+
+spec fn divides_all(factor: Denominator, x: Int, y: Int, denominator: Int) -> Bool {
+  x % factor == 0 and y % factor == 0 and denominator % factor == 0
+}
+
+// `==` says whether two positions are the same point, however they were made.
+pub proof fn equality_is_by_value(a: Position, b: Position) {
+  claim (a == b)
+    == (a.x_numerator * b.denominator == b.x_numerator * a.denominator
+      and a.y_numerator * b.denominator == b.y_numerator * a.denominator)
+
+  if a.x_numerator * b.denominator == b.x_numerator * a.denominator
+      and a.y_numerator * b.denominator == b.y_numerator * a.denominator {
+    has_least_denominator(a, b.x_numerator, b.y_numerator, b.denominator)
+    has_least_denominator(b, a.x_numerator, a.y_numerator, a.denominator)
+  }
 }
