@@ -10,7 +10,7 @@ pub data Scene { shape: List<Outline>, container: Outline, obstacles: List<List<
 pub data Spot { x: Int, y: Int, scale: Int }
 
 // The points where a * x + b * y + c is 0. It's positive on the inner side of a polygon's edge.
-data Line { a: Int, b: Int, c: Int }
+pub data Line { a: Int, b: Int, c: Int }
 
 pub type Contact = apart | touching | overlapping
 
@@ -93,28 +93,30 @@ pub fn Scene.is_free(self, at: Spot) -> Bool {
 
 // Returns a line for each way that a corner can rest on an edge. It holds the positions that put
 // the corner on that edge's line.
-fn Scene.resting_lines(self) -> List<Line> {
+pub fn Scene.resting_lines(self) -> List<Line> {
   var lines = List<Line>()
   for piece in @shape {
-    for line in lines_of(@container) {
-      lines.push_unique(Line { ..line, c: least_height(line, piece) })
-    }
-
+    for line in resting_within(piece, @container) { lines.push_unique(line) }
     for part in @obstacles.flat_map(obstacle => obstacle) {
-      for line in lines_of(part) {
-        outward = Line { a: -line.a, b: -line.b, c: -line.c }
-        lines.push_unique(Line { ..outward, c: least_height(outward, piece) })
-      }
-
-      for line in lines_of(piece) {
-        outward = Line { a: -line.a, b: -line.b, c: -line.c }
-        lines.push_unique(Line { ..line, c: least_height(outward, part) })
-      }
+      for line in resting_against(piece, part) { lines.push_unique(line) }
     }
   }
 
   lines
 }
+
+// Each line is positive where the piece is clear of one edge of the container.
+pub fn resting_within(piece: Outline, container: Outline) -> List<Line> {
+  lines_of(container).map(line => Line { ..line, c: least_height(line, piece) })
+}
+
+// Each line is positive where one polygon is wholly beyond an edge of the other.
+pub fn resting_against(piece: Outline, part: Outline) -> List<Line> {
+  lines_of(part).map(line => Line { ..line.outward(), c: least_height(line.outward(), piece) })
+    + lines_of(piece).map(line => Line { ..line, c: least_height(line.outward(), part) })
+}
+
+fn Line.outward(self) -> Line { Line { a: -@a, b: -@b, c: -@c } }
 
 fn least_height(line: Line, outline: Outline) -> Int {
   outline.map(((x, y)) => line.height(Spot { x, y, scale: 1 })).min() else panic("it has corners")

@@ -1,7 +1,8 @@
-// Random scenes on a small grid, where exact fits, shared edges and ties are common.
+// Random scenes. On a small grid, exact fits, shared edges and ties are common. Over the whole
+// range of coordinates, the denominators are largest.
 
 import random { Rng }
-import shapefit { Polygon, Space }
+import shapefit { Polygon, Space, max_coordinate }
 import ./model { Outline, Scene }
 
 pub fn random_scene(edit rng: Rng) -> Scene {
@@ -29,16 +30,48 @@ pub fn space_of(scene: Scene) -> Space {
   Space(polygons(scene.shape), Polygon(scene.container), obstacles)
 }
 
-pub fn enlarged(scene: Scene, factor: Int) -> Scene {
-  Scene {
-    shape: scene.shape.map(piece => times(piece, factor)),
-    container: times(scene.container, factor),
-    obstacles: scene.obstacles.map(obstacle => obstacle.map(part => times(part, factor))),
-  }
+// Every corner is drawn by itself, so no two edges have anything in common.
+pub fn wide_scene(edit rng: Rng) -> Scene {
+  container = random_hull(edit rng, -max_coordinate, -max_coordinate, 2 * max_coordinate, 8)
+  shape = wide_group(edit rng, max_coordinate / 2)
+  var obstacles = List<List<Outline>>()
+  for _ in 0..rng.below(4) { obstacles.push(wide_group(edit rng, 2 * max_coordinate)) }
+  Scene { shape, container, obstacles }
 }
 
-fn times(outline: Outline, factor: Int) -> Outline {
-  outline.map(((x, y)) => (x * factor, y * factor))
+fn wide_group(edit rng: Rng, max_reach: Int) -> List<Outline> {
+  reach = rng.between(max_reach / 2, max_reach)
+  left = rng.between(-max_coordinate, max_coordinate - reach)
+  bottom = rng.between(-max_coordinate, max_coordinate - reach)
+  var group = List<Outline>()
+  for _ in 0..rng.between(1, 2) { group.push(random_hull(edit rng, left, bottom, reach, 4)) }
+  group
+}
+
+// Stretches and slants a small scene by four unrelated factors, which keeps its exact fits. Then it
+// moves each obstacle by up to `nudge`, which opens or closes them by a hair.
+pub fn slanted(edit rng: Rng, scene: Scene, nudge: Int) -> Scene {
+  (a, d) = (rng.between(62_000_000, 70_000_000), rng.between(62_000_000, 70_000_000))
+  (b, c) = (rng.between(-54_000_000, 54_000_000), rng.between(-54_000_000, 54_000_000))
+  var large = mapped(scene, ((x, y)) => (a * x + b * y, c * x + d * y))
+  for edit obstacle in large.obstacles {
+    (right, up) = (rng.between(-nudge, nudge), rng.between(-nudge, nudge))
+    obstacle = obstacle.map(part => part.map(((x, y)) => (x + right, y + up)))
+  }
+
+  large
+}
+
+pub fn enlarged(scene: Scene, factor: Int) -> Scene {
+  mapped(scene, ((x, y)) => (x * factor, y * factor))
+}
+
+fn mapped(scene: Scene, move: fn((Int, Int)) -> (Int, Int)) -> Scene {
+  Scene {
+    shape: scene.shape.map(piece => piece.map(move)),
+    container: scene.container.map(move),
+    obstacles: scene.obstacles.map(obstacle => obstacle.map(part => part.map(move))),
+  }
 }
 
 fn polygons(outlines: [Outline]) -> List<Polygon> { outlines.map(outline => Polygon(outline)) }
