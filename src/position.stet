@@ -79,6 +79,17 @@ fn fraction_text(numerator: Numerator, denominator: Denominator) -> Text {
   }
 }
 
+// The point (x / scale, y / scale). Unlike a Position, it can be any fraction, in any terms.
+pub spec data Spot { x: Int, y: Int, scale: Int } where scale > 0
+
+pub spec fn spot_of(position: Position) -> Spot {
+  Spot { x: position.x_numerator, y: position.y_numerator, scale: position.denominator }
+}
+
+pub spec fn is_same(a: Spot, b: Spot) -> Bool {
+  a.x * b.scale == b.x * a.scale and a.y * b.scale == b.y * a.scale
+}
+
 pub spec fn is_in_lowest_terms(x: Int, y: Int, denominator: Int) -> Bool {
   opaque
   every factor: Denominator { factor == 1 or not divides_all(factor, x, y, denominator) }
@@ -90,12 +101,9 @@ spec fn divides_all(factor: Denominator, x: Int, y: Int, denominator: Int) -> Bo
 
 // `==` says whether two positions are the same point, however they were made.
 pub proof fn equality_is_by_value(a: Position, b: Position) {
-  claim (a == b)
-    == (a.x_numerator * b.denominator == b.x_numerator * a.denominator
-      and a.y_numerator * b.denominator == b.y_numerator * a.denominator)
+  claim (a == b) == is_same(spot_of(a), spot_of(b))
 
-  if a.x_numerator * b.denominator == b.x_numerator * a.denominator
-      and a.y_numerator * b.denominator == b.y_numerator * a.denominator {
+  if is_same(spot_of(a), spot_of(b)) {
     has_least_denominator(a, b.x_numerator, b.y_numerator, b.denominator)
     has_least_denominator(b, a.x_numerator, a.y_numerator, a.denominator)
   }

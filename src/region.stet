@@ -6,7 +6,7 @@ import ./meaning {
   Arrow, can_separate, is_within, keeps_left, overlaps, separates, side_seen, touches,
 }
 import ./polygon { Polygon, corner_at, leftness, nth_corner, nth_step, step_from, turns_through }
-import ./position { Position }
+import ./position { Position, Spot, spot_of }
 import ./proofs/angles { is_up_to, is_zero }
 import ./proofs/loops { arrow_to, is_loop, side, surrounds }
 import ./vector { Point, Vector, between, cross, has_smaller_angle, max_offset, opposite, sum }
@@ -104,8 +104,8 @@ fn furthest_right(shape: [Polygon], direction: Vector) -> Point {
 }
 
 pub fn Region.locate(self, position: Position) -> Location {
-  claim (result != :outside) == every edge in @edges { side(edge, position) >= 0 }
-  claim (result == :inside) == every edge in @edges { side(edge, position) > 0 }
+  claim (result != :outside) == @includes(spot_of(position))
+  claim (result == :inside) == @has_inside(spot_of(position))
 
   var location = Location.inside
   for edge in @edges {
@@ -119,9 +119,17 @@ pub fn Region.locate(self, position: Position) -> Location {
 
 // This is positive to the left of the edge's line, 0 on it, and negative to its right.
 fn Edge.side_of(self, position: Position) -> i128 {
-  claim result == side(self, position)
+  claim result == side(self, spot_of(position))
 
   x = position.x_numerator - i128(@start.x) * position.denominator
   y = position.y_numerator - i128(@start.y) * position.denominator
   y * @step.x - x * @step.y
+}
+
+pub spec fn Region.includes(self, spot: Spot) -> Bool {
+  every edge in @edges { side(edge, spot) >= 0 }
+}
+
+pub spec fn Region.has_inside(self, spot: Spot) -> Bool {
+  every edge in @edges { side(edge, spot) > 0 }
 }

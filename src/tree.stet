@@ -3,7 +3,7 @@
 part proofs/tree
 
 import ./meaning { Arrow }
-import ./position { Position }
+import ./position { Position, spot_of }
 import ./proofs/loops { is_loop, surrounds }
 import ./region { Edge, Location, Region }
 import ./vector { Offset, Vector }

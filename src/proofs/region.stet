@@ -98,7 +98,7 @@ proof fn edge_separates(
   margin: Int,
 ) {
   require bounds_sum(edge, part.corners, mirror.corners), is_mirror(mirror, piece)
-  require side(edge, at) <= -margin
+  require side(edge, spot_of(at)) <= -margin
   claim can_separate(piece, at, part, margin)
 
   direction = loops.arrow(edge.step)
@@ -124,10 +124,12 @@ proof fn corner_is_beyond(
 ) {
   require bounds_sum(edge, part.corners, mirror.corners), is_mirror(mirror, piece)
   require separates(direction, piece, at, part, margin)
-  claim loops.turn(direction, arrow_to(edge.start, at)) >= margin
+  claim loops.turn(direction, arrow_to(edge.start, spot_of(at))) >= margin
 
   prove every a in part.corners {
-    every b in mirror.corners { loops.turn(direction, arrow_to(sum(a, b), at)) >= margin }
+    every b in mirror.corners {
+      loops.turn(direction, arrow_to(sum(a, b), spot_of(at))) >= margin
+    }
   } by {
     prove piece.corners.has(opposite(b))
   }
@@ -146,27 +148,31 @@ pub proof fn sum_decides(
   claim touches(piece, at, part) == (region.locate(at) == :on_boundary)
 
   edges = region.edges
-  if edges.first_where(edge => side(edge, at) <= 0) is some(edge) {
+  if edges.first_where(edge => side(edge, spot_of(at)) <= 0) is some(edge) {
     edge_separates(edge, part, piece, mirror, at, 0)
   } else {
     prove every direction: Arrow {
       if separates(direction, piece, at, part, 0) { false }
     } by {
-      loops.strictly_surrounds(edges, at, direction)
-      prove every edge in edges { loops.turn(direction, arrow_to(edge.start, at)) >= 0 } by {
+      loops.strictly_surrounds(edges, spot_of(at), direction)
+      prove every edge in edges {
+        loops.turn(direction, arrow_to(edge.start, spot_of(at))) >= 0
+      } by {
         corner_is_beyond(edge, part, piece, mirror, at, direction, 0)
       }
     }
   }
 
-  if edges.first_where(edge => side(edge, at) < 0) is some(edge) {
+  if edges.first_where(edge => side(edge, spot_of(at)) < 0) is some(edge) {
     edge_separates(edge, part, piece, mirror, at, 1)
   } else {
     prove every direction: Arrow {
       if separates(direction, piece, at, part, 1) { false }
     } by {
-      surrounds(edges, at, direction)
-      prove every edge in edges { loops.turn(direction, arrow_to(edge.start, at)) >= 1 } by {
+      surrounds(edges, spot_of(at), direction)
+      prove every edge in edges {
+        loops.turn(direction, arrow_to(edge.start, spot_of(at))) >= 1
+      } by {
         corner_is_beyond(edge, part, piece, mirror, at, direction, 1)
       }
     }

@@ -36,7 +36,7 @@ proof fn wall_decides(
 ) {
   require wall.start == between(outermost, from)
   require is_corner_of(shape, outermost), is_right_of_all(shape, wall.step, outermost)
-  claim keeps_left(shape, at, from, wall.step, margin) == (side(wall, at) >= margin)
+  claim keeps_left(shape, at, from, wall.step, margin) == (side(wall, spot_of(at)) >= margin)
 }
 
 proof fn walls_decide(
@@ -47,18 +47,19 @@ proof fn walls_decide(
   margin: Int,
 ) {
   require is_room(walls, container, shape)
-  claim is_within(shape, at, container, margin) == every wall in walls { side(wall, at) >= margin }
+  claim is_within(shape, at, container, margin)
+    == every wall in walls { side(wall, spot_of(at)) >= margin }
 
   prove every index, from in container.corners {
     keeps_left(shape, at, from, nth_step(container.corners, index), margin)
-      == (side(walls[index], at) >= margin)
+      == (side(walls[index], spot_of(at)) >= margin)
   } by {
     wall = walls[index]
     prove every corner: Point {
       if wall.start == between(corner, from)
           and is_corner_of(shape, corner)
           and is_right_of_all(shape, wall.step, corner) {
-        keeps_left(shape, at, from, wall.step, margin) == (side(wall, at) >= margin)
+        keeps_left(shape, at, from, wall.step, margin) == (side(wall, spot_of(at)) >= margin)
       }
     } by {
       wall_decides(wall, from, corner, shape, at, margin)
