@@ -9,6 +9,7 @@ import ./polygon { Polygon, corner_at, leftness, nth_corner, nth_step, step_from
 import ./position { Position, Spot, spot_of }
 import ./proofs/angles { is_up_to, is_zero }
 import ./proofs/loops { arrow_to, is_loop, side, surrounds }
+import ./ratio { Ratio }
 import ./vector { Point, Vector, between, cross, has_smaller_angle, max_offset, opposite, sum }
 
 // A line segment from start to start + step.
@@ -132,4 +133,13 @@ pub spec fn Region.includes(self, spot: Spot) -> Bool {
 
 pub spec fn Region.has_inside(self, spot: Spot) -> Bool {
   every edge in @edges { side(edge, spot) > 0 }
+}
+
+// The spot that's some fraction of the way along the edge.
+pub spec fn Edge.at(self, along: Ratio) -> Spot {
+  Spot {
+    x: @start.x * along.whole + @step.x * along.part,
+    y: @start.y * along.whole + @step.y * along.part,
+    scale: along.whole,
+  }
 }

@@ -1,6 +1,10 @@
 // Works out which parts of one edge are free, by clipping it to one region and cutting others out.
 
-import ./position { Denominator, Numerator, Position }
+part proofs/track
+
+import ./position { Denominator, Numerator, Position, is_same, spot_of }
+import ./proofs/loops { side }
+import ./ratio { Ratio, is_amid, is_less }
 import ./region { Edge, Region }
 import ./vector { cross }
 
@@ -16,13 +20,26 @@ pub data Stretch { from: Share, to: Share }
 
 // What's left of an edge. The stretches are apart and in order. Each includes both of its ends, and
 // may be a single point, which is how a gap of exactly the right size survives.
-pub type Track { edge: Edge, pub readonly stretches: List<Stretch> }
+pub type Track { pub readonly edge: Edge, pub readonly stretches: List<Stretch> }
+  claim are_in_order(@stretches)
 
 // Starts with the part of an edge that's in a region or on its boundary.
 pub fn Track.within(edge: Edge, room: Region) -> Track {
+  claim result.edge == edge
+  claim every along: Ratio {
+    result.has(along) == (along.is_share() and room.includes(edge.at(along)))
+  }
+
   var from = at_start, to = at_end
-  for wall in room.edges {
+  for at, wall in room.edges {
+    invariant not is_before(from, at_start) and not is_before(at_end, to)
+    invariant every along: Ratio {
+      Stretch { from, to }.has(along)
+        == (along.is_share() and every seen in room.edges[..at] { side(seen, edge.at(along)) >= 0 })
+    }
+
     (first, last) = sides_of_ends(edge, wall)
+    proof crossing_decides(edge, wall)
     if first < 0 and last < 0 { return Track { edge, stretches: [] } }
     if first < 0 { from = later(from, crossing(first, last)) }
     if last < 0 { to = earlier(to, crossing(first, last)) }
@@ -33,6 +50,11 @@ pub fn Track.within(edge: Edge, room: Region) -> Track {
 
 // Removes what's in a region's interior, and keeps what's on its boundary.
 pub fn Track.cut_out(edit self, region: Region) {
+  claim @edge == old @edge
+  claim every along: Ratio {
+    @has(along) == ((old self).has(along) and not region.has_inside(@edge.at(along)))
+  }
+
   Stretch { from, to } = covered(@edge, region) else return
   first = @stretches.partition_point(stretch => not is_before(from, stretch.to))
   past_last = @stretches.partition_point(stretch => is_before(stretch.from, to))
@@ -40,14 +62,28 @@ pub fn Track.cut_out(edit self, region: Region) {
 
   head = Stretch { from: @stretches[first].from, to: from }
   tail = Stretch { from: to, to: @stretches[past_last - 1].to }
+  spec before = @stretches
   @stretches.remove_range(first, past_last)
   if not is_before(tail.to, tail.from) { @stretches.insert(first, tail) }
   if not is_before(head.to, head.from) { @stretches.insert(first, head) }
+  proof cut_removes(before, Stretch { from, to }, first, past_last, @stretches)
 }
 
 // Returns the remaining positions that are next to a point of the edge, one on each side at most.
 // If the point itself remains, it's among them.
 pub fn Track.positions_around(self, point: Share) -> List<Position> {
+  claim every position in result {
+    any along: Ratio { @has(along) and is_same(spot_of(position), @edge.at(along)) }
+  }
+
+  claim every other: Ratio {
+    not @has(other) or any position in result {
+      any along: Ratio {
+        is_amid(point.ratio(), along, other) and is_same(spot_of(position), @edge.at(along))
+      }
+    }
+  }
+
   next = @stretches.partition_point(stretch => is_before(stretch.to, point))
   var found = List<Position>()
   if next > 0 { found.push(position_at(@edge, @stretches[next - 1].to)) }
@@ -61,9 +97,24 @@ pub fn Track.positions_around(self, point: Share) -> List<Position> {
 // Returns the part of an edge that's in a region's interior. It doesn't include its two ends, so it
 // reaches past any end of the edge that's covered.
 fn covered(edge: Edge, region: Region) -> Stretch? {
+  claim if result is some(stretch) { is_before(stretch.from, stretch.to) }
+  claim every along: Ratio {
+    if along.is_share() {
+      region.has_inside(edge.at(along)) == (result is some(stretch) and stretch.has_inside(along))
+    }
+  }
+
   var from = before_start, to = after_end
-  for wall in region.edges {
+  for at, wall in region.edges {
+    invariant every along: Ratio {
+      if along.is_share() {
+        Stretch { from, to }.has_inside(along)
+          == every seen in region.edges[..at] { side(seen, edge.at(along)) > 0 }
+      }
+    }
+
     (first, last) = sides_of_ends(edge, wall)
+    proof crossing_decides(edge, wall)
     if first <= 0 and last <= 0 { return none }
     if first <= 0 { from = later(from, crossing(first, last)) }
     if last <= 0 { to = earlier(to, crossing(first, last)) }
@@ -84,13 +135,20 @@ inline fn crossing(first: i128, last: i128) -> Share {
 }
 
 fn position_at(edge: Edge, share: Share) -> Position {
+  proved require share.ratio().is_share()
+  claim is_same(spot_of(result), edge.at(share.ratio()))
+
   if not (0 <= share.part <= share.whole) { panic("what's left of an edge is on that edge") }
   x = i128(edge.start.x) * share.whole + i128(edge.step.x) * share.part
   y = i128(edge.start.y) * share.whole + i128(edge.step.y) * share.part
   Position(Numerator(x), Numerator(y), share.whole)
 }
 
-fn is_before(a: Share, b: Share) -> Bool { i128(a.part) * b.whole < i128(b.part) * a.whole }
+fn is_before(a: Share, b: Share) -> Bool {
+  claim result == is_less(a.ratio(), b.ratio())
+
+  i128(a.part) * b.whole < i128(b.part) * a.whole
+}
 
 fn earlier(a: Share, b: Share) -> Share {
   if is_before(b, a) { b } else { a }
@@ -98,4 +156,32 @@ fn earlier(a: Share, b: Share) -> Share {
 
 fn later(a: Share, b: Share) -> Share {
   if is_before(a, b) { b } else { a }
+}
+
+pub spec fn Share.ratio(self) -> Ratio { Ratio { part: @part, whole: @whole } }
+
+// Whether the point that's this far along the edge remains.
+pub spec fn Track.has(self, along: Ratio) -> Bool { any_has(@stretches, along) }
+
+spec fn any_has(stretches: [Stretch], along: Ratio) -> Bool {
+  any stretch in stretches { stretch.has(along) }
+}
+
+spec fn Stretch.has(self, along: Ratio) -> Bool {
+  not is_less(along, @from.ratio()) and not is_less(@to.ratio(), along)
+}
+
+spec fn Stretch.has_inside(self, along: Ratio) -> Bool {
+  is_less(@from.ratio(), along) and is_less(along, @to.ratio())
+}
+
+spec fn are_in_order(stretches: [Stretch]) -> Bool {
+  (every stretch in stretches {
+    not is_less(stretch.from.ratio(), at_start.ratio())
+      and not is_less(stretch.to.ratio(), stretch.from.ratio())
+      and not is_less(at_end.ratio(), stretch.to.ratio())
+  })
+    and every j in 0..stretches.size {
+      every i in 0..j { is_less(stretches[i].to.ratio(), stretches[j].from.ratio()) }
+    }
 }
