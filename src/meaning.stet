@@ -1,7 +1,8 @@
 // What it means for a shape to fit, in terms of its corners alone. Only claims use these.
 
 import ./polygon { Polygon, nth_step }
-import ./position { Position }
+import ./position { Position, Spot }
+import ./ratio { Ratio, is_less }
 import ./vector { Point, Vector }
 
 pub spec data Layout { shape: List<Polygon>, container: Polygon, obstacles: List<List<Polygon>> }
@@ -90,4 +91,24 @@ pub spec fn keeps_left(
       side_seen(Arrow { x: step.x, y: step.y }, corner, at, from) <= -margin
     }
   }
+}
+
+// Whether a has the smaller y, or the same y and the smaller x.
+pub spec fn is_lower(a: Spot, b: Spot) -> Bool {
+  is_less(y_of(a), y_of(b)) or (not is_less(y_of(b), y_of(a)) and is_less(x_of(a), x_of(b)))
+}
+
+// Whether a is closer to the target, or is as close and lower.
+pub spec fn is_nearer(a: Spot, b: Spot, target: Vector) -> Bool {
+  (for_a, for_b) = (distance_squared(a, target), distance_squared(b, target))
+  is_less(for_a, for_b) or (not is_less(for_b, for_a) and is_lower(a, b))
+}
+
+pub spec fn x_of(spot: Spot) -> Ratio { Ratio { part: spot.x, whole: spot.scale } }
+
+pub spec fn y_of(spot: Spot) -> Ratio { Ratio { part: spot.y, whole: spot.scale } }
+
+pub spec fn distance_squared(spot: Spot, target: Vector) -> Ratio {
+  (x, y) = (spot.x - target.x * spot.scale, spot.y - target.y * spot.scale)
+  Ratio { part: x * x + y * y, whole: spot.scale * spot.scale }
 }

@@ -86,6 +86,8 @@ pub spec fn spot_of(position: Position) -> Spot {
   Spot { x: position.x_numerator, y: position.y_numerator, scale: position.denominator }
 }
 
+pub spec fn whole_spot(point: Vector) -> Spot { Spot { x: point.x, y: point.y, scale: 1 } }
+
 pub spec fn is_same(a: Spot, b: Spot) -> Bool {
   a.x * b.scale == b.x * a.scale and a.y * b.scale == b.y * a.scale
 }

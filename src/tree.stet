@@ -3,7 +3,7 @@
 part proofs/tree
 
 import ./meaning { Arrow }
-import ./position { Position, spot_of }
+import ./position { Position, Spot, spot_of }
 import ./proofs/loops { is_loop, surrounds }
 import ./region { Edge, Location, Region }
 import ./vector { Offset, Vector }
@@ -147,4 +147,9 @@ pub spec fn is_gathered(before: Hits, nodes: [Node], position: Position, after: 
         == (before.touched.has(obstacle)
           or any_gives(nodes, Hit { position, obstacle, location: :on_boundary }))
     }
+}
+
+pub spec fn Bounds.includes(self, spot: Spot) -> Bool {
+  @left * spot.scale <= spot.x <= @right * spot.scale
+    and @bottom * spot.scale <= spot.y <= @top * spot.scale
 }
