@@ -1,14 +1,14 @@
 // Convex sets of positions. These turn a question about a whole shape into one about a point.
 
-part proofs/region, proofs/room
+part proofs/outline, proofs/region, proofs/room
 
 import ./meaning {
   Arrow, can_separate, is_within, keeps_left, overlaps, separates, side_seen, touches,
 }
 import ./polygon { Polygon, corner_at, leftness, nth_corner, nth_step, step_from, turns_through }
-import ./position { Position, Spot, spot_of }
+import ./position { Position, Spot, is_same, spot_of }
 import ./proofs/angles { is_up_to, is_zero }
-import ./proofs/loops { arrow_to, is_loop, side, surrounds }
+import ./proofs/loops { arrow, arrow_to, is_loop, side, surrounds, turn }
 import ./ratio { Ratio }
 import ./vector { Point, Vector, between, cross, has_smaller_angle, max_offset, opposite, sum }
 
@@ -29,6 +29,9 @@ pub type Location = inside | on_boundary | outside
 // overlaps the obstacle at the positions inside it, and touches it at those on its boundary.
 pub fn grow(obstacle: Polygon, mirrored_piece: Polygon) -> Region {
   claim is_sum(result.edges, obstacle.corners, mirrored_piece.corners)
+  claim result.is_outlined() by {
+    sum_is_outlined(result, obstacle.corners, mirrored_piece.corners)
+  }
 
   first = obstacle.corners
   second = mirrored_piece.corners
@@ -73,6 +76,9 @@ pub fn grow(obstacle: Polygon, mirrored_piece: Polygon) -> Region {
 pub fn shrink(container: Polygon, shape: [Polygon]) -> Region {
   require shape.size > 0
   claim is_room(result.edges, container, shape)
+  claim result.is_outlined() and result.has_floor() by {
+    room_is_outlined(result, container, shape)
+  }
 
   var edges = List<Edge>()
   for at, corner in container.corners {
@@ -142,4 +148,23 @@ pub spec fn Edge.at(self, along: Ratio) -> Spot {
     y: @start.y * along.whole + @step.y * along.part,
     scale: along.whole,
   }
+}
+
+pub spec fn Edge.passes(self, spot: Spot) -> Bool {
+  any along: Ratio { along.is_share() and is_same(spot, @at(along)) }
+}
+
+// Each spot of the boundary is on an edge itself, and not only on its line.
+pub spec fn Region.is_outlined(self) -> Bool {
+  opaque
+  every spot: Spot {
+    if @includes(spot) and not @has_inside(spot) {
+      any edge in @edges { edge.passes(spot) }
+    }
+  }
+}
+
+// You can't go down forever and stay in the region.
+pub spec fn Region.has_floor(self) -> Bool {
+  any edge in @edges { edge.step.x > 0 }
 }

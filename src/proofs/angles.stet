@@ -16,3 +16,14 @@ pub proof fn in_between(a: Vector, b: Vector, c: Vector) {
   claim is_up_to(a, c)
   claim if cross(a, c) >= 0 { cross(a, b) >= 0 and cross(b, c) >= 0 }
 }
+
+pub proof fn are_parallel(line: Vector, a: Vector, b: Vector) {
+  require not is_zero(line), cross(line, a) == 0, cross(line, b) == 0
+  claim cross(a, b) == 0
+}
+
+// What's to the left of a vector is to the right of one that points the other way.
+pub proof fn are_opposite(a: Vector, b: Vector, other: Vector) {
+  require not is_zero(a), not is_zero(b), cross(a, b) == 0, a.is_rising() != b.is_rising()
+  claim if cross(a, other) > 0 { cross(b, other) < 0 }
+}

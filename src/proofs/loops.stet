@@ -30,7 +30,7 @@ pub spec fn is_loop(edges: [Edge]) -> Bool {
     }
 }
 
-proof fn sweeps(edge: Edge, spot: Spot) {
+pub proof fn sweeps(edge: Edge, spot: Spot) {
   spec swept = turn(arrow_to(edge.start, spot), arrow_to(edge.end(), spot))
   claim swept == side(edge, spot) * spot.scale
 }

@@ -156,6 +156,50 @@ pub proof fn is_convex(polygon: Polygon, at: Int) {
   is_furthest_right(corners, at, nth_step(corners, at))
 }
 
+// An outline that doubled back would have all its corners on one line.
+proof fn never_doubles_back(polygon: Polygon, at: Int, next: Int) {
+  spec corners = polygon.corners
+  spec (a, b) = (nth_step(corners, at), nth_step(corners, next))
+
+  require 0 <= at < corners.size, next == if at + 1 < corners.size { at + 1 } else { 0 }
+
+  claim cross(a, b) != 0 or a.is_rising() == b.is_rising()
+
+  if cross(a, b) == 0 and a.is_rising() != b.is_rising() {
+    is_convex(polygon, at)
+    is_convex(polygon, next)
+    step_has_length(corners, at)
+    step_has_length(corners, next)
+    prove every corner in corners { leftness(a, corner) == leftness(a, corners[next]) } by {
+      angles.are_opposite(a, b, between(corners[next], corner))
+    }
+
+    prove every k in 0..3 { cross(a, nth_step(corners, k)) == 0 }
+    angles.are_parallel(a, nth_step(corners, 0), nth_step(corners, 1))
+    angles.are_parallel(a, nth_step(corners, 1), nth_step(corners, 2))
+  }
+}
+
+// Every Polygon turns left at each of its corners, and never goes straight on.
+pub proof fn turns_left(polygon: Polygon, at: Int) {
+  spec corners = polygon.corners
+  spec next = if at + 1 < corners.size { at + 1 } else { 0 }
+
+  require 0 <= at < corners.size
+
+  claim cross(nth_step(corners, at), nth_step(corners, next)) > 0
+
+  is_convex(polygon, at)
+  prove cross(nth_step(corners, at), between(corners[at], nth_corner(corners, next + 1))) >= 0
+  prove cross(nth_step(corners, at), nth_step(corners, next)) >= 0
+  never_doubles_back(polygon, at, next)
+  if next == 0 and cross(nth_step(corners, at), nth_step(corners, 0)) == 0 {
+    steps_are_in_order(corners, 1, at)
+    step_has_length(corners, 0)
+    in_between(nth_step(corners, 1), nth_step(corners, at), nth_step(corners, 0))
+  }
+}
+
 spec fn is_reflection(corners: [Point], first: Int, reflected: [Point]) -> Bool {
   0 <= first <= corners.size
     and reflected.size == corners.size
