@@ -4,7 +4,8 @@ part proofs/tree
 
 import ./meaning { Arrow }
 import ./position { Position, Spot, spot_of }
-import ./proofs/loops { is_loop, surrounds }
+import ./proofs/loops { is_loop, strictly_surrounds, surrounds }
+import ./ratio { Ratio }
 import ./region { Edge, Location, Region }
 import ./vector { Offset, Vector }
 
@@ -16,14 +17,19 @@ pub data Bounds { left: Offset, bottom: Offset, right: Offset, top: Offset }
 pub data Grown { obstacle: Size, region: Region }
 
 pub type Content = leaf(Grown) | fork(List<Node>)
-pub data Node { bounds: Bounds, content: Content }
+
+pub type Node { pub readonly bounds: Bounds, pub readonly content: Content }
+  claim match @content {
+    :leaf(grown) => is_boxed(grown.region, @bounds)
+    :fork(children) => every child in children { encloses(@bounds, child.bounds) }
+  }
 
 // The obstacles whose regions have a position inside them, and on their boundaries. They're in no
 // order, and may repeat.
 pub data Hits { overlapped: List<Size> = [], touched: List<Size> = [] }
 
 pub fn leaf(obstacle: Size, take region: Region) -> Node {
-  proved require is_loop(region.edges)
+  proved require is_loop(region.edges) and region.is_outlined()
   claim every hit: Hit {
     gives(result, hit)
       == (hit.obstacle == obstacle
@@ -40,6 +46,7 @@ pub fn leaf(obstacle: Size, take region: Region) -> Node {
     holds_loop(bounds, region.edges, position)
   }
 
+  proof encloses_edges(bounds, region.edges)
   Node { bounds, content: :leaf(Grown { obstacle, region }) }
 }
 
@@ -152,4 +159,29 @@ pub spec fn is_gathered(before: Hits, nodes: [Node], position: Position, after: 
 pub spec fn Bounds.includes(self, spot: Spot) -> Bool {
   @left * spot.scale <= spot.x <= @right * spot.scale
     and @bottom * spot.scale <= spot.y <= @top * spot.scale
+}
+
+// Whether the spot is inside one of the regions under this node.
+pub spec fn blocks(node: Node, spot: Spot) -> Bool {
+  match node.content {
+    :leaf(grown) => grown.region.has_inside(spot)
+    :fork(children) => any child in children { blocks(child, spot) }
+  }
+}
+
+pub spec fn any_blocks(nodes: [Node], spot: Spot) -> Bool {
+  any node in nodes { blocks(node, spot) }
+}
+
+pub spec fn has_edge(node: Node, edge: Edge) -> Bool {
+  match node.content {
+    :leaf(grown) => grown.region.edges.has(edge)
+    :fork(children) => any child in children { has_edge(child, edge) }
+  }
+}
+
+spec fn is_boxed(region: Region, bounds: Bounds) -> Bool {
+  is_loop(region.edges)
+    and region.is_outlined()
+    and every edge in region.edges { encloses(bounds, bounds_of_edge(edge)) }
 }

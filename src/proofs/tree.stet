@@ -2,7 +2,7 @@
 
 part of tree
 
-spec fn encloses(outer: Bounds, inner: Bounds) -> Bool {
+pub spec fn encloses(outer: Bounds, inner: Bounds) -> Bool {
   outer.left <= inner.left
     and inner.right <= outer.right
     and outer.bottom <= inner.bottom
@@ -19,4 +19,110 @@ proof fn holds_loop(bounds: Bounds, edges: [Edge], position: Position) {
   surrounds(edges, spot_of(position), Arrow { x: -1, y: 0 })
   surrounds(edges, spot_of(position), Arrow { x: 0, y: 1 })
   surrounds(edges, spot_of(position), Arrow { x: 0, y: -1 })
+}
+
+proof fn encloses_edges(bounds: Bounds, edges: [Edge]) {
+  require is_loop(edges), every edge in edges { encloses(bounds, around(edge.start)) }
+  claim every at in 0..edges.size { encloses(bounds, bounds_of_edge(edges[at])) } by {
+    prove edges[at].end() == edges[if at + 1 < edges.size { at + 1 } else { 0 }].start
+  }
+}
+
+spec fn Bounds.has_inside(self, spot: Spot) -> Bool {
+  @left * spot.scale < spot.x < @right * spot.scale
+    and @bottom * spot.scale < spot.y < @top * spot.scale
+}
+
+proof fn has_a_corner_beyond(bounds: Bounds, edges: [Edge], spot: Spot, facing: Arrow) {
+  require is_loop(edges), every edge in edges { loops.side(edge, spot) > 0 }
+  require every edge in edges { encloses(bounds, around(edge.start)) }
+  claim if facing == Arrow { x: 1, y: 0 } { bounds.bottom * spot.scale < spot.y }
+  claim if facing == Arrow { x: -1, y: 0 } { bounds.top * spot.scale > spot.y }
+  claim if facing == Arrow { x: 0, y: 1 } { bounds.right * spot.scale > spot.x }
+  claim if facing == Arrow { x: 0, y: -1 } { bounds.left * spot.scale < spot.x }
+
+  if facing.x != 0 or facing.y != 0 { strictly_surrounds(edges, spot, facing) }
+}
+
+proof fn blocks_only_inside(node: Node, spot: Spot) {
+  claim if blocks(node, spot) { node.bounds.has_inside(spot) }
+
+  if node.content is :leaf(grown) and grown.region.has_inside(spot) {
+    edges = grown.region.edges
+    has_a_corner_beyond(node.bounds, edges, spot, Arrow { x: 1, y: 0 })
+    has_a_corner_beyond(node.bounds, edges, spot, Arrow { x: -1, y: 0 })
+    has_a_corner_beyond(node.bounds, edges, spot, Arrow { x: 0, y: 1 })
+    has_a_corner_beyond(node.bounds, edges, spot, Arrow { x: 0, y: -1 })
+  }
+
+  if node.content is :fork(children)
+      and children.first_where(child => blocks(child, spot)) is some(child) {
+    blocks_only_inside(child, spot)
+  }
+}
+
+// A node whose bounds aren't entered can be skipped.
+pub proof fn blocks_only_if_entered(node: Node, reach: Bounds, spot: Spot) {
+  claim if reach.includes(spot) and blocks(node, spot) { node.bounds.is_entered_by(reach) }
+
+  blocks_only_inside(node, spot)
+}
+
+pub proof fn includes_edge(bounds: Bounds, edge: Edge, along: Ratio) {
+  require encloses(bounds, bounds_of_edge(edge)), along.is_share()
+  claim bounds.includes(edge.at(along))
+
+  stays_within(bounds.left, bounds.right, edge.start.x, edge.step.x, along)
+  stays_within(bounds.bottom, bounds.top, edge.start.y, edge.step.y, along)
+}
+
+proof fn stays_within(low: Int, high: Int, start: Int, step: Int, along: Ratio) {
+  require low <= start <= high, low <= start + step <= high, along.is_share()
+  claim low * along.whole <= start * along.whole + step * along.part <= high * along.whole
+}
+
+pub proof fn encloses_its_edges(node: Node, edge: Edge) {
+  claim if has_edge(node, edge) { encloses(node.bounds, bounds_of_edge(edge)) }
+
+  if node.content is :fork(children)
+      and children.first_where(child => has_edge(child, edge)) is some(child) {
+    encloses_its_edges(child, edge)
+  }
+}
+
+// The searches and `check` agree on which positions are blocked.
+pub proof fn blocks_what_it_gives(node: Node, position: Position) {
+  claim blocks(node, spot_of(position))
+    == any obstacle: Size { gives(node, Hit { position, obstacle, location: :inside }) }
+
+  blocks_only_inside(node, spot_of(position))
+  if node.content is :leaf(grown) {
+    prove blocks(node, spot_of(position))
+      == gives(node, Hit { position, obstacle: grown.obstacle, location: :inside })
+  }
+
+  if node.content is :fork(children) {
+    prove every child in children {
+      blocks(child, spot_of(position))
+        == any obstacle: Size { gives(child, Hit { position, obstacle, location: :inside }) }
+    } by {
+      blocks_what_it_gives(child, position)
+    }
+  }
+}
+
+// All the regions under a node, in one list.
+pub spec fn regions_of(node: Node) -> [Region] {
+  claim every region in result {
+    region.is_outlined() and every edge in region.edges { has_edge(node, edge) }
+  }
+
+  claim every spot: Spot {
+    blocks(node, spot) == any region in result { region.has_inside(spot) }
+  }
+
+  match node.content {
+    :leaf(grown) => [grown.region]
+    :fork(children) => children.flat_map(child => regions_of(child))
+  }
 }
