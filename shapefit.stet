@@ -9,9 +9,9 @@ must only panic explicitly
 
 import ./src/goal { Goal }
 import ./src/growing { grow_all, is_real }
-import ./src/meaning { Layout }
+import ./src/meaning { Layout, is_lower, is_nearer }
 import ./src/polygon
-import ./src/position
+import ./src/position { spot_of }
 import ./src/region { Region }
 import ./src/search
 import ./src/tree { Hit, Node, any_gives }
@@ -48,6 +48,7 @@ EmptyShape is Shown {
 pub type Space { room: Region, roots: List<Node>, layout: ProofOnly<Layout> }
   claim @layout.obstacles.size <= Size.max_items()
   claim region.is_room(@room.edges, @layout.container, @layout.shape)
+  claim @room.is_outlined() and @room.has_floor()
   claim every hit: Hit {
     any_gives(@roots, hit) == is_real(hit, @layout.shape, @layout.obstacles)
   }
@@ -101,6 +102,14 @@ pub fn Space.is_free(self, position: Position) -> Bool {
 // if the shape fits nowhere.
 pub fn Space.lowest(self) -> Placement? {
   claim if result is some(placement) { @is_true(placement) }
+  claim every other: Position {
+    if @layout.fits(other) {
+      result is some(placement) and not is_lower(spot_of(other), spot_of(placement.position))
+    }
+  }
+
+  claim terminates
+  claim never panics except ["deep recursion"]
 
   @best_on_boundary(:lowest)
 }
@@ -113,16 +122,45 @@ pub fn Space.nearest(self, x: Offset, y: Offset) -> Placement? {
     result?.position == position.whole(Vector { x, y })
   }
 
+  claim every other: Position {
+    if @layout.fits(other) {
+      result is some(placement)
+        and not is_nearer(spot_of(other), spot_of(placement.position), Vector { x, y })
+    }
+  }
+
+  claim terminates
+  claim never panics except ["deep recursion"]
+
   target = Vector { x, y }
-  if @check(position.whole(target)) is :free(placement) { return placement }
+  if @check(position.whole(target)) is :free(placement) {
+    prove every other: Position {
+      not is_nearer(spot_of(other), spot_of(placement.position), target)
+    } by {
+      goal.target_is_nearest(target, spot_of(other))
+    }
+
+    return placement
+  }
+
   @best_on_boundary(:nearest(target))
 }
 
 fn Space.best_on_boundary(self, goal: Goal) -> Placement? {
+  proved require if goal is :nearest(target) { not @layout.fits(position.whole(target)) }
   claim if result is some(placement) { @is_true(placement) }
+  claim every other: Position {
+    if @layout.fits(other) { search.is_as_good(goal, result?.position, spot_of(other)) }
+  }
 
-  position = try search.best_on_boundary(goal, @room, @roots)
-  :free(placement) = @check(position) else panic("the search only keeps free positions")
+  prove every at: Position {
+    @layout.fits(at) == search.is_free(@room, @roots, spot_of(at))
+  } by {
+    fits_where_free(self, at)
+  }
+
+  found = try search.best_on_boundary(goal, @room, @roots)
+  :free(placement) = @check(found) else panic("the search only keeps free positions")
   placement
 }
 
@@ -147,4 +185,23 @@ spec fn Space.is_true(self, placement: Placement) -> Bool {
 // Each index is larger than the last, so none is repeated.
 spec fn rises(indexes: [Size]) -> Bool {
   every at in 1..indexes.size { indexes[at - 1] < indexes[at] }
+}
+
+// The search and `check` agree on which positions are free.
+proof fn fits_where_free(space: Space, at: Position) {
+  claim space.layout.fits(at) == search.is_free(space.room, space.roots, spot_of(at))
+
+  region.room_decides(space.room, space.layout.container, space.layout.shape, at)
+  prove every obstacle: Size {
+    any_gives(space.roots, Hit { position: at, obstacle, location: :inside })
+      == space.layout.overlaps(at, obstacle)
+  }
+
+  prove every root in space.roots {
+    tree.blocks(root, spot_of(at)) == any obstacle: Size {
+      tree.gives(root, Hit { position: at, obstacle, location: :inside })
+    }
+  } by {
+    tree.blocks_what_it_gives(root, at)
+  }
 }

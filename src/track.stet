@@ -79,7 +79,9 @@ pub fn Track.positions_around(self, point: Share) -> List<Position> {
   claim every other: Ratio {
     not @has(other) or any position in result {
       any along: Ratio {
-        is_amid(point.ratio(), along, other) and is_same(spot_of(position), @edge.at(along))
+        @has(along)
+          and is_amid(point.ratio(), along, other)
+          and is_same(spot_of(position), @edge.at(along))
       }
     }
   }

@@ -72,6 +72,12 @@ pub proof fn same_spots_tie(goal: Goal, a: Spot, b: Spot) {
   is_no_worse_on_the_way(goal, b, a)
 }
 
+pub proof fn target_is_nearest(target: Vector, spot: Spot) {
+  claim not is_nearer(spot, whole_spot(target), target)
+
+  is_no_worse_on_the_way(:nearest(target), spot, whole_spot(target))
+}
+
 proof fn is_best_within(goal: Goal, bounds: Bounds, best: Vector, spot: Spot) {
   require bounds.includes(spot)
   require match goal {
