@@ -1,6 +1,6 @@
 // Convex polygons, which are checked and put in one standard form as they're made.
 
-part proofs/polygon
+part proofs/polygon, proofs/tracing
 
 import ./position { Denominator, Numerator, Position }
 import ./proofs/angles { in_between, is_up_to, is_zero }
@@ -30,20 +30,34 @@ PolygonError is Shown {
 // Makes a polygon from the (x, y) of each corner, in order around it in either direction. It's
 // fine to give a corner twice in a row, to end on the first one, or to give points along an edge.
 pub fn Polygon.new(outline: [(Int, Int)]) -> Polygon fails PolygonError {
-  var points = List<Point>()
-  for (x, y) in outline { points.push(checked_point(x, y)) }
-  points.dedup()
-  if points.size > 1 and points[0] == points[points.size - 1] { _ = points.pop() }
+  claim (fails :out_of_range(_)) == any pair in outline { point_of(pair) is none }
+  claim if succeeds { traces(points_of(outline), result.corners) }
+
+  var given = List<Point>()
+  for at, (x, y) in outline {
+    invariant given == points_of(outline[..at])
+      and every pair in outline[..at] { point_of(pair) is not none }
+
+    given.push(checked_point(x, y))
+  }
+
+  spec all = given
+  points = without_repeats(given)
   if is_flat(points) { fail :no_area }
 
-  corners = in_standard_order(turning_points(points))
+  turns = turning_points(points)
+  corners = in_standard_order(turns)
   if corners.size < 3 or not goes_around_once(corners) { fail :not_convex }
+  proof stages_trace(all, points, turns, corners)
   Polygon { corners }
 }
 
 // Makes an upright rectangle from two opposite corners.
 pub fn Polygon.rectangle(left: Int, bottom: Int, right: Int, top: Int) -> Polygon
     fails PolygonError {
+  spec outline = [(left, bottom), (right, bottom), (right, top), (left, top)]
+  claim if succeeds { traces(points_of(outline), result.corners) }
+
   Polygon([(left, bottom), (right, bottom), (right, top), (left, top)])
 }
 
@@ -133,6 +147,22 @@ fn half_hull(points: [Point]) -> List<Point> {
   hull
 }
 
+// Leaves out each point that's the same as the one before it, and a last one that repeats the
+// first.
+fn without_repeats(take points: List<Point>) -> List<Point> {
+  claim every point: Point { result.has(point) == points.has(point) }
+  claim result.size < 2 or always_moves(result)
+  claim every at, point in points {
+    nth_corner(points, at + 1) == point or has_step(result, point, nth_corner(points, at + 1))
+  }
+
+  spec given = points
+  points.dedup()
+  proof dedup_keeps_steps(given)
+  if points.size > 1 and points[0] == points[points.size - 1] { _ = points.pop() }
+  points
+}
+
 // Whether the points are all on one line. The first two have to differ.
 fn is_flat(points: [Point]) -> Bool {
   [first, second, ..] = points else return true
@@ -142,21 +172,47 @@ fn is_flat(points: [Point]) -> Bool {
 // Leaves out the points where the outline carries straight on. One where it doubles back is kept,
 // so that the outline is then refused.
 fn turning_points(points: [Point]) -> List<Point> {
+  proved require always_moves(points)
+  claim every corner in result { points.has(corner) }
+  claim result.is_empty() or runs_along(points, result)
+
   var corners = List<Point>()
+  spec var first = 0
+  spec var last = -1
   for at, point in points {
+    invariant every corner in corners { points.has(corner) }
+    invariant -1 <= last < at and (last == -1) == corners.is_empty()
+    invariant every skipped in last + 1..at { goes_straight(points, skipped) }
+    invariant corners.is_empty() or spans(points, first, last, corners)
+
     (before, after) = (step_to(points, at), step_from(points, at))
-    if cross(before, after) != 0 or dot(before, after) < 0 { corners.push(point) }
+    if cross(before, after) != 0 or dot(before, after) < 0 {
+      proof if last >= 0 { spans_one_more(points, first, last, corners, at) }
+      spec first = if last < 0 { at } else { first }
+      spec last = at
+      corners.push(point)
+    }
   }
 
+  proof if last >= 0 { closes_up(points, first, last, corners) }
   corners
 }
 
 // Starts an outline at its lowest corner, and has it turn left there.
 fn in_standard_order(corners: [Point]) -> List<Point> {
+  claim result.size == corners.size and every corner in result { corners.has(corner) }
+  claim is_same_loop(corners, result) or is_reversed_loop(corners, result)
+
   lowest = corners.find_min_by(corner => (corner.y, corner.x)) else return []
   var ordered = copy corners[lowest..]
   ordered.extend(corners[..lowest])
-  if cross(step_to(corners, lowest), step_from(corners, lowest)) < 0 { ordered[1..].reverse() }
+  spec rotated = ordered
+  proof rotation_keeps_steps(corners, lowest, rotated)
+  if cross(step_to(corners, lowest), step_from(corners, lowest)) < 0 {
+    ordered[1..].reverse()
+    proof reversal_turns_steps(corners, rotated, ordered)
+  }
+
   ordered
 }
 
@@ -183,4 +239,44 @@ pub spec fn nth_corner(corners: [Point], at: Int) -> Point {
 
 pub spec fn nth_step(corners: [Point], at: Int) -> Vector {
   between(nth_corner(corners, at), nth_corner(corners, at + 1))
+}
+
+pub spec fn point_of(pair: (Int, Int)) -> Point? {
+  Point { x: try Coordinate.of(pair.0), y: try Coordinate.of(pair.1) }
+}
+
+pub spec fn points_of(outline: [(Int, Int)]) -> [Point] {
+  outline.map(pair => point_of(pair) else Point { x: 0, y: 0 })
+}
+
+// The outline is the polygon's boundary. It visits every corner, and each of its steps, including
+// the one back to its start, goes along an edge. Either they all go forward, or they all go back.
+pub spec fn traces(outline: [Point], corners: [Point]) -> Bool {
+  (every corner in corners { outline.has(corner) })
+    and (runs_along(outline, corners) or runs_against(outline, corners))
+}
+
+spec fn runs_along(outline: [Point], corners: [Point]) -> Bool {
+  every at, point in outline {
+    is_along_an_edge(point, nth_corner(outline, at + 1), corners)
+  }
+}
+
+spec fn runs_against(outline: [Point], corners: [Point]) -> Bool {
+  every at, point in outline {
+    is_along_an_edge(nth_corner(outline, at + 1), point, corners)
+  }
+}
+
+spec fn is_along_an_edge(a: Point, b: Point, corners: [Point]) -> Bool {
+  any at, corner in corners { are_in_line(corner, a, b, nth_corner(corners, at + 1)) }
+}
+
+// Going straight from one point to another, you come to a and then to b. Any of them may coincide.
+spec fn are_in_line(from: Point, a: Point, b: Point, to: Point) -> Bool {
+  opaque
+  cross(between(from, to), between(from, a)) == 0
+    and cross(between(from, to), between(from, b)) == 0
+    and (from.x <= a.x <= b.x <= to.x or from.x >= a.x >= b.x >= to.x)
+    and (from.y <= a.y <= b.y <= to.y or from.y >= a.y >= b.y >= to.y)
 }

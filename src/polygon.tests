@@ -1,3 +1,5 @@
+import random
+
 fn outline(polygon: Polygon) -> List<(Int, Int)> {
   polygon.corners.map(corner => (Int(corner.x), Int(corner.y)))
 }
@@ -80,20 +82,55 @@ fn outlines_convex(points: [(Int, Int)]) -> Bool {
   turns.has(1) != turns.has(-1)
 }
 
-test "of all five-point outlines on a small grid, just the convex ones are accepted" {
-  for code in 0..9.pow(5) {
-    cells = List.filled_by(5, at => code / 9.pow(at) % 9)
-    points = cells.map(cell => (cell % 3, cell / 3))
-    if Set.of(points).size < 5 { continue }
-    if not outlines_convex(points) {
-      expect Polygon(points) fails :not_convex
-      continue
-    }
+// Leaves out a point that's the same as the next, which for the last point is the first.
+fn moves_of(points: [(Int, Int)]) -> List<(Int, Int)> {
+  var moves = List<(Int, Int)>()
+  for at, point in points {
+    if point != points[(at + 1) % points.size] { moves.push(point) }
+  }
 
+  moves
+}
+
+fn expect_judged_rightly(points: [(Int, Int)]) {
+  moves = moves_of(points)
+  if moves.size < 3 or moves.all(point => turn(moves[0], moves[1], point) == 0) {
+    expect Polygon(points) fails :no_area
+  } else if Set.of(moves).size < moves.size or not outlines_convex(moves) {
+    expect Polygon(points) fails :not_convex
+  } else {
     corners = outline(Polygon(points))
     expect corners.all(corner => points.has(corner))
     for at, corner in corners {
       expect points.all(point => turn(corner, corners[(at + 1) % corners.size], point) >= 0)
     }
+  }
+}
+
+test "of all outlines of up to six points on a small grid, just the convex ones are accepted" {
+  size = each(0..=6)
+  for code in 0..9.pow(size) {
+    cells = List.filled_by(size, at => code / 9.pow(at) % 9)
+    expect_judged_rightly(cells.map(cell => (cell % 3, cell / 3)))
+  }
+}
+
+// The points are on a parabola, so they outline a convex polygon until one is moved.
+test "of long outlines with large coordinates, just the convex ones are accepted" {
+  for seed in 0..1000 {
+    var rng = random.new(seed)
+    (across, up) = (rng.between(1, 30_000), rng.between(0, 30_000))
+    var points = List<(Int, Int)>(), t = rng.between(-20_000, 10_000)
+    for _ in 0..rng.between(3, 16) {
+      points.push((t * across, t * t + t * up))
+      t += if rng.chance(0.5) { rng.below(3) } else { rng.below(600) }
+    }
+
+    first = rng.below(points.size)
+    points = points[first..] + points[..first]
+    if rng.chance(0.5) { points.reverse() }
+    expect_judged_rightly(points)
+    points[0].1 += rng.between(-2, 2)
+    expect_judged_rightly(points)
   }
 }

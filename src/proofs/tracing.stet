@@ -1,0 +1,219 @@
+// Why putting an outline in the standard form leaves it on the same path.
+
+part of polygon
+
+spec fn has_step(points: [Point], from: Point, to: Point) -> Bool {
+  any at, point in points { point == from and nth_corner(points, at + 1) == to }
+}
+
+spec fn always_moves(points: [Point]) -> Bool {
+  every at, point in points { nth_corner(points, at + 1) != point }
+}
+
+proof fn dedup_keeps_steps(points: [Point]) {
+  spec kept = points.deduped()
+  claim points.size == 0 or kept[0] == points[0]
+  claim every at in 1..points.size {
+    points[at - 1] == points[at]
+      or any to in 1..kept.size { kept[to - 1] == points[at - 1] and kept[to] == points[at] }
+  }
+
+  decreases points.size
+
+  if points.size > 0 {
+    dedup_keeps_steps(points[..points.size - 1])
+    unfold points.deduped()
+  }
+}
+
+spec fn carries_on(before: Vector, after: Vector) -> Bool {
+  cross(before, after) == 0 and dot(before, after) >= 0
+}
+
+spec fn goes_straight(points: [Point], at: Int) -> Bool {
+  carries_on(nth_step(points, if at == 0 { points.size - 1 } else { at - 1 }), nth_step(points, at))
+}
+
+spec fn have_same_signs(a: Vector, b: Vector) -> Bool {
+  (a.x > 0) == (b.x > 0)
+    and (a.x < 0) == (b.x < 0)
+    and (a.y > 0) == (b.y > 0)
+    and (a.y < 0) == (b.y < 0)
+}
+
+proof fn keeps_its_signs(a: Vector, b: Vector) {
+  require carries_on(a, b), not is_zero(a), not is_zero(b)
+  claim have_same_signs(a, b)
+}
+
+// If the last step of a straight run carries on, then so does the whole run.
+proof fn run_carries_on(from: Point, before: Point, to: Point, next: Point) {
+  require are_in_line(from, before, to, to), before != to, to != next
+  require carries_on(between(before, to), between(to, next))
+  claim cross(between(from, to), between(to, next)) == 0 and from != to
+  claim have_same_signs(between(from, to), between(to, next))
+
+  unfold are_in_line(from, before, to, to)
+  keeps_its_signs(between(before, to), between(to, next))
+  angles.are_parallel(between(before, to), between(from, to), between(to, next))
+}
+
+proof fn stays_in_line(from: Point, a: Point, b: Point, to: Point, next: Point) {
+  require cross(between(from, to), between(to, next)) == 0, from != to
+  require have_same_signs(between(from, to), between(to, next))
+  claim are_in_line(from, to, next, next)
+  claim if are_in_line(from, a, b, to) { are_in_line(from, a, b, next) }
+
+  unfold are_in_line(from, to, next, next)
+  unfold are_in_line(from, a, b, to)
+  unfold are_in_line(from, a, b, next)
+  if are_in_line(from, a, b, to) {
+    angles.are_parallel(between(from, to), between(from, next), between(from, a))
+    angles.are_parallel(between(from, to), between(from, next), between(from, b))
+  }
+}
+
+// The run may go on into a second lap.
+proof fn is_one_run(points: [Point], from: Int, to: Int, at: Int) {
+  require always_moves(points), 0 <= from < points.size, from <= at < to <= from + points.size
+  require every k in from + 1..to {
+    goes_straight(points, if k < points.size { k } else { k - points.size })
+  }
+
+  claim are_in_line(
+    points[from],
+    nth_corner(points, at),
+    nth_corner(points, at + 1),
+    nth_corner(points, to),
+  )
+  decreases to
+
+  (start, end, next) = (points[from], nth_corner(points, to - 1), nth_corner(points, to))
+  if to == from + 1 {
+    unfold are_in_line(start, start, next, next)
+  } else {
+    is_one_run(points, from, to - 1, to - 2)
+    if at < to - 1 { is_one_run(points, from, to - 1, at) }
+    before = nth_corner(points, to - 2)
+    prove before != end and end != next
+    prove carries_on(between(before, end), between(end, next))
+    run_carries_on(start, before, end, next)
+    stays_in_line(start, nth_corner(points, at), nth_corner(points, at + 1), end, next)
+  }
+}
+
+// The corners so far go from the first turn to the last, by the same path as the points.
+spec fn spans(points: [Point], first: Int, last: Int, corners: [Point]) -> Bool {
+  0 <= first <= last < points.size
+    and corners.size > 0
+    and corners[0] == points[first]
+    and corners[corners.size - 1] == points[last]
+    and (every at in 0..first { goes_straight(points, at) })
+    and every at in first..last {
+      any to in 1..corners.size {
+        are_in_line(corners[to - 1], points[at], points[at + 1], corners[to])
+      }
+    }
+}
+
+proof fn spans_one_more(points: [Point], first: Int, last: Int, corners: [Point], next: Int) {
+  require always_moves(points), spans(points, first, last, corners), last < next < points.size
+  require every at in last + 1..next { goes_straight(points, at) }
+  claim spans(points, first, next, corners + [points[next]])
+
+  longer = corners + [points[next]]
+  prove every at in last..next {
+    are_in_line(longer[corners.size - 1], points[at], points[at + 1], longer[corners.size])
+  } by {
+    is_one_run(points, last, next, at)
+  }
+}
+
+proof fn closes_up(points: [Point], first: Int, last: Int, corners: [Point]) {
+  require always_moves(points), spans(points, first, last, corners)
+  require every at in last + 1..points.size { goes_straight(points, at) }
+  claim runs_along(points, corners)
+
+  prove every at in 0..points.size {
+    is_along_an_edge(points[at], nth_corner(points, at + 1), corners)
+  } by {
+    if at < first or at >= last {
+      is_on_the_last_run(points, first, last, at)
+      prove nth_corner(corners, corners.size) == points[first]
+    }
+  }
+}
+
+// The run from the last turn goes on past the end of the list, to the first turn.
+proof fn is_on_the_last_run(points: [Point], first: Int, last: Int, at: Int) {
+  require always_moves(points), 0 <= first <= last < points.size
+  require every k in 0..first { goes_straight(points, k) }
+  require every k in last + 1..points.size { goes_straight(points, k) }
+  require 0 <= at < first or last <= at < points.size
+  claim are_in_line(points[last], points[at], nth_corner(points, at + 1), points[first])
+
+  is_one_run(points, last, first + points.size, if at < first { at + points.size } else { at })
+}
+
+spec fn is_same_loop(a: [Point], b: [Point]) -> Bool {
+  every at, point in a { has_step(b, point, nth_corner(a, at + 1)) }
+}
+
+spec fn is_reversed_loop(a: [Point], b: [Point]) -> Bool {
+  every at, point in a { has_step(b, nth_corner(a, at + 1), point) }
+}
+
+proof fn rotation_keeps_steps(corners: [Point], first: Int, rotated: [Point]) {
+  require 0 <= first < corners.size, rotated == corners[first..] + corners[..first]
+  claim is_same_loop(corners, rotated)
+
+  prove every at in 0..corners.size {
+    has_step(rotated, corners[at], nth_corner(corners, at + 1))
+  } by {
+    moved = if at >= first { at - first } else { at - first + corners.size }
+    prove rotated[moved] == corners[at]
+      and nth_corner(rotated, moved + 1) == nth_corner(corners, at + 1)
+  }
+}
+
+proof fn reversal_turns_steps(corners: [Point], rotated: [Point], reversed: [Point]) {
+  require is_same_loop(corners, rotated), reversed.size == rotated.size
+  require every at in 0..rotated.size { reversed[at] == nth_corner(rotated, rotated.size - at) }
+  claim is_reversed_loop(corners, reversed)
+
+  prove every at in 0..rotated.size {
+    has_step(reversed, nth_corner(rotated, at + 1), rotated[at])
+  } by {
+    moved = rotated.size - 1 - at
+    prove reversed[moved] == nth_corner(rotated, at + 1)
+      and nth_corner(reversed, moved + 1) == rotated[at]
+  }
+}
+
+proof fn is_in_line_both_ways(from: Point, a: Point, b: Point, to: Point) {
+  about are_in_line(from, a, b, to)
+  claim if are_in_line(from, a, b, to) {
+    are_in_line(to, b, a, from) and are_in_line(from, a, a, to)
+  }
+
+  unfold are_in_line(from, a, b, to)
+  unfold are_in_line(to, b, a, from)
+  unfold are_in_line(from, a, a, to)
+}
+
+proof fn stages_trace(given: [Point], points: [Point], turns: [Point], corners: [Point]) {
+  require every point: Point { points.has(point) == given.has(point) }
+  require every at, point in given {
+    nth_corner(given, at + 1) == point or has_step(points, point, nth_corner(given, at + 1))
+  }
+
+  require runs_along(points, turns), every turn in turns { points.has(turn) }
+  require every corner in corners { turns.has(corner) }
+  require is_same_loop(turns, corners) or is_reversed_loop(turns, corners)
+  claim traces(given, corners)
+
+  prove every point in points { is_along_an_edge(point, point, turns) }
+  prove runs_along(given, turns)
+  prove if is_same_loop(turns, corners) { runs_along(given, corners) }
+  prove if is_reversed_loop(turns, corners) { runs_against(given, corners) }
+}
