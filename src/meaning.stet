@@ -93,6 +93,23 @@ pub spec fn keeps_left(
   }
 }
 
+// Whether a line separates two polygons that have both been moved.
+pub spec fn are_apart(a: Polygon, a_at: Position, b: Polygon, b_at: Position) -> Bool {
+  any direction: Arrow {
+    (direction.x != 0 or direction.y != 0) and every left in a.corners {
+      every right in b.corners {
+        not is_less(leftness_at(direction, left, a_at), leftness_at(direction, right, b_at))
+      }
+    }
+  }
+}
+
+// Measures how far a moved corner is to the left, for someone who faces in the given direction.
+pub spec fn leftness_at(direction: Arrow, corner: Point, at: Position) -> Ratio {
+  (x, y) = (corner.x * at.denominator + at.x_numerator, corner.y * at.denominator + at.y_numerator)
+  Ratio { part: direction.x * y - direction.y * x, whole: at.denominator }
+}
+
 // Whether a has the smaller y, or the same y and the smaller x.
 pub spec fn is_lower(a: Spot, b: Spot) -> Bool {
   is_less(y_of(a), y_of(b)) or (not is_less(y_of(b), y_of(a)) and is_less(x_of(a), x_of(b)))

@@ -1,9 +1,11 @@
 // Convex polygons, which are checked and put in one standard form as they're made.
 
-part proofs/polygon, proofs/tracing
+part proofs/footprint, proofs/polygon, proofs/tracing
 
+import ./meaning { Arrow, are_apart, is_within, leftness_at, overlaps, separates, side_seen }
 import ./position { Denominator, Numerator, Position }
 import ./proofs/angles { in_between, is_up_to, is_zero }
+import ./ratio { is_less }
 import ./vector {
   Coordinate, Point, Vector, between, cross, dot, has_smaller_angle, max_coordinate, opposite,
 }
@@ -65,16 +67,25 @@ pub fn Polygon.rectangle(left: Int, bottom: Int, right: Int, top: Int) -> Polygo
 // That's exact if the position is whole. Corners have to be whole, so along an axis where it isn't,
 // the result covers the polygon at the whole numbers on both sides, and is 1 longer.
 pub fn Polygon.footprint(self, at: Position) -> Polygon fails PolygonError {
+  claim if succeeds { is_within([self], at, result, 0) }
+  claim if succeeds { keeps_parts_apart(result, self, at) }
+  claim if succeeds {
+    every corner in result.corners { is_close(corner, @corners, at) }
+  }
+
   var points = List<Point>()
   for x in floor_and_ceiling(at.x_numerator, at.denominator) {
     for y in floor_and_ceiling(at.y_numerator, at.denominator) {
-      for corner in @corners { points.push(checked_point(x + corner.x, y + corner.y)) }
+      add_moved(edit points, @corners, x, y)
     }
   }
 
-  points.sort_by(point => (point.x, point.y))
-  outline = half_hull(points) + half_hull(points.reversed())
-  Polygon(outline.map(point => (Int(point.x), Int(point.y))))
+  prove every point in points { is_close(point, @corners, at) }
+  proof rounding_surrounds(points, @corners, at)
+  spec moved = points
+  cover = hull_of(points)
+  proof hull_covers(cover, moved, self, at)
+  cover
 }
 
 // Reflects a polygon through (0, 0), which makes its highest corner the lowest.
@@ -128,16 +139,85 @@ fn checked_point(x: i128, y: i128) -> Point fails PolygonError {
 }
 
 fn floor_and_ceiling(numerator: Numerator, denominator: Denominator) -> [Numerator; 2] {
+  claim result[0] * denominator <= numerator <= result[1] * denominator
+  claim every whole in result { rounds_to(numerator, denominator, whole) }
+
   [numerator.floor_div(denominator), -(-numerator).floor_div(denominator)]
+}
+
+fn add_moved(edit points: List<Point>, corners: [Point], x: Numerator, y: Numerator)
+    fails PolygonError {
+  claim if succeeds {
+    every point: Point {
+      points.has(point)
+        == ((old points).has(point) or any corner in corners { is_moved(point, corner, x, y) })
+    }
+  }
+
+  claim if succeeds { has_moved(points, corners, x, y) }
+
+  for corner in corners { points.push(checked_point(x + corner.x, y + corner.y)) }
+}
+
+// Returns the smallest convex polygon that holds all the points.
+fn hull_of(take points: List<Point>) -> Polygon fails PolygonError {
+  claim if succeeds {
+    every corner in result.corners { points.has(corner) }
+  }
+
+  claim if succeeds {
+    every direction: Arrow { reaches_all(result.corners, direction, points) }
+  }
+
+  spec given = points
+  points.sort_by(point => (point.x, point.y))
+  chain = half_hull(points) + half_hull(points.reversed())
+  prove every direction: Arrow { reaches_all(chain, direction, given) } by {
+    prove if direction.x >= 0 {
+      are_sorted_for(points, direction)
+    } else {
+      are_sorted_for(points.reversed(), direction)
+    }
+  }
+
+  outline = chain.map(point => (Int(point.x), Int(point.y)))
+  prove points_of(outline) == chain
+  hull = Polygon(outline)
+  prove every direction: Arrow { reaches_all(hull.corners, direction, chain) } by {
+    reaches_its_outline(hull.corners, direction, chain)
+  }
+
+  hull
 }
 
 // Returns the lower half of the convex hull of sorted points. Reversed, they give the upper half.
 fn half_hull(points: [Point]) -> List<Point> {
+  claim every point in result { points.has(point) }
+  claim every direction: Arrow {
+    if are_sorted_for(points, direction) { reaches_all(result, direction, points) }
+  }
+
   var hull = List<Point>()
-  for point in points {
+  for at, point in points {
+    invariant every kept in hull { points[..at].has(kept) }
+    invariant every direction: Arrow {
+      if are_sorted_for(points, direction) {
+        are_sorted_for(hull, direction) and reaches_all(hull, direction, points[..at])
+      }
+    }
+
     while hull.size >= 2 {
+      invariant every kept in hull { points[..at].has(kept) }
+      invariant every direction: Arrow {
+        if are_sorted_for(points, direction) {
+          are_sorted_for(hull + [point], direction)
+            and reaches_all(hull + [point], direction, points[..=at])
+        }
+      }
+
       (before, last) = (hull[hull.size - 2], hull[hull.size - 1])
       if cross(between(before, last), between(last, point)) > 0 { break }
+      proof can_drop_the_last(hull, point, points[..=at])
       _ = hull.pop()
     }
 
@@ -279,4 +359,25 @@ spec fn are_in_line(from: Point, a: Point, b: Point, to: Point) -> Bool {
     and cross(between(from, to), between(from, b)) == 0
     and (from.x <= a.x <= b.x <= to.x or from.x >= a.x >= b.x >= to.x)
     and (from.y <= a.y <= b.y <= to.y or from.y >= a.y >= b.y >= to.y)
+}
+
+// Any part that's clear of the cover is clear of the moved polygon, where that really is.
+pub spec fn keeps_parts_apart(cover: Polygon, polygon: Polygon, at: Position) -> Bool {
+  every next: Polygon {
+    every next_at: Position {
+      overlaps(next, next_at, cover) or are_apart(polygon, at, next, next_at)
+    }
+  }
+}
+
+// Along each axis, the point is less than 1 from the same one of the moved corners.
+pub spec fn is_close(point: Point, corners: [Point], at: Position) -> Bool {
+  any corner in corners {
+    rounds_to(at.x_numerator, at.denominator, point.x - corner.x)
+      and rounds_to(at.y_numerator, at.denominator, point.y - corner.y)
+  }
+}
+
+spec fn rounds_to(numerator: Int, denominator: Int, whole: Int) -> Bool {
+  -denominator < whole * denominator - numerator < denominator
 }

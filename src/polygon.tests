@@ -99,11 +99,15 @@ fn expect_judged_rightly(points: [(Int, Int)]) {
   } else if Set.of(moves).size < moves.size or not outlines_convex(moves) {
     expect Polygon(points) fails :not_convex
   } else {
-    corners = outline(Polygon(points))
-    expect corners.all(corner => points.has(corner))
-    for at, corner in corners {
-      expect points.all(point => turn(corner, corners[(at + 1) % corners.size], point) >= 0)
-    }
+    expect_hull(Polygon(points), points)
+  }
+}
+
+fn expect_hull(polygon: Polygon, points: [(Int, Int)]) {
+  corners = outline(polygon)
+  expect corners.all(corner => points.has(corner))
+  for at, corner in corners {
+    expect points.all(point => turn(corner, corners[(at + 1) % corners.size], point) >= 0)
   }
 }
 
@@ -115,22 +119,44 @@ test "of all outlines of up to six points on a small grid, just the convex ones 
   }
 }
 
-// The points are on a parabola, so they outline a convex polygon until one is moved.
+// The points are on a parabola, so they outline a convex polygon. Some of them are the same.
+fn long_outline(edit rng: random.Rng) -> List<(Int, Int)> {
+  (across, up) = (rng.between(1, 30_000), rng.between(0, 20_000))
+  var points = List<(Int, Int)>(), t = rng.between(-20_000, 10_000)
+  for _ in 0..rng.between(3, 16) {
+    points.push((t * across, t * t + t * up))
+    t += if rng.chance(0.5) { rng.below(3) } else { rng.below(600) }
+  }
+
+  first = rng.below(points.size)
+  points = points[first..] + points[..first]
+  if rng.chance(0.5) { points.reverse() }
+  if rng.chance(0.5) { points.map(((x, y)) => (-y, x)) } else { points }
+}
+
 test "of long outlines with large coordinates, just the convex ones are accepted" {
   for seed in 0..1000 {
     var rng = random.new(seed)
-    (across, up) = (rng.between(1, 30_000), rng.between(0, 30_000))
-    var points = List<(Int, Int)>(), t = rng.between(-20_000, 10_000)
-    for _ in 0..rng.between(3, 16) {
-      points.push((t * across, t * t + t * up))
-      t += if rng.chance(0.5) { rng.below(3) } else { rng.below(600) }
-    }
-
-    first = rng.below(points.size)
-    points = points[first..] + points[..first]
-    if rng.chance(0.5) { points.reverse() }
+    var points = long_outline(edit rng)
     expect_judged_rightly(points)
     points[0].1 += rng.between(-2, 2)
     expect_judged_rightly(points)
+  }
+}
+
+test "a large polygon's footprint is the hull of its copies at the nearest whole positions" {
+  for seed in 0..1000 {
+    var rng = random.new(seed)
+    points = long_outline(edit rng)
+    polygon = Polygon(points) catch :no_area { continue }
+    (x, y) = (rng.between(-100_000_000, 100_000_000), rng.between(-100_000_000, 100_000_000))
+    scale = rng.between(2, 8 * 10.pow(18))
+    (right, up) = (rng.below(2), rng.below(2))
+    (over_x, over_y) = (right * rng.between(1, scale - 1), up * rng.between(1, scale - 1))
+    at = Position(i128(x) * scale + over_x, i128(y) * scale + over_y, scale)
+
+    shifts = [(x, y), (x + right, y), (x, y + up), (x + right, y + up)]
+    copies = shifts.flat_map(shift => points.map(((a, b)) => (a + shift.0, b + shift.1)))
+    expect_hull(polygon.footprint(at), copies)
   }
 }
