@@ -6,6 +6,7 @@
 pub module
 
 must only panic explicitly
+must terminate
 
 import ./src/goal { Goal }
 import ./src/growing { grow_all, is_real }
