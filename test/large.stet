@@ -22,8 +22,8 @@ fn missing_tile() {
   }
 
   space = Space([Polygon.rectangle(0, 0, 10, 10)], Polygon.rectangle(0, 0, 4000, 2500), tiles)
-  expect_at(space.lowest(), Position(3900, 2490))
-  expect_at(space.nearest(0, 0), Position(3900, 2490))
+  timed("missing tile, just lowest", () => expect_at(space.lowest(), Position(3900, 2490)))
+  timed("missing tile, just nearest", () => expect_at(space.nearest(0, 0), Position(3900, 2490)))
 }
 
 // A shape that covers 400 of the 40,000 pegs wherever it goes, until it's above them all.
