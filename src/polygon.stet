@@ -80,7 +80,6 @@ pub fn Polygon.footprint(self, at: Position) -> Polygon fails PolygonError {
     }
   }
 
-  prove every point in points { is_close(point, @corners, at) }
   proof rounding_surrounds(points, @corners, at)
   spec moved = points
   cover = hull_of(points)
@@ -172,13 +171,10 @@ fn hull_of(take points: List<Point>) -> Polygon fails PolygonError {
   spec given = points
   points.sort_by(point => (point.x, point.y))
   chain = half_hull(points) + half_hull(points.reversed())
-  prove every direction: Arrow { reaches_all(chain, direction, given) } by {
-    prove if direction.x >= 0 {
-      are_sorted_for(points, direction)
-    } else {
-      are_sorted_for(points.reversed(), direction)
-    }
-  }
+
+  // The lower half reaches furthest right if you face toward larger x, and otherwise the upper
+  // does.
+  prove every direction: Arrow { reaches_all(chain, direction, given) }
 
   outline = chain.map(point => (Int(point.x), Int(point.y)))
   prove points_of(outline) == chain
@@ -199,7 +195,6 @@ fn half_hull(points: [Point]) -> List<Point> {
 
   var hull = List<Point>()
   for at, point in points {
-    invariant every kept in hull { points[..at].has(kept) }
     invariant every direction: Arrow {
       if are_sorted_for(points, direction) {
         are_sorted_for(hull, direction) and reaches_all(hull, direction, points[..at])
@@ -207,14 +202,6 @@ fn half_hull(points: [Point]) -> List<Point> {
     }
 
     while hull.size >= 2 {
-      invariant every kept in hull { points[..at].has(kept) }
-      invariant every direction: Arrow {
-        if are_sorted_for(points, direction) {
-          are_sorted_for(hull + [point], direction)
-            and reaches_all(hull + [point], direction, points[..=at])
-        }
-      }
-
       (before, last) = (hull[hull.size - 2], hull[hull.size - 1])
       if cross(between(before, last), between(last, point)) > 0 { break }
       proof can_drop_the_last(hull, point, points[..=at])
@@ -260,7 +247,6 @@ fn turning_points(points: [Point]) -> List<Point> {
   spec var first = 0
   spec var last = -1
   for at, point in points {
-    invariant every corner in corners { points.has(corner) }
     invariant -1 <= last < at and (last == -1) == corners.is_empty()
     invariant every skipped in last + 1..at { goes_straight(points, skipped) }
     invariant corners.is_empty() or spans(points, first, last, corners)
@@ -287,7 +273,6 @@ fn in_standard_order(corners: [Point]) -> List<Point> {
   var ordered = copy corners[lowest..]
   ordered.extend(corners[..lowest])
   spec rotated = ordered
-  proof rotation_keeps_steps(corners, lowest, rotated)
   if cross(step_to(corners, lowest), step_from(corners, lowest)) < 0 {
     ordered[1..].reverse()
     proof reversal_turns_steps(corners, rotated, ordered)

@@ -34,8 +34,6 @@ pub fn Position.new(x: Numerator, y: Numerator, denominator: Denominator = 1) ->
   claim result.y_numerator * denominator == y * result.denominator
 
   common = common_factor(x, common_factor(y, denominator))
-  proof divides_in_turn(y, common_factor(y, denominator), common)
-  proof divides_in_turn(denominator, common_factor(y, denominator), common)
   proof leaves_lowest_terms(x, y, denominator, common)
   Position { x_numerator: x / common, y_numerator: y / common, denominator: denominator / common }
 }
@@ -57,14 +55,6 @@ fn common_factor(numerator: Numerator, denominator: Denominator) -> Denominator 
   claim numerator % result == 0 and denominator % result == 0
   claim every factor: Denominator {
     if numerator % factor == 0 and denominator % factor == 0 { result % factor == 0 }
-  }
-
-  prove every factor: Denominator {
-    if numerator % factor == 0 and denominator % factor == 0 {
-      numerator % denominator % factor == 0
-    }
-  } by {
-    divides_remainder(numerator, denominator, factor)
   }
 
   denominator.gcd(Int(numerator % denominator))

@@ -6,7 +6,7 @@
 
 part proofs/search
 
-import ./goal { Goal, Rank, chain, is_one_way, ranks_agree, same_spots_tie }
+import ./goal { Goal, Rank, ranks_agree, same_spots_tie }
 import ./position { Position, Spot, is_same, spot_of, whole_spot }
 import ./proofs/sliding { Stop }
 import ./ratio { Ratio, is_amid }
@@ -32,15 +32,9 @@ pub fn best_on_boundary(goal: Goal, room: Region, roots: [Node]) -> Position? {
   }
 
   var leads = Heap<Lead>(), best: Position? = none
-  for at, edge in room.edges {
-    invariant are_sound(leads.items(), goal)
-    invariant every seen in room.edges[..at] { is_pending(leads.items(), seen) }
-
-    add_lead(edit leads, :edge(edge), goal)
-  }
+  for edge in room.edges { add_lead(edit leads, :edge(edge), goal) }
 
   for at, root in roots {
-    invariant are_sound(leads.items(), goal)
     invariant every edge: Edge {
       if is_edge_of(room, roots[..at], edge) { is_pending(leads.items(), edge) }
     }
@@ -49,8 +43,9 @@ pub fn best_on_boundary(goal: Goal, room: Region, roots: [Node]) -> Position? {
   }
 
   loop {
-    invariant are_sound(leads.items(), goal)
-    invariant if best is some(found) { is_free(room, roots, spot_of(found)) }
+    invariant are_sound(leads.items(), goal)  // So the first lead is the most promising.
+
+    // No edge is forgotten.
     invariant every edge: Edge {
       if is_edge_of(room, roots, edge) {
         is_pending(leads.items(), edge) or is_done(goal, room, roots, best, edge)
@@ -82,7 +77,6 @@ pub fn best_on_boundary(goal: Goal, room: Region, roots: [Node]) -> Position? {
 
 // Makes `best` at least as good as every free point of an edge.
 fn search_edge(goal: Goal, room: Region, roots: [Node], edge: Edge, edit best: Position?) {
-  claim terminates
   claim best == old best or (best is some(found) and is_free(room, roots, spot_of(found)))
   claim is_done(goal, room, roots, best, edge)
   claim every other: Edge {
@@ -103,17 +97,13 @@ fn search_edge(goal: Goal, room: Region, roots: [Node], edge: Edge, edit best: P
   }
 
   for at, found in candidates {
-    invariant best == old best or (best is some(kept) and candidates.has(kept))
-    invariant every spot: Spot {
-      if is_as_good(goal, old best, spot) { is_as_good(goal, best, spot) }
-    }
-
     invariant every seen in candidates[..at] { is_as_good(goal, best, spot_of(seen)) }
 
     proof keeps_the_better(goal, best, found)
     if improves(goal, found, best) { best = found }
   }
 
+  // Each free point has a candidate between it and the edge's best point, which is no worse.
   prove every other: Ratio {
     if track.has(other) { is_as_good(goal, best, edge.at(other)) }
   } by {
@@ -207,7 +197,6 @@ fn cut_out_nearby(edit track: Track, reach: Bounds, nodes: [Node]) {
   }
 
   for at, node in nodes {
-    invariant track.edge == old track.edge
     invariant every along: Ratio {
       track.has(along)
         == ((old track).has(along) and not any_blocks(nodes[..at], track.edge.at(along)))

@@ -32,7 +32,6 @@ pub fn Track.within(edge: Edge, room: Region) -> Track {
 
   var from = at_start, to = at_end
   for at, wall in room.edges {
-    invariant not is_before(from, at_start) and not is_before(at_end, to)
     invariant every along: Ratio {
       Stretch { from, to }.has(along)
         == (along.is_share() and every seen in room.edges[..at] { side(seen, edge.at(along)) >= 0 })

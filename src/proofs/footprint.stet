@@ -53,12 +53,7 @@ proof fn can_drop_the_last(hull: [Point], next: Point, points: [Point]) {
       are_sorted_for(shorter, direction) and reaches_all(shorter, direction, points)
     }
   } by {
-    longer = hull + [next]
-    prove is_in_order_for(longer[hull.size - 2], longer[hull.size - 1], direction)
-    prove is_in_order_for(longer[hull.size - 1], longer[hull.size], direction)
     dent_is_no_lower(before, last, next, direction)
-    prove shorter[hull.size - 2] == before and shorter[hull.size - 1] == next
-    prove reaches_all(shorter, direction, longer)
   }
 }
 
@@ -66,7 +61,6 @@ proof fn an_end_is_no_higher(from: Point, a: Point, b: Point, to: Point, directi
   require are_in_line(from, a, b, to)
   claim min(height(direction, from), height(direction, to)) <= height(direction, a)
 
-  unfold are_in_line(from, a, b, to)
   if is_in_order_for(from, to, direction) {
     dent_is_no_lower(from, a, to, direction)
   } else {
@@ -85,7 +79,6 @@ proof fn reaches_an_edge(corners: [Point], direction: Arrow, a: Point, b: Point)
   } by {
     next = corners[if at + 1 < corners.size { at + 1 } else { 0 }]
     an_end_is_no_higher(corners[at], a, b, next, direction)
-    an_end_is_no_higher(next, b, a, corners[at], direction)
   }
 }
 
@@ -95,6 +88,7 @@ proof fn reaches_its_outline(corners: [Point], direction: Arrow, outline: [Point
     if runs_along(outline, corners) {
       reaches_an_edge(corners, direction, outline[at], nth_corner(outline, at + 1))
     } else {
+      // The outline is clockwise.
       reaches_an_edge(corners, direction, nth_corner(outline, at + 1), outline[at])
     }
   }
@@ -153,17 +147,8 @@ proof fn rounding_surrounds(points: [Point], corners: [Point], at: Position) {
   } by {
     x = if direction.y >= 0 { xs[1] } else { xs[0] }
     y = if direction.x >= 0 { ys[0] } else { ys[1] }
-    prove has_moved(points, corners, x, y)
     is_to_the_right(direction, corner, at, x, y)
   }
-}
-
-proof fn is_further_right(direction: Arrow, corner: Point, at: Position, a: Point, b: Point) {
-  require height(direction, a) <= height(direction, b)
-  claim side_seen(direction, corner, at, a) <= side_seen(direction, corner, at, b)
-
-  prove side_seen(direction, corner, at, b) - side_seen(direction, corner, at, a)
-    == (height(direction, b) - height(direction, a)) * at.denominator
 }
 
 proof fn hull_covers(cover: Polygon, points: [Point], polygon: Polygon, at: Position) {
@@ -174,12 +159,6 @@ proof fn hull_covers(cover: Polygon, points: [Point], polygon: Polygon, at: Posi
   prove every direction: Arrow {
     every corner in polygon.corners {
       any fixed in cover.corners { side_seen(direction, corner, at, fixed) <= 0 }
-    }
-  } by {
-    if points.first_where(point => side_seen(direction, corner, at, point) <= 0) is some(point)
-        and cover.corners.first_where(fixed => height(direction, fixed) <= height(direction, point))
-          is some(fixed) {
-      is_further_right(direction, corner, at, fixed, point)
     }
   }
 
@@ -202,17 +181,7 @@ proof fn edge_keeps_it_left(cover: Polygon, index: Int, polygon: Polygon, at: Po
   require surround(cover.corners, polygon.corners, at), 0 <= index < cover.corners.size
   claim meaning.keeps_left([polygon], at, cover.corners[index], nth_step(cover.corners, index), 0)
 
-  step = nth_step(cover.corners, index)
-  direction = Arrow { x: step.x, y: step.y }
   is_convex(cover, index)
-  prove every corner in polygon.corners {
-    side_seen(direction, corner, at, cover.corners[index]) <= 0
-  } by {
-    if cover.corners.first_where(fixed => side_seen(direction, corner, at, fixed) <= 0)
-        is some(fixed) {
-      is_further_right(direction, corner, at, cover.corners[index], fixed)
-    }
-  }
 }
 
 proof fn compares_with_fixed(direction: Arrow, corner: Point, at: Position, fixed: Point) {

@@ -5,23 +5,10 @@ part of goal
 // If a is no better than b, and b is no better than c, then a is no better than c.
 pub proof fn chain(goal: Goal, a: Spot, b: Spot, c: Spot) {
   claim if not goal.is_better(a, b) and not goal.is_better(b, c) { not goal.is_better(a, c) }
-
-  unfold goal.is_better(a, b)
-  unfold goal.is_better(b, c)
-  unfold goal.is_better(a, c)
-}
-
-pub proof fn is_one_way(goal: Goal, a: Spot, b: Spot) {
-  claim not (goal.is_better(a, b) and goal.is_better(b, a))
-
-  unfold goal.is_better(a, b)
-  unfold goal.is_better(b, a)
 }
 
 pub proof fn ranks_agree(goal: Goal, a: Vector, b: Vector) {
   claim (goal.rank(a) < goal.rank(b)) == goal.is_better(whole_spot(a), whole_spot(b))
-
-  unfold goal.is_better(whole_spot(a), whole_spot(b))
 }
 
 // Along each axis, `near` is on the way from `far` to where the goal would like to be.
@@ -52,21 +39,15 @@ pub proof fn is_no_worse_on_the_way(goal: Goal, far: Spot, near: Spot) {
   require is_on_the_way(goal, far, near)
   claim not goal.is_better(far, near)
 
-  unfold goal.is_better(far, near)
   if goal is :nearest(target) {
     gap_shrinks(x_of(far), x_of(near), target.x)
     gap_shrinks(y_of(far), y_of(near), target.y)
-    unfold is_less(distance_squared(far, target), distance_squared(near, target))
-    unfold is_less(distance_squared(near, target), distance_squared(far, target))
   }
 }
 
 pub proof fn same_spots_tie(goal: Goal, a: Spot, b: Spot) {
   require is_same(a, b)
   claim not goal.is_better(a, b) and not goal.is_better(b, a)
-
-  prove not is_less(x_of(a), x_of(b)) and not is_less(x_of(b), x_of(a))
-  prove not is_less(y_of(a), y_of(b)) and not is_less(y_of(b), y_of(a))
 
   is_no_worse_on_the_way(goal, a, b)
   is_no_worse_on_the_way(goal, b, a)
@@ -116,8 +97,6 @@ proof fn slopes_away(edge: Edge, target: Vector, near: Ratio, far: Ratio) {
     whole: dot(edge.step, edge.step),
   }
 
-  prove slope(edge, target, far, near)
-    == lead_of(far, foot) * near.whole + lead_of(near, foot) * far.whole
   prove if is_less(near, far) { not is_less(near, foot) and is_less(foot, far) }
   prove if is_less(far, near) { not is_less(foot, near) and is_less(far, foot) }
 }
@@ -142,7 +121,6 @@ proof fn worsens_along(goal: Goal, edge: Edge, near: Ratio, far: Ratio) {
     distance_changes(edge, target, far, near)
     slopes_away(edge, target, near, far)
     prove lead_of(far, near) * slope(edge, target, far, near) > 0
-    prove is_less(distance_squared(b, target), distance_squared(a, target))
   } else {
     prove (lead_of(far, near) > 0) == edge.step.is_rising()
   }

@@ -116,7 +116,6 @@ pub proof fn strictly_surrounds(edges: [Edge], spot: Spot, facing: Arrow) {
       after = edges[if at + 1 < edges.size { at + 1 } else { 0 }]
       prove before.end() == edges[at].start and edges[at].end() == after.start
       sweeps(before, spot)
-      sweeps(edges[at], spot)
       is_off_the_line(
         facing,
         arrow_to(before.start, spot),

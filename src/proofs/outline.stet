@@ -13,12 +13,8 @@ proof fn is_on_edge(edge: Edge, spot: Spot) {
   claim edge.passes(spot)
 
   length = vector.dot(edge.step, edge.step)
-  prove length > 0
   along = Ratio { part: -ahead(edge.step, edge.start, spot), whole: length * spot.scale }
   prove along.is_share()
-  prove edge.at(along).x - spot.x * length == edge.step.y * side(edge, spot)
-  prove edge.at(along).y - spot.y * length == -edge.step.x * side(edge, spot)
-  prove is_same(spot, edge.at(along))
 }
 
 // a and b lead to the ends of an edge that has the spot on its left. If they're both on the left of
@@ -32,9 +28,7 @@ proof fn can_only_pass_through(line: Arrow, a: Arrow, b: Arrow) {
   claim turn(a, b) == 0 and a.x * b.x + a.y * b.y <= 0
 
   length = line.x * line.x + line.y * line.y
-  prove length > 0
   prove length * turn(a, b) == turn(forward, a) * turn(line, b) - turn(line, a) * turn(forward, b)
-  prove turn(a, b) == 0
   prove turn(line, a) == 0 or turn(line, b) == 0
   prove length * (a.x * b.x + a.y * b.y)
     == turn(forward, a) * turn(forward, b) + turn(line, a) * turn(line, b)
@@ -52,10 +46,8 @@ proof fn passes_through(line: Vector, edge: Edge, spot: Spot) {
   loops.sweeps(edge, spot)
   can_only_pass_through(arrow(line), a, b)
   both = a.x * b.x + a.y * b.y
-  prove ahead(edge.step, edge.start, spot) * spot.scale == both - a.x * a.x - a.y * a.y
   prove ahead(edge.step, edge.end(), spot) * spot.scale == b.x * b.x + b.y * b.y - both
   prove ahead(edge.step, edge.start, spot) <= 0
-  prove ahead(edge.step, edge.end(), spot) >= 0
   is_on_edge(edge, spot)
 }
 
@@ -69,9 +61,6 @@ proof fn goes_over(edges: [Edge], line: Vector, spot: Spot, mark: Int) {
   }
 
   heights = edges.map(edge => ahead(line, edge.start, spot))
-  prove every at in 0..edges.size {
-    ahead(line, edges[at].end(), spot) == heights[if at + 1 < edges.size { at + 1 } else { 0 }]
-  }
 
   rises_somewhere(heights, mark)
 }
@@ -109,7 +98,6 @@ proof fn corner_is_on_the_left(
   require bounds_sum(line, first, second), bounds_sum(edge, first, second), side(line, spot) == 0
   claim turn(arrow(line.step), arrow_to(edge.start, spot)) >= 0
 
-  prove cross(line.step, line.start) <= cross(line.step, edge.start)
   prove turn(arrow(line.step), arrow_to(edge.start, spot))
     == (cross(line.step, edge.start) - cross(line.step, line.start)) * spot.scale - side(line, spot)
 }
@@ -140,7 +128,6 @@ proof fn sum_passes(edges: [Edge], first: [Point], second: [Point], spot: Spot, 
   goes_over(edges, line, spot, mark)
   if edges.find_where(edge => ahead(line, edge.start, spot) < mark <= ahead(line, edge.end(), spot))
       is some(at) {
-    ends_at_a_corner(edges, at)
     passes_through(line, edges[at], spot)
   }
 }

@@ -169,14 +169,11 @@ proof fn never_doubles_back(polygon: Polygon, at: Int, next: Int) {
     is_convex(polygon, at)
     is_convex(polygon, next)
     step_has_length(corners, at)
-    step_has_length(corners, next)
     prove every corner in corners { leftness(a, corner) == leftness(a, corners[next]) } by {
       angles.are_opposite(a, b, between(corners[next], corner))
     }
 
     prove every k in 0..3 { cross(a, nth_step(corners, k)) == 0 }
-    angles.are_parallel(a, nth_step(corners, 0), nth_step(corners, 1))
-    angles.are_parallel(a, nth_step(corners, 1), nth_step(corners, 2))
   }
 }
 
@@ -190,13 +187,9 @@ pub proof fn turns_left(polygon: Polygon, at: Int) {
   claim cross(nth_step(corners, at), nth_step(corners, next)) > 0
 
   is_convex(polygon, at)
-  prove cross(nth_step(corners, at), between(corners[at], nth_corner(corners, next + 1))) >= 0
-  prove cross(nth_step(corners, at), nth_step(corners, next)) >= 0
   never_doubles_back(polygon, at, next)
   if next == 0 and cross(nth_step(corners, at), nth_step(corners, 0)) == 0 {
     steps_are_in_order(corners, 1, at)
-    step_has_length(corners, 0)
-    in_between(nth_step(corners, 1), nth_step(corners, at), nth_step(corners, 0))
   }
 }
 

@@ -2,32 +2,14 @@
 
 part of position
 
-proof fn divides_in_turn(number: Int, factor: Int, smaller: Int) {
-  require factor > 0, smaller > 0, number % factor == 0, factor % smaller == 0
-  claim number % smaller == 0
-}
-
 proof fn divides_multiple(number: Int, factor: Int, times: Int) {
   require factor > 0, number == factor * times
   claim number % factor == 0
 }
 
-proof fn divides_remainder(number: Int, divisor: Int, factor: Int) {
-  require divisor > 0, factor > 0, number % factor == 0, divisor % factor == 0
-  claim number % divisor % factor == 0
-
-  divides_multiple(
-    number % divisor,
-    factor,
-    number / factor - divisor / factor * (number / divisor),
-  )
-}
-
 proof fn divides_both(number: Int, first: Int, second: Int) {
   require first > 0, second > 0, number % first == 0, number / first % second == 0
   claim number % (first * second) == 0
-
-  divides_multiple(number, first * second, number / first / second)
 }
 
 proof fn leaves_lowest_terms(x: Int, y: Int, denominator: Denominator, common: Denominator) {
@@ -42,11 +24,7 @@ proof fn leaves_lowest_terms(x: Int, y: Int, denominator: Denominator, common: D
     if divides_all(factor, x / common, y / common, denominator / common) { factor == 1 }
   } by {
     divides_both(x, common, factor)
-    divides_both(y, common, factor)
-    divides_both(denominator, common, factor)
-    prove common * factor <= denominator
     prove divides_all(common * factor, x, y, denominator)
-    prove common % (common * factor) == 0
   }
 }
 
@@ -63,16 +41,15 @@ proof fn has_least_denominator(position: Position, x: Int, y: Int, denominator: 
   rest = position.denominator - times * denominator
   (rest_x, rest_y) = (position.x_numerator - times * x, position.y_numerator - times * y)
   if position.denominator > denominator {
+    // What's left over is the same point again.
     prove position.x_numerator * rest == rest_x * position.denominator
-    prove position.y_numerator * rest == rest_y * position.denominator
+    prove position.y_numerator * rest == rest_y * position.denominator  // The same for y.
     if rest > 0 {
       has_least_denominator(position, rest_x, rest_y, rest)
     } else {
       divides_multiple(position.x_numerator, times, x)
       divides_multiple(position.y_numerator, times, y)
-      divides_multiple(position.denominator, times, denominator)
       prove divides_all(times, position.x_numerator, position.y_numerator, position.denominator)
-      unfold is_in_lowest_terms(position.x_numerator, position.y_numerator, position.denominator)
     }
   }
 }

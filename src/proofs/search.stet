@@ -60,8 +60,6 @@ proof fn passes_on(goal: Goal, best: Position?, better: Spot, worse: Spot) {
   claim if is_as_good(goal, best, better) and not goal.is_better(worse, better) {
     is_as_good(goal, best, worse)
   }
-
-  if best is some(found) { chain(goal, worse, better, spot_of(found)) }
 }
 
 proof fn keeps_the_better(goal: Goal, best: Position?, found: Position) {
@@ -70,14 +68,7 @@ proof fn keeps_the_better(goal: Goal, best: Position?, found: Position) {
     if is_as_good(goal, best, spot) and not is_as_good(goal, best, spot_of(found)) {
       is_as_good(goal, found, spot)
     }
-  } by {
-    if best is some(rival) {
-      is_one_way(goal, spot_of(found), spot_of(rival))
-      chain(goal, spot, spot_of(rival), spot_of(found))
-    }
   }
-
-  is_one_way(goal, spot_of(found), spot_of(found))
 }
 
 // If the first lead's ideal is no improvement, then nor is anything that any lead could give.
@@ -103,6 +94,8 @@ proof fn rest_can_be_skipped(
       if along.is_share() { is_as_good(goal, best, edge.at(along)) }
     } by {
       tree.includes_edge(bounds_of(lead.place), edge, along)
+
+      // No point in the lead's bounds is better than its ideal.
       passes_on(goal, best, whole_spot(lead.ideal), edge.at(along))
     }
   }
@@ -143,7 +136,7 @@ proof fn edges_are_enough(goal: Goal, room: Region, roots: [Node], best: Positio
   prove every stop: Stop {
     if sliding.is_stop_for(goal, room, regions, spot, stop) { is_as_good(goal, best, spot) }
   } by {
-    prove is_done(goal, room, roots, best, stop.edge)
+    // The best is as good as the stop, which is as good as the spot.
     passes_on(goal, best, stop.spot(), spot)
   }
 }

@@ -24,46 +24,24 @@ spec fn keeps_sign(a: Int, b: Int, c: Int) -> Bool {
 proof fn keeps_sides(a: Spot, b: Spot, c: Spot, edges: [Edge]) {
   require is_between(a, b, c)
   claim every edge in edges { keeps_sign(side(edge, a), side(edge, b), side(edge, c)) }
-
-  unfold is_between(a, b, c)
 }
 
-proof fn ends_are_between(a: Spot, c: Spot) {
-  claim is_between(a, c, c)
-
-  unfold is_between(a, c, c)
-}
+proof fn ends_are_between(a: Spot, c: Spot) { claim is_between(a, c, c) }
 
 proof fn goes_both_ways(a: Spot, b: Spot, c: Spot) {
   require is_between(a, b, c)
   claim is_between(c, b, a)
-
-  unfold is_between(a, b, c)
-  unfold is_between(c, b, a)
 }
 
 proof fn narrows(a: Spot, inner: Spot, b: Spot, c: Spot) {
   require is_between(a, inner, b), is_between(a, b, c)
   claim is_between(a, inner, c)
-
-  unfold is_between(a, inner, b)
-  unfold is_between(a, b, c)
-  unfold is_between(a, inner, c)
-}
-
-proof fn mix_keeps_sign(a: Int, c: Int, of_a: Int, of_c: Int) {
-  require of_a >= 0, of_c >= 0
-  claim keeps_sign(a, a * of_a + c * of_c, c)
 }
 
 proof fn mix_is_amid(a: Ratio, b: Ratio, c: Ratio, of_a: Int, of_c: Int) {
   require of_a >= 0, of_c >= 0
   require b.part == a.part * of_a + c.part * of_c, b.whole == a.whole * of_a + c.whole * of_c
   claim is_amid(a, b, c)
-
-  apart = c.part * a.whole - a.part * c.whole
-  prove b.part * a.whole - a.part * b.whole == apart * of_c
-  prove c.part * b.whole - b.part * c.whole == apart * of_a
 }
 
 spec fn mix(a: Spot, c: Spot, of_a: Int, of_c: Int) -> Spot {
@@ -86,14 +64,10 @@ proof fn mix_is_between(a: Spot, c: Spot, of_a: Int, of_c: Int) {
   claim is_between(a, mix(a, c, of_a, of_c), c)
 
   b = mix(a, c, of_a, of_c)
-  prove every edge: Edge { keeps_sign(side(edge, a), side(edge, b), side(edge, c)) } by {
-    mixes_sides(edge, a, c, of_a, of_c)
-    mix_keeps_sign(side(edge, a), side(edge, c), of_a, of_c)
-  }
+  prove every edge: Edge { keeps_sign(side(edge, a), side(edge, b), side(edge, c)) }
 
   mix_is_amid(x_of(a), x_of(b), x_of(c), of_a, of_c)
   mix_is_amid(y_of(a), y_of(b), y_of(c), of_a, of_c)
-  unfold is_between(a, b, c)
 }
 
 // Returns where the way from one spot to another crosses a wall's line.
@@ -259,7 +233,6 @@ pub proof fn an_edge_does_as_well(goal: Goal, room: Region, regions: [Region], f
   rest = resting_place(goal, room, regions, from)
   holder = regions.first_where(region => rests_on(region, rest)) else room
   unfold holder.is_outlined()
-  prove any edge in holder.edges { edge.passes(rest) }
   if holder.edges.first_where(edge => edge.passes(rest)) is some(edge) {
     prove every along: Ratio {
       if along.is_share() and is_same(rest, edge.at(along)) {

@@ -20,10 +20,7 @@ proof fn dedup_keeps_steps(points: [Point]) {
 
   decreases points.size
 
-  if points.size > 0 {
-    dedup_keeps_steps(points[..points.size - 1])
-    unfold points.deduped()
-  }
+  if points.size > 0 { dedup_keeps_steps(points[..points.size - 1]) }
 }
 
 spec fn carries_on(before: Vector, after: Vector) -> Bool {
@@ -53,24 +50,7 @@ proof fn run_carries_on(from: Point, before: Point, to: Point, next: Point) {
   claim cross(between(from, to), between(to, next)) == 0 and from != to
   claim have_same_signs(between(from, to), between(to, next))
 
-  unfold are_in_line(from, before, to, to)
   keeps_its_signs(between(before, to), between(to, next))
-  angles.are_parallel(between(before, to), between(from, to), between(to, next))
-}
-
-proof fn stays_in_line(from: Point, a: Point, b: Point, to: Point, next: Point) {
-  require cross(between(from, to), between(to, next)) == 0, from != to
-  require have_same_signs(between(from, to), between(to, next))
-  claim are_in_line(from, to, next, next)
-  claim if are_in_line(from, a, b, to) { are_in_line(from, a, b, next) }
-
-  unfold are_in_line(from, to, next, next)
-  unfold are_in_line(from, a, b, to)
-  unfold are_in_line(from, a, b, next)
-  if are_in_line(from, a, b, to) {
-    angles.are_parallel(between(from, to), between(from, next), between(from, a))
-    angles.are_parallel(between(from, to), between(from, next), between(from, b))
-  }
 }
 
 // The run may go on into a second lap.
@@ -89,16 +69,11 @@ proof fn is_one_run(points: [Point], from: Int, to: Int, at: Int) {
   decreases to
 
   (start, end, next) = (points[from], nth_corner(points, to - 1), nth_corner(points, to))
-  if to == from + 1 {
-    unfold are_in_line(start, start, next, next)
-  } else {
+  if to > from + 1 {
     is_one_run(points, from, to - 1, to - 2)
     if at < to - 1 { is_one_run(points, from, to - 1, at) }
     before = nth_corner(points, to - 2)
-    prove before != end and end != next
-    prove carries_on(between(before, end), between(end, next))
     run_carries_on(start, before, end, next)
-    stays_in_line(start, nth_corner(points, at), nth_corner(points, at + 1), end, next)
   }
 }
 
@@ -137,10 +112,7 @@ proof fn closes_up(points: [Point], first: Int, last: Int, corners: [Point]) {
   prove every at in 0..points.size {
     is_along_an_edge(points[at], nth_corner(points, at + 1), corners)
   } by {
-    if at < first or at >= last {
-      is_on_the_last_run(points, first, last, at)
-      prove nth_corner(corners, corners.size) == points[first]
-    }
+    if at < first or at >= last { is_on_the_last_run(points, first, last, at) }
   }
 }
 
@@ -163,19 +135,6 @@ spec fn is_reversed_loop(a: [Point], b: [Point]) -> Bool {
   every at, point in a { has_step(b, nth_corner(a, at + 1), point) }
 }
 
-proof fn rotation_keeps_steps(corners: [Point], first: Int, rotated: [Point]) {
-  require 0 <= first < corners.size, rotated == corners[first..] + corners[..first]
-  claim is_same_loop(corners, rotated)
-
-  prove every at in 0..corners.size {
-    has_step(rotated, corners[at], nth_corner(corners, at + 1))
-  } by {
-    moved = if at >= first { at - first } else { at - first + corners.size }
-    prove rotated[moved] == corners[at]
-      and nth_corner(rotated, moved + 1) == nth_corner(corners, at + 1)
-  }
-}
-
 proof fn reversal_turns_steps(corners: [Point], rotated: [Point], reversed: [Point]) {
   require is_same_loop(corners, rotated), reversed.size == rotated.size
   require every at in 0..rotated.size { reversed[at] == nth_corner(rotated, rotated.size - at) }
@@ -195,10 +154,6 @@ proof fn is_in_line_both_ways(from: Point, a: Point, b: Point, to: Point) {
   claim if are_in_line(from, a, b, to) {
     are_in_line(to, b, a, from) and are_in_line(from, a, a, to)
   }
-
-  unfold are_in_line(from, a, b, to)
-  unfold are_in_line(to, b, a, from)
-  unfold are_in_line(from, a, a, to)
 }
 
 proof fn stages_trace(given: [Point], points: [Point], turns: [Point], corners: [Point]) {
@@ -212,7 +167,6 @@ proof fn stages_trace(given: [Point], points: [Point], turns: [Point], corners: 
   require is_same_loop(turns, corners) or is_reversed_loop(turns, corners)
   claim traces(given, corners)
 
-  prove every point in points { is_along_an_edge(point, point, turns) }
   prove runs_along(given, turns)
   prove if is_same_loop(turns, corners) { runs_along(given, corners) }
   prove if is_reversed_loop(turns, corners) { runs_against(given, corners) }

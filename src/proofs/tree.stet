@@ -23,9 +23,7 @@ proof fn holds_loop(bounds: Bounds, edges: [Edge], position: Position) {
 
 proof fn encloses_edges(bounds: Bounds, edges: [Edge]) {
   require is_loop(edges), every edge in edges { encloses(bounds, around(edge.start)) }
-  claim every at in 0..edges.size { encloses(bounds, bounds_of_edge(edges[at])) } by {
-    prove edges[at].end() == edges[if at + 1 < edges.size { at + 1 } else { 0 }].start
-  }
+  claim every at in 0..edges.size { encloses(bounds, bounds_of_edge(edges[at])) }
 }
 
 spec fn Bounds.has_inside(self, spot: Spot) -> Bool {
@@ -71,14 +69,6 @@ pub proof fn blocks_only_if_entered(node: Node, reach: Bounds, spot: Spot) {
 pub proof fn includes_edge(bounds: Bounds, edge: Edge, along: Ratio) {
   require encloses(bounds, bounds_of_edge(edge)), along.is_share()
   claim bounds.includes(edge.at(along))
-
-  stays_within(bounds.left, bounds.right, edge.start.x, edge.step.x, along)
-  stays_within(bounds.bottom, bounds.top, edge.start.y, edge.step.y, along)
-}
-
-proof fn stays_within(low: Int, high: Int, start: Int, step: Int, along: Ratio) {
-  require low <= start <= high, low <= start + step <= high, along.is_share()
-  claim low * along.whole <= start * along.whole + step * along.part <= high * along.whole
 }
 
 pub proof fn encloses_its_edges(node: Node, edge: Edge) {
