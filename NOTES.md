@@ -15,10 +15,12 @@
 4. I'm told of every obstacle that my shape touches there, and of no other.
 5. Positions are exact. Nothing is rounded, and nothing overflows at the largest coordinates.
 6. A polygon that isn't convex is refused, and never quietly treated as some other polygon.
+7. A part that I place clear of an earlier part's footprint never overlaps that part.
 
 ## Other rules
 - A polygon may repeat a corner, end on its first one, or have points along an edge. Those are
   dropped, and `corners` runs counterclockwise from the lowest.
+- An outline that doubles back, or goes around twice, is refused as `:not_convex`.
 - An obstacle with no polygons is allowed, and is never touched. Obstacles may reach outside the
   container.
 - A shape that sticks out is reported as `:outside_container`, whatever else it overlaps.

@@ -43,25 +43,51 @@ A placement has its `position`, the indexes of the obstacles that are `touched` 
 `stet build demo/main.stet -o tmp/demo && tmp/demo > tmp/layout.svg`.
 
 ## Size and speed
-A Space holds one region for each pair of a shape's polygon and an obstacle's. Finding the one gap
-among 100,000 tiles takes under a second and about 100 MB, including making the Space. A search is
-slowest where many regions pile up or have thousands of corners, and can then take quadratic time.
-test/large.stet times such scenes.
+A Space holds one region for each pair of a shape's polygon and an obstacle's. A search is slowest
+where many regions pile up or have thousands of corners, and can then take quadratic time.
+test/large.stet times such scenes, and peaks at about 110 MB. These are its times, making the Space
+included, over nine runs on a shared four-core Xeon, built by `stet build test/large.stet`:
+
+| Scene | Time |
+|-|-|
+| The one gap among 100,000 tiles, found by `lowest` and again by `nearest` | 1.2 to 1.9 s, of which each search is 0.4 to 0.8 s |
+| A large shape over 40,000 pegs, with one `lowest` and 180 of `nearest` | 6 to 8.5 s |
+| The one gap among 3,000 slats whose bounding boxes all overlap | 0.5 to 0.8 s |
+| A shape, a container and an obstacle of 10,001 corners each | 1.2 to 2 s |
+
+The times vary with the machine and its load. The tiles have also been measured at 2.3 s.
 
 ## What's proved
 src/meaning.stet defines the words. There, two convex polygons overlap if no straight line separates
-them, and touch if a line does but none leaves a gap.
-- A position is called free exactly when the shape stays in the container and overlaps no obstacle.
-- `check` names all the obstacles that are overlapped, or touched, and no others. It's also right
-  about sticking out of the container, and about touching it.
-- A target that's free is its own nearest position, and putting a position in lowest terms keeps its
-  value.
-- Every Polygon is convex, and no arithmetic overflows.
+them, and touch if a line does but none leaves a gap. A position is any that a `Position` can hold.
+- **Fitting.** A position is called free exactly when the shape stays in the container and overlaps
+  no obstacle.
+- **Searching.** If any position is free, however tight the fit, `lowest` and `nearest` return one.
+  It's free, no free position is lower or nearer, and a tie goes as the table above says. Neither
+  call panics, unless the stack runs out. The recursion is only as deep as the tree of regions.
+- **Touching.** A verdict or a placement names all the obstacles that are overlapped, or touched,
+  and no others, in rising order and once each. It's also right about sticking out of the container,
+  and about touching it.
+- **Polygons.** Every Polygon is convex. If an outline is accepted, it's that polygon's boundary: it
+  visits every corner, and each of its steps goes along an edge, all the same way around. So one
+  with a dent, a spike or a crossing is refused. `:out_of_range` is given exactly when a coordinate
+  is.
+- **Positions.** A Position keeps the value that it was given, in lowest terms, and `==` is true
+  exactly when two are the same point.
+- **Footprints.** A footprint covers the placed polygon, so a part that doesn't overlap the
+  footprint doesn't overlap that polygon. Along each axis, each of its corners is less than 1 from
+  one of the placed polygon's.
+- No arithmetic overflows, and every loop ends. Nothing is proved about time or memory.
 
-**Checked on every call:** a position from `lowest` or `nearest` goes through `check`, so it's free
-and its touches are right, or else the call panics.
+The proofs take as given the claims of Stet's own libraries, such as its heap and big integers.
 
-**Only tested:** that the searches find a position whenever there is one, and that it's the best.
-They're compared with a slow model that uses no Minkowski sums, on thousands of small scenes, and
-with scenes enlarged to the limit. Also only tested are that `Polygon` accepts just the convex
-outlines and keeps their shape, that lists of obstacles are in rising order, and `footprint`.
+## What's only tested
+- That every convex outline is accepted, that one which goes around twice is refused, and which of
+  `:no_area` and `:not_convex` a refusal gives. That's tried on all outlines of up to six points on
+  a 3 by 3 grid, and on long ones with large coordinates.
+- That `footprint` only fails when it's out of range, and covers the polygon at the whole positions
+  on both sides.
+- That polygons which cover the same points are equal, how a Position prints, and `to_floats`.
+- That the words in src/meaning.stet mean what they should. Verdicts and searches are compared with
+  a slow model that intersects the polygons, on thousands of small scenes. The searches are also
+  compared with one in big integers, on 700 scenes with large, unrelated coordinates.
