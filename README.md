@@ -70,8 +70,8 @@ them, and touch if a line does but none leaves a gap. A position is any that a `
   and about touching it.
 - **Polygons.** Every Polygon is convex. If an outline is accepted, it's that polygon's boundary: it
   visits every corner, and each of its steps goes along an edge, all the same way around. So one
-  with a dent, a spike or a crossing is refused. `:out_of_range` is given exactly when a coordinate
-  is.
+  with a dent, a spike or a crossing is refused. `Polygon(corners)` fails with `:out_of_range`
+  exactly when a coordinate is beyond the limit.
 - **Positions.** A Position keeps the value that it was given, in lowest terms, and `==` is true
   exactly when two are the same point.
 - **Footprints.** A footprint covers the placed polygon, so a part that doesn't overlap the
