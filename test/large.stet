@@ -1,6 +1,10 @@
 // Runs scenes that are far larger than the tests', and prints how long each takes.
 
 import shapefit { Placement, Polygon, Position, Space }
+import tasks
+
+// No scene should come near this, even on a slow machine.
+const limits = tasks.Limits { cpu: :total(30s) }
 
 data WrongAnswer { found: Text, expected: Text }
 
@@ -39,6 +43,17 @@ fn bed_of_pegs() {
   for x in 1..1800 by 10 { expect_at(space.nearest(x, 1990), Position(x, 1992)) }
 }
 
+// A floor plan of 60,000 filled cells, and a shape that covers 10,000 of them until it's above all.
+fn filled_cells() {
+  var cells = List<List<Polygon>>()
+  for x in 0..300 {
+    for y in 0..200 { cells.push([Polygon.rectangle(x, y, x + 1, y + 1)]) }
+  }
+
+  space = Space([Polygon.rectangle(0, 0, 100, 100)], Polygon.rectangle(0, 0, 300, 400), cells)
+  expect_at(space.lowest(), Position(0, 200))
+}
+
 // 3,000 long diagonal slats, whose bounding boxes all overlap, with one missing.
 fn slats() {
   var slats = List<List<Polygon>>()
@@ -71,8 +86,9 @@ fn timed<E>(name: Str, scene: fn() fails E) fails E {
 }
 
 fn main() {
-  timed("missing tile", missing_tile)
-  timed("bed of pegs", bed_of_pegs)
-  timed("slats", slats)
-  timed("bowls", bowls)
+  timed("missing tile", () => tasks.isolated(limits, f: missing_tile))
+  timed("bed of pegs", () => tasks.isolated(limits, f: bed_of_pegs))
+  timed("filled cells", () => tasks.isolated(limits, f: filled_cells))
+  timed("slats", () => tasks.isolated(limits, f: slats))
+  timed("bowls", () => tasks.isolated(limits, f: bowls))
 }
