@@ -15,6 +15,9 @@ import ./track { Track }
 import ./tree { Bounds, Node, any_blocks }
 import ./vector { Vector }
 
+// Each is 8 times the last, so that the earlier samples add little to the cost of the next.
+const sample_sizes: [Size; 4] = [16, 128, 1024, 8192]
+
 type Place = edge(Edge) | node(read Node)
 
 // Somewhere that's still to be searched. No position there is better than `ideal`.
@@ -84,7 +87,7 @@ fn search_edge(goal: Goal, room: Region, roots: [Node], edge: Edge, edit best: P
   }
 
   var track = Track.within(edge, room)
-  cut_out_nearby(edit track, tree.bounds_of_edge(edge), roots)
+  cut_out_blocked(edit track, roots)
   candidates = track.positions_around(goal.best_along(edge))
   prove every found in candidates { is_free(room, roots, spot_of(found)) } by {
     prove every along: Ratio {
@@ -189,20 +192,43 @@ fn improves(goal: Goal, position: Position, best: Position?) -> Bool {
   goal.prefers(position, rival)
 }
 
-fn cut_out_nearby(edit track: Track, reach: Bounds, nodes: [Node]) {
-  proved require reach == tree.bounds_of_edge(track.edge)
+// Where regions pile up, a few that are spread out cover most edges. But in the tree's order, each
+// takes only a sliver more than the last, so this tries ever larger samples of them first.
+fn cut_out_blocked(edit track: Track, roots: [Node]) {
   claim track.edge == old track.edge
   claim every along: Ratio {
-    track.has(along) == ((old track).has(along) and not any_blocks(nodes, track.edge.at(along)))
+    track.has(along) == ((old track).has(along) and not any_blocks(roots, track.edge.at(along)))
   }
 
-  for at, node in nodes {
-    invariant every along: Ratio {
-      track.has(along)
-        == ((old track).has(along) and not any_blocks(nodes[..at], track.edge.at(along)))
-    }
+  if track.stretches.is_empty() { return }
 
-    if track.stretches.is_empty() { return }
+  reach = tree.bounds_of_edge(track.edge)
+  for sample in sample_sizes {
+    invariant keeps_what_is_clear(old track, roots, track)
+
+    if cut_out_nearby(edit track, reach, roots, sample) { return }
+  }
+
+  _ = cut_out_nearby(edit track, reach, roots, none)
+}
+
+// Cuts out the regions that are near the edge, or at most `sample` of them. Returns true only if
+// the rest would take nothing more.
+fn cut_out_nearby(edit track: Track, reach: Bounds, nodes: [Node], sample: Size?) -> Bool {
+  proved require reach == tree.bounds_of_edge(track.edge)
+  claim keeps_what_is_clear(old track, nodes, track)
+  claim if result { is_clear_of(track, nodes) }
+  claim result or sample is not none
+
+  // The nearby nodes share the sample evenly. If it's too small for that, the first takes it all.
+  nearby = nodes.count(node => node.bounds.is_entered_by(reach))
+  portion = sample.map(size => size / max(nearby, 1))
+  var is_complete = true
+  for at, node in nodes {
+    invariant keeps_what_is_clear(old track, nodes[..at], track)
+    invariant if is_complete { is_clear_of(track, nodes[..at]) }
+    invariant is_complete or sample is not none
+
     if not node.bounds.is_entered_by(reach) {
       prove every along: Ratio {
         if track.has(along) { not tree.blocks(node, track.edge.at(along)) }
@@ -216,9 +242,16 @@ fn cut_out_nearby(edit track: Track, reach: Bounds, nodes: [Node]) {
 
     match node.content {
       :leaf(grown) => track.cut_out(grown.region)
-      :fork(children) => cut_out_nearby(edit track, reach, children)
+      :fork(children) => if not cut_out_nearby(edit track, reach, children, portion) {
+        is_complete = false
+      }
     }
+
+    if track.stretches.is_empty() { return true }
+    if portion == 0 { return false }
   }
+
+  is_complete
 }
 
 pub spec fn is_free(room: Region, roots: [Node], spot: Spot) -> Bool {

@@ -26,6 +26,23 @@ spec fn is_done(goal: Goal, room: Region, roots: [Node], best: Position?, edge: 
   }
 }
 
+// The track has lost no point but those that the nodes block.
+spec fn keeps_what_is_clear(before: Track, nodes: [Node], after: Track) -> Bool {
+  after.edge == before.edge and every along: Ratio {
+    if any_blocks(nodes, before.edge.at(along)) {
+      before.has(along) or not after.has(along)
+    } else {
+      after.has(along) == before.has(along)
+    }
+  }
+}
+
+spec fn is_clear_of(track: Track, nodes: [Node]) -> Bool {
+  every along: Ratio {
+    not (track.has(along) and any_blocks(nodes, track.edge.at(along)))
+  }
+}
+
 spec fn is_sound(lead: Lead, goal: Goal) -> Bool {
   lead.ideal == goal.best_within(bounds_of(lead.place)) and lead.rank == goal.rank(lead.ideal)
 }
