@@ -1,5 +1,6 @@
 // Runs scenes that are far larger than the tests', and prints how long each takes.
 
+import math { tau }
 import shapefit { Placement, Polygon, Position, Space }
 import tasks
 
@@ -79,6 +80,34 @@ fn bowls() {
   expect_at(space.nearest(0, 0), Position(0, 25_000_000))
 }
 
+const radius = 10_000_000
+
+fn disc(corners: Size) -> Polygon {
+  Polygon(List.filled_by(corners, at => {
+    angle = tau * F64(at) / F64(corners)
+    (scaled(angle.cos()), scaled(angle.sin()))
+  }))
+}
+
+fn scaled(share: F64) -> Int {
+  (share * F64(radius)).round().to_int() else panic("it's finite")
+}
+
+// A tray of 500 round parts with 2,000 corners each, and one missing at the top.
+fn missing_disc() {
+  (part, pitch) = (disc(2000), 2 * radius)
+  var parts = List<List<Polygon>>()
+  for row in 0..25 {
+    for column in 0..20 {
+      at = Position(column * pitch, row * pitch)
+      if (column, row) != (15, 24) { parts.push([part.footprint(at)]) }
+    }
+  }
+
+  tray = Polygon.rectangle(-radius, -radius, 20 * pitch - radius, 25 * pitch - radius)
+  expect_at(Space([part], tray, parts).lowest(), Position(15 * pitch, 24 * pitch))
+}
+
 fn timed<E>(name: Str, scene: fn() fails E) fails E {
   start = Clock.monotonic()
   scene()
@@ -91,4 +120,5 @@ fn main() {
   timed("filled cells", () => tasks.isolated(limits, f: filled_cells))
   timed("slats", () => tasks.isolated(limits, f: slats))
   timed("bowls", () => tasks.isolated(limits, f: bowls))
+  timed("missing disc", () => tasks.isolated(limits, f: missing_disc))
 }
