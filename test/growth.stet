@@ -1,6 +1,7 @@
 // Checks how a search's time grows. Each check compares two times on this machine, so it doesn't
 // matter how fast that is.
 
+import math { tau }
 import random { Rng }
 import shapefit { Placement, Polygon, Space }
 
@@ -76,6 +77,46 @@ fn piles_cost_little() -> Bool {
   is_quick
 }
 
+fn oval(x: Int, y: Int, width: Int, height: Int, corners: Size) -> Polygon {
+  Polygon(List.filled_by(corners, at => {
+    angle = tau * F64(at) / F64(corners)
+    (x + scaled(angle.cos(), width / 2), y + scaled(angle.sin(), height / 2))
+  }))
+}
+
+fn scaled(share: F64, size: Int) -> Int {
+  (share * F64(size)).round().to_int() else panic("it's finite")
+}
+
+// An oval shape, and a square grid of ovals of uneven sizes, with room for the shape above it.
+fn ovals(edit rng: Rng, across: Int, shape_corners: Size, obstacle_corners: Size) -> Space {
+  pitch = 50_000_000
+  edge = across * pitch / 2
+  var obstacles = List<List<Polygon>>()
+  for x in -edge..edge by pitch {
+    for y in -edge..edge by pitch {
+      (width, height) = (rng.between(pitch / 2, pitch), rng.between(pitch / 2, pitch))
+      obstacles.push([oval(x + pitch / 2, y + pitch / 2, width, height, obstacle_corners)])
+    }
+  }
+
+  room = Polygon.rectangle(-edge, -edge, edge, edge + pitch)
+  Space([oval(0, 0, 2 * pitch, pitch, shape_corners)], room, obstacles)
+}
+
+// With 16 times the corners and a 16th of the obstacles, there are no more edges to rule out.
+fn corners_cost_little() -> Bool {
+  var rng = random.new(2), is_quick = true
+  for (shape, obstacle) in [(64, 64), (128, 4), (4, 128)] {
+    coarse = ovals(edit rng, 28, shape, obstacle)
+    fine = ovals(edit rng, 7, 16 * shape, 16 * obstacle)
+    if not keeps_up("16 times {shape} and {obstacle} corners", coarse, fine, 4) { is_quick = false }
+  }
+
+  is_quick
+}
+
 fn main() -> u8 {
-  if piles_cost_little() { 0 } else { 1 }
+  results = [piles_cost_little(), corners_cost_little()]
+  if results.has(false) { 1 } else { 0 }
 }
