@@ -1,12 +1,12 @@
 // Convex sets of positions. These turn a question about a whole shape into one about a point.
 
-part proofs/outline, proofs/region, proofs/room
+part proofs/fan, proofs/outline, proofs/region, proofs/room
 
 import ./meaning {
   Arrow, can_separate, is_within, keeps_left, overlaps, separates, side_seen, touches,
 }
 import ./polygon { Polygon, corner_at, leftness, nth_corner, nth_step, step_from, turns_through }
-import ./position { Position, Spot, is_same, spot_of }
+import ./position { Position, Spot, is_same, spot_of, whole_spot }
 import ./proofs/angles { is_up_to, is_zero }
 import ./proofs/loops { arrow, arrow_to, is_loop, side, surrounds, turn }
 import ./ratio { Ratio }
@@ -31,6 +31,10 @@ pub fn grow(obstacle: Polygon, mirrored_piece: Polygon) -> Region {
   claim is_sum(result.edges, obstacle.corners, mirrored_piece.corners)
   claim result.is_outlined() by {
     sum_is_outlined(result, obstacle.corners, mirrored_piece.corners)
+  }
+
+  claim result.has_its_corners() by {
+    sum_has_its_corners(result, obstacle.corners, mirrored_piece.corners)
   }
 
   first = obstacle.corners
@@ -133,6 +137,46 @@ fn Edge.side_of(self, position: Position) -> i128 {
   y * @step.x - x * @step.y
 }
 
+// Lines from the first corner to the others cut a region into a fan of triangles, one for each
+// wall. This finds the wall whose triangle is in the point's direction, by a binary search.
+pub fn Region.wall_facing(self, point: Vector) -> Edge {
+  require @edges.size > 0
+  claim @edges.has(result)
+
+  hub = @edges[0].start
+  @edges[@edges[1..].partition_point(wall => twice_area(hub, wall.start, point) >= 0)]
+}
+
+// Whether each end of an edge is strictly inside a triangle of the fan. An edge that ends on a line
+// between two triangles may be in the region too, though this returns false.
+pub fn Region.surely_holds(self, edge: Edge) -> Bool {
+  require @edges.size > 0
+  proved require @has_its_corners()
+  claim every along: Ratio {
+    if result and along.is_share() { @has_inside(edge.at(along)) }
+  } by {
+    if result and along.is_share() { has_all_between(self, edge, along) }
+  }
+
+  @is_in_fan(edge.start) and @is_in_fan(edge.end())
+}
+
+fn Region.is_in_fan(self, point: Vector) -> Bool {
+  require @edges.size > 0
+  proved require @has_its_corners()
+  claim if result { @has_inside(whole_spot(point)) }
+
+  wall = @wall_facing(point)
+  (a, b, c) = (@edges[0].start, wall.start, wall.end())
+  proof has_its_triangles(self, @edges[0], wall, point)
+  twice_area(a, b, point) > 0 and twice_area(b, c, point) > 0 and twice_area(c, a, point) > 0
+}
+
+// This is positive if the triangle's corners run counterclockwise, and negative if clockwise.
+fn twice_area(a: Vector, b: Vector, c: Vector) -> i128 {
+  i128(cross(a, b)) + cross(b, c) + cross(c, a)
+}
+
 pub spec fn Region.includes(self, spot: Spot) -> Bool {
   every edge in @edges { side(edge, spot) >= 0 }
 }
@@ -161,6 +205,16 @@ pub spec fn Region.is_outlined(self) -> Bool {
     if @includes(spot) and not @has_inside(spot) {
       any edge in @edges { edge.passes(spot) }
     }
+  }
+}
+
+// No edge reaches beyond the region, and each has some length.
+pub spec fn Region.has_its_corners(self) -> Bool {
+  opaque
+  every edge in @edges {
+    not is_zero(edge.step)
+      and @includes(whole_spot(edge.start))
+      and @includes(whole_spot(edge.end()))
   }
 }
 

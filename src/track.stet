@@ -16,6 +16,9 @@ pub const at_end = Share { part: 1, whole: 1 }
 const before_start = Share { part: -1, whole: 1 }
 const after_end = Share { part: 2, whole: 1 }
 
+// Up to this many walls, it's quicker to look at them all than to search them.
+const few_walls = 16
+
 pub data Stretch { from: Share, to: Share }
 
 // What's left of an edge. The stretches are apart and in order. Each includes both of its ends, and
@@ -49,6 +52,7 @@ pub fn Track.within(edge: Edge, room: Region) -> Track {
 
 // Removes what's in a region's interior, and keeps what's on its boundary.
 pub fn Track.cut_out(edit self, region: Region) {
+  proved require region.has_its_corners()
   claim @edge == old @edge
   claim every along: Ratio {
     @has(along) == ((old self).has(along) and not region.has_inside(@edge.at(along)))
@@ -98,11 +102,21 @@ pub fn Track.positions_around(self, point: Share) -> List<Position> {
 // Returns the part of an edge that's in a region's interior. It doesn't include its two ends, so it
 // reaches past any end of the edge that's covered.
 fn covered(edge: Edge, region: Region) -> Stretch? {
+  proved require region.has_its_corners()
   claim if result is some(stretch) { is_before(stretch.from, stretch.to) }
   claim every along: Ratio {
     if along.is_share() {
       region.has_inside(edge.at(along)) == (result is some(stretch) and stretch.has_inside(along))
     }
+  }
+
+  // Most edges are wholly beyond one wall, or wholly inside. Only the rest need every wall.
+  if region.edges.size > few_walls {
+    wall = region.wall_facing(edge.start)
+    (first, last) = sides_of_ends(edge, wall)
+    proof crossing_decides(edge, wall)
+    if first <= 0 and last <= 0 { return none }
+    if region.surely_holds(edge) { return Stretch { from: before_start, to: after_end } }
   }
 
   var from = before_start, to = after_end

@@ -1,3 +1,5 @@
+import ./polygon { Polygon }
+import ./region
 import ./vector { Offset, Vector }
 
 type Mark = Int where -2 <= it <= 12
@@ -42,5 +44,27 @@ test "a point remains exactly when no cut covers it" (cuts: List<(Mark, Width)>)
     is_covered = cuts.any(((left, width)) => 2 * left < halves < 2 * (left + width))
     around = track.positions_around(Share { part: halves, whole: 20 })
     expect around.has(Position(halves, 0, 2)) == not is_covered
+  }
+}
+
+// The grid has the region's corners, and points on its walls and on the lines of its fan.
+test "a region with many walls takes just the points that are inside it" {
+  octagon = Polygon([(0, 0), (2, 0), (3, 1), (3, 2), (2, 3), (0, 3), (-1, 2), (-1, 1)])
+  other = Polygon([(0, 0), (2, 1), (3, 2), (4, 4), (4, 5), (3, 6), (1, 5), (-1, 3), (-1, 1)])
+  grown = region.grow(octagon, other)
+  expect grown.edges.size > few_walls
+
+  step = Vector { x: each(-7, -1, 0, 2), y: each(-3, 0, 1, 9) }
+  for x in -4..=9 {
+    for y in -2..=11 {
+      edge = Edge { start: Vector { x, y }, step }
+      var track = Track.within(edge, block(-20, -20, 20, 20))
+      track.cut_out(grown)
+      for part in 0..=6 {
+        share = Share { part, whole: 6 }
+        at = position_at(edge, share)
+        expect track.positions_around(share).has(at) == (grown.locate(at) != :inside)
+      }
+    }
   }
 }

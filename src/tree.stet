@@ -20,7 +20,7 @@ pub type Content = leaf(Grown) | fork(List<Node>)
 
 pub type Node { pub readonly bounds: Bounds, pub readonly content: Content }
   claim match @content {
-    :leaf(grown) => is_boxed(grown.region, @bounds)
+    :leaf(grown) => is_boxed(grown.region, @bounds) and grown.region.has_its_corners()
     :fork(children) => every child in children { encloses(@bounds, child.bounds) }
   }
 
@@ -29,7 +29,7 @@ pub type Node { pub readonly bounds: Bounds, pub readonly content: Content }
 pub data Hits { overlapped: List<Size> = [], touched: List<Size> = [] }
 
 pub fn leaf(obstacle: Size, take region: Region) -> Node {
-  proved require is_loop(region.edges) and region.is_outlined()
+  proved require is_loop(region.edges) and region.is_outlined() and region.has_its_corners()
   claim every hit: Hit {
     gives(result, hit)
       == (hit.obstacle == obstacle

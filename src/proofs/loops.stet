@@ -103,6 +103,16 @@ proof fn is_off_the_line(facing: Arrow, a: Arrow, b: Arrow, c: Arrow) {
   prove turn(a, b) * facing.y == turn(facing, b) * a.y - turn(facing, a) * b.y
 }
 
+// a, b and c lead to the corners of a triangle from inside it, so one is strictly to your right.
+pub proof fn triangle_surrounds(facing: Arrow, a: Arrow, b: Arrow, c: Arrow) {
+  require facing.x != 0 or facing.y != 0, turn(a, b) > 0, turn(b, c) > 0, turn(c, a) > 0
+  claim turn(facing, a) < 0 or turn(facing, b) < 0 or turn(facing, c) < 0
+
+  prove turn(a, c) * turn(facing, b) == turn(a, b) * turn(facing, c) + turn(b, c) * turn(facing, a)
+
+  if turn(facing, a) >= 0 and turn(facing, c) >= 0 { is_off_the_line(facing, a, b, c) }
+}
+
 // From strictly inside, some corner is strictly to your right.
 pub proof fn strictly_surrounds(edges: [Edge], spot: Spot, facing: Arrow) {
   require is_loop(edges), every edge in edges { side(edge, spot) > 0 }
