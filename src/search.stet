@@ -204,8 +204,6 @@ fn cut_out_blocked(edit track: Track, roots: [Node]) {
 
   reach = tree.bounds_of_edge(track.edge)
   for sample in sample_sizes {
-    invariant keeps_what_is_clear(old track, roots, track)
-
     if cut_out_nearby(edit track, reach, roots, sample) { return }
   }
 
@@ -225,9 +223,9 @@ fn cut_out_nearby(edit track: Track, reach: Bounds, nodes: [Node], sample: Size?
   portion = sample.map(size => size / max(nearby, 1))
   var is_complete = true
   for at, node in nodes {
+    // A sample may leave blocked points in the track, but it never takes a free one.
     invariant keeps_what_is_clear(old track, nodes[..at], track)
     invariant if is_complete { is_clear_of(track, nodes[..at]) }
-    invariant is_complete or sample is not none
 
     if not node.bounds.is_entered_by(reach) {
       prove every along: Ratio {

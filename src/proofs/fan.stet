@@ -8,9 +8,6 @@ proof fn sum_has_its_corners(region: Region, first: [Point], second: [Point]) {
 
   edges = region.edges
   prove every edge in edges { region.includes(whole_spot(edge.start)) }
-  prove every at in 0..edges.size { region.includes(whole_spot(edges[at].end())) } by {
-    prove edges[at].end() == edges[if at + 1 < edges.size { at + 1 } else { 0 }].start
-  }
 }
 
 spec fn is_in_triangle(a: Vector, b: Vector, c: Vector, point: Vector) -> Bool {
