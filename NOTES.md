@@ -7,6 +7,12 @@
   left, so the answer never depends on the order of the input.
 - **May a polygon be a point or a line?** It's refused. A shape with no thickness could slip along
   the seam between two polygons of one obstacle.
+- **Should a part that's placed at a fraction be an exact obstacle?** Corners are whole, so its
+  footprint is rounded outward, which is safe but can hide an exact gap. A unit square at (1/2, 0)
+  has a footprint from 0 to 2, so another at (3/2, 0) is refused. The alternative is to allow
+  obstacles at fractions, whose denominators can grow with each part and would need big integers.
+- **May the target of `nearest` be a fraction?** It has to be whole, so an answer that's a fraction
+  can't be passed back as a target. Allowing that would need wider denominators.
 
 ## Rules that must always hold
 1. A position that's called free keeps my shape in the container, and out of every obstacle.
@@ -25,5 +31,6 @@
   container.
 - A shape that sticks out is reported as `:outside_container`, whatever else it overlaps.
 - Meeting at a single point counts as touching.
-- A footprint that was lengthened may overlap its neighbors, or stick out, by less than 1. One that
-  would have a coordinate out of range is refused.
+- A footprint that was lengthened may overlap its neighbors, or stick out, by less than 1 along each
+  axis, which is up to √2 across a slanted edge. One that would have a coordinate out of range is
+  refused.

@@ -32,30 +32,39 @@ fn main() {
 |-|-|
 | `Polygon(corners)`, `Polygon.rectangle(left, bottom, right, top)` | Makes a convex polygon, with its corners in either direction. Fails if it isn't convex, has no area, or has a coordinate beyond ±1,000,000,000. |
 | `Space(shape, container, obstacles)` | Prepares for any number of questions. The shape and each obstacle are lists of polygons, which may overlap. Fails if the shape has none. |
-| `Position(x, y, denominator = 1)` | How far the shape is moved from where it was given. Read it by `x_numerator`, `y_numerator` and `denominator`, or `to_floats()` for drawing. |
+| `Position(x, y, denominator = 1)` | How far the shape is moved from where it was given. The denominator has to be positive, and x and y within ±2 × 10^28, or it panics. Read it by `x_numerator`, `y_numerator` and `denominator`, or `to_floats()` for drawing. |
 | `space.check(position)` | Returns `:free(placement)`, `:outside_container` or `:overlaps(obstacles)`. `is_free` returns just a Bool. |
 | `space.lowest()` | Returns the placement with the least y, and then the least x, or none if the shape fits nowhere. |
-| `space.nearest(x, y)` | Returns the placement nearest to a whole position within ±2,000,000,000, or none. A tie goes to the lowest, and then the leftmost. |
+| `space.nearest(x, y)` | Returns the placement nearest to a whole position within ±2,000,000,000, or none. A tie goes to the lowest, and then the leftmost. A target beyond that range panics. |
 | `polygon.footprint(position)` | Returns a placed polygon, to use as an obstacle for the next shape. Corners are whole numbers, so it's 1 longer along an axis where the position is a fraction. |
+
+A footprint that was lengthened takes more room than the part, so a later search can miss a gap
+that the next part would just fit. Use units that are small enough for that not to matter.
 
 A placement has its `position`, the indexes of the obstacles that are `touched` there, and
 `touches_container`. demo/main.stet nests parts on an offcut, and prints the layout as an SVG:
 `stet build demo/main.stet -o tmp/demo && tmp/demo > tmp/layout.svg`.
 
 ## Size and speed
-A Space holds one region for each pair of a shape's polygon and an obstacle's. A search is slowest
-where many regions pile up or have thousands of corners, and can then take quadratic time.
-test/large.stet times such scenes, and peaks at about 110 MB. These are its times, making the Space
-included, over nine runs on a shared four-core Xeon, built by `stet build test/large.stet`:
+A Space holds one region for each pair of a shape's polygon and an obstacle's, so give a part as a
+few large polygons if you can, and not as many thin triangles. test/large.stet times the scenes
+below, and peaks at about 120 MB. These are its times, making the Space included, over six runs on a
+shared four-core Xeon, built by `stet build test/large.stet`. They vary with the machine's load.
 
 | Scene | Time |
 |-|-|
-| The one gap among 100,000 tiles, found by `lowest` and again by `nearest` | 1.2 to 1.9 s, of which each search is 0.4 to 0.8 s |
-| A large shape over 40,000 pegs, with one `lowest` and 180 of `nearest` | 6 to 8.5 s |
-| The one gap among 3,000 slats whose bounding boxes all overlap | 0.5 to 0.8 s |
-| A shape, a container and an obstacle of 10,001 corners each | 1.2 to 2 s |
+| The one gap among 100,000 tiles, found by `lowest` and again by `nearest` | 1.4 to 2.5 s |
+| A large shape over 40,000 pegs, with one `lowest` and 180 of `nearest` | 2.1 to 2.9 s |
+| A shape that covers 10,000 of 60,000 filled cells | 1.7 to 2.8 s |
+| The one gap among 3,000 slats whose bounding boxes all overlap | 1.4 to 2.4 s |
+| A shape, a container and an obstacle of 10,001 corners each | 0.6 to 0.9 s |
+| The one gap among 500 discs of 2,000 corners each | 4 to 4.5 s |
 
-The times vary with the machine and its load. The tiles have also been measured at 2.3 s.
+Some scenes can still take quadratic time. These were measured by hand, for one search:
+- **Many long, thin polygons that lie close together,** like the slats. Placing a gear among 20
+  others takes 10 s if each is cut into 64 triangles, and 70 s with 128.
+- **A container with thousands of corners.** One with 3,600, over 87,000 tiles, takes 13 s.
+- **Thousands of copies of one obstacle in the same place.** 8,000 take up to 30 s.
 
 ## What's proved
 src/meaning.stet defines the words. There, two convex polygons overlap if no straight line separates
@@ -91,3 +100,5 @@ The proofs take as given the claims of Stet's own libraries, such as its heap an
 - That the words in src/meaning.stet mean what they should. Verdicts and searches are compared with
   a slow model that intersects the polygons, on thousands of small scenes. The searches are also
   compared with one in big integers, on 700 scenes with large, unrelated coordinates.
+- That a search doesn't slow down much when the shape covers more obstacles, or when the same number
+  of edges is on fewer, rounder polygons. test/growth.stet compares such times.
