@@ -8,12 +8,14 @@ pub module
 must only panic explicitly
 must terminate
 
+import ./src/figure
 import ./src/goal { Goal }
 import ./src/growing { grow_all, is_real }
 import ./src/meaning { Layout, is_lower, is_nearer }
 import ./src/polygon
 import ./src/position { spot_of }
 import ./src/region { Region }
+import ./src/ring
 import ./src/search
 import ./src/tree { Hit, Node, any_gives }
 import ./src/vector { Vector }
@@ -25,6 +27,10 @@ pub type Offset = vector.Offset
 pub type Point = vector.Point
 pub type Polygon = polygon.Polygon
 pub type PolygonError = polygon.PolygonError
+pub type Figure = figure.Figure
+pub type FigureError = figure.FigureError
+pub type RingName = figure.RingName
+pub type RingFault = ring.RingFault
 pub type Numerator = position.Numerator
 pub type Denominator = position.Denominator
 pub type Position = position.Position

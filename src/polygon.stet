@@ -216,7 +216,7 @@ fn half_hull(points: [Point]) -> List<Point> {
 
 // Leaves out each point that's the same as the one before it, and a last one that repeats the
 // first.
-fn without_repeats(take points: List<Point>) -> List<Point> {
+pub fn without_repeats(take points: List<Point>) -> List<Point> {
   claim every point: Point { result.has(point) == points.has(point) }
   claim result.size < 2 or always_moves(result)
   claim every at, point in points {
@@ -231,14 +231,14 @@ fn without_repeats(take points: List<Point>) -> List<Point> {
 }
 
 // Whether the points are all on one line. The first two have to differ.
-fn is_flat(points: [Point]) -> Bool {
+pub fn is_flat(points: [Point]) -> Bool {
   [first, second, ..] = points else return true
   points.all(point => cross(between(first, second), between(first, point)) == 0)
 }
 
 // Leaves out the points where the outline carries straight on. One where it doubles back is kept,
 // so that the outline is then refused.
-fn turning_points(points: [Point]) -> List<Point> {
+pub fn turning_points(points: [Point]) -> List<Point> {
   proved require always_moves(points)
   claim every corner in result { points.has(corner) }
   claim result.is_empty() or runs_along(points, result)
@@ -265,7 +265,7 @@ fn turning_points(points: [Point]) -> List<Point> {
 }
 
 // Starts an outline at its lowest corner, and has it turn left there.
-fn in_standard_order(corners: [Point]) -> List<Point> {
+pub fn in_standard_order(corners: [Point]) -> List<Point> {
   claim result.size == corners.size and every corner in result { corners.has(corner) }
   claim is_same_loop(corners, result) or is_reversed_loop(corners, result)
 

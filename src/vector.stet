@@ -36,3 +36,9 @@ pub fn Vector.is_rising(self) -> Bool { @y > 0 or (@y == 0 and @x > 0) }
 pub fn has_smaller_angle(a: Vector, b: Vector) -> Bool {
   if a.is_rising() == b.is_rising() { cross(a, b) > 0 } else { a.is_rising() }
 }
+
+// This is positive if the point is to the left of the line through the other two, and 0 if it's on
+// that line.
+pub fn side_of(from: Point, to: Point, point: Point) -> Int {
+  cross(between(from, to), between(from, point))
+}

@@ -1,0 +1,75 @@
+// A slow model of the rules for figures, for small coordinates. It works on the rings as they were
+// drawn, with none of the package's code.
+
+import shapefit { FigureError, RingFault }
+import ./drawings { Drawing, Loop }
+
+type Pair = (Int, Int)
+
+fn turn(a: Pair, b: Pair, c: Pair) -> Int { (b.0 - a.0) * (c.1 - a.1) - (b.1 - a.1) * (c.0 - a.0) }
+
+// Leaves out the steps that go nowhere.
+fn steps(ring: Loop) -> List<(Pair, Pair)> {
+  List.filled_by(ring.size, at => (ring[at], ring[(at + 1) % ring.size])).filter(((a, b)) => a != b)
+}
+
+fn is_on(point: Pair, step: (Pair, Pair)) -> Bool {
+  turn(step.0, step.1, point) == 0 and min(step.0, step.1) <= point <= max(step.0, step.1)
+}
+
+fn steps_meet(p: (Pair, Pair), q: (Pair, Pair)) -> Bool {
+  if is_on(p.0, q) or is_on(p.1, q) or is_on(q.0, p) or is_on(q.1, p) { return true }
+  turn(p.0, p.1, q.0) * turn(p.0, p.1, q.1) < 0 and turn(q.0, q.1, p.0) * turn(q.0, q.1, p.1) < 0
+}
+
+fn rings_meet(a: Loop, b: Loop) -> Bool {
+  others = steps(b)
+  steps(a).any(p => others.any(q => steps_meet(p, q)))
+}
+
+// For a point that isn't on the ring. The line is too steep to pass through any corner.
+fn is_inside(point: Pair, ring: Loop) -> Bool {
+  steps(ring).count(step => steps_meet(step, (point, (point.0 + 1, point.1 + 10_000)))) % 2 == 1
+}
+
+fn fault_of(ring: Loop) -> RingFault? {
+  all = steps(ring)
+  if all.all(((a, b)) => ring.all(c => turn(a, b, c) == 0)) { return :no_area }
+  for at, step in all {
+    next = all[(at + 1) % all.size]
+    if is_on(next.1, step) or is_on(step.0, next) { return :meets_itself }
+    for ahead in 2..all.size - 1 {
+      if steps_meet(step, all[(at + ahead) % all.size]) { return :meets_itself }
+    }
+  }
+
+  none
+}
+
+fn fault_of_hole(hole: Loop, outline: Loop, earlier: [Loop]) -> RingFault? {
+  if fault_of(hole) is some(fault) { return fault }
+  if rings_meet(hole, outline) or hole.any(point => not is_inside(point, outline)) {
+    return :not_inside
+  }
+
+  for other in earlier {
+    if rings_meet(hole, other)
+        or hole.any(point => is_inside(point, other))
+        or other.any(point => is_inside(point, hole)) {
+      return :meets_earlier_hole
+    }
+  }
+
+  none
+}
+
+pub fn refusal(drawing: Drawing) -> FigureError? {
+  if fault_of(drawing.outline) is some(reason) { return FigureError { ring: :outline, reason } }
+  for index, hole in drawing.holes {
+    if fault_of_hole(hole, drawing.outline, drawing.holes[..index]) is some(reason) {
+      return FigureError { ring: :hole(index), reason }
+    }
+  }
+
+  none
+}
