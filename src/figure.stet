@@ -1,9 +1,12 @@
 // Parts and rooms as they're drawn: an outline, convex or not, with any number of holes.
 
+import ./cutting
+import ./polygon { Polygon }
 import ./ring { Ring, RingFault }
 
-// What's on or inside an outline, less the insides of its holes.
-pub type Figure { outline: Ring, holes: List<Ring> }
+// What's on or inside an outline, less the insides of its holes. The pieces cover exactly that, and
+// don't overlap. Use them as a shape or an obstacle.
+pub type Figure { pub readonly pieces: List<Polygon> }
 
 pub type RingName = outline | hole(Size)
 
@@ -34,5 +37,5 @@ pub fn Figure.new(outline: [(Int, Int)], holes: [List<(Int, Int)>] = []) -> Figu
     inner.push(hole)
   }
 
-  Figure { outline: outer, holes: inner }
+  Figure { pieces: cutting.pieces_of(outer.corners, inner.map(hole => hole.corners)) }
 }

@@ -87,6 +87,15 @@ pub fn Polygon.footprint(self, at: Position) -> Polygon fails PolygonError {
   cover
 }
 
+// Returns the polygon that a ring goes around counterclockwise, if that's convex.
+pub fn to_the_left_of(take ring: List<Point>) -> Polygon? {
+  turns = turning_points(without_repeats(ring))
+  lowest = try turns.find_min_by(corner => (corner.y, corner.x))
+  corners = turns[lowest..] + turns[..lowest]
+  if corners.size < 3 or not goes_around_once(corners) { return none }
+  Polygon { corners }
+}
+
 // Reflects a polygon through (0, 0), which makes its highest corner the lowest.
 pub fn mirrored(polygon: Polygon) -> Polygon {
   claim every corner in polygon.corners { result.corners.has(opposite(corner)) }

@@ -73,3 +73,24 @@ pub fn refusal(drawing: Drawing) -> FigureError? {
 
   none
 }
+
+// This is negative if the ring runs clockwise.
+pub fn twice_area(ring: Loop) -> Int { steps(ring).sum(((a, b)) => turn((0, 0), a, b)) }
+
+// Counts the corners at which the material's angle exceeds 180 degrees.
+pub fn reflex_count(drawing: Drawing) -> Int {
+  turns(drawing.outline, -1) + drawing.holes.sum(hole => turns(hole, 1))
+}
+
+// Counts the turns toward the ring's inside if `way` is 1, and away from it if that's -1.
+fn turns(ring: Loop, way: Int) -> Int {
+  all = steps(ring)
+  amounts = List.filled_by(all.size, at => turn(all[at].0, all[at].1, all[(at + 1) % all.size].1))
+  amounts.count(amount => amount * twice_area(ring) * way > 0)
+}
+
+pub fn has_point(drawing: Drawing, point: Pair) -> Bool {
+  rings = drawing.holes + [drawing.outline]
+  rings.any(ring => steps(ring).any(step => is_on(point, step)))
+    or (is_inside(point, drawing.outline) and not drawing.holes.any(hole => is_inside(point, hole)))
+}

@@ -40,7 +40,7 @@ fn crossings(lines: [Line]) -> List<Spot> {
 
 // Finds the corners of what two polygons share. If each edge has one of those strictly on its inner
 // side, then their average is in both interiors. Otherwise all that's shared is on an edge.
-fn contact(piece: Outline, at: Spot, part: Outline) -> Contact {
+pub fn contact(piece: Outline, at: Spot, part: Outline) -> Contact {
   moved = piece.map(((x, y)) => (x * at.scale + at.x, y * at.scale + at.y))
   fixed = part.map(((x, y)) => (x * at.scale, y * at.scale))
 
