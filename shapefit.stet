@@ -52,12 +52,17 @@ EmptyShape is Shown {
 
 // All the positions of one shape, in one container, among some obstacles. Make it once, and then
 // ask it as many questions as you like.
-pub type Space { room: Region, roots: List<Node>, layout: ProofOnly<Layout> }
-  claim @layout.obstacles.size <= Size.max_items()
-  claim region.is_room(@room.edges, @layout.container, @layout.shape)
+pub type Space {
+  room: Region,
+  roots: List<Node>,
+  walls_index: Size,  // The tree knows the container's walls as the obstacle with this index.
+  layout: ProofOnly<Layout>,
+}
+  claim @walls_index == @layout.obstacles.size and @walls_index <= Size.max_items()
+  claim region.is_room(@room.edges, @layout.hull, @layout.shape)
   claim @room.is_outlined() and @room.has_floor()
   claim every hit: Hit {
-    any_gives(@roots, hit) == is_real(hit, @layout.shape, @layout.obstacles)
+    any_gives(@roots, hit) == is_real(hit, @layout.shape, @layout.obstacles, @layout.walls)
   }
 
 // The shape and each obstacle are groups of polygons, which may overlap or lie apart. Obstacles may
@@ -65,13 +70,40 @@ pub type Space { room: Region, roots: List<Node>, layout: ProofOnly<Layout> }
 pub fn Space.new(shape: [Polygon], container: Polygon, obstacles: [List<Polygon>]) -> Space
     fails EmptyShape {
   claim fails == shape.is_empty()
-  claim if succeeds { result.layout == Layout { shape, container, obstacles } }
+  claim if succeeds {
+    result.layout == Layout { shape, hull: container, walls: [], obstacles }
+  }
+
+  Space.among(shape, container, [], obstacles)
+}
+
+// The same, with a figure as the container. All of the shape has to be on the figure's material.
+pub fn Space.in_figure(shape: [Polygon], container: Figure, obstacles: [List<Polygon>]) -> Space
+    fails EmptyShape {
+  spec hull = figure.container_of(container).hull
+  spec walls = figure.container_of(container).walls
+  claim fails == shape.is_empty()
+  claim if succeeds { result.layout == Layout { shape, hull, walls, obstacles } }
+
+  parts = figure.container_of(container)
+  Space.among(shape, parts.hull, parts.walls, obstacles)
+}
+
+fn Space.among(
+  shape: [Polygon],
+  hull: Polygon,
+  walls: [Polygon],
+  obstacles: [List<Polygon>],
+) -> Space fails EmptyShape {
+  claim fails == shape.is_empty()
+  claim if succeeds { result.layout == Layout { shape, hull, walls, obstacles } }
 
   if shape.is_empty() { fail EmptyShape {} }
   Space {
-    room: region.shrink(container, shape),
-    roots: tree.grouped(grow_all(shape, obstacles)),
-    layout: proof_only(Layout { shape, container, obstacles }),
+    room: region.shrink(hull, shape),
+    roots: tree.grouped(grow_all(shape, obstacles, walls)),
+    walls_index: obstacles.size,
+    layout: proof_only(Layout { shape, hull, walls, obstacles }),
   }
 }
 
@@ -84,18 +116,20 @@ pub fn Space.check(self, position: Position) -> Verdict {
     rises(listed) and every index: Size { listed.has(index) == @layout.overlaps(position, index) }
   }
 
-  proof region.room_decides(@room, @layout.container, @layout.shape, position)
+  proof region.room_decides(@room, @layout.hull, @layout.shape, position)
   in_room = @room.locate(position)
   if in_room == :outside { return :outside_container }
 
   var hits = tree.Hits {}
   tree.find_hits(@roots, position, edit hits)
   prove every index: Size {
-    hits.overlapped.has(index) == @layout.overlaps(position, index)
+    index == @walls_index or hits.overlapped.has(index) == @layout.overlaps(position, index)
   }
 
+  if hits.overlapped.has(@walls_index) { return :outside_container }
   if not hits.overlapped.is_empty() { return :overlaps(distinct(hits.overlapped)) }
-  touches_container = in_room == :on_boundary
+  touches_container = in_room == :on_boundary or hits.touched.has(@walls_index)
+  hits.touched.retain(index => index != @walls_index)
   :free(Placement { position, touched: distinct(hits.touched), touches_container })
 }
 
@@ -185,8 +219,7 @@ spec fn Space.is_true(self, placement: Placement) -> Bool {
   @layout.fits(at)
     and rises(placement.touched)
     and (every index: Size { placement.touched.has(index) == @layout.touches(at, index) })
-    and placement.touches_container
-      == not meaning.is_within(@layout.shape, at, @layout.container, 1)
+    and placement.touches_container == @layout.touches_container(at)
 }
 
 // Each index is larger than the last, so none is repeated.
@@ -198,10 +231,14 @@ spec fn rises(indexes: [Size]) -> Bool {
 proof fn fits_where_free(space: Space, at: Position) {
   claim space.layout.fits(at) == search.is_free(space.room, space.roots, spot_of(at))
 
-  region.room_decides(space.room, space.layout.container, space.layout.shape, at)
+  region.room_decides(space.room, space.layout.hull, space.layout.shape, at)
   prove every obstacle: Size {
     any_gives(space.roots, Hit { position: at, obstacle, location: :inside })
-      == space.layout.overlaps(at, obstacle)
+      == if obstacle == space.walls_index {
+        meaning.overlaps_obstacle(space.layout.shape, at, space.layout.walls)
+      } else {
+        space.layout.overlaps(at, obstacle)
+      }
   }
 
   prove every root in space.roots {

@@ -5,13 +5,17 @@ import ./polygon { Polygon }
 import ./region
 import ./tree { Hit, Node, any_gives }
 
-// Grows each polygon of each obstacle by each piece of the shape.
-pub fn grow_all(shape: [Polygon], obstacles: [List<Polygon>]) -> List<Node> {
-  claim every hit: Hit { any_gives(result, hit) == is_real(hit, shape, obstacles) }
+// Grows each polygon of each obstacle by each piece of the shape. A container's walls count as one
+// more obstacle, which comes after the caller's.
+pub fn grow_all(shape: [Polygon], obstacles: [List<Polygon>], walls: [Polygon]) -> List<Node> {
+  claim every hit: Hit {
+    any_gives(result, hit) == is_real(hit, shape, obstacles, walls)
+  }
 
   mirrors = shape.map(piece => polygon.mirrored(piece))
   var leaves = List<Node>()
-  for index, obstacle in obstacles {
+  for index in 0..obstacles.size + 1 {
+    obstacle = if index < obstacles.size { obstacles[index][..] } else { walls }
     spec before_obstacle = leaves
     for done, part in obstacle {
       invariant every hit: Hit {
@@ -45,7 +49,13 @@ pub fn grow_all(shape: [Polygon], obstacles: [List<Polygon>]) -> List<Node> {
 }
 
 // The shape really does overlap or touch that obstacle at that position.
-pub spec fn is_real(hit: Hit, shape: [Polygon], obstacles: [List<Polygon>]) -> Bool {
+pub spec fn is_real(
+  hit: Hit,
+  shape: [Polygon],
+  obstacles: [List<Polygon>],
+  walls: [Polygon],
+) -> Bool {
+  if hit.obstacle == obstacles.size { return meets_any(hit, shape, walls) }
   hit.obstacle < obstacles.size and meets_any(hit, shape, obstacles[hit.obstacle])
 }
 

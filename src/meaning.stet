@@ -5,13 +5,25 @@ import ./position { Position, Spot }
 import ./ratio { Ratio, is_less }
 import ./vector { Point, Vector }
 
-pub spec data Layout { shape: List<Polygon>, container: Polygon, obstacles: List<List<Polygon>> }
+// A container is a convex hull, less any walls that fill its notches and holes.
+pub spec data Layout {
+  shape: List<Polygon>,
+  hull: Polygon,
+  walls: List<Polygon>,
+  obstacles: List<List<Polygon>>,
+}
 
 pub spec fn Layout.fits(self, at: Position) -> Bool {
   @contains(at) and every obstacle in @obstacles { not overlaps_obstacle(@shape, at, obstacle) }
 }
 
-pub spec fn Layout.contains(self, at: Position) -> Bool { is_within(@shape, at, @container, 0) }
+pub spec fn Layout.contains(self, at: Position) -> Bool {
+  is_within(@shape, at, @hull, 0) and not overlaps_obstacle(@shape, at, @walls)
+}
+
+pub spec fn Layout.touches_container(self, at: Position) -> Bool {
+  not is_within(@shape, at, @hull, 1) or touches_obstacle(@shape, at, @walls)
+}
 
 pub spec fn Layout.overlaps(self, at: Position, index: Int) -> Bool {
   0 <= index < @obstacles.size and overlaps_obstacle(@shape, at, @obstacles[index])

@@ -89,7 +89,10 @@ pub fn Polygon.footprint(self, at: Position) -> Polygon fails PolygonError {
 
 // Returns the polygon that a ring goes around counterclockwise, if that's convex.
 pub fn to_the_left_of(take ring: List<Point>) -> Polygon? {
-  turns = turning_points(without_repeats(ring))
+  points = without_repeats(ring)
+  if is_flat(points) { return none }
+
+  turns = turning_points(points)
   lowest = try turns.find_min_by(corner => (corner.y, corner.x))
   corners = turns[lowest..] + turns[..lowest]
   if corners.size < 3 or not goes_around_once(corners) { return none }
@@ -168,7 +171,7 @@ fn add_moved(edit points: List<Point>, corners: [Point], x: Numerator, y: Numera
 }
 
 // Returns the smallest convex polygon that holds all the points.
-fn hull_of(take points: List<Point>) -> Polygon fails PolygonError {
+pub fn hull_of(take points: List<Point>) -> Polygon fails PolygonError {
   claim if succeeds {
     every corner in result.corners { points.has(corner) }
   }
