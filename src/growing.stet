@@ -15,6 +15,10 @@ pub fn grow_all(shape: [Polygon], obstacles: [List<Polygon>], walls: [Polygon]) 
   mirrors = shape.map(piece => polygon.mirrored(piece))
   var leaves = List<Node>()
   for index in 0..obstacles.size + 1 {
+    invariant every hit: Hit {
+      any_gives(leaves, hit) == (hit.obstacle < index and is_real(hit, shape, obstacles, walls))
+    }
+
     obstacle = if index < obstacles.size { obstacles[index][..] } else { walls }
     spec before_obstacle = leaves
     for done, part in obstacle {
