@@ -3,6 +3,7 @@
 
 import shapefit { FigureError, RingFault }
 import ./drawings { Drawing, Loop }
+import ./model { Contact, Outline, Spot }
 
 type Pair = (Int, Int)
 
@@ -19,7 +20,8 @@ fn is_on(point: Pair, step: (Pair, Pair)) -> Bool {
 
 fn steps_meet(p: (Pair, Pair), q: (Pair, Pair)) -> Bool {
   if is_on(p.0, q) or is_on(p.1, q) or is_on(q.0, p) or is_on(q.1, p) { return true }
-  turn(p.0, p.1, q.0) * turn(p.0, p.1, q.1) < 0 and turn(q.0, q.1, p.0) * turn(q.0, q.1, p.1) < 0
+  turn(p.0, p.1, q.0).sign() * turn(p.0, p.1, q.1) < 0
+    and turn(q.0, q.1, p.0).sign() * turn(q.0, q.1, p.1) < 0
 }
 
 fn rings_meet(a: Loop, b: Loop) -> Bool {
@@ -29,7 +31,7 @@ fn rings_meet(a: Loop, b: Loop) -> Bool {
 
 // For a point that isn't on the ring. The line is too steep to pass through any corner.
 fn is_inside(point: Pair, ring: Loop) -> Bool {
-  steps(ring).count(step => steps_meet(step, (point, (point.0 + 1, point.1 + 10_000)))) % 2 == 1
+  steps(ring).count(step => steps_meet(step, (point, (point.0 + 1, point.1 + 1_000_000)))) % 2 == 1
 }
 
 fn fault_of(ring: Loop) -> RingFault? {
@@ -93,4 +95,24 @@ pub fn has_point(drawing: Drawing, point: Pair) -> Bool {
   rings = drawing.holes + [drawing.outline]
   rings.any(ring => steps(ring).any(step => is_on(point, step)))
     or (is_inside(point, drawing.outline) and not drawing.holes.any(hole => is_inside(point, hole)))
+}
+
+// How a moved convex piece meets what isn't the drawing's material. If no edge of a ring enters the
+// piece, then it's all on the material or all off it, and its center tells which.
+pub fn contact_with_outside(piece: Outline, at: Spot, drawing: Drawing) -> Contact {
+  scale = at.scale * piece.size  // This makes the center whole too.
+  moved = piece.map(((x, y)) => (x * scale + at.x * piece.size, y * scale + at.y * piece.size))
+  fixed = drawing.mapped(((x, y)) => (x * scale, y * scale))
+  center = (moved.sum(corner => corner.0) / piece.size, moved.sum(corner => corner.1) / piece.size)
+  if not has_point(fixed, center) { return :overlapping }
+
+  rings = fixed.holes + [fixed.outline]
+  if rings.any(ring => steps(ring).any(step => enters(step, moved))) { return :overlapping }
+  if rings.any(ring => rings_meet(ring, moved)) { :touching } else { :apart }
+}
+
+fn enters(step: (Pair, Pair), piece: Outline) -> Bool {
+  piece.any(corner => turn(step.0, step.1, corner) > 0)
+    and piece.any(corner => turn(step.0, step.1, corner) < 0)
+    and steps(piece).all(((a, b)) => turn(a, b, step.0) > 0 or turn(a, b, step.1) > 0)
 }

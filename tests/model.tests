@@ -24,7 +24,7 @@ fn lines_of(outline: Outline) -> List<Line> {
 }
 
 // Returns every point where two of the lines cross.
-fn crossings(lines: [Line]) -> List<Spot> {
+pub fn crossings(lines: [Line]) -> List<Spot> {
   var spots = List<Spot>()
   for at, p in lines {
     for q in lines[..at] {
@@ -152,9 +152,12 @@ pub fn is_nearer(a: Spot, b: Spot, target: Spot) -> Bool {
   for_a < for_b or (for_a == for_b and is_lower(a, b))
 }
 
-// The nearest position is the target, or rests in one way straight across from it, or rests in two.
 pub fn Scene.nearest(self, target: Spot) -> Spot? {
-  lines = @resting_lines()
+  @first_free(spots_for(target, @resting_lines()), (a, b) => is_nearer(a, b, target))
+}
+
+// The nearest position is the target, or rests in one way straight across from it, or rests in two.
+pub fn spots_for(target: Spot, lines: [Line]) -> List<Spot> {
   var spots = crossings(lines)
   spots.push(target)
   for line in lines {
@@ -163,5 +166,5 @@ pub fn Scene.nearest(self, target: Spot) -> Spot? {
     spots.push(Spot { x, y, scale })
   }
 
-  @first_free(spots, (a, b) => is_nearer(a, b, target))
+  spots
 }

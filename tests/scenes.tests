@@ -74,9 +74,9 @@ fn mapped(scene: Scene, move: fn((Int, Int)) -> (Int, Int)) -> Scene {
   }
 }
 
-fn polygons(outlines: [Outline]) -> List<Polygon> { outlines.map(outline => Polygon(outline)) }
+pub fn polygons(outlines: [Outline]) -> List<Polygon> { outlines.map(outline => Polygon(outline)) }
 
-fn random_group(edit rng: Rng, left: Int, bottom: Int, reach: Int) -> List<Outline> {
+pub fn random_group(edit rng: Rng, left: Int, bottom: Int, reach: Int) -> List<Outline> {
   var group = List<Outline>()
   for _ in 0..rng.between(1, 2) {
     (x, y) = (left + rng.below(2), bottom + rng.below(2))
