@@ -1,58 +1,93 @@
-// Nests parts on an offcut that has a flaw in it, and prints the layout as an SVG picture. Each
-// part goes to the lowest free position, and is then an obstacle for the rest.
+// Nests drawn parts on an offcut that has two bites and a flaw, and prints the layout as an SVG
+// picture. Each part goes to the lowest free position, and is then an obstacle for the rest.
 
-import shapefit { Polygon, Space }
+import shapefit { Figure, Polygon, Position, Space }
 
 const width = 8000
 const height = 5000
 
-data Part { name: Text, color: Text, count: Size, pieces: List<Polygon> }
+type Ring = List<(Int, Int)>
 
-// A part that isn't convex is given as several polygons that are.
-fn parts() -> List<Part> {
-  bracket = [Polygon.rectangle(0, 0, 1600, 500), Polygon.rectangle(0, 0, 500, 1500)]
-  arch = [
-    Polygon.rectangle(0, 0, 350, 1000),
-    Polygon.rectangle(1150, 0, 1500, 1000),
-    Polygon([(0, 1000), (1500, 1000), (1200, 1400), (300, 1400)]),
+data Part { name: Text, color: Text, count: Size = 1, outline: Ring, holes: List<Ring> = [] }
+
+fn offcut() -> Part {
+  outline: Ring = [
+    (900, 0),
+    (3000, 100),
+    (3400, 900),
+    (4100, 150),
+    (7000, 300),
+    (width, 2600),
+    (6400, 3200),
+    (6400, height),
+    (0, height),
+    (0, 1700),
   ]
 
-  nut = Polygon([(200, 0), (600, 0), (800, 350), (600, 700), (200, 700), (0, 350)])
-  gusset = Polygon([(600, 0), (600, 600), (0, 600)])
+  flaw: Ring = [(3700, 1900), (4500, 2100), (4300, 2700), (3600, 2500)]
+  Part { name: "offcut", color: "#eee8dc", outline, holes: [flaw] }
+}
+
+// A frame's window has room for a nut.
+fn parts() -> List<Part> {
+  frame: Ring = [(0, 0), (1500, 0), (1500, 1400), (0, 1400)]
+  window: Ring = [(300, 300), (1200, 300), (1200, 1100), (300, 1100)]
+  arch: Ring = [
+    (0, 0),
+    (350, 0),
+    (350, 1000),
+    (1150, 1000),
+    (1150, 0),
+    (1500, 0),
+    (1500, 1000),
+    (1200, 1400),
+    (300, 1400),
+    (0, 1000),
+  ]
+
+  bracket: Ring = [(0, 0), (1600, 0), (1600, 500), (500, 500), (500, 1500), (0, 1500)]
+  nut: Ring = [(200, 0), (600, 0), (800, 350), (600, 700), (200, 700), (0, 350)]
+  gusset: Ring = [(600, 0), (600, 600), (0, 600)]
   [
-    Part { name: "arch", color: "#e9a23b", count: 4, pieces: arch },
-    Part { name: "bracket", color: "#4f8fc0", count: 5, pieces: bracket },
-    Part { name: "nut", color: "#62a87c", count: 12, pieces: [nut] },
-    Part { name: "gusset", color: "#d1675a", count: 24, pieces: [gusset] },
+    Part { name: "frame", color: "#9b7bb8", count: 2, outline: frame, holes: [window] },
+    Part { name: "arch", color: "#e9a23b", count: 3, outline: arch },
+    Part { name: "bracket", color: "#4f8fc0", count: 3, outline: bracket },
+    Part { name: "nut", color: "#62a87c", count: 10, outline: nut },
+    Part { name: "gusset", color: "#d1675a", count: 20, outline: gusset },
   ]
 }
 
 // In an SVG, y grows downward.
-fn draw(polygon: Polygon, color: Str, tooltip: Str) {
-  points = polygon.corners.map(corner => "{corner.x},{height - corner.y}").join(" ")
-  Console.print("<polygon points='{points}' fill='{color}' stroke='#333' stroke-width='8'>")
-  Console.print("<title>{tooltip}</title></polygon>")
+fn draw(part: Part, at: Position, tooltip: Str) {
+  (right, up) = at.to_floats()
+  var path = ""
+  for ring in part.holes + [part.outline] {
+    points = ring.map(((x, y)) => "{F64(x) + right},{F64(height - y) - up}")
+    path.add("M{points.join(" ")}Z")
+  }
+
+  Console.print("<path d='{path}' fill='{part.color}' fill-rule='evenodd' stroke='#333'")
+  Console.print("  stroke-width='8'><title>{tooltip}</title></path>")
 }
 
 fn main() {
-  sheet = Polygon([(900, 0), (7000, 300), (width, 2600), (7400, height), (0, height), (0, 1700)])
-  flaw = Polygon([(3700, 1900), (4500, 2100), (4300, 2700), (3600, 2500)])
+  sheet = offcut()
+  container = Figure(sheet.outline, sheet.holes)
   Console.print("<svg xmlns='http://www.w3.org/2000/svg' viewBox='0 0 {width} {height}'>")
-  draw(sheet, "#eee8dc", "sheet")
-  draw(flaw, "#444", "flaw")
+  draw(sheet, Position(0, 0), sheet.name)
 
-  var obstacles: List<List<Polygon>> = [[flaw]]
+  var obstacles = List<List<Polygon>>()
   for part in parts() {
+    pieces = Figure(part.outline, part.holes).pieces
     for _ in 0..part.count {
-      placement = Space(part.pieces, sheet, obstacles).lowest() else {
+      placement = Space.in_figure(pieces, container, obstacles).lowest() else {
         Log.line("there's no room for another {part.name}")
         break
       }
 
-      tooltip = "{part.name} at {placement.position}, touching {placement.touched}"
-      placed = part.pieces.map(piece => piece.footprint(placement.position))
-      for piece in placed { draw(piece, part.color, tooltip) }
-      obstacles.push(placed)
+      at = placement.position
+      draw(part, at, "{part.name} at {at}, touching {placement.touched}")
+      obstacles.push(pieces.map(piece => piece.footprint(at)))
     }
   }
 
