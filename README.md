@@ -28,21 +28,49 @@ fn main() {
 }
 ```
 
+A part or a room that isn't convex can be given as it's drawn, as a `Figure`:
+
+```stet
+import local/shapefit { Figure, Polygon, Space }
+
+fn main() {
+  room = Figure([(0, 0), (20, 0), (20, 10), (10, 10), (10, 20), (0, 20)])
+  frame = Figure([(0, 0), (18, 0), (18, 10), (0, 10)], [[(3, 3), (7, 3), (7, 7), (3, 7)]])
+  first = Space.in_figure(frame.pieces, room, []).lowest() else return
+
+  placed = frame.pieces.map(piece => piece.footprint(first.position))
+  if Space.in_figure([Polygon.rectangle(0, 0, 4, 4)], room, [placed]).lowest() is some(spot) {
+    Console.print("{spot.position} touches {spot.touched}")  // In the hole: (3, 3) touches [0]
+  }
+}
+```
+
 | Call | What it does |
 |-|-|
 | `Polygon(corners)`, `Polygon.rectangle(left, bottom, right, top)` | Makes a convex polygon, with its corners in either direction. Fails if it isn't convex, has no area, or has a coordinate beyond ±1,000,000,000. |
 | `Space(shape, container, obstacles)` | Prepares for any number of questions. The shape and each obstacle are lists of polygons, which may overlap. Fails if the shape has none. |
+| `Figure(outline, holes = [])` | Makes what's on or inside the outline, less the insides of the holes. Each ring may start anywhere and run either way. A bad drawing fails, as described below. |
+| `figure.pieces` | Convex polygons that cover exactly the figure and don't overlap, to use as a shape or an obstacle. There are at most 2r + 1, where r counts the corners at which the material's angle exceeds 180 degrees. |
+| `Space.in_figure(shape, figure, obstacles)` | Makes a Space whose container is a figure. The shape is outside if any point of it is off the material, and touches the container if it meets the outline or a hole's edge. |
 | `Position(x, y, denominator = 1)` | How far the shape is moved from where it was given. The denominator has to be positive, and x and y within ±2 × 10^28, or it panics. Read it by `x_numerator`, `y_numerator` and `denominator`, or `to_floats()` for drawing. |
 | `space.check(position)` | Returns `:free(placement)`, `:outside_container` or `:overlaps(obstacles)`. `is_free` returns just a Bool. |
 | `space.lowest()` | Returns the placement with the least y, and then the least x, or none if the shape fits nowhere. |
 | `space.nearest(x, y)` | Returns the placement nearest to a whole position within ±2,000,000,000, or none. A tie goes to the lowest, and then the leftmost. A target beyond that range panics. |
 | `polygon.footprint(position)` | Returns a placed polygon, to use as an obstacle for the next shape. Corners are whole numbers, so it's 1 longer along an axis where the position is a fraction. |
 
+A `FigureError` has the first faulty `ring`, which is `:outline` or `:hole(index)`, and the first
+`reason` that applies to that ring:
+1. `:out_of_range(number)`: a coordinate is beyond ±1,000,000,000.
+2. `:no_area`: it has no corners, or they're all on one line.
+3. `:meets_itself`: it crosses, touches or doubles back on itself.
+4. `:not_inside`: it's a hole that isn't strictly inside the outline.
+5. `:meets_earlier_hole`: it's a hole that shares a point with an earlier one.
+
 A footprint that was lengthened takes more room than the part, so a later search can miss a gap
 that the next part would just fit. Use units that are small enough for that not to matter.
 
 A placement has its `position`, the indexes of the obstacles that are `touched` there, and
-`touches_container`. demo/main.stet nests parts on an offcut, and prints the layout as an SVG:
+`touches_container`. demo/main.stet nests drawn parts on an offcut, and prints the layout as an SVG:
 `stet build demo/main.stet -o tmp/demo && tmp/demo > tmp/layout.svg`.
 
 ## Size and speed
@@ -60,6 +88,11 @@ shared four-core Xeon, built by `stet build test/large.stet`. They vary with the
 | A shape, a container and an obstacle of 10,001 corners each | 0.6 to 0.9 s |
 | The one gap among 500 discs of 2,000 corners each | 4 to 4.5 s |
 
+A figure is cut into few pieces, so a gear with 16 teeth becomes a hub and 16 teeth. test/drawn.stet
+nests 20 of those in under a second. It also makes five figures of 2,000 corners with 50 holes, and
+finds a small square's lowest position in each in under half a second. Making a figure takes
+quadratic time in its corners, so make it once and keep it.
+
 Some scenes can still take quadratic time. These were measured by hand, for one search:
 - **Many long, thin polygons that lie close together,** like the slats. Placing a gear among 20
   others takes 10 s if each is cut into 64 triangles, and 70 s with 128.
@@ -69,6 +102,7 @@ Some scenes can still take quadratic time. These were measured by hand, for one 
 ## What's proved
 src/meaning.stet defines the words. There, two convex polygons overlap if no straight line separates
 them, and touch if a line does but none leaves a gap. A position is any that a `Position` can hold.
+A drawn container is its convex hull, less convex walls that fill its notches and holes.
 - **Fitting.** A position is called free exactly when the shape stays in the container and overlaps
   no obstacle.
 - **Searching.** If any position is free, however tight the fit, `lowest` and `nearest` return one.
@@ -91,6 +125,13 @@ them, and touch if a line does but none leaves a gap. A position is any that a `
 The proofs take as given the claims of Stet's own libraries, such as its heap and big integers.
 
 ## What's only tested
+- Which drawings are refused, and why. That's compared with a model on all outlines of up to five
+  points on a 3 by 3 grid, and on 30,000 random drawings with holes.
+- That a sound drawing is always cut without a panic, into at most 2r + 1 pieces, which cover exactly
+  the figure and don't overlap. That's tried on over 2,000 random drawings.
+- That a drawn container's hull and walls leave just its material, and that cuts never show. Verdicts
+  and searches are compared with a model that never cuts the drawing, on 700 rooms, and with the same
+  parts cut another way, on 200.
 - That every convex outline is accepted, that one which goes around twice is refused, and which of
   `:no_area` and `:not_convex` a refusal gives. That's tried on all outlines of up to six points on
   a 3 by 3 grid, and on long ones with large coordinates.
