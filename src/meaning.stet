@@ -1,6 +1,6 @@
 // What it means for a shape to fit, in terms of its corners alone. Only claims use these.
 
-import ./polygon { Polygon, nth_step }
+import ./polygon { Polygon, nth_corner, nth_step }
 import ./position { Position, Spot }
 import ./ratio { Ratio, is_less }
 import ./vector { Point, Vector }
@@ -120,6 +120,52 @@ pub spec fn are_apart(a: Polygon, a_at: Position, b: Polygon, b_at: Position) ->
 pub spec fn leftness_at(direction: Arrow, corner: Point, at: Position) -> Ratio {
   (x, y) = (corner.x * at.denominator + at.x_numerator, corner.y * at.denominator + at.y_numerator)
   Ratio { part: direction.x * y - direction.y * x, whole: at.denominator }
+}
+
+// This is positive if the spot is to the left of the line through two points, and 0 if it's on it.
+pub spec fn side_at(from: Point, to: Point, spot: Spot) -> Int {
+  (to.x - from.x) * (spot.y - from.y * spot.scale)
+    - (to.y - from.y) * (spot.x - from.x * spot.scale)
+}
+
+// With a margin of 0, the spot is in the polygon or on its edge. With 1, it's strictly inside.
+pub spec fn holds(polygon: Polygon, spot: Spot, margin: Int) -> Bool {
+  every at, corner in polygon.corners {
+    side_at(corner, nth_corner(polygon.corners, at + 1), spot) >= margin
+  }
+}
+
+// How many times a ring goes counterclockwise around a spot. One that's on the ring counts as if it
+// were a hair to the right, and a much finer hair higher.
+pub spec fn winding(ring: [Point], spot: Spot) -> Int {
+  opaque
+  crossings(ring, ring.size, spot)
+}
+
+// Adds up `crossing` over the ring's first edges.
+pub spec fn crossings(ring: [Point], count: Int, spot: Spot) -> Int {
+  if count <= 0 { return 0 }
+  crossings(ring, count - 1, spot)
+    + crossing(nth_corner(ring, count - 1), nth_corner(ring, count), spot)
+}
+
+// This is 1 if an edge passes the spot's right on its way up, and -1 if it does on its way down.
+pub spec fn crossing(from: Point, to: Point, spot: Spot) -> Int {
+  opaque
+  if is_above(from, spot) == is_above(to, spot) { return 0 }
+  if is_above(to, spot) {
+    Int(side_at(from, to, spot) > 0)
+  } else {
+    -Int(side_at(to, from, spot) > 0)
+  }
+}
+
+pub spec fn is_above(point: Point, spot: Spot) -> Bool { point.y * spot.scale > spot.y }
+
+// This is why a cut changes no winding: it's an edge each way.
+pub proof fn there_and_back(a: Point, b: Point, spot: Spot) {
+  about crossing(a, b, spot)
+  claim crossing(a, b, spot) + crossing(b, a, spot) == 0
 }
 
 // Whether a has the smaller y, or the same y and the smaller x.

@@ -1,11 +1,17 @@
 // Convex polygons, which are checked and put in one standard form as they're made.
 
-part proofs/footprint, proofs/polygon, proofs/tracing
+part proofs/footprint, proofs/interior, proofs/polygon, proofs/straightening, proofs/tracing
 
-import ./meaning { Arrow, are_apart, is_within, leftness_at, overlaps, separates, side_seen }
-import ./position { Denominator, Numerator, Position }
+import ./meaning {
+  Arrow, are_apart, crossing, crossings, holds, is_above, is_within, leftness_at, overlaps,
+  separates, side_at, side_seen, winding,
+}
+import ./position { Denominator, Numerator, Position, Spot }
 import ./proofs/angles { in_between, is_up_to, is_zero }
+import ./proofs/loops
+import ./proofs/rings
 import ./ratio { is_less }
+import ./region { Edge }
 import ./vector {
   Coordinate, Point, Vector, between, cross, dot, has_smaller_angle, max_coordinate, opposite,
 }
@@ -89,6 +95,8 @@ pub fn Polygon.footprint(self, at: Position) -> Polygon fails PolygonError {
 
 // Returns the polygon that a ring goes around counterclockwise, if that's convex.
 pub fn to_the_left_of(take ring: List<Point>) -> Polygon? {
+  claim if result is some(polygon) { rings.wind_alike(polygon.corners, ring) }
+
   points = without_repeats(ring)
   if is_flat(points) { return none }
 
@@ -96,6 +104,7 @@ pub fn to_the_left_of(take ring: List<Point>) -> Polygon? {
   lowest = try turns.find_min_by(corner => (corner.y, corner.x))
   corners = turns[lowest..] + turns[..lowest]
   if corners.size < 3 or not goes_around_once(corners) { return none }
+  proof rings.may_start_anywhere(turns, lowest, corners)
   Polygon { corners }
 }
 
@@ -231,6 +240,7 @@ fn half_hull(points: [Point]) -> List<Point> {
 pub fn without_repeats(take points: List<Point>) -> List<Point> {
   claim every point: Point { result.has(point) == points.has(point) }
   claim result.size < 2 or always_moves(result)
+  claim rings.wind_alike(result, points)
   claim every at, point in points {
     nth_corner(points, at + 1) == point or has_step(result, point, nth_corner(points, at + 1))
   }
@@ -238,6 +248,8 @@ pub fn without_repeats(take points: List<Point>) -> List<Point> {
   spec given = points
   points.dedup()
   proof dedup_keeps_steps(given)
+  proof rings.repeats_add_nothing(given)
+  proof rings.closing_adds_nothing(points)
   if points.size > 1 and points[0] == points[points.size - 1] { _ = points.pop() }
   points
 }
@@ -254,6 +266,7 @@ pub fn turning_points(points: [Point]) -> List<Point> {
   proved require always_moves(points)
   claim every corner in result { points.has(corner) }
   claim result.is_empty() or runs_along(points, result)
+  claim result.is_empty() or rings.wind_alike(result, points)
 
   var corners = List<Point>()
   spec var first = 0
@@ -262,10 +275,12 @@ pub fn turning_points(points: [Point]) -> List<Point> {
     invariant -1 <= last < at and (last == -1) == corners.is_empty()
     invariant every skipped in last + 1..at { goes_straight(points, skipped) }
     invariant corners.is_empty() or spans(points, first, last, corners)
+    invariant corners.is_empty() or crosses_alike(points, first, last, corners)
 
     (before, after) = (step_to(points, at), step_from(points, at))
     if cross(before, after) != 0 or dot(before, after) < 0 {
       proof if last >= 0 { spans_one_more(points, first, last, corners, at) }
+      proof if last >= 0 { crosses_one_more(points, first, last, corners, at) }
       spec first = if last < 0 { at } else { first }
       spec last = at
       corners.push(point)
@@ -273,6 +288,7 @@ pub fn turning_points(points: [Point]) -> List<Point> {
   }
 
   proof if last >= 0 { closes_up(points, first, last, corners) }
+  proof if last >= 0 { crosses_all_around(points, first, last, corners) }
   corners
 }
 
@@ -280,14 +296,17 @@ pub fn turning_points(points: [Point]) -> List<Point> {
 pub fn in_standard_order(corners: [Point]) -> List<Point> {
   claim result.size == corners.size and every corner in result { corners.has(corner) }
   claim is_same_loop(corners, result) or is_reversed_loop(corners, result)
+  claim rings.wind_alike(result, corners) or rings.wind_oppositely(result, corners)
 
   lowest = corners.find_min_by(corner => (corner.y, corner.x)) else return []
   var ordered = copy corners[lowest..]
   ordered.extend(corners[..lowest])
   spec rotated = ordered
+  proof rings.may_start_anywhere(corners, lowest, rotated)
   if cross(step_to(corners, lowest), step_from(corners, lowest)) < 0 {
     ordered[1..].reverse()
     proof reversal_turns_steps(corners, rotated, ordered)
+    proof rings.turning_back_negates(rotated, ordered)
   }
 
   ordered
