@@ -14,6 +14,7 @@ import ./src/growing { grow_all, is_real }
 import ./src/meaning { Layout, is_lower, is_nearer }
 import ./src/polygon
 import ./src/position { spot_of }
+import ./src/proofs/material
 import ./src/region { Region }
 import ./src/ring
 import ./src/search
@@ -84,6 +85,17 @@ pub fn Space.in_figure(shape: [Polygon], container: Figure, obstacles: [List<Pol
   spec walls = figure.container_of(container).walls
   claim fails == shape.is_empty()
   claim if succeeds { result.layout == Layout { shape, hull, walls, obstacles } }
+
+  // No shape is ever left hanging over a notch or a hole.
+  claim every at: Position {
+    if succeeds and result.layout.contains(at) { figure.drawing_of(container).carries(shape, at) }
+  } by {
+    material.carries_what_it_contains(
+      Layout { shape, hull, walls, obstacles },
+      figure.drawing_of(container),
+      at,
+    )
+  }
 
   parts = figure.container_of(container)
   Space.among(shape, parts.hull, parts.walls, obstacles)

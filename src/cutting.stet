@@ -5,7 +5,12 @@
 // r reflex corners give at most 2r + 1. Once none is left, every piece is convex, and so no hole is
 // left within one.
 
-import ./polygon { Polygon, corner_at }
+part proofs/cutting
+
+import ./meaning { crossing, crossings, winding }
+import ./polygon { Polygon, corner_at, layers, nth_corner }
+import ./position { Spot }
+import ./proofs/rings
 import ./segment { Segment }
 import ./vector { Point, between, cross, dot, side_of }
 
@@ -18,22 +23,44 @@ data Target { index: Size, tip: Point }
 
 // The rings all run counterclockwise, and have to be those of a sound drawing.
 pub fn pieces_of(outline: [Point], holes: [List<Point>]) -> List<Polygon> {
+  claim every spot: Spot { layers(result, spot) == depth(outline, holes, spot) }
+
   var wedges = wedges_of(outline)
-  for hole in holes { wedges.append(wedges_of(hole.reversed())) }
+  for at, hole in holes {
+    invariant every spot: Spot { enclosed(wedges, spot) == depth(outline, holes[..at], spot) }
+
+    proof rings.reversal_negates(hole)
+    wedges.append(wedges_of(hole.reversed()))
+  }
 
   corner_count = wedges.size
   for at in 0..corner_count {
+    invariant every spot: Spot { enclosed(wedges, spot) == depth(outline, holes, spot) }
+
     for _ in 0..2 {
+      invariant every spot: Spot { enclosed(wedges, spot) == depth(outline, holes, spot) }
+
       if wedges[at].is_reflex() { cut(edit wedges, at, best_in_sight(wedges, wedges[at])) }
     }
   }
 
   var pieces = List<Polygon>()
-  while wedges.size > 0 { pieces.push(take_piece(edit wedges)) }
+  while wedges.size > 0 {
+    invariant every spot: Spot {
+      layers(pieces, spot) + enclosed(wedges, spot) == depth(outline, holes, spot)
+    }
+
+    pieces.push(take_piece(edit wedges))
+  }
+
   pieces
 }
 
 fn wedges_of(ring: [Point]) -> List<Wedge> {
+  claim every spot: Spot { enclosed(result, spot) == winding(ring, spot) } by {
+    wedges_follow(ring, result, ring.size, spot)
+  }
+
   List.filled_by(ring.size, at => Wedge {
     before: corner_at(ring, at + ring.size - 1),
     tip: ring[at],
@@ -43,6 +70,8 @@ fn wedges_of(ring: [Point]) -> List<Wedge> {
 
 fn cut(edit wedges: List<Wedge>, first: Size, second: Size) {
   require first < wedges.size, second < wedges.size
+  claim wedges.size > old wedges.size
+  claim every spot: Spot { enclosed(wedges, spot) == enclosed(old wedges, spot) }
 
   (from, to) = (wedges[first].tip, wedges[second].tip)
   split(edit wedges, first, to)
@@ -52,6 +81,10 @@ fn cut(edit wedges: List<Wedge>, first: Size, second: Size) {
 // If either half is still reflex, that's the one that keeps the wedge's index.
 fn split(edit wedges: List<Wedge>, at: Size, toward: Point) {
   require at < wedges.size
+  claim every spot: Spot {
+    enclosed(wedges, spot)
+      == enclosed(old wedges, spot) + crossing(old wedges[at].tip, toward, spot)
+  }
 
   (left, right) = (Wedge { ..wedges[at], after: toward }, Wedge { ..wedges[at], before: toward })
   (kept, added) = if left.is_reflex() { (left, right) } else { (right, left) }
@@ -103,14 +136,27 @@ fn first_crossed(wedges: [Wedge], line: Segment) -> Segment? {
 fn take_piece(edit wedges: List<Wedge>) -> Polygon {
   require wedges.size > 0
   claim wedges.size < old wedges.size
+  claim every spot: Spot {
+    winding(result.corners, spot) + enclosed(wedges, spot) == enclosed(old wedges, spot)
+  }
 
   var last = wedges.remove(wedges.size - 1)
   var corners: List<Point> = [last.tip]
+  proof rings.one_corner(corners)
   while last.after != corners[0] {
+    invariant corners.size > 0 and corners[corners.size - 1] == last.tip
+    invariant every spot: Spot {
+      winding(corners, spot)
+          - crossing(last.tip, corners[0], spot)
+          + crossing(last.tip, last.after, spot)
+        == enclosed(old wedges, spot) - enclosed(wedges, spot)
+    }
+
     decreases wedges.size
 
     next = wedges.find_where(wedge => wedge.tip == last.after and wedge.before == last.tip)
     last = wedges.swap_remove(next else panic("every edge leads to a wedge"))
+    proof rings.one_more(corners, last.tip)
     corners.push(last.tip)
   }
 

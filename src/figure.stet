@@ -1,13 +1,26 @@
 // Parts and rooms as they're drawn: an outline, convex or not, with any number of holes.
 
-import ./cutting
-import ./polygon { Polygon, corner_at }
-import ./ring { Ring, RingFault }
+part proofs/figure
+
+import ./cutting { depth }
+import ./meaning { Drawing, crossing, winding }
+import ./polygon { Polygon, corner_at, layers }
+import ./position { Spot }
+import ./proofs/rings
+import ./ring { Ring, RingFault, follows }
 import ./vector { Point, side_of }
 
 // What's on or inside an outline, less the insides of its holes. The pieces cover exactly that, and
 // don't overlap. Use them as a shape or an obstacle.
-pub type Figure { pub readonly pieces: List<Polygon>, container: Container }
+pub type Figure {
+  pub readonly pieces: List<Polygon>,
+  container: Container,
+  drawing: ProofOnly<Drawing>,
+}
+  claim every spot: Spot { @drawing.is_cut_into(@pieces, spot) }
+  claim every spot: Spot {
+    @drawing.is_bounded_by(@container.hull, @container.walls, spot)
+  }
 
 // What's in a convex hull, less the insides of some walls. A figure's fill its notches and holes.
 pub data Container { hull: Polygon, walls: List<Polygon> }
@@ -31,9 +44,14 @@ FigureError is Shown {
 // edge.
 pub fn Figure.new(outline: [(Int, Int)], holes: [List<(Int, Int)>] = []) -> Figure
     fails FigureError {
+  spec drawing = Drawing { outline, holes }
+  claim if succeeds { result.drawing == drawing }
+
   outer = Ring(outline) catch reason { fail FigureError { ring: :outline, reason } }
   var inner = List<Ring>()
   for index, drawn in holes {
+    invariant inner.size == index and every at, hole in inner { follows(hole.corners, holes[at]) }
+
     hole = Ring.new_hole(drawn, outer, inner) catch reason {
       fail FigureError { ring: :hole(index), reason }
     }
@@ -41,32 +59,90 @@ pub fn Figure.new(outline: [(Int, Int)], holes: [List<(Int, Int)>] = []) -> Figu
     inner.push(hole)
   }
 
-  pieces = cutting.pieces_of(outer.corners, inner.map(hole => hole.corners))
-  var container = container_around(outer.corners)
-  for hole in inner { container.walls.append(cutting.pieces_of(hole.corners, [])) }
-  Figure { pieces, container }
+  loops = inner.map(hole => hole.corners)
+  pieces = cutting.pieces_of(outer.corners, loops)
+  container = container_around(outer.corners, loops)
+  prove every spot: Spot {
+    drawing.is_cut_into(pieces, spot)
+      and drawing.is_bounded_by(container.hull, container.walls, spot)
+  } by {
+    is_as_drawn(drawing, outer.corners, loops, pieces, container, spot)
+  }
+
+  Figure { pieces, container, drawing: proof_only(drawing) }
 }
 
 // This isn't a method, so that it stays inside the package.
 pub fn container_of(figure: Figure) -> read Container { figure.container }
 
+pub spec fn drawing_of(figure: Figure) -> Drawing { figure.drawing }
+
+fn container_around(outline: [Point], holes: [List<Point>]) -> Container {
+  require outline.size > 0
+  claim every spot: Spot { result.depth_at(spot) == depth(outline, holes, spot) }
+  claim every spot: Spot { is_simple_at(outline, holes, spot) }
+
+  var container = notched_hull(outline)
+  proof is_one_deep(container)
+  for at, hole in holes {
+    invariant every spot: Spot {
+      container.depth_at(spot) == depth(outline, holes[..at], spot)
+    }
+
+    invariant every spot: Spot { is_simple_at(outline, holes[..at], spot) }
+
+    plug = cutting.pieces_of(hole, [])
+    proof is_never_negative(plug)
+    container.walls.append(plug)
+  }
+
+  container
+}
+
 // Wherever the outline leaves its hull's edge and comes back, it goes around a notch. It has to
 // start on that edge, as a Ring does.
-fn container_around(outline: [Point]) -> Container {
+fn notched_hull(outline: [Point]) -> Container {
   require outline.size > 0
+  claim every spot: Spot { result.depth_at(spot) == winding(outline, spot) }
 
-  hull = polygon.hull_of(outline) catch _ { panic("a ring has some area") }
-  var walls = List<Polygon>(), notch: List<Point> = [outline[0]]
-  for at in 0..outline.size {
-    corner = corner_at(outline, at + 1)
+  guide = polygon.hull_of(outline) catch _ { panic("a ring has some area") }
+  var rim: List<Point> = [outline[0]], notch: List<Point> = [outline[0]], walls = List<Polygon>()
+  proof rings.one_corner(rim)
+  proof rings.one_corner(outline[..1])
+  for at in 1..outline.size {
+    invariant is_split(outline[..at], rim, notch, walls)
+
+    corner = outline[at]
+    proof notch_goes_on(outline[..at], rim, notch, walls, corner)
+    prove outline[..at] + [corner] == outline[..at + 1]
     notch.push(corner)
-    if is_on_an_edge(corner, hull.corners) {
-      if notch.size > 2 { walls.append(cutting.pieces_of(notch.reversed(), [])) }
+    if is_on_an_edge(corner, guide.corners) {
+      spec before = walls
+      fill(edit walls, notch)
+      proof notch_ends(outline[..at + 1], rim, notch, before, walls)
+      rim.push(corner)
       notch = [corner]
     }
   }
 
+  prove outline[..outline.size] == outline
+  proof rings.one_more(notch, outline[0])
+  notch.push(outline[0])
+  fill(edit walls, notch)
+
+  // This is the guide again, but made from the outline less its notches, so the two add up to it.
+  hull = polygon.to_the_left_of(rim) else panic("the corners on a hull's edge make that hull")
   Container { hull, walls }
+}
+
+// A notch runs clockwise. With only two corners, it's just an edge of the outline.
+fn fill(edit walls: List<Polygon>, notch: [Point]) {
+  require notch.size >= 2
+  claim is_filled(old walls, notch, walls)
+
+  proof rings.reversal_negates(notch)
+  proof rings.two_corners(notch)
+  if notch.size > 2 { walls.append(cutting.pieces_of(notch.reversed(), [])) }
 }
 
 // The point has to be in the hull.

@@ -1,6 +1,6 @@
 // What it means for a shape to fit, in terms of its corners alone. Only claims use these.
 
-import ./polygon { Polygon, nth_corner, nth_step }
+import ./polygon { Polygon, nth_corner, nth_step, points_of }
 import ./position { Position, Spot }
 import ./ratio { Ratio, is_less }
 import ./vector { Point, Vector }
@@ -132,6 +132,52 @@ pub spec fn side_at(from: Point, to: Point, spot: Spot) -> Int {
 pub spec fn holds(polygon: Polygon, spot: Spot, margin: Int) -> Bool {
   every at, corner in polygon.corners {
     side_at(corner, nth_corner(polygon.corners, at + 1), spot) >= margin
+  }
+}
+
+// A figure's rings, just as the caller gave them.
+pub spec data Drawing { outline: List<(Int, Int)>, holes: List<List<(Int, Int)>> }
+
+// The outline goes around the spot, and no hole does.
+pub spec fn Drawing.is_material(self, spot: Spot) -> Bool {
+  goes_around(@outline, spot) and every hole in @holes { not goes_around(hole, spot) }
+}
+
+pub spec fn goes_around(drawn: [(Int, Int)], spot: Spot) -> Bool {
+  winding(points_of(drawn), spot) != 0
+}
+
+// No material is lost, none is gained, and none is inside two pieces.
+pub spec fn Drawing.is_cut_into(self, pieces: [Polygon], spot: Spot) -> Bool {
+  if @is_material(spot) {
+    pieces.any(piece => holds(piece, spot, 0)) and pieces.count(piece => holds(piece, spot, 1)) <= 1
+  } else {
+    not pieces.any(piece => holds(piece, spot, 1))
+  }
+}
+
+// The material is what's in the hull and in no wall.
+pub spec fn Drawing.is_bounded_by(self, hull: Polygon, walls: [Polygon], spot: Spot) -> Bool {
+  if @is_material(spot) {
+    holds(hull, spot, 0) and not walls.any(wall => holds(wall, spot, 1))
+  } else {
+    not holds(hull, spot, 1) or walls.any(wall => holds(wall, spot, 0))
+  }
+}
+
+// Every spot inside the moved shape's pieces is on the material.
+pub spec fn Drawing.carries(self, shape: [Polygon], at: Position) -> Bool {
+  every piece in shape {
+    every spot: Spot { not holds(piece, spot, 1) or @is_material(moved(spot, at)) }
+  }
+}
+
+pub spec fn moved(spot: Spot, at: Position) -> Spot {
+  opaque
+  Spot {
+    x: spot.x * at.denominator + at.x_numerator * spot.scale,
+    y: spot.y * at.denominator + at.y_numerator * spot.scale,
+    scale: spot.scale * at.denominator,
   }
 }
 

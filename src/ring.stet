@@ -1,6 +1,8 @@
 // The outline of a figure, or one of its holes, and the checks that a drawing has to pass.
 
-import ./polygon { corner_at }
+import ./meaning { goes_around, winding }
+import ./polygon { corner_at, points_of }
+import ./position { Spot }
 import ./segment { Segment }
 import ./vector { Coordinate, Point, max_coordinate, side_of }
 
@@ -24,14 +26,19 @@ RingFault is Shown {
 }
 
 pub fn Ring.new(drawn: [(Int, Int)]) -> Ring fails RingFault {
+  claim if succeeds { follows(result.corners, drawn) }
+
   var given = List<Point>()
-  for (x, y) in drawn {
+  for at, (x, y) in drawn {
+    invariant given == points_of(drawn[..at])
+
     given.push(Point {
       x: Coordinate.of(x) else fail :out_of_range(x),
       y: Coordinate.of(y) else fail :out_of_range(y),
     })
   }
 
+  prove given == points_of(drawn)
   points = polygon.without_repeats(given)
   if polygon.is_flat(points) { fail :no_area }
 
@@ -41,6 +48,8 @@ pub fn Ring.new(drawn: [(Int, Int)]) -> Ring fails RingFault {
 }
 
 pub fn Ring.new_hole(drawn: [(Int, Int)], outline: Ring, earlier: [Ring]) -> Ring fails RingFault {
+  claim if succeeds { follows(result.corners, drawn) }
+
   hole = Ring(drawn)
 
   // If two rings don't meet, then each is all inside the other or all outside, so one corner tells.
@@ -80,4 +89,10 @@ fn Ring.starts_in(self, other: Ring) -> Bool {
   })
 
   crossed % 2 == 1
+}
+
+// The corners go around just the spots that the drawn ring does.
+pub spec fn follows(corners: [Point], drawn: [(Int, Int)]) -> Bool {
+  opaque
+  every spot: Spot { (winding(corners, spot) != 0) == goes_around(drawn, spot) }
 }

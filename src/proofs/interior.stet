@@ -140,3 +140,19 @@ pub proof fn winds_once(polygon: Polygon, spot: Spot) {
     }
   }
 }
+
+// How many of the polygons cover a spot. One that's on a seam belongs to just one side.
+pub spec fn layers(polygons: [Polygon], spot: Spot) -> Int {
+  polygons.sum(polygon => winding(polygon.corners, spot))
+}
+
+pub proof fn layers_are_counted(polygons: [Polygon], spot: Spot) {
+  claim polygons.count(polygon => holds(polygon, spot, 1)) <= layers(polygons, spot)
+  claim layers(polygons, spot) <= polygons.count(polygon => holds(polygon, spot, 0))
+  decreases polygons.size
+
+  if polygons.size > 0 {
+    layers_are_counted(polygons[..polygons.size - 1], spot)
+    winds_once(polygons[polygons.size - 1], spot)
+  }
+}

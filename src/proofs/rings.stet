@@ -59,6 +59,12 @@ pub proof fn one_corner(ring: [Point]) {
   claim every spot: Spot { winding(ring, spot) == 0 }
 }
 
+pub proof fn two_corners(ring: [Point]) {
+  claim every spot: Spot { ring.size != 2 or winding(ring, spot) == 0 } by {
+    unfold crossings(ring, 2, spot) 3
+  }
+}
+
 pub proof fn one_more(ring: [Point], added: Point) {
   require ring.size > 0
   claim every spot: Spot {
