@@ -38,8 +38,6 @@ pub fn pieces_of(outline: [Point], holes: [List<Point>]) -> List<Polygon> {
     invariant every spot: Spot { enclosed(wedges, spot) == depth(outline, holes, spot) }
 
     for _ in 0..2 {
-      invariant every spot: Spot { enclosed(wedges, spot) == depth(outline, holes, spot) }
-
       if wedges[at].is_reflex() { cut(edit wedges, at, best_in_sight(wedges, wedges[at])) }
     }
   }
@@ -57,9 +55,7 @@ pub fn pieces_of(outline: [Point], holes: [List<Point>]) -> List<Polygon> {
 }
 
 fn wedges_of(ring: [Point]) -> List<Wedge> {
-  claim every spot: Spot { enclosed(result, spot) == winding(ring, spot) } by {
-    wedges_follow(ring, result, ring.size, spot)
-  }
+  claim every spot: Spot { enclosed(result, spot) == winding(ring, spot) }
 
   List.filled_by(ring.size, at => Wedge {
     before: corner_at(ring, at + ring.size - 1),
@@ -142,7 +138,6 @@ fn take_piece(edit wedges: List<Wedge>) -> Polygon {
 
   var last = wedges.remove(wedges.size - 1)
   var corners: List<Point> = [last.tip]
-  proof rings.one_corner(corners)
   while last.after != corners[0] {
     invariant corners.size > 0 and corners[corners.size - 1] == last.tip
     invariant every spot: Spot {

@@ -50,8 +50,6 @@ pub fn Figure.new(outline: [(Int, Int)], holes: [List<(Int, Int)>] = []) -> Figu
   outer = Ring(outline) catch reason { fail FigureError { ring: :outline, reason } }
   var inner = List<Ring>()
   for index, drawn in holes {
-    invariant inner.size == index and every at, hole in inner { follows(hole.corners, holes[at]) }
-
     hole = Ring.new_hole(drawn, outer, inner) catch reason {
       fail FigureError { ring: :hole(index), reason }
     }
@@ -84,13 +82,7 @@ fn container_around(outline: [Point], holes: [List<Point>]) -> Container {
 
   var container = notched_hull(outline)
   proof is_one_deep(container)
-  for at, hole in holes {
-    invariant every spot: Spot {
-      container.depth_at(spot) == depth(outline, holes[..at], spot)
-    }
-
-    invariant every spot: Spot { is_simple_at(outline, holes[..at], spot) }
-
+  for hole in holes {
     plug = cutting.pieces_of(hole, [])
     proof is_never_negative(plug)
     container.walls.append(plug)
@@ -107,14 +99,12 @@ fn notched_hull(outline: [Point]) -> Container {
 
   guide = polygon.hull_of(outline) catch _ { panic("a ring has some area") }
   var rim: List<Point> = [outline[0]], notch: List<Point> = [outline[0]], walls = List<Polygon>()
-  proof rings.one_corner(rim)
-  proof rings.one_corner(outline[..1])
   for at in 1..outline.size {
+    // The outline so far is the rim, less the walls, and then a notch that's still open.
     invariant is_split(outline[..at], rim, notch, walls)
 
     corner = outline[at]
     proof notch_goes_on(outline[..at], rim, notch, walls, corner)
-    prove outline[..at] + [corner] == outline[..at + 1]
     notch.push(corner)
     if is_on_an_edge(corner, guide.corners) {
       spec before = walls
@@ -125,7 +115,6 @@ fn notched_hull(outline: [Point]) -> Container {
     }
   }
 
-  prove outline[..outline.size] == outline
   proof rings.one_more(notch, outline[0])
   notch.push(outline[0])
   fill(edit walls, notch)
@@ -141,7 +130,6 @@ fn fill(edit walls: List<Polygon>, notch: [Point]) {
   claim is_filled(old walls, notch, walls)
 
   proof rings.reversal_negates(notch)
-  proof rings.two_corners(notch)
   if notch.size > 2 { walls.append(cutting.pieces_of(notch.reversed(), [])) }
 }
 

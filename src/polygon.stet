@@ -249,7 +249,6 @@ pub fn without_repeats(take points: List<Point>) -> List<Point> {
   points.dedup()
   proof dedup_keeps_steps(given)
   proof rings.repeats_add_nothing(given)
-  proof rings.closing_adds_nothing(points)
   if points.size > 1 and points[0] == points[points.size - 1] { _ = points.pop() }
   points
 }
@@ -275,7 +274,6 @@ pub fn turning_points(points: [Point]) -> List<Point> {
     invariant -1 <= last < at and (last == -1) == corners.is_empty()
     invariant every skipped in last + 1..at { goes_straight(points, skipped) }
     invariant corners.is_empty() or spans(points, first, last, corners)
-    invariant corners.is_empty() or crosses_alike(points, first, last, corners)
 
     (before, after) = (step_to(points, at), step_from(points, at))
     if cross(before, after) != 0 or dot(before, after) < 0 {
@@ -305,7 +303,6 @@ pub fn in_standard_order(corners: [Point]) -> List<Point> {
   proof rings.may_start_anywhere(corners, lowest, rotated)
   if cross(step_to(corners, lowest), step_from(corners, lowest)) < 0 {
     ordered[1..].reverse()
-    proof reversal_turns_steps(corners, rotated, ordered)
     proof rings.turning_back_negates(rotated, ordered)
   }
 

@@ -38,7 +38,6 @@ pub fn Ring.new(drawn: [(Int, Int)]) -> Ring fails RingFault {
     })
   }
 
-  prove given == points_of(drawn)
   points = polygon.without_repeats(given)
   if polygon.is_flat(points) { fail :no_area }
 

@@ -48,7 +48,6 @@ proof fn notch_ends(
   claim is_split(path, rim + [path[path.size - 1]], [path[path.size - 1]], after)
 
   rings.one_more(rim, path[path.size - 1])
-  rings.one_corner([path[path.size - 1]])
 }
 
 // The pieces and the walls together cover the hull once, so no two of them can overlap.
@@ -71,13 +70,9 @@ proof fn is_as_drawn(
   polygon.layers_are_counted(pieces, spot)
   polygon.layers_are_counted(container.walls, spot)
   polygon.winds_once(container.hull, spot)
-  prove every at, hole in holes {
-    (winding(hole, spot) != 0) == meaning.goes_around(drawing.holes[at], spot)
-  }
 
   prove (holes.sum(hole => winding(hole, spot)) == 0)
     == every hole in holes { winding(hole, spot) == 0 }
-  prove depth(outline, holes, spot) == Int(drawing.is_material(spot))
 }
 
 // The outline doesn't go around the spot twice, and no hole goes around it backward.

@@ -21,7 +21,6 @@ pub proof fn has_a_corner_to_the_right(polygon: Polygon, spot: Spot, facing: Arr
   corners = polygon.corners
   edges = range_list(0, corners.size).map(at => nth_edge(corners, at))
   turns_left(polygon, 0)
-  prove cross(edges[0].step, edges[1].step) != 0
   prove every at, edge in edges { loops.side(edge, spot) >= margin } by {
     prove loops.side(edge, spot) == side_at(corners[at], nth_corner(corners, at + 1), spot)
   }

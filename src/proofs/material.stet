@@ -25,13 +25,10 @@ proof fn is_left_of_edge(piece: Polygon, spot: Spot, at: Position, hull: Polygon
   claim side_at(from, nth_corner(hull.corners, index + 1), moved(spot, at)) > 0
 
   facing = Arrow { x: step.x, y: step.y }
-  polygon.step_has_length(hull.corners, index)
   has_a_corner_to_the_right(piece, spot, facing, 1)
   if piece.corners.first_where(corner => seen_from(spot, facing, corner) < 0) is some(corner) {
     views_add_up(facing, spot, corner, at, from)
   }
-
-  prove seen_from(moved(spot, at), facing, from) < 0
 }
 
 proof fn is_clear_of_wall(piece: Polygon, spot: Spot, at: Position, wall: Polygon, line: Arrow) {
@@ -41,7 +38,6 @@ proof fn is_clear_of_wall(piece: Polygon, spot: Spot, at: Position, wall: Polygo
   back = Arrow { x: -line.x, y: -line.y }
   has_a_corner_to_the_right(piece, spot, back, 1)
   if piece.corners.first_where(corner => seen_from(spot, back, corner) < 0) is some(corner) {
-    prove seen_from(spot, line, corner) > 0
     prove every fixed in wall.corners { seen_from(moved(spot, at), line, fixed) > 0 } by {
       views_add_up(line, spot, corner, at, fixed)
     }

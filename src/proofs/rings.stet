@@ -23,13 +23,6 @@ pub proof fn same_walk(a: [Point], i: Int, b: [Point], j: Int, count: Int, spot:
   if count > 0 { same_walk(a, i, b, j, count - 1, spot) }
 }
 
-proof fn one_edge_more(ring: [Point], count: Int, spot: Spot) {
-  require count >= 0
-  claim crossings(ring, count + 1, spot)
-    == crossings(ring, count, spot)
-      + crossing(nth_corner(ring, count), nth_corner(ring, count + 1), spot)
-}
-
 proof fn opposite_walk(ring: [Point], count: Int, spot: Spot) {
   spec (back, end) = (ring.reversed(), ring.size - 1)
 
@@ -40,29 +33,12 @@ proof fn opposite_walk(ring: [Point], count: Int, spot: Spot) {
 
   decreases count
 
-  if count > 0 {
-    opposite_walk(ring, count - 1, spot)
-    prove back[count] == ring[end - count] and back[count - 1] == ring[end - count + 1]
-    one_edge_more(ring, end - count, spot)
-    one_edge_more(back, count - 1, spot)
-    meaning.there_and_back(back[count - 1], back[count], spot)
-  }
+  if count > 0 { opposite_walk(ring, count - 1, spot) }
 }
 
 // What a ring gains by going back to its first corner by way of another.
 pub spec fn detour(last: Point, added: Point, first: Point, spot: Spot) -> Int {
   crossing(last, added, spot) + crossing(added, first, spot) - crossing(last, first, spot)
-}
-
-pub proof fn one_corner(ring: [Point]) {
-  require ring.size == 1
-  claim every spot: Spot { winding(ring, spot) == 0 }
-}
-
-pub proof fn two_corners(ring: [Point]) {
-  claim every spot: Spot { ring.size != 2 or winding(ring, spot) == 0 } by {
-    unfold crossings(ring, 2, spot) 3
-  }
 }
 
 pub proof fn one_more(ring: [Point], added: Point) {
@@ -72,18 +48,6 @@ pub proof fn one_more(ring: [Point], added: Point) {
       == winding(ring, spot) + detour(ring[ring.size - 1], added, ring[0], spot)
   } by {
     same_walk(ring, 0, ring + [added], 0, ring.size - 1, spot)
-    unfold crossings(ring + [added], ring.size + 1, spot) 2
-  }
-}
-
-pub proof fn closing_adds_nothing(ring: [Point]) {
-  claim if ring.size > 1 and ring[0] == ring[ring.size - 1] {
-    wind_alike(ring[..ring.size - 1], ring)
-  }
-
-  if ring.size > 1 {
-    one_more(ring[..ring.size - 1], ring[ring.size - 1])
-    prove ring[..ring.size - 1] + [ring[ring.size - 1]] == ring
   }
 }
 
@@ -99,10 +63,6 @@ pub proof fn repeats_add_nothing(ring: [Point]) {
     repeats_add_nothing(rest)
     one_more(rest, last)
     one_more(rest.deduped(), last)
-    prove rest + [last] == ring
-    prove kept == if rest[rest.size - 1] == last { rest.deduped() } else { rest.deduped() + [last] }
-  } else {
-    prove kept == ring
   }
 }
 
@@ -126,10 +86,6 @@ pub proof fn turning_back_negates(ring: [Point], back: [Point]) {
 
 pub proof fn reversal_negates(ring: [Point]) {
   claim every spot: Spot { winding(ring.reversed(), spot) == -winding(ring, spot) } by {
-    if ring.size > 0 {
-      opposite_walk(ring, ring.size - 1, spot)
-      one_edge_more(ring, ring.size - 1, spot)
-      one_edge_more(ring.reversed(), ring.size - 1, spot)
-    }
+    if ring.size > 0 { opposite_walk(ring, ring.size - 1, spot) }
   }
 }

@@ -11,8 +11,6 @@ proof fn part_passes_alike(from: Point, middle: Point, to: Point, spot: Spot) {
   prove side_at(from, middle, spot) * (to.y - from.y) == whole * (middle.y - from.y)
   prove side_at(middle, to, spot) * (to.y - from.y) == whole * (to.y - middle.y)
   prove from.y == middle.y or (side_at(from, middle, spot) > 0) == (whole > 0)
-  prove middle.y == to.y or (side_at(middle, to, spot) > 0) == (whole > 0)
-  prove from.y * spot.scale <= middle.y * spot.scale <= to.y * spot.scale
 }
 
 proof fn joins_in_line(from: Point, middle: Point, to: Point, spot: Spot) {
@@ -64,7 +62,6 @@ proof fn crosses_one_more(points: [Point], first: Int, last: Int, corners: [Poin
       == crossings(points, next, spot) - crossings(points, first, spot)
   } by {
     run_is_one_edge(points, last, next, spot)
-    rings.same_walk(corners, 0, longer, 0, corners.size - 1, spot)
   }
 }
 

@@ -135,20 +135,6 @@ spec fn is_reversed_loop(a: [Point], b: [Point]) -> Bool {
   every at, point in a { has_step(b, nth_corner(a, at + 1), point) }
 }
 
-proof fn reversal_turns_steps(corners: [Point], rotated: [Point], reversed: [Point]) {
-  require is_same_loop(corners, rotated), reversed.size == rotated.size
-  require every at in 0..rotated.size { reversed[at] == nth_corner(rotated, rotated.size - at) }
-  claim is_reversed_loop(corners, reversed)
-
-  prove every at in 0..rotated.size {
-    has_step(reversed, nth_corner(rotated, at + 1), rotated[at])
-  } by {
-    moved = rotated.size - 1 - at
-    prove reversed[moved] == nth_corner(rotated, at + 1)
-      and nth_corner(reversed, moved + 1) == rotated[at]
-  }
-}
-
 proof fn is_in_line_both_ways(from: Point, a: Point, b: Point, to: Point) {
   about are_in_line(from, a, b, to)
   claim if are_in_line(from, a, b, to) {
