@@ -91,7 +91,7 @@ shared four-core Xeon, built by `stet build test/large.stet`. They vary with the
 A figure is cut into few pieces, so a gear with 16 teeth becomes a hub and 16 teeth. test/drawn.stet
 nests 20 of those in under a second. It also makes five figures of 2,000 corners with 50 holes, and
 finds a small square's lowest position in each in under half a second. Making a figure takes
-quadratic time in its corners, so make it once and keep it.
+quadratic time in its corners, about 8 s for 20,000, so make it once and keep it.
 
 Some scenes can still take quadratic time. These were measured by hand, for one search:
 - **Many long, thin polygons that lie close together,** like the slats. Placing a gear among 20
@@ -102,7 +102,9 @@ Some scenes can still take quadratic time. These were measured by hand, for one 
 ## What's proved
 src/meaning.stet defines the words. There, two convex polygons overlap if no straight line separates
 them, and touch if a line does but none leaves a gap. A position is any that a `Position` can hold.
-A drawn container is its convex hull, less convex walls that fill its notches and holes.
+A drawn container is its convex hull, less convex walls that fill its notches and holes. A point is
+on a drawing's material if the outline winds around it and no hole does. One that's exactly on a ring
+counts as if it were a hair to the right, and a finer hair higher.
 - **Fitting.** A position is called free exactly when the shape stays in the container and overlaps
   no obstacle.
 - **Searching.** If any position is free, however tight the fit, `lowest` and `nearest` return one.
@@ -115,6 +117,12 @@ A drawn container is its convex hull, less convex walls that fill its notches an
   visits every corner, and each of its steps goes along an edge, all the same way around. So one
   with a dent, a spike or a crossing is refused. `Polygon(corners)` fails with `:out_of_range`
   exactly when a coordinate is beyond the limit.
+- **Figures.** If a figure is made, every point of the drawn material is in one of its pieces, every
+  point inside a piece is material, and no point is inside two pieces. That each piece is convex is
+  checked on every call.
+- **Drawn containers.** A figure's hull, less its walls, is just its material, so the first three
+  rules apply to it. Wherever a shape is called free, every point inside its polygons is on the
+  material.
 - **Positions.** A Position keeps the value that it was given, in lowest terms, and `==` is true
   exactly when two are the same point.
 - **Footprints.** A footprint covers the placed polygon, so a part that doesn't overlap the
@@ -127,11 +135,12 @@ The proofs take as given the claims of Stet's own libraries, such as its heap an
 ## What's only tested
 - Which drawings are refused, and why. That's compared with a model on all outlines of up to five
   points on a 3 by 3 grid, and on 30,000 random drawings with holes.
-- That a sound drawing is always cut without a panic, into at most 2r + 1 pieces, which cover exactly
-  the figure and don't overlap. That's tried on over 2,000 random drawings.
-- That a drawn container's hull and walls leave just its material, and that cuts never show. Verdicts
-  and searches are compared with a model that never cuts the drawing, on 700 rooms, and with the same
-  parts cut another way, on 200.
+- That a sound drawing is always cut without a panic, into at most 2r + 1 pieces.
+  That's tried on over 2,000 random drawings.
+- That a shape which is all on the material never counts as overlapping a wall, that touching a wall
+  or the hull is the same as meeting a ring, and that cuts never show. Verdicts and searches are
+  compared with a model that never cuts the drawing, on 700 rooms, and with the same parts cut another
+  way, on 200.
 - That every convex outline is accepted, that one which goes around twice is refused, and which of
   `:no_area` and `:not_convex` a refusal gives. That's tried on all outlines of up to six points on
   a 3 by 3 grid, and on long ones with large coordinates.
