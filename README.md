@@ -89,13 +89,15 @@ shared four-core Xeon, built by `stet build test/large.stet`. They vary with the
 | The one gap among 500 discs of 2,000 corners each | 4 to 4.5 s |
 
 A figure is cut into few pieces, so a gear with 16 teeth becomes a hub and 16 teeth. test/drawn.stet
-nests 20 of those in under a second. It also makes five figures of 2,000 corners with 50 holes, and
+nests 20 of those in about a second. It also makes five figures of 2,000 corners with 50 holes, and
 finds a small square's lowest position in each in under half a second. Making a figure takes
 quadratic time in its corners, about 8 s for 20,000, so make it once and keep it.
 
 Some scenes can still take quadratic time. These were measured by hand, for one search:
 - **Many long, thin polygons that lie close together,** like the slats. Placing a gear among 20
   others takes 10 s if each is cut into 64 triangles, and 70 s with 128.
+- **Figures with many sharp notches,** which are cut into slivers. Nesting 20 stars of 32 points
+  takes 38 s in all.
 - **A container with thousands of corners.** One with 3,600, over 87,000 tiles, takes 13 s.
 - **Thousands of copies of one obstacle in the same place.** 8,000 take up to 30 s.
 
