@@ -1,7 +1,11 @@
 # Notes
 
 ## Open questions
-None.
+- **What should snapping do when the shape doesn't fit at the nearest grid position?** The ticket
+  says that the shape goes to the nearest one, but that can be in an obstacle or out of the container,
+  and a placement there would break rule 1. So it goes to the nearest grid position *where it fits*,
+  of those less than one step away along each axis. If it fits at none of those, I get none, even
+  though it fitted at the position that I gave.
 
 ## Rules that must always hold
 1. A position that's called free keeps my shape in the container, and out of every obstacle.
@@ -16,6 +20,9 @@ None.
 9. In a drawn container, a position is free exactly when my whole shape is on the material and
    overlaps no obstacle, and a search finds the best one, however tight.
 10. Where a figure was cut never shows in a verdict or a placement.
+11. A snapped position is exactly on the grid, and less than one step along each axis from the
+    position that I gave.
+12. Snapping a snapped position again, by the same step, changes nothing.
 
 ## Other rules
 - A polygon, or a ring of a figure, may repeat a corner at once, end on its first one, or have points
@@ -37,3 +44,5 @@ None.
 - A footprint that was lengthened may overlap its neighbors, or stick out, by less than 1 along each
   axis, which is up to √2 across a slanted edge. One that would have a coordinate out of range is
   refused.
+- Snapping only asks where the shape ends up, as a search does. With a step that's larger than the
+  shape, that may be on the other side of a thin obstacle or notch.
