@@ -1,0 +1,34 @@
+// The positions whose x and y are both multiples of a step.
+
+import ./position { Denominator, Numerator, Position }
+
+pub type GridStep = Int where 1 <= it <= 1_000_000_000
+
+// Returns the grid positions that are less than a step from the target along each axis. Those are
+// the four corners of its cell, or the two ends of a side that it's on, or just the target itself.
+pub fn around(target: Position, step: GridStep) -> List<Position> {
+  var found = List<Position>()
+  for y in multiples_around(target.y_numerator, target.denominator, step) {
+    for x in multiples_around(target.x_numerator, target.denominator, step) {
+      found.push(Position(x, y))
+    }
+  }
+
+  found
+}
+
+// Returns the multiples that are less than a step from a fraction, and that a Position can hold.
+fn multiples_around(
+  numerator: Numerator,
+  denominator: Denominator,
+  step: GridStep,
+) -> List<Numerator> {
+  below = numerator.floor_div(i128(step) * denominator) * step
+  multiples: List<i128> = if below * denominator == numerator {
+    [below]
+  } else {
+    [below, below + step]
+  }
+
+  multiples.filter_map(multiple => Numerator.of(multiple))
+}
