@@ -10,6 +10,7 @@ must terminate
 
 import ./src/figure
 import ./src/goal { Goal }
+import ./src/grid
 import ./src/growing { grow_all, is_real }
 import ./src/meaning { Layout, is_lower, is_nearer }
 import ./src/polygon
@@ -35,6 +36,7 @@ pub type RingFault = ring.RingFault
 pub type Numerator = position.Numerator
 pub type Denominator = position.Denominator
 pub type Position = position.Position
+pub type GridStep = grid.GridStep
 
 // A free position, and what the shape touches there, even at a single point. `touched` has indexes
 // into the list of obstacles, in rising order.
@@ -197,6 +199,21 @@ pub fn Space.nearest(self, x: Offset, y: Offset) -> Placement? {
   }
 
   @best_on_boundary(:nearest(target))
+}
+
+// Moves the shape to the nearest free position whose x and y are multiples of the step, by less
+// than a step along each axis. Ties go as in `nearest`. Returns none if there's no such position,
+// or if the shape doesn't fit where it starts.
+pub fn Space.snap(self, position: Position, step: GridStep = 1) -> Placement? {
+  if not @is_free(position) { return none }
+
+  // Plain rounding could push the shape into an obstacle, or out of the container.
+  var placements = List<Placement>()
+  for corner in grid.around(position, step) {
+    if @check(corner) is :free(placement) { placements.push(placement) }
+  }
+
+  placements.min_by(placement => grid.rank(placement.position, position))
 }
 
 fn Space.best_on_boundary(self, goal: Goal) -> Placement? {

@@ -17,6 +17,17 @@ pub fn around(target: Position, step: GridStep) -> List<Position> {
   found
 }
 
+// Of the positions `around` a target, the one with the lesser rank is nearer by straight line, or
+// is as near and lower, or else further left.
+//
+// Squares would overflow, but adding the two gaps gives the same order. That's because the gaps on
+// either side of the target add up to a step on both axes, so a² - b² is always step * (a - b).
+pub fn rank(corner: Position, target: Position) -> (i128, Numerator, Numerator) {
+  x_gap = (corner.x_numerator * target.denominator - target.x_numerator).abs()
+  y_gap = (corner.y_numerator * target.denominator - target.y_numerator).abs()
+  (x_gap + y_gap, corner.y_numerator, corner.x_numerator)
+}
+
 // Returns the multiples that are less than a step from a fraction, and that a Position can hold.
 fn multiples_around(
   numerator: Numerator,

@@ -1,0 +1,129 @@
+import shapefit { Figure, Placement, Polygon, Position, Space }
+import sim
+import tasks
+
+const billion = 1_000_000_000
+
+fn box(left: Int, bottom: Int, right: Int, top: Int) -> List<Polygon> {
+  [Polygon.rectangle(left, bottom, right, top)]
+}
+
+fn square_in(low: Int, high: Int, obstacles: [List<Polygon>] = []) -> Space {
+  Space(box(0, 0, 2, 2), Polygon.rectangle(low, low, high, high), obstacles)
+}
+
+fn inside(x: Int, y: Int, touched: [Size] = []) -> Placement {
+  Placement { position: Position(x, y), touched, touches_container: false }
+}
+
+fn at_edge(x: Int, y: Int, touched: [Size] = []) -> Placement {
+  Placement { position: Position(x, y), touched, touches_container: true }
+}
+
+test "a position snaps to the nearest whole numbers" {
+  space = square_in(-10, 10)
+  expect space.snap(Position(10, 14, 3)) == inside(3, 5)
+  expect space.snap(Position(-7, -8, 3)) == inside(-2, -3)
+  expect space.snap(Position(4, 7)) == inside(4, 7)
+}
+
+test "a tie snaps to the lowest, and then the leftmost" {
+  space = square_in(-10, 10)
+  expect space.snap(Position(5, 7, 2)) == inside(2, 3)
+  expect space.snap(Position(-5, -7, 2)) == inside(-3, -4)
+}
+
+test "a snapped placement says what's touched at the new position" {
+  space = square_in(0, 10, [box(0, 0, 3, 3)])
+  start = Position(13, 1, 4)
+  expect space.check(start) == :free(Placement { ..inside(0, 0), position: start })
+  expect space.snap(start) == at_edge(3, 0, [0])
+}
+
+test "a shape that doesn't fit where it starts isn't snapped" {
+  space = square_in(0, 10, [box(0, 0, 3, 3)])
+  expect space.snap(each(Position(4, 4, 3), Position(20, 20))) is none
+
+  // Each of these would round to a free position.
+  expect space.snap(each(Position(11, 4, 4), Position(20, -1, 4))) is none
+}
+
+test "a desk snaps to a floor plan's grid" {
+  room = Polygon.rectangle(0, 0, 4000, 3000)
+  space = Space(box(0, 0, 1200, 600), room, [box(0, 0, 1830, 900)])
+  expect space.lowest() == at_edge(1830, 0, [0])
+  expect space.snap(Position(1830, 0), 50) == at_edge(1850, 0)
+  expect space.snap(Position(2025, 1080), 50) == inside(2000, 1100)
+}
+
+test "a shape snaps in a drawn container" {
+  figure = Figure([(0, 6), (3, 0), (6, 4), (10, 0), (12, 6)])
+  space = Space.in_figure(box(0, 0, 2, 2), figure, [])
+  expect space.nearest(2, 0)?.position == Position(11, 8, 5)
+  expect space.snap(Position(11, 8, 5)) == at_edge(2, 2)
+}
+
+test "large numbers snap exactly" {
+  space = square_in(-billion, billion)
+  denominator = billion * billion
+  x = i128(999_999_990) * denominator + denominator / 2
+  expect space.snap(Position(x, 0, denominator)) == inside(999_999_990, 0)
+  expect space.snap(Position(x + 1, 0, denominator)) == inside(999_999_991, 0)
+  expect space.snap(Position(-600_000_000, 400_000_000), billion) == at_edge(-billion, 0)
+}
+
+test "the largest denominator snaps by the largest step" {
+  denominator = Int.max_value()
+  half = i128(billion / 2) * denominator
+  expect square_in(-billion, billion).snap(Position(1 - half, -1 - half, denominator), billion)
+    == at_edge(0, -billion)
+}
+
+test "the furthest positions snap without overflow" {
+  shape = box(-billion, -billion, 1 - billion, 1 - billion)
+  space = Space(shape, Polygon.rectangle(0, 0, billion, billion), [])
+  expect space.snap(Position(1_999_999_999, 1_999_999_999), 999_999_999)
+    == inside(1_999_999_998, 1_999_999_998)
+
+  last: i128 = 20_000_000_000_000_000_000_000_000_000
+  expect space.snap(Position(last, -last), each(1, 3, billion)) is none
+}
+
+test "a shape is never snapped into an obstacle" {
+  room = Polygon.rectangle(0, 0, 4000, 3000)
+  space = Space(box(0, 0, 1200, 600), room, [box(0, 0, 1810, 900)])
+  expect space.snap(Position(1810, 0), 50) == at_edge(1850, 0)
+}
+
+test "a shape is never snapped out of its container, or over a hole" {
+  expect square_in(1, 20).snap(Position(1, 18), 5) == inside(5, 15)
+
+  plate = Figure([(0, 0), (20, 0), (20, 20), (0, 20)], [[(4, 4), (11, 4), (11, 11), (4, 11)]])
+  expect Space.in_figure(box(0, 0, 2, 2), plate, []).snap(Position(11, 5), 5) == inside(15, 5)
+}
+
+test "when the nearest grid position is blocked, a tie among the others goes to the lowest" {
+  slope: List<Polygon> = [Polygon([(0, 0), (7, 0), (0, 7)])]
+  expect square_in(-20, 20, [slope]).snap(Position(4, 4), 10) == inside(10, 0)
+}
+
+test "a shape in a gap that's off the grid isn't snapped, though there's room further away" {
+  space = square_in(0, 20, [box(0, 0, 3, 2), box(5, 0, 20, 2)])
+  expect space.is_free(Position(3, 0)) and space.is_free(Position(2, 2))
+  expect space.snap(Position(3, 0), 2) is none
+}
+
+test "a step that's larger than the shape can take it past a thin obstacle" {
+  expect square_in(0, 20, [box(8, 0, 9, 20)]).snap(Position(6, 10), 10) == inside(10, 10)
+}
+
+test "a step that's out of range panics, as a bad denominator does" {
+  sim.allow_panics(2)
+  denominator = each(0, -1)
+  expect tasks.isolated(f: () => Position(1, 1, denominator)) fails tasks.StopReport { .. }
+
+  // It makes no difference whether the shape fits.
+  (start, step) = (each(Position(0, 0), Position(20, 20)), each(0, -1, billion + 1))
+  space = square_in(0, 10)
+  expect tasks.isolated(f: () => space.snap(start, step)) fails tasks.StopReport { .. }
+}
