@@ -29,6 +29,16 @@ fn missing_tile() {
   space = Space([Polygon.rectangle(0, 0, 10, 10)], Polygon.rectangle(0, 0, 4000, 2500), tiles)
   timed("missing tile, just lowest", () => expect_at(space.lowest(), Position(3900, 2490)))
   timed("missing tile, just nearest", () => expect_at(space.nearest(0, 0), Position(3900, 2490)))
+
+  // Each of these checks up to five positions, so none of them can afford a search.
+  for step in 1..=10_000 {
+    snapped = space.snap(Position(3900, 2490), step)
+    if 30 % step == 0 {
+      expect_at(snapped, Position(3900, 2490))
+    } else if snapped is some(found) {
+      fail WrongAnswer { found: "{found.position}", expected: "nothing" }
+    }
+  }
 }
 
 // A shape that covers 400 of the 40,000 pegs wherever it goes, until it's above them all.
@@ -53,6 +63,7 @@ fn filled_cells() {
 
   space = Space([Polygon.rectangle(0, 0, 100, 100)], Polygon.rectangle(0, 0, 300, 400), cells)
   expect_at(space.lowest(), Position(0, 200))
+  expect_at(space.snap(Position(1, 200), 60), Position(0, 240))
 }
 
 // 3,000 long diagonal slats, whose bounding boxes all overlap, with one missing.

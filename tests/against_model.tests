@@ -1,7 +1,7 @@
 import random
 import shapefit { Placement, Position, Verdict }
 import ./model { Scene, Spot, is_lower, is_nearer }
-import ./scenes { enlarged, random_scene, space_of }
+import ./scenes { enlarged, random_scene, random_spot, space_of }
 
 fn position_of(spot: Spot) -> Position { Position(spot.x, spot.y, spot.scale) }
 
@@ -67,6 +67,35 @@ test "the nearest position is the model's" {
   }
 }
 
+test "a snapped position is the model's, and stays put when it's snapped again" {
+  var diverted = 0, stuck = 0
+  for seed in 4000..4600 {
+    var rng = random.new(seed)
+    scene = random_scene(edit rng)
+    space = space_of(scene)
+    for _ in 0..200 {
+      (start, step) = (random_spot(edit rng, -9, 9), rng.between(1, 4))
+      snapped = space.snap(position_of(start), step)
+      if not scene.is_free(start) {
+        expect (seed, snapped) == (seed, none)
+        continue
+      }
+
+      spots = model.grid_spots_for(start, step)
+      expect_placement(seed, scene, snapped, spots.first_where(spot => scene.is_free(spot)))
+      if snapped is some(placement) {
+        expect space.snap(placement.position, step) == snapped
+        if placement.position != position_of(spots[0]) { diverted += 1 }
+      } else {
+        stuck += 1
+      }
+    }
+  }
+
+  // The nearest grid position has to be blocked often, and sometimes all of them.
+  expect diverted > 200 and stuck > 200
+}
+
 fn spot_of(placement: Placement) -> Spot {
   at = placement.position
   Spot { x: Int(at.x_numerator), y: Int(at.y_numerator), scale: at.denominator }
@@ -107,5 +136,10 @@ test "a scene that's enlarged to the limit has the same answers, enlarged" {
     expect large.lowest() == small.lowest().map(found => enlarged_placement(found, factor))
     expect large.nearest(x * factor, y * factor)
       == small.nearest(x, y).map(found => enlarged_placement(found, factor))
+
+    start = small.nearest(x, y) else continue
+    step = rng.between(1, 8)
+    expect large.snap(enlarged_placement(start, factor).position, step * factor)
+      == small.snap(start.position, step).map(found => enlarged_placement(found, factor))
   }
 }

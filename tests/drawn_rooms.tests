@@ -6,7 +6,7 @@ import shapefit { Placement, Polygon, Position, Space, Verdict }
 import ./drawings { Drawing, random_drawing }
 import ./drawn_model { contact_with_outside }
 import ./model { Line, Outline, Scene, Spot, is_lower, is_nearer }
-import ./scenes { polygons, random_group }
+import ./scenes { polygons, random_group, random_spot }
 
 const reach = 8
 
@@ -102,6 +102,34 @@ test "both searches in a drawn room give the model's answers" {
   }
 
   expect missing > 40 and fractions > 40
+}
+
+test "a snapped position in a drawn room is the model's" {
+  var diverted = 0, stuck = 0
+  for seed in 4000..4200 {
+    var rng = random.new(seed)
+    room = random_room(edit rng)
+    space = room.space()
+    for _ in 0..100 {
+      (start, step) = (random_spot(edit rng, 0, reach), rng.between(1, 4))
+      snapped = space.snap(Position(start.x, start.y, start.scale), step)
+      if room.verdict(start) is not :free(_) {
+        expect (seed, snapped) == (seed, none)
+        continue
+      }
+
+      spots = model.grid_spots_for(start, step)
+      expect (seed, snapped) == (seed, room.best(spots, (a, b) => is_nearer(a, b, start)))
+      if snapped is none {
+        stuck += 1
+      } else if snapped?.position != Position(spots[0].x, spots[0].y) {
+        diverted += 1
+      }
+    }
+  }
+
+  // The nearest grid position has to be blocked often, and sometimes all of them.
+  expect diverted > 100 and stuck > 100
 }
 
 test "a figure fits itself in just one place, even at the largest coordinates" {

@@ -141,17 +141,18 @@ pub fn Scene.lowest(self) -> Spot? { @first_free(crossings(@resting_lines()), is
 
 // Returns the square of the distance, as a numerator and a denominator.
 fn distance(spot: Spot, target: Spot) -> (i128, i128) {
-  (x, y) = (spot.x - target.x * spot.scale, spot.y - target.y * spot.scale)
-  (x * x + y * y, spot.scale * spot.scale)
+  x = spot.x * target.scale - target.x * spot.scale
+  y = spot.y * target.scale - target.y * spot.scale
+  (x * x + y * y, (spot.scale * target.scale).pow(2))
 }
 
-// The target's scale has to be 1.
 pub fn is_nearer(a: Spot, b: Spot, target: Spot) -> Bool {
   ((over_a, under_a), (over_b, under_b)) = (distance(a, target), distance(b, target))
   (for_a, for_b) = (over_a * under_b, over_b * under_a)
   for_a < for_b or (for_a == for_b and is_lower(a, b))
 }
 
+// The target's scale has to be 1.
 pub fn Scene.nearest(self, target: Spot) -> Spot? {
   @first_free(spots_for(target, @resting_lines()), (a, b) => is_nearer(a, b, target))
 }
@@ -166,5 +167,16 @@ pub fn spots_for(target: Spot, lines: [Line]) -> List<Spot> {
     spots.push(Spot { x, y, scale })
   }
 
+  spots
+}
+
+// Returns the grid positions that are less than a step away along each axis, nearest first. It
+// never rounds, and tries every multiple that's anywhere near a scene.
+pub fn grid_spots_for(start: Spot, step: Int) -> List<Spot> {
+  multiples = List.filled_by(61, at => (at - 30) * step)
+  columns = multiples.filter(x => (x * start.scale - start.x).abs() < step * start.scale)
+  rows = multiples.filter(y => (y * start.scale - start.y).abs() < step * start.scale)
+  var spots = columns.flat_map(x => rows.map(y => Spot { x, y, scale: 1 }))
+  spots.sort_with((a, b) => is_nearer(a, b, start))
   spots
 }

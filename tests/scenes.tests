@@ -3,7 +3,7 @@
 
 import random { Rng }
 import shapefit { Polygon, Space, max_coordinate }
-import ./model { Outline, Scene }
+import ./model { Outline, Scene, Spot }
 
 pub fn random_scene(edit rng: Rng) -> Scene {
   container = if rng.chance(0.5) {
@@ -22,6 +22,15 @@ pub fn random_scene(edit rng: Rng) -> Scene {
   }
 
   Scene { shape, container, obstacles }
+}
+
+pub fn random_spot(edit rng: Rng, low: Int, high: Int) -> Spot {
+  scale = rng.between(1, 6)
+  Spot {
+    x: rng.between(low * scale, high * scale),
+    y: rng.between(low * scale, high * scale),
+    scale,
+  }
 }
 
 pub fn space_of(scene: Scene) -> Space {
