@@ -12,7 +12,7 @@ import ./src/figure
 import ./src/goal { Goal }
 import ./src/grid
 import ./src/growing { grow_all, is_real }
-import ./src/meaning { Layout, is_lower, is_nearer }
+import ./src/meaning { Layout, is_in_reach, is_lower, is_nearer, is_nearer_to }
 import ./src/polygon
 import ./src/position { spot_of }
 import ./src/proofs/material
@@ -205,15 +205,56 @@ pub fn Space.nearest(self, x: Offset, y: Offset) -> Placement? {
 // than a step along each axis. Ties go as in `nearest`. Returns none if there's no such position,
 // or if the shape doesn't fit where it starts.
 pub fn Space.snap(self, position: Position, step: GridStep = 1) -> Placement? {
+  claim if result is some(placement) {
+    @layout.fits(position)
+      and @is_true(placement)
+      and is_in_reach(placement.position, position, step)
+  }
+
+  claim every other: Position {
+    if @layout.fits(position) and @layout.fits(other) and is_in_reach(other, position, step) {
+      result is some(placement) and not is_nearer_to(other, placement.position, position)
+    }
+  } by {
+    if result is some(placement) {
+      grid.rank_is_by_distance(other, placement.position, position, step)
+    }
+  }
+
+  claim terminates
+  claim never panics except ["deep recursion"]
+
   if not @is_free(position) { return none }
 
   // Plain rounding could push the shape into an obstacle, or out of the container.
+  corners = grid.around(position, step)
   var placements = List<Placement>()
-  for corner in grid.around(position, step) {
+  for at, corner in corners {
+    invariant every kept in placements {
+      @is_true(kept) and is_in_reach(kept.position, position, step)
+    }
+
+    invariant every seen in corners[..at] {
+      if @layout.fits(seen) {
+        any kept in placements { kept.position == seen }
+      }
+    }
+
     if @check(corner) is :free(placement) { placements.push(placement) }
   }
 
   placements.min_by(placement => grid.rank(placement.position, position))
+}
+
+pub proof fn snapping_again_changes_nothing(space: Space, start: Position, step: GridStep) {
+  claim if space.snap(start, step) is some(snapped) {
+    space.snap(snapped.position, step) == snapped
+  }
+
+  if space.snap(start, step) is some(first) and space.snap(first.position, step) is some(second) {
+    grid.reaches_only_itself(second.position, first.position, step)
+    rising_lists_match(first.touched, second.touched)
+  }
 }
 
 fn Space.best_on_boundary(self, goal: Goal) -> Placement? {
@@ -277,4 +318,11 @@ proof fn fits_where_free(space: Space, at: Position) {
   } by {
     tree.blocks_what_it_gives(root, at)
   }
+}
+
+proof fn rising_lists_match(a: [Size], b: [Size]) {
+  require rises(a), rises(b), every index: Size { a.has(index) == b.has(index) }
+  claim a == b
+
+  same_members_sorted(a, b, (earlier, later) => earlier < later)
 }

@@ -233,3 +233,27 @@ pub spec fn distance_squared(spot: Spot, target: Vector) -> Ratio {
   (x, y) = (spot.x - target.x * spot.scale, spot.y - target.y * spot.scale)
   Ratio { part: x * x + y * y, whole: spot.scale * spot.scale }
 }
+
+// Both coordinates are whole multiples of the step.
+pub spec fn is_on_grid(at: Position, step: Int) -> Bool {
+  step > 0 and at.denominator == 1 and at.x_numerator % step == 0 and at.y_numerator % step == 0
+}
+
+// Whether a position is on the grid, and less than a step from the start along each axis.
+pub spec fn is_in_reach(at: Position, start: Position, step: Int) -> Bool {
+  move = move_between(start, at)
+  is_on_grid(at, step) and move.x.abs() < step * move.scale and move.y.abs() < step * move.scale
+}
+
+// This is `is_nearer`, for a start that needn't be whole.
+pub spec fn is_nearer_to(a: Position, b: Position, start: Position) -> Bool {
+  is_nearer(move_between(start, a), move_between(start, b), Vector { x: 0, y: 0 })
+}
+
+pub spec fn move_between(from: Position, to: Position) -> Spot {
+  Spot {
+    x: to.x_numerator * from.denominator - from.x_numerator * to.denominator,
+    y: to.y_numerator * from.denominator - from.y_numerator * to.denominator,
+    scale: from.denominator * to.denominator,
+  }
+}
