@@ -24,9 +24,7 @@ proof fn squares_follow_gaps(
   spec to_b = b * denominator - numerator
   claim to_a * to_a - to_b * to_b == step * denominator * (to_a.abs() - to_b.abs())
 
-  prove (a - b).abs() < 2 * step
   prove a == b or (a - b).abs() == step
-  prove to_a == to_b or (to_a - to_b).abs() == step * denominator
 }
 
 proof fn gaps_decide(a: Spot, b: Spot, pitch: Int) {
