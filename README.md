@@ -45,6 +45,24 @@ fn main() {
 }
 ```
 
+To get whole numbers, or multiples of a step, snap a position to a grid:
+
+```stet
+import local/shapefit { Polygon, Space }
+
+fn main() {
+  desk = [Polygon.rectangle(0, 0, 1200, 600)]
+  sofa: List<Polygon> = [Polygon.rectangle(0, 0, 1810, 900)]
+  space = Space(desk, Polygon.rectangle(0, 0, 4000, 3000), [sofa])
+  exact = space.lowest() else return  // Against the sofa, at (1810, 0).
+
+  // 1800 is nearer, but the desk would be in the sofa.
+  if space.snap(exact.position, 50) is some(spot) {
+    Console.print("{spot.position} touches {spot.touched}")  // (1850, 0) touches []
+  }
+}
+```
+
 | Call | What it does |
 |-|-|
 | `Polygon(corners)`, `Polygon.rectangle(left, bottom, right, top)` | Makes a convex polygon, with its corners in either direction. Fails if it isn't convex, has no area, or has a coordinate beyond ±1,000,000,000. |
@@ -56,6 +74,7 @@ fn main() {
 | `space.check(position)` | Returns `:free(placement)`, `:outside_container` or `:overlaps(obstacles)`. `is_free` returns just a Bool. |
 | `space.lowest()` | Returns the placement with the least y, and then the least x, or none if the shape fits nowhere. |
 | `space.nearest(x, y)` | Returns the placement nearest to a whole position within ±2,000,000,000, or none. A tie goes to the lowest, and then the leftmost. A target beyond that range panics. |
+| `space.snap(position, step = 1)` | Returns the placement at the nearest free position whose x and y are multiples of the step, of those less than a step away along each axis. A tie goes to the lowest, and then the leftmost. Returns none if the shape doesn't fit at the given position, or fits at none of those, as in a tight gap that's off the grid. The step has to be from 1 to 1,000,000,000, or it panics. |
 | `polygon.footprint(position)` | Returns a placed polygon, to use as an obstacle for the next shape. Corners are whole numbers, so it's 1 longer along an axis where the position is a fraction. |
 
 A `FigureError` has the first faulty `ring`, which is `:outline` or `:hole(index)`, and the first
@@ -67,7 +86,8 @@ A `FigureError` has the first faulty `ring`, which is `:outline` or `:hole(index
 5. `:meets_earlier_hole`: it's a hole that shares a point with an earlier one.
 
 A footprint that was lengthened takes more room than the part, so a later search can miss a gap
-that the next part would just fit. Use units that are small enough for that not to matter.
+that the next part would just fit. Use units that are small enough for that not to matter, or snap
+the position first, which makes its footprint exact.
 
 A placement has its `position`, the indexes of the obstacles that are `touched` there, and
 `touches_container`. demo/main.stet nests drawn parts on an offcut, and prints the layout as an SVG:
@@ -81,7 +101,7 @@ shared four-core Xeon, built by `stet build test/large.stet`. They vary with the
 
 | Scene | Time |
 |-|-|
-| The one gap among 100,000 tiles, found by `lowest` and again by `nearest` | 1.4 to 2.5 s |
+| The one gap among 100,000 tiles, found by `lowest` and again by `nearest`, with 10,000 of `snap` | 1.4 to 2.5 s |
 | A large shape over 40,000 pegs, with one `lowest` and 180 of `nearest` | 2.1 to 2.9 s |
 | A shape that covers 10,000 of 60,000 filled cells | 1.7 to 2.8 s |
 | The one gap among 3,000 slats whose bounding boxes all overlap | 1.4 to 2.4 s |
@@ -112,6 +132,11 @@ counts as if it were a hair to the right, and a finer hair higher.
 - **Searching.** If any position is free, however tight the fit, `lowest` and `nearest` return one.
   It's free, no free position is lower or nearer, and a tie goes as the table above says. Neither
   call panics, unless the stack runs out. The recursion is only as deep as the tree of regions.
+- **Snapping.** `snap` returns a placement exactly when the shape fits both at the given position and
+  at some grid position that's less than a step from it along each axis. The placement is at one of
+  those, none of them is nearer by straight line, and a tie goes as the table says. Snapping it again
+  by the same step gives the same placement. With a step that's in range, the call doesn't panic
+  unless the stack runs out.
 - **Touching.** A verdict or a placement names all the obstacles that are overlapped, or touched,
   and no others, in rising order and once each. It's also right about sticking out of the container,
   and about touching it.
@@ -148,9 +173,11 @@ The proofs take as given the claims of Stet's own libraries, such as its heap an
   a 3 by 3 grid, and on long ones with large coordinates.
 - That `footprint` only fails when it's out of range, and covers the polygon at the whole positions
   on both sides.
+- That a step or a denominator that's out of range panics.
 - That polygons which cover the same points are equal, how a Position prints, and `to_floats`.
 - That the words in src/meaning.stet mean what they should. Verdicts and searches are compared with
   a slow model that intersects the polygons, on thousands of small scenes. The searches are also
-  compared with one in big integers, on 700 scenes with large, unrelated coordinates.
+  compared with one in big integers, on 700 scenes with large, unrelated coordinates. Snapping is
+  compared with the slow models in 600 convex containers and 200 drawn ones.
 - That a search doesn't slow down much when the shape covers more obstacles, or when the same number
   of edges is on fewer, rounder polygons. test/growth.stet compares such times.
