@@ -124,40 +124,43 @@ Some scenes can still take quadratic time. These were measured by hand, for one 
 ## What's proved
 src/meaning.stet defines the words. There, two convex polygons overlap if no straight line separates
 them, and touch if a line does but none leaves a gap. A position is any that a `Position` can hold.
-A drawn container is its convex hull, less convex walls that fill its notches and holes. A point is
-on a drawing's material if the outline winds around it and no hole does. One that's exactly on a ring
-counts as if it were a hair to the right, and a finer hair higher.
+
+The first four rules are proved in full for a convex container. For a drawn one, they're proved
+about obstacles, but only in part about its outline and holes: see **Drawn containers**.
 - **Fitting.** A position is called free exactly when the shape stays in the container and overlaps
   no obstacle.
 - **Searching.** If any position is free, however tight the fit, `lowest` and `nearest` return one.
-  It's free, no free position is lower or nearer, and a tie goes as the table above says. Neither
-  call panics, unless the stack runs out. The recursion is only as deep as the tree of regions.
-- **Snapping.** `snap` returns a placement exactly when the shape fits both at the given position and
-  at some grid position that's less than a step from it along each axis. The placement is at one of
-  those, none of them is nearer by straight line, and a tie goes as the table says. Snapping it again
-  by the same step gives the same placement. With a step that's in range, the call doesn't panic
-  unless the stack runs out.
-- **Touching.** A verdict or a placement names all the obstacles that are overlapped, or touched,
-  and no others, in rising order and once each. It's also right about sticking out of the container,
-  and about touching it.
+  It's free, no free position is lower or nearer, and a tie goes to the lowest, and then the
+  leftmost.
+- **Snapping.** `snap` returns a placement exactly when the shape fits both at the given position
+  and at some grid position that's less than a step from it along each axis. Of those grid positions
+  where it fits, it goes to the nearest by straight line, with ties as in a search. Snapping it
+  again by the same step gives the same placement.
+- **Touching.** A placement names just the obstacles that the shape touches, and `:overlaps` just
+  those that it overlaps, in rising order and once each. `:outside_container` and
+  `touches_container` are right too.
+- **Drawn containers.** Wherever a shape is called free, every point inside its polygons is on the
+  material. The rules above are proved for a stand-in: the figure's convex hull, less convex walls
+  that fill its notches and holes. The stand-in is proved to have the same material, edges aside.
+  It's only tested that a shape which is all on the material is never called outside, or passed over
+  by a search or a snap, and that `touches_container` means meeting the outline or a hole's edge.
 - **Polygons.** Every Polygon is convex. If an outline is accepted, it's that polygon's boundary: it
   visits every corner, and each of its steps goes along an edge, all the same way around. So one
   with a dent, a spike or a crossing is refused. `Polygon(corners)` fails with `:out_of_range`
   exactly when a coordinate is beyond the limit.
-- **Figures.** If a figure is made, every point of the drawn material is in one of its pieces, every
-  point inside a piece is material, and no point is inside two pieces. That each piece is convex is
-  checked on every call.
-- **Drawn containers.** A figure's hull, less its walls, is just its material, so the first three
-  rules apply to it. Wherever a shape is called free, every point inside its polygons is on the
-  material.
+- **Figures.** If a figure is made, its pieces cover just the material, which is what's inside the
+  outline and in no hole, and they don't overlap. That each piece is convex is checked on every
+  call.
 - **Positions.** A Position keeps the value that it was given, in lowest terms, and `==` is true
   exactly when two are the same point.
 - **Footprints.** A footprint covers the placed polygon, so a part that doesn't overlap the
   footprint doesn't overlap that polygon. Along each axis, each of its corners is less than 1 from
   one of the placed polygon's.
-- No arithmetic overflows, and every loop ends. Nothing is proved about time or memory.
+- **Panics.** With a target or a step that's in range, `lowest`, `nearest` and `snap` never panic,
+  unless the stack runs out. No arithmetic overflows, and every loop ends.
 
-The proofs take as given the claims of Stet's own libraries, such as its heap and big integers.
+Nothing is proved about time or memory. The proofs take as given the claims of Stet's own libraries,
+such as its heap and big integers.
 
 ## What's only tested
 - Which drawings are refused, and why. That's compared with a model on all outlines of up to five
