@@ -44,3 +44,60 @@ All of this went through a separate program that imports the package.
 - The gaps that the owner has already accepted. Stars (40 s), a container of 3,600 corners (8 s) and
   8,000 stacked copies (0.1 s) are about as fast as README.md says, or faster. A footprint that was
   lengthened still blocks an exact gap.
+
+## 2027-01-07, second review, at af95554
+I found two more bugs, both about speed, and no wrong answer or panic. The code hasn't changed since
+the review above, so its bug is still open. Times are from `stet build`, on an otherwise idle machine.
+
+### Bug 1: nesting 20 plates with one round bite takes two and a half minutes
+- **Input.** The part is a `Figure` with no holes. Its outline is (0, 0), (20000, 0), (20000, 10000),
+  a half circle, and (0, 10000). The half circle has 91 corners: corner i, from 0, is at
+  (10000 + 5000 cos 2i°, 10000 - 5000 sin 2i°), rounded. Nest 20 in
+  `Polygon.rectangle(0, 0, 100000, 100000)`, as in the review above.
+- **The right answer** is four rows of five, from (0, 0) to (80000, 30000), in seconds. The part has
+  95 corners and one smooth notch, and no plate can enter another's bite. Without the bite, the same
+  placements, with the same touches, take about 0.1 ms each.
+- **What it did.** It gave those placements in 147 s, or in 52 s if the half circle has 64 edges.
+- This may be the bug above again, but it needs no hole, so try a fix for that on this too. Other
+  edges that curve inward are also slow. With 64 edges to each arc, 20 half rings take about 50 s,
+  and 20 C shapes about 30 s.
+
+### Bug 2: one search for a round shape among filled cells takes a minute and a half
+- **Input.** The obstacles are 60,000 squares of 1,000, which fill the rectangle from (0, 0) to
+  (300000, 200000), in `Polygon.rectangle(0, 0, 300000, 400000)`. The shape is one `Polygon`: a disc
+  of radius 50,000 about (0, 0), with a corner at each degree, rounded. Call `lowest()` once.
+- **The right answer** is (50000, 250000), in seconds. This is README.md's scene of 60,000 filled
+  cells, with a disc for the square. The square around the disc gets that position in 2.2 s and 80 MB.
+  None of README.md's slow scenes applies: nothing is thin, notched or stacked, and the container has
+  four corners.
+- **What it did.** It gave that position in 92 s and 1.2 GB, or in 14 s if the disc has 64 corners.
+
+### For the owner to decide
+These agree with README.md, but its times and its 120 MB wouldn't lead a user to expect them.
+1. **A few perforated parts can fill the memory.** A plate of 20,000 by 10,000 has 50 holes of radius
+   500 and 32 corners, in five rows of ten, 2,000 apart. It's cut into 1,283 pieces. A Space for one
+   plate among others takes 1.7 GB for each of them, before any question: I measured 7.1 GB with
+   four. At that rate, 20 would need 35 GB. README.md says to give a few large polygons, but with a
+   `Figure` the caller doesn't choose them.
+2. **A whole nest takes quadratic time in its parts,** since each part needs a new Space and a new
+   search. 20 of the gears in test/drawn.stet take about a second, but 200 on the same sheet take
+   91 s. 1,000 discs of 64 corners take 51 s.
+3. **Two slow scenes aren't listed.** Over 40,000 pegs of 20, set 100 apart, `lowest` takes 22 s for
+   a square frame of 3,000 with sides 100 thick, and 0.5 s for a solid square, with the same answer.
+   And with 100,000 such pegs in one row, in a container 25 high, `nearest(5005, 8)` takes 15 s for a
+   square of 10, though the answer is only 15 away.
+
+### What I tried
+All of this went through separate programs that added the package by `stet add`.
+- 2,000 whole nests, of 20 steps each, with drawn parts in drawn containers, mixing `lowest`,
+  `nearest`, `snap` and `footprint`. Of the 27,688 parts that were placed, 10,390 were at a fraction.
+  Clipped in exact fractions, none overlapped another or left the material. Each nest gave the same
+  placements with its parts cut into triangles, and with the scene moved to the coordinate limits.
+- 20,000 tangled drawings, of up to 425 corners and 63 holes, many stretched or sheared to slivers at
+  the limits. None was refused or panicked. The pieces were convex and at most 2r + 1, and their
+  edges canceled down to exactly the rings.
+- Snowflakes, rough and wavy outlines, slotted discs, louvers and traced pixels of 3,000 to 9,600
+  corners as containers (under 1 s each), and nesting on a hide of 2,000 corners (6 s at worst).
+- `stet release` of the package and of a caller, 200 searches of one Space through `tasks.map`, how
+  errors and extreme positions print, and that the demo writes well-formed XML. A caller can't forge
+  or edit a Polygon, build a Position that's not in lowest terms, or change a figure's pieces.
