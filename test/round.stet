@@ -1,0 +1,177 @@
+// Places parts with round holes and edges, within limits on time and memory, and prints how long
+// each scene takes.
+
+import math { tau }
+import shapefit { Figure, Placement, Polygon, Position, Space }
+import tasks
+
+// No scene should come near these, even on a slow machine.
+const limits = tasks.Limits { cpu: :total(20s), memory: 200 << 20 }
+
+type Loop = List<(Int, Int)>
+
+data WrongAnswer { found: Text, expected: Text }
+
+fn describe(placement: Placement?) -> Text {
+  found = placement else return "nothing"
+  "{found}"
+}
+
+fn expect_same(found: Placement?, expected: Placement?) {
+  if found != expected {
+    fail WrongAnswer { found: describe(found), expected: describe(expected) }
+  }
+}
+
+fn placed(x: Int, y: Int, touched: [Size], touches_container: Bool = true) -> Placement {
+  Placement { position: Position(x, y), touched, touches_container }
+}
+
+fn rounded(number: F64) -> Int { number.round().to_int() else panic("it's finite") }
+
+fn circle(x: Int, y: Int, radius: Int, corners: Size) -> Loop {
+  List.filled_by(corners, at => {
+    angle = tau * F64(at) / F64(corners)
+    (x + rounded(F64(radius) * angle.cos()), y + rounded(F64(radius) * angle.sin()))
+  })
+}
+
+fn pin(x: Int, y: Int, radius: Int = 500) -> List<Polygon> { [Polygon(circle(x, y, radius, 32))] }
+
+fn plate_with_holes(centers: [(Int, Int)]) -> List<Polygon> {
+  outline: Loop = [(0, 0), (20_000, 0), (20_000, 10_000), (0, 10_000)]
+  Figure(outline, centers.map(((x, y)) => circle(x, y, 500, 32))).pieces
+}
+
+fn sieve() -> List<Polygon> {
+  plate_with_holes(List.filled_by(50, at => (1000 + at % 10 * 2000, 1000 + at / 10 * 2000)))
+}
+
+// A half circle in the plate's top edge, from right to left.
+fn bite() -> Loop {
+  circle(10_000, 0, 5000, 180)[..=90].map(((x, y)) => (x, 10_000 - y))
+}
+
+// The plate with a bite, whose bottom edge goes by way of some more corners.
+fn bitten_plate(bottom: Loop) -> List<Polygon> {
+  Figure([(0, 10_000), (0, 0)] + bottom + [(20_000, 0), (20_000, 10_000)] + bite()).pieces
+}
+
+fn nest(pieces: [Polygon], sheet: Polygon, count: Size) -> List<Placement> {
+  var placements = List<Placement>(), obstacles = List<List<Polygon>>()
+  for _ in 0..count {
+    placement = Space(pieces, sheet, obstacles).lowest()
+      else fail WrongAnswer { found: "nothing", expected: "a place" }
+    obstacles.push(pieces.map(piece => piece.footprint(placement.position)))
+    placements.push(placement)
+  }
+
+  placements
+}
+
+fn nest_twenty(pieces: [Polygon]) -> List<Placement> {
+  nest(pieces, Polygon.rectangle(0, 0, 100_000, 100_000), 20)
+}
+
+// Each plate touches the earlier ones beside it and below it, even if only at a corner.
+fn four_rows_of_five(plate: [Polygon]) {
+  for index, placement in nest_twenty(plate) {
+    (column, row) = (index % 5, index / 5)
+    touched = List
+      .filled_by(index, earlier => Size(earlier))
+      .filter(earlier => (earlier % 5 - column).abs() <= 1 and earlier / 5 >= row - 1)
+    is_at_edge = row == 0 or column is 0 | 4
+    expect_same(placement, placed(20_000 * column, 10_000 * row, touched, is_at_edge))
+  }
+}
+
+fn bolt_holes() {
+  four_rows_of_five(plate_with_holes([(2000, 2000), (18_000, 2000), (2000, 8000), (18_000, 8000)]))
+}
+
+// No washer fits in another's hole, so they go where plain discs do.
+fn washers() {
+  rim = circle(0, 0, 10_000, 64)
+  discs = nest_twenty([Polygon(rim)])
+  for index, placement in nest_twenty(Figure(rim, [circle(0, 0, 5000, 64)]).pieces) {
+    expect_same(placement, discs[index])
+  }
+}
+
+fn pin_in_a_hole() {
+  (plate, obstacles) = (Polygon.rectangle(0, 0, 20_000, 10_000), [sieve()])
+  space = Space(pin(0, 0), plate, obstacles)
+  expect_same(space.lowest(), placed(1000, 1000, [0], false))
+  expect_same(space.nearest(18_500, 8500), placed(19_000, 9000, [0], false))
+  expect_same(Space(pin(0, 0, 501), plate, obstacles).lowest(), none)
+}
+
+fn sieve_over_a_pin() {
+  space = Space(sieve(), Polygon.rectangle(0, 0, 20_000, 100_000), [pin(3000, 3500)])
+  expect_same(space.lowest(), placed(0, 500, [0]))
+}
+
+fn tab_in_a_bite() {
+  plate = bitten_plate(bite().reversed().map(((x, y)) => (x, y - 10_000)))
+  placements = nest(plate, Polygon.rectangle(0, -5000, 20_000, 100_000), 3)
+  expect_same(placements[0], placed(0, 0, []))
+  expect_same(placements[1], placed(0, 10_000, [0]))
+  expect_same(placements[2], placed(0, 20_000, [1]))
+}
+
+// The lower left corners of 60,000 squares of 1,000.
+fn cells() -> Loop {
+  List.filled_by(60_000, at => (at / 200 * 1000, at % 200 * 1000))
+}
+
+// The disc should go to (x, y), and touch just the cells that have one of the contacts as a corner.
+fn expect_disc_at(filled: Loop, x: Int, y: Int, contacts: Loop, touches_container: Bool) {
+  touched = List.filled_by(filled.size, at => Size(at)).filter(at => contacts.any(contact => {
+    contact.0 - filled[at].0 is 0 | 1000 and contact.1 - filled[at].1 is 0 | 1000
+  }))
+
+  squares = filled.map(((left, bottom)) => {
+    List.filled(1, Polygon.rectangle(left, bottom, left + 1000, bottom + 1000))
+  })
+
+  disc = [Polygon(circle(0, 0, 50_000, 360))]
+  found = Space(disc, Polygon.rectangle(0, 0, 300_000, 400_000), squares).lowest()
+  expect_same(found, placed(x, y, touched, touches_container))
+}
+
+fn disc_on_cells() {
+  expect_disc_at(cells(), 50_000, 250_000, [(50_000, 200_000)], true)
+}
+
+fn disc_in_a_pocket() {
+  filled = cells().filter(((x, y)) => not (100_000 <= x < 200_000 and 50_000 <= y < 150_000))
+  contacts: Loop = [(150_000, 50_000), (200_000, 100_000), (150_000, 150_000), (100_000, 100_000)]
+  expect_disc_at(filled, 150_000, 100_000, contacts, false)
+}
+
+fn passes<E: Copy + Shown>(name: Str, scene: concurrent fn() fails E) -> Bool {
+  start = Clock.monotonic()
+  tasks.isolated(limits, f: scene) catch e {
+    Console.print("{name} failed: {e}")
+    return false
+  }
+
+  Console.print("{name}: {Clock.monotonic() - start}")
+  true
+}
+
+fn main() -> u8 {
+  results = [
+    passes("sieves", () => four_rows_of_five(sieve())),
+    passes("bites", () => four_rows_of_five(bitten_plate([]))),
+    passes("bolt holes", bolt_holes),
+    passes("washers", washers),
+    passes("a pin in a hole", pin_in_a_hole),
+    passes("a sieve over a pin", sieve_over_a_pin),
+    passes("a tab in a bite", tab_in_a_bite),
+    passes("a disc on cells", disc_on_cells),
+    passes("a disc in a pocket", disc_in_a_pocket),
+  ]
+
+  if results.has(false) { 1 } else { 0 }
+}
