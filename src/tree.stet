@@ -69,6 +69,38 @@ pub fn grouped(take nodes: List<Node>) -> List<Node> {
   [fork(grouped(nodes)), fork(grouped(second_half))]
 }
 
+// Adds a leaf to a tree that has only ever grown this way, and keeps all its leaves equally deep.
+pub fn insert(edit roots: List<Node>, take added: Node) {
+  claim every hit: Hit {
+    any_gives(roots, hit) == (any_gives(old roots, hit) or gives(added, hit))
+  }
+
+  roots = grouped(with_leaf(replace(edit roots, []), added))
+}
+
+// The leaf goes under the fork that it stretches least, which splits in two if it's then too full.
+// allow(deep-input): each fork has at least two children, so there are fewer than 56 levels.
+fn with_leaf(take nodes: List<Node>, take added: Node) -> List<Node> {
+  claim every hit: Hit {
+    any_gives(result, hit) == (any_gives(nodes, hit) or gives(added, hit))
+  }
+
+  claim result.size > 0
+  decreases node_count(nodes)
+
+  at = nodes.find_min_by(node => node.bounds.cost_to_enclose(added.bounds)) else return [added]
+  chosen = nodes.swap_remove(at)
+  match take chosen.content {
+    :leaf(grown) => nodes.append([Node { bounds: chosen.bounds, content: :leaf(grown) }, added])
+    :fork(children) => {
+      enlarged = with_leaf(children, added)
+      nodes.append(if enlarged.size > max_children { grouped(enlarged) } else { [fork(enlarged)] })
+    }
+  }
+
+  nodes
+}
+
 pub fn find_hits(nodes: [Node], position: Position, edit hits: Hits) {
   claim is_gathered(old hits, nodes, position, hits)
 
@@ -122,6 +154,14 @@ fn Bounds.union(self, other: Bounds) -> Bounds {
     top: max(@top, other.top),
   }
 }
+
+// How much these bounds would have to stretch, and then how large they'd be.
+fn Bounds.cost_to_enclose(self, other: Bounds) -> (Int, Int) {
+  span = @union(other).span()
+  (span - @span(), span)
+}
+
+fn Bounds.span(self) -> Int { (@right - @left) + (@top - @bottom) }
 
 fn Bounds.center(self) -> Vector { Vector { x: (@left + @right) / 2, y: (@bottom + @top) / 2 } }
 

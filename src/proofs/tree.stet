@@ -9,6 +9,21 @@ pub spec fn encloses(outer: Bounds, inner: Bounds) -> Bool {
     and inner.top <= outer.top
 }
 
+spec fn node_count(nodes: [Node]) -> Int {
+  claim result >= 0
+
+  nodes.sum(node => size_of(node))
+}
+
+spec fn size_of(node: Node) -> Int {
+  claim result > 0
+
+  match node.content {
+    :leaf(_) => 1
+    :fork(children) => 1 + children.sum(child => size_of(child))
+  }
+}
+
 // A position in a loop has one of its corners on each of its four sides.
 proof fn holds_loop(bounds: Bounds, edges: [Edge], position: Position) {
   require is_loop(edges), every edge in edges { loops.side(edge, spot_of(position)) >= 0 }
