@@ -264,9 +264,7 @@ fn Space.best_on_boundary(self, goal: Goal) -> Placement? {
     if @layout.fits(other) { search.is_as_good(goal, result?.position, spot_of(other)) }
   }
 
-  prove every at: Position {
-    @layout.fits(at) == search.is_free(@room, @roots, spot_of(at))
-  } by {
+  prove every at: Position { @layout.fits(at) == search.is_free(@room, @roots, at) } by {
     fits_where_free(self, at)
   }
 
@@ -299,7 +297,7 @@ spec fn rises(indexes: [Size]) -> Bool {
 
 // The search and `check` agree on which positions are free.
 proof fn fits_where_free(space: Space, at: Position) {
-  claim space.layout.fits(at) == search.is_free(space.room, space.roots, spot_of(at))
+  claim space.layout.fits(at) == search.is_free(space.room, space.roots, at)
 
   region.room_decides(space.room, space.layout.hull, space.layout.shape, at)
   prove every obstacle: Size {

@@ -3,102 +3,93 @@
 // The free positions form a closed set, so unless the best one is the target itself, it's on that
 // set's boundary. The boundary is made of parts of the regions' edges, so it's enough to find the
 // best free point of each edge. The most promising edges go first, and the rest are often skipped.
+//
+// Most regions are buried under others, so the search starts out as if there were none. Whenever
+// the position that it would choose is blocked, it takes in one region that blocks it. Leaving
+// regions out only makes more positions look free, so no better answer is missed.
 
 part proofs/search
 
+import ./cover { Cover }
 import ./goal { Goal, Rank, ranks_agree, same_spots_tie }
 import ./position { Position, Spot, is_same, spot_of, whole_spot }
-import ./proofs/sliding { Stop }
+import ./proofs/loops { is_loop }
+import ./proofs/sliding { Stop, is_clear }
 import ./ratio { Ratio, is_amid }
 import ./region { Edge, Region }
 import ./track { Track }
-import ./tree { Bounds, Node, any_blocks }
+import ./tree { Node, any_blocks }
 import ./vector { Vector }
 
-// Each is 8 times the last, so that the earlier samples add little to the cost of the next.
-const sample_sizes: [Size; 4] = [16, 128, 1024, 8192]
+// An edge that's still to be searched. No position on it is better than `ideal`.
+type Lead { edge: Edge, ideal: Vector, rank: Rank }
 
-type Place = edge(Edge) | node(read Node)
-
-// Somewhere that's still to be searched. No position there is better than `ideal`.
-type Lead { place: Place, ideal: Vector, rank: Rank }
+type Search { goal: Goal, room: Region, cover: Cover, leads: Heap<Lead>, best: Position? }
+  claim are_sound(@leads.items(), @goal)  // So the first lead is the most promising.
 
 pub fn best_on_boundary(goal: Goal, room: Region, roots: [Node]) -> Position? {
   proved require room.is_outlined() and room.has_floor()
-  proved require if goal is :nearest(target) { not is_free(room, roots, whole_spot(target)) }
+  proved require if goal is :nearest(target) { not is_free(room, roots, position.whole(target)) }
   claim terminates
-  claim if result is some(best) { is_free(room, roots, spot_of(best)) }
-  claim every spot: Spot {
-    if is_free(room, roots, spot) { is_as_good(goal, result, spot) }
-  } by {
-    edges_are_enough(goal, room, roots, result, spot)
+  claim if result is some(best) { is_free(room, roots, best) }
+  claim every other: Position {
+    if is_free(room, roots, other) { is_as_good(goal, result, spot_of(other)) }
   }
 
-  var leads = Heap<Lead>(), best: Position? = none
-  for edge in room.edges { add_lead(edit leads, :edge(edge), goal) }
-
-  for at, root in roots {
-    invariant every edge: Edge {
-      if is_edge_of(room, roots[..at], edge) { is_pending(leads.items(), edge) }
-    }
-
-    add_lead(edit leads, :node(root), goal)
+  var search = Search { goal, room, cover: Cover(), leads: Heap(), best: none }
+  add_leads(edit search.leads, room, goal)
+  if goal is :nearest(target)
+      and tree.region_around(roots, position.whole(target)) is some(region) {
+    search.take_in(region)
   }
 
-  loop {
-    invariant are_sound(leads.items(), goal)  // So the first lead is the most promising.
+  while search.next_edge() is some(edge) { search.follow(edge, roots) }
+  search.best
+}
 
-    // No edge is forgotten.
-    invariant every edge: Edge {
-      if is_edge_of(room, roots, edge) {
-        is_pending(leads.items(), edge) or is_done(goal, room, roots, best, edge)
-      }
-    }
-
-    decreases work_left(leads.items())
-
-    spec before = leads.items()
-    lead = next_lead(edit leads, proof_only(goal)) else break
-    if not improves(goal, position.whole(lead.ideal), best) {
-      prove every edge: Edge {
-        if is_pending(before, edge) { is_done(goal, room, roots, best, edge) }
-      } by {
-        rest_can_be_skipped(goal, room, roots, best, before, lead, edge)
-      }
-
-      break
-    }
-
-    match lead.place {
-      :edge(edge) => search_edge(goal, room, roots, edge, edit best)
-      :node(node) => open_up(edit leads, node, goal)
-    }
-  }
-
-  best
+// Removes the most promising lead. Returns none if even that one can't improve on the best.
+fn Search.next_edge(edit self) -> Edge? {
+  lead = try @leads.pop(is_sooner)
+  if improves(@goal, position.whole(lead.ideal), @best) { lead.edge } else { none }
 }
 
 // Makes `best` at least as good as every free point of an edge.
-fn search_edge(goal: Goal, room: Region, roots: [Node], edge: Edge, edit best: Position?) {
-  claim best == old best or (best is some(found) and is_free(room, roots, spot_of(found)))
-  claim is_done(goal, room, roots, best, edge)
-  claim every other: Edge {
-    if is_done(goal, room, roots, old best, other) { is_done(goal, room, roots, best, other) }
-  }
+fn Search.follow(edit self, edge: Edge, roots: [Node]) {
+  var track = Track.within(edge, @room)
+  @cover.cut_out_of(edit track)
+  while best_left(@goal, track) is some(found) and improves(@goal, found, @best) {
+    region = tree.region_around(roots, found) else {
+      @best = found
+      return
+    }
 
-  var track = Track.within(edge, room)
-  cut_out_blocked(edit track, roots)
-  candidates = track.positions_around(goal.best_along(edge))
-  prove every found in candidates { is_free(room, roots, spot_of(found)) } by {
-    prove every along: Ratio {
-      if track.has(along) and is_same(spot_of(found), edge.at(along)) {
-        is_free(room, roots, spot_of(found))
-      }
-    } by {
-      is_free_in_any_terms(room, roots, edge.at(along), spot_of(found))
+    track.cut_out(region)
+    @take_in(region)
+  }
+}
+
+fn Search.take_in(edit self, take region: Region) {
+  proved require is_loop(region.edges) and region.is_outlined() and region.has_its_corners()
+
+  add_leads(edit @leads, region, @goal)
+  @cover.add(region)
+}
+
+// Returns the best position that remains on a track.
+fn best_left(goal: Goal, track: Track) -> Position? {
+  claim if result is some(best) {
+    any along: Ratio {
+      track.has(along) and is_same(spot_of(best), track.edge.at(along))
     }
   }
 
+  claim every other: Ratio {
+    if track.has(other) { is_as_good(goal, result, track.edge.at(other)) }
+  }
+
+  edge = track.edge
+  candidates = track.positions_around(goal.best_along(edge))
+  var best: Position? = none
   for at, found in candidates {
     invariant every seen in candidates[..at] { is_as_good(goal, best, spot_of(seen)) }
 
@@ -106,7 +97,7 @@ fn search_edge(goal: Goal, room: Region, roots: [Node], edge: Edge, edit best: P
     if improves(goal, found, best) { best = found }
   }
 
-  // Each free point has a candidate between it and the edge's best point, which is no worse.
+  // Each point has a candidate between it and the edge's best point, which is no worse.
   prove every other: Ratio {
     if track.has(other) { is_as_good(goal, best, edge.at(other)) }
   } by {
@@ -124,62 +115,21 @@ fn search_edge(goal: Goal, room: Region, roots: [Node], edge: Edge, edit best: P
       passes_on(goal, best, edge.at(along), edge.at(other))
     }
   }
+
+  best
 }
 
-// Adds a lead for each of a node's edges or children.
-fn open_up(edit leads: Heap<Lead>, node: Node, goal: Goal) {
-  from node
-
+fn add_leads(edit leads: Heap<Lead>, region: Region, goal: Goal) {
   proved require are_sound(leads.items(), goal)
   claim are_sound(leads.items(), goal)
-  claim work_left(leads.items()) < work_left((old leads).items()) + work_in(node)
-  claim every edge: Edge {
-    if is_pending((old leads).items(), edge) or tree.has_edge(node, edge) {
-      is_pending(leads.items(), edge)
-    }
-  }
-
-  match node.content {
-    :leaf(grown) => for edge in grown.region.edges { add_lead(edit leads, :edge(edge), goal) }
-    :fork(children) => for child in children { add_lead(edit leads, :node(child), goal) }
-  }
-}
-
-fn add_lead(edit leads: Heap<Lead>, take place: Place, goal: Goal) {
-  proved require are_sound(leads.items(), goal)
-  claim are_sound(leads.items(), goal)
-  claim work_left(leads.items()) == work_left((old leads).items()) + work_at(place)
   claim every edge: Edge {
     is_pending(leads.items(), edge)
-      == (is_pending((old leads).items(), edge) or leads_to(place, edge))
+      == (is_pending((old leads).items(), edge) or region.edges.has(edge))
   }
 
-  ideal = goal.best_within(bounds_of(place))
-  leads.push(Lead { place, ideal, rank: goal.rank(ideal) }, is_sooner)
-}
-
-fn next_lead(edit leads: Heap<Lead>, goal: ProofOnly<Goal>) -> Lead? {
-  spec before = (old leads).items()
-  proved require are_sound(leads.items(), goal)
-  claim are_sound(leads.items(), goal)
-  claim if result is some(lead) {
-    is_sound(lead, goal)
-      and is_minimum(lead, before, is_sooner)
-      and work_left(leads.items()) == work_left(before) - work_at(lead.place)
-  }
-
-  claim every edge: Edge {
-    is_pending(before, edge)
-      == (result is some(lead) and (leads_to(lead.place, edge) or is_pending(leads.items(), edge)))
-  }
-
-  leads.pop(is_sooner)
-}
-
-fn bounds_of(place: Place) -> Bounds {
-  match place {
-    :edge(edge) => tree.bounds_of_edge(edge)
-    :node(node) => node.bounds
+  for edge in region.edges {
+    ideal = goal.best_within(tree.bounds_of_edge(edge))
+    leads.push(Lead { edge, ideal, rank: goal.rank(ideal) }, is_sooner)
   }
 }
 
@@ -192,68 +142,8 @@ fn improves(goal: Goal, position: Position, best: Position?) -> Bool {
   goal.prefers(position, rival)
 }
 
-// Where regions pile up, a few that are spread out cover most edges. But in the tree's order, each
-// takes only a sliver more than the last, so this tries ever larger samples of them first.
-fn cut_out_blocked(edit track: Track, roots: [Node]) {
-  claim track.edge == old track.edge
-  claim every along: Ratio {
-    track.has(along) == ((old track).has(along) and not any_blocks(roots, track.edge.at(along)))
-  }
-
-  if track.stretches.is_empty() { return }
-
-  reach = tree.bounds_of_edge(track.edge)
-  for sample in sample_sizes {
-    if cut_out_nearby(edit track, reach, roots, sample) { return }
-  }
-
-  _ = cut_out_nearby(edit track, reach, roots, none)
-}
-
-// Cuts out the regions that are near the edge, or at most `sample` of them. Returns true only if
-// the rest would take nothing more.
-fn cut_out_nearby(edit track: Track, reach: Bounds, nodes: [Node], sample: Size?) -> Bool {
-  proved require reach == tree.bounds_of_edge(track.edge)
-  claim keeps_what_is_clear(old track, nodes, track)
-  claim if result { is_clear_of(track, nodes) }
-  claim result or sample is not none
-
-  // The nearby nodes share the sample evenly. If it's too small for that, the first takes it all.
-  nearby = nodes.count(node => node.bounds.is_entered_by(reach))
-  portion = sample.map(size => size / max(nearby, 1))
-  var is_complete = true
-  for at, node in nodes {
-    // A sample may leave blocked points in the track, but it never takes a free one.
-    invariant keeps_what_is_clear(old track, nodes[..at], track)
-    invariant if is_complete { is_clear_of(track, nodes[..at]) }
-
-    if not node.bounds.is_entered_by(reach) {
-      prove every along: Ratio {
-        if track.has(along) { not tree.blocks(node, track.edge.at(along)) }
-      } by {
-        tree.includes_edge(reach, track.edge, along)
-        tree.blocks_only_if_entered(node, reach, track.edge.at(along))
-      }
-
-      continue
-    }
-
-    match node.content {
-      :leaf(grown) => track.cut_out(grown.region)
-      :fork(children) => if not cut_out_nearby(edit track, reach, children, portion) {
-        is_complete = false
-      }
-    }
-
-    if track.stretches.is_empty() { return true }
-    if portion == 0 { return false }
-  }
-
-  is_complete
-}
-
-pub spec fn is_free(room: Region, roots: [Node], spot: Spot) -> Bool {
-  room.includes(spot) and not any_blocks(roots, spot)
+pub spec fn is_free(room: Region, roots: [Node], at: Position) -> Bool {
+  room.includes(spot_of(at)) and not any_blocks(roots, spot_of(at))
 }
 
 // There is an answer, and the spot isn't better than it.

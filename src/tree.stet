@@ -119,6 +119,22 @@ pub fn find_hits(nodes: [Node], position: Position, edit hits: Hits) {
   }
 }
 
+// Returns a region that has the position inside it. The most centered are tried first, since they
+// rule out the most around it.
+pub fn region_around(nodes: [Node], position: Position) -> Region? {
+  first = try nodes.find_min_by(node => node.bounds.off_center(position))
+  for turn in 0..nodes.size {
+    node = nodes[(first + turn) % nodes.size]
+    if not node.bounds.holds(position) { continue }
+    match node.content {
+      :leaf(grown) => if grown.region.locate(position) == :inside { return grown.region }
+      :fork(children) => if region_around(children, position) is some(region) { return region }
+    }
+  }
+
+  none
+}
+
 pub fn bounds_of_edge(edge: Edge) -> Bounds { around(edge.start).union(around(edge.end())) }
 
 // Whether anything in `other` is strictly inside these bounds.
@@ -130,6 +146,13 @@ fn Bounds.holds(self, position: Position) -> Bool {
   scale = i128(position.denominator)
   scale * @left <= position.x_numerator <= scale * @right
     and scale * @bottom <= position.y_numerator <= scale * @top
+}
+
+// Measures how far a position is from the center, in a unit that only depends on the position.
+fn Bounds.off_center(self, position: Position) -> i128 {
+  scale = i128(position.denominator)
+  (2 * position.x_numerator - scale * (@left + @right)).abs()
+    + (2 * position.y_numerator - scale * (@bottom + @top)).abs()
 }
 
 fn fork(take children: List<Node>) -> Node {
@@ -211,13 +234,6 @@ pub spec fn blocks(node: Node, spot: Spot) -> Bool {
 
 pub spec fn any_blocks(nodes: [Node], spot: Spot) -> Bool {
   any node in nodes { blocks(node, spot) }
-}
-
-pub spec fn has_edge(node: Node, edge: Edge) -> Bool {
-  match node.content {
-    :leaf(grown) => grown.region.edges.has(edge)
-    :fork(children) => any child in children { has_edge(child, edge) }
-  }
 }
 
 spec fn is_boxed(region: Region, bounds: Bounds) -> Bool {

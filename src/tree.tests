@@ -29,6 +29,8 @@ test "the tree finds just the regions that a scan does" (cells: List<(Cell, Cell
       locations = regions.map(each => each.locate(position))
       expect hits.overlapped.sorted() == indexes.filter(at => locations[at] == :inside)
       expect hits.touched.sorted() == indexes.filter(at => locations[at] == :on_boundary)
+      around = region_around(nodes, position)
+      expect around?.locate(position) == locations.first_where(each => each == :inside)
     }
   }
 }

@@ -86,15 +86,6 @@ pub proof fn includes_edge(bounds: Bounds, edge: Edge, along: Ratio) {
   claim bounds.includes(edge.at(along))
 }
 
-pub proof fn encloses_its_edges(node: Node, edge: Edge) {
-  claim if has_edge(node, edge) { encloses(node.bounds, bounds_of_edge(edge)) }
-
-  if node.content is :fork(children)
-      and children.first_where(child => has_edge(child, edge)) is some(child) {
-    encloses_its_edges(child, edge)
-  }
-}
-
 // The searches and `check` agree on which positions are blocked.
 pub proof fn blocks_what_it_gives(node: Node, position: Position) {
   claim blocks(node, spot_of(position))
@@ -113,21 +104,5 @@ pub proof fn blocks_what_it_gives(node: Node, position: Position) {
     } by {
       blocks_what_it_gives(child, position)
     }
-  }
-}
-
-// All the regions under a node, in one list.
-pub spec fn regions_of(node: Node) -> [Region] {
-  claim every region in result {
-    region.is_outlined() and every edge in region.edges { has_edge(node, edge) }
-  }
-
-  claim every spot: Spot {
-    blocks(node, spot) == any region in result { region.has_inside(spot) }
-  }
-
-  match node.content {
-    :leaf(grown) => [grown.region]
-    :fork(children) => children.flat_map(child => regions_of(child))
   }
 }
