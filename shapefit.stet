@@ -11,15 +11,14 @@ must terminate
 import ./src/figure
 import ./src/goal { Goal }
 import ./src/grid
-import ./src/growing { grow_all, is_real }
 import ./src/meaning { Layout, is_in_reach, is_lower, is_nearer, is_nearer_to }
+import ./src/pairs { Pairs }
 import ./src/polygon
 import ./src/position { spot_of }
 import ./src/proofs/material
 import ./src/region { Region }
 import ./src/ring
 import ./src/search
-import ./src/tree { Hit, Node, any_gives }
 import ./src/vector { Vector }
 
 pub const max_coordinate = vector.max_coordinate
@@ -57,16 +56,14 @@ EmptyShape is Shown {
 // ask it as many questions as you like.
 pub type Space {
   room: Region,
-  roots: List<Node>,
-  walls_index: Size,  // The tree knows the container's walls as the obstacle with this index.
+  pairs: Pairs,
+  walls_index: Size,  // The pairs have the container's walls as the obstacle with this index.
   layout: ProofOnly<Layout>,
 }
   claim @walls_index == @layout.obstacles.size and @walls_index <= Size.max_items()
   claim region.is_room(@room.edges, @layout.hull, @layout.shape)
   claim @room.is_outlined() and @room.has_floor()
-  claim every hit: Hit {
-    any_gives(@roots, hit) == is_real(hit, @layout.shape, @layout.obstacles, @layout.walls)
-  }
+  claim @pairs.are_of(@layout.shape, @layout.obstacles, @layout.walls)
 
 // The shape and each obstacle are groups of polygons, which may overlap or lie apart. Obstacles may
 // also overlap each other, or reach outside the container.
@@ -115,7 +112,7 @@ fn Space.among(
   if shape.is_empty() { fail EmptyShape {} }
   Space {
     room: region.shrink(hull, shape),
-    roots: tree.grouped(grow_all(shape, obstacles, walls)),
+    pairs: Pairs(shape, obstacles, walls),
     walls_index: obstacles.size,
     layout: proof_only(Layout { shape, hull, walls, obstacles }),
   }
@@ -134,8 +131,7 @@ pub fn Space.check(self, position: Position) -> Verdict {
   in_room = @room.locate(position)
   if in_room == :outside { return :outside_container }
 
-  var hits = tree.Hits {}
-  tree.find_hits(@roots, position, edit hits)
+  var hits = @pairs.hits(position)
   prove every index: Size {
     index == @walls_index or hits.overlapped.has(index) == @layout.overlaps(position, index)
   }
@@ -264,11 +260,11 @@ fn Space.best_on_boundary(self, goal: Goal) -> Placement? {
     if @layout.fits(other) { search.is_as_good(goal, result?.position, spot_of(other)) }
   }
 
-  prove every at: Position { @layout.fits(at) == search.is_free(@room, @roots, at) } by {
+  prove every at: Position { @layout.fits(at) == search.is_free(@room, @pairs, at) } by {
     fits_where_free(self, at)
   }
 
-  found = try search.best_on_boundary(goal, @room, @roots)
+  found = try search.best_on_boundary(goal, @room, @pairs)
   :free(placement) = @check(found) else panic("the search only keeps free positions")
   placement
 }
@@ -297,25 +293,9 @@ spec fn rises(indexes: [Size]) -> Bool {
 
 // The search and `check` agree on which positions are free.
 proof fn fits_where_free(space: Space, at: Position) {
-  claim space.layout.fits(at) == search.is_free(space.room, space.roots, at)
+  claim space.layout.fits(at) == search.is_free(space.room, space.pairs, at)
 
   region.room_decides(space.room, space.layout.hull, space.layout.shape, at)
-  prove every obstacle: Size {
-    any_gives(space.roots, Hit { position: at, obstacle, location: :inside })
-      == if obstacle == space.walls_index {
-        meaning.overlaps_obstacle(space.layout.shape, at, space.layout.walls)
-      } else {
-        space.layout.overlaps(at, obstacle)
-      }
-  }
-
-  prove every root in space.roots {
-    tree.blocks(root, spot_of(at)) == any obstacle: Size {
-      tree.gives(root, Hit { position: at, obstacle, location: :inside })
-    }
-  } by {
-    tree.blocks_what_it_gives(root, at)
-  }
 }
 
 proof fn rising_lists_match(a: [Size], b: [Size]) {

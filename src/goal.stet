@@ -3,12 +3,12 @@
 part proofs/goal
 
 import big { Integer }
+import ./bounds { Bounds }
 import ./meaning { distance_squared, is_lower, is_nearer, x_of, y_of }
 import ./position { Denominator, Numerator, Position, Spot, is_same, spot_of, whole_spot }
 import ./ratio { Ratio, is_amid, is_less }
 import ./region { Edge }
 import ./track { Share }
-import ./tree { Bounds }
 import ./vector { Vector, dot }
 
 pub type Goal = lowest | nearest(Vector)

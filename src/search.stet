@@ -10,15 +10,16 @@
 
 part proofs/search
 
+import ./bounds
 import ./cover { Cover }
 import ./goal { Goal, Rank, ranks_agree, same_spots_tie }
+import ./pairs { Pairs }
 import ./position { Position, Spot, is_same, spot_of, whole_spot }
 import ./proofs/loops { is_loop }
 import ./proofs/sliding { Stop, is_clear }
 import ./ratio { Ratio, is_amid }
 import ./region { Edge, Region }
 import ./track { Track }
-import ./tree { Node, any_blocks }
 import ./vector { Vector }
 
 // An edge that's still to be searched. No position on it is better than `ideal`.
@@ -27,23 +28,22 @@ type Lead { edge: Edge, ideal: Vector, rank: Rank }
 type Search { goal: Goal, room: Region, cover: Cover, leads: Heap<Lead>, best: Position? }
   claim are_sound(@leads.items(), @goal)  // So the first lead is the most promising.
 
-pub fn best_on_boundary(goal: Goal, room: Region, roots: [Node]) -> Position? {
+pub fn best_on_boundary(goal: Goal, room: Region, pairs: Pairs) -> Position? {
   proved require room.is_outlined() and room.has_floor()
-  proved require if goal is :nearest(target) { not is_free(room, roots, position.whole(target)) }
+  proved require if goal is :nearest(target) { not is_free(room, pairs, position.whole(target)) }
   claim terminates
-  claim if result is some(best) { is_free(room, roots, best) }
+  claim if result is some(best) { is_free(room, pairs, best) }
   claim every other: Position {
-    if is_free(room, roots, other) { is_as_good(goal, result, spot_of(other)) }
+    if is_free(room, pairs, other) { is_as_good(goal, result, spot_of(other)) }
   }
 
   var search = Search { goal, room, cover: Cover(), leads: Heap(), best: none }
   add_leads(edit search.leads, room, goal)
-  if goal is :nearest(target)
-      and tree.region_around(roots, position.whole(target)) is some(region) {
+  if goal is :nearest(target) and pairs.region_around(position.whole(target)) is some(region) {
     search.take_in(region)
   }
 
-  while search.next_edge() is some(edge) { search.follow(edge, roots) }
+  while search.next_edge() is some(edge) { search.follow(edge, pairs) }
   search.best
 }
 
@@ -54,11 +54,11 @@ fn Search.next_edge(edit self) -> Edge? {
 }
 
 // Makes `best` at least as good as every free point of an edge.
-fn Search.follow(edit self, edge: Edge, roots: [Node]) {
+fn Search.follow(edit self, edge: Edge, pairs: Pairs) {
   var track = Track.within(edge, @room)
   @cover.cut_out_of(edit track)
   while best_left(@goal, track) is some(found) and improves(@goal, found, @best) {
-    region = tree.region_around(roots, found) else {
+    region = pairs.region_around(found) else {
       @best = found
       return
     }
@@ -128,7 +128,7 @@ fn add_leads(edit leads: Heap<Lead>, region: Region, goal: Goal) {
   }
 
   for edge in region.edges {
-    ideal = goal.best_within(tree.bounds_of_edge(edge))
+    ideal = goal.best_within(bounds.around_edge(edge))
     leads.push(Lead { edge, ideal, rank: goal.rank(ideal) }, is_sooner)
   }
 }
@@ -142,8 +142,8 @@ fn improves(goal: Goal, position: Position, best: Position?) -> Bool {
   goal.prefers(position, rival)
 }
 
-pub spec fn is_free(room: Region, roots: [Node], at: Position) -> Bool {
-  room.includes(spot_of(at)) and not any_blocks(roots, spot_of(at))
+pub spec fn is_free(room: Region, pairs: Pairs, at: Position) -> Bool {
+  room.includes(spot_of(at)) and not pairs.blocks(at)
 }
 
 // There is an answer, and the spot isn't better than it.

@@ -1,12 +1,19 @@
-import ./polygon { Polygon }
-import ./region
-
 type Cell = Int where 0 <= it <= 6
 
-fn one_by_one(leaves: [Node]) -> List<Node> {
+fn square(x: Int, y: Int) -> Bounds { Bounds { left: x, bottom: y, right: x + 1, top: y + 1 } }
+
+fn one_by_one(boxes: [Bounds]) -> List<Node> {
   var roots = List<Node>()
-  for added in leaves { insert(edit roots, added) }
+  for index, box in boxes { insert(edit roots, leaf(index, box)) }
   roots
+}
+
+// The leaves that are found by only going into nodes that a box enters.
+fn found_in(nodes: [Node], reach: Bounds) -> List<Size> {
+  nodes.filter(node => node.bounds.is_entered_by(reach)).flat_map(node => match node.content {
+    :leaf(index) => List.filled(1, index)
+    :fork(children) => found_in(children, reach)
+  })
 }
 
 fn height(nodes: [Node]) -> Int {
@@ -14,32 +21,19 @@ fn height(nodes: [Node]) -> Int {
     else 0
 }
 
-test "the tree finds just the regions that a scan does" (cells: List<(Cell, Cell)>) {
-  // Each grown square reaches 1 to either side of its cell.
-  piece = Polygon.rectangle(-1, -1, 0, 0)
-  regions = cells.map(((x, y)) => region.grow(Polygon.rectangle(x, y, x + 1, y + 1), piece))
-  indexes = List.filled_by(regions.size, at => at)
-  leaves = indexes.map(at => leaf(at, regions[at]))
-  nodes = if each(true, false) { grouped(leaves) } else { one_by_one(leaves) }
-  for x in -3..=15 {
-    for y in -3..=15 {
-      position = Position(x, y, 2)
-      var hits = Hits {}
-      find_hits(nodes, position, edit hits)
-      locations = regions.map(each => each.locate(position))
-      expect hits.overlapped.sorted() == indexes.filter(at => locations[at] == :inside)
-      expect hits.touched.sorted() == indexes.filter(at => locations[at] == :on_boundary)
-      around = region_around(nodes, position)
-      expect around?.locate(position) == locations.first_where(each => each == :inside)
+test "the tree finds just the boxes that a scan does" (cells: List<(Cell, Cell)>) {
+  boxes = cells.map(((x, y)) => square(x, y))
+  roots = if each(true, false) { [of(boxes)].filter_map(root => root) } else { one_by_one(boxes) }
+  indexes = List.filled_by(boxes.size, at => Size(at))
+  for x in -2..=7 {
+    for y in -2..=7 {
+      reach = square(x, y).union(square(x + 1, y + 1))
+      expect found_in(roots, reach).sorted() == indexes.filter(at => boxes[at].is_entered_by(reach))
     }
   }
 }
 
 test "a tree stays shallow when its leaves come in a row, or all in one place" {
-  (pitch, square) = (each(0, 1, 10), Polygon.rectangle(0, 0, 1, 1))
-  leaves = List.filled_by(1024, at => {
-    leaf(at, region.grow(square, Polygon.rectangle(at * pitch, 0, at * pitch + 1, 1)))
-  })
-
-  expect height(one_by_one(leaves)) <= 10
+  pitch = each(0, 1, 10)
+  expect height(one_by_one(List.filled_by(1024, at => square(at * pitch, 0)))) <= 10
 }

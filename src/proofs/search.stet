@@ -20,7 +20,7 @@ spec fn is_done(goal: Goal, room: Region, regions: [Region], best: Position?, ed
 }
 
 spec fn is_sound(lead: Lead, goal: Goal) -> Bool {
-  lead.ideal == goal.best_within(tree.bounds_of_edge(lead.edge))
+  lead.ideal == goal.best_within(bounds.around_edge(lead.edge))
     and lead.rank == goal.rank(lead.ideal)
 }
 
@@ -58,7 +58,7 @@ proof fn rest_can_be_skipped(goal: Goal, best: Position?, leads: [Lead], first: 
     prove every along: Ratio {
       if along.is_share() { is_as_good(goal, best, edge.at(along)) }
     } by {
-      tree.includes_edge(tree.bounds_of_edge(edge), edge, along)
+      bounds.includes_edge(bounds.around_edge(edge), edge, along)
 
       // No point in the lead's bounds is better than its ideal.
       passes_on(goal, best, whole_spot(lead.ideal), edge.at(along))

@@ -1,0 +1,54 @@
+// Why it's safe to skip what's in a bounding box that's out of reach.
+
+part of bounds
+
+proof fn has_a_corner_beyond(bounds: Bounds, edges: [Edge], spot: Spot, facing: Arrow) {
+  require is_loop(edges), every edge in edges { loops.side(edge, spot) > 0 }
+  require every edge in edges { encloses(bounds, around(edge.start)) }
+  claim if facing == Arrow { x: 1, y: 0 } { bounds.bottom * spot.scale < spot.y }
+  claim if facing == Arrow { x: -1, y: 0 } { bounds.top * spot.scale > spot.y }
+  claim if facing == Arrow { x: 0, y: 1 } { bounds.right * spot.scale > spot.x }
+  claim if facing == Arrow { x: 0, y: -1 } { bounds.left * spot.scale < spot.x }
+
+  if facing.x != 0 or facing.y != 0 { strictly_surrounds(edges, spot, facing) }
+}
+
+proof fn has_the_inside(bounds: Bounds, edges: [Edge], spot: Spot) {
+  require is_loop(edges), every edge in edges { loops.side(edge, spot) > 0 }
+  require every edge in edges { encloses(bounds, around(edge.start)) }
+  claim bounds.has_inside(spot)
+
+  has_a_corner_beyond(bounds, edges, spot, Arrow { x: 1, y: 0 })
+  has_a_corner_beyond(bounds, edges, spot, Arrow { x: -1, y: 0 })
+  has_a_corner_beyond(bounds, edges, spot, Arrow { x: 0, y: 1 })
+  has_a_corner_beyond(bounds, edges, spot, Arrow { x: 0, y: -1 })
+}
+
+pub proof fn is_entered_at(outer: Bounds, inner: Bounds, reach: Bounds, spot: Spot) {
+  require encloses(outer, inner), inner.has_inside(spot), reach.includes(spot)
+  claim outer.is_entered_by(reach)
+}
+
+pub proof fn includes_edge(bounds: Bounds, edge: Edge, along: Ratio) {
+  require encloses(bounds, around_edge(edge)), along.is_share()
+  claim bounds.includes(edge.at(along))
+}
+
+// A side of one box separates whatever is in the two.
+pub proof fn sides_separate(
+  moving: Bounds,
+  piece: Polygon,
+  at: Position,
+  fixed: Bounds,
+  part: Polygon,
+  margin: Margin,
+) {
+  require moving.holds_all(piece.corners), fixed.holds_all(part.corners)
+  require are_apart(moving, at, fixed, margin)
+  claim can_separate(piece, at, part, margin)
+
+  prove separates(Arrow { x: 0, y: -1 }, piece, at, part, margin)
+    or separates(Arrow { x: 0, y: 1 }, piece, at, part, margin)
+    or separates(Arrow { x: 1, y: 0 }, piece, at, part, margin)
+    or separates(Arrow { x: -1, y: 0 }, piece, at, part, margin)
+}
