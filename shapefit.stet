@@ -12,7 +12,7 @@ import ./src/figure
 import ./src/goal { Goal }
 import ./src/grid
 import ./src/meaning { Layout, is_in_reach, is_lower, is_nearer, is_nearer_to }
-import ./src/pairs { Pairs }
+import ./src/pairs { Hit, Pairs, is_real }
 import ./src/polygon
 import ./src/position { spot_of }
 import ./src/proofs/material
@@ -63,7 +63,9 @@ pub type Space {
   claim @walls_index == @layout.obstacles.size and @walls_index <= Size.max_items()
   claim region.is_room(@room.edges, @layout.hull, @layout.shape)
   claim @room.is_outlined() and @room.has_floor()
-  claim @pairs.are_of(@layout.shape, @layout.obstacles, @layout.walls)
+  claim every hit: Hit {
+    @pairs.gives(hit) == is_real(hit, @layout.shape, @layout.obstacles, @layout.walls)
+  }
 
 // The shape and each obstacle are groups of polygons, which may overlap or lie apart. Obstacles may
 // also overlap each other, or reach outside the container.
@@ -296,6 +298,14 @@ proof fn fits_where_free(space: Space, at: Position) {
   claim space.layout.fits(at) == search.is_free(space.room, space.pairs, at)
 
   region.room_decides(space.room, space.layout.hull, space.layout.shape, at)
+  prove every obstacle: Size {
+    space.pairs.gives(Hit { position: at, obstacle, location: :inside })
+      == if obstacle == space.walls_index {
+        meaning.overlaps_obstacle(space.layout.shape, at, space.layout.walls)
+      } else {
+        space.layout.overlaps(at, obstacle)
+      }
+  }
 }
 
 proof fn rising_lists_match(a: [Size], b: [Size]) {

@@ -1,18 +1,24 @@
 // The regions that a search has run into so far. They cover all that it has ruled out.
 
+part proofs/cover
+
 import ./bounds { Bounds }
 import ./position { Spot }
 import ./proofs/loops { is_loop }
 import ./ratio { Ratio }
 import ./region { Region }
 import ./track { Track }
-import ./tree { Entry, Node, any_has }
+import ./tree { Entry, Node }
 
 // Each is 8 times the last, so that the earlier samples add little to the cost of the next.
 const sample_sizes: [Size; 4] = [16, 128, 1024, 8192]
 
 pub type Cover { pub readonly regions: List<Region> = [], roots: List<Node> = [] }
   claim every region in @regions { region.is_outlined() and region.has_its_corners() }
+  claim every root in @roots { is_node_of(root, @regions) }
+  claim every index in 0..@regions.size {
+    any root in @roots { tree.lists(root, index) }
+  }
 
 pub fn Cover.new() -> Cover {
   claim result.regions.is_empty()
@@ -38,6 +44,7 @@ pub fn Cover.cut_out_of(self, edit track: Track) {
 
   if track.stretches.is_empty() { return }
 
+  proof roots_block_all(self)
   reach = bounds.around_edge(track.edge)
   for sample in sample_sizes {
     if @cut_out_nearby(edit track, reach, @roots, sample) { return }
@@ -56,6 +63,7 @@ fn Cover.cut_out_nearby(
   sample: Size?,
 ) -> Bool {
   proved require reach == bounds.around_edge(track.edge)
+  proved require every node in nodes { is_node_of(node, @regions) }
   claim @keeps_what_is_clear(old track, nodes, track)
   claim if result { @is_clear_of(track, nodes) }
   claim result or sample is not none
@@ -80,6 +88,7 @@ fn Cover.cut_out_nearby(
       continue
     }
 
+    proof blocks_by_content(self, node)
     match node.content {
       :leaf(index) => track.cut_out(@regions[index])
       :fork(children) => if not @cut_out_nearby(edit track, reach, children, portion) {
@@ -96,37 +105,4 @@ fn Cover.cut_out_nearby(
 
 pub spec fn Cover.has_inside(self, spot: Spot) -> Bool {
   any region in @regions { region.has_inside(spot) }
-}
-
-// Whether the spot is inside one of the regions under this node.
-spec fn Cover.blocks(self, node: Node, spot: Spot) -> Bool {
-  any entry: Entry {
-    tree.has(node, entry) and @regions.get(entry.index) is some(region) and region.has_inside(spot)
-  }
-}
-
-spec fn Cover.any_blocks(self, nodes: [Node], spot: Spot) -> Bool {
-  any node in nodes { @blocks(node, spot) }
-}
-
-// A node whose bounds aren't entered can be skipped.
-proof fn blocks_only_if_entered(cover: Cover, node: Node, reach: Bounds, spot: Spot) {
-  claim if reach.includes(spot) and cover.blocks(node, spot) { node.bounds.is_entered_by(reach) }
-}
-
-// The track has lost no point but those that the nodes block.
-spec fn Cover.keeps_what_is_clear(self, before: Track, nodes: [Node], after: Track) -> Bool {
-  after.edge == before.edge and every along: Ratio {
-    if @any_blocks(nodes, before.edge.at(along)) {
-      before.has(along) or not after.has(along)
-    } else {
-      after.has(along) == before.has(along)
-    }
-  }
-}
-
-spec fn Cover.is_clear_of(self, track: Track, nodes: [Node]) -> Bool {
-  every along: Ratio {
-    not (track.has(along) and @any_blocks(nodes, track.edge.at(along)))
-  }
 }

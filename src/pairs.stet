@@ -3,19 +3,25 @@
 // Each such pair has a region, but there can be far too many to keep, or even to list. So the two
 // sides have a tree each, and a pair's region is only grown if their boxes meet.
 
-import ./bounds { are_apart, off_center }
+part proofs/pairs
+
+import ./bounds { Margin, are_apart, off_center }
 import ./meaning
 import ./polygon { Polygon }
-import ./position { Position }
-import ./region { Region }
-import ./tree { Node }
+import ./position { Position, spot_of }
+import ./proofs/loops { is_loop }
+import ./region { Location, Region }
+import ./tree { Entry, Node }
 
 type Piece { polygon: Polygon, mirror: Polygon }
+  claim region.is_mirror(@mirror, @polygon)
 
 // One polygon of an obstacle.
 type Part { obstacle: Size, polygon: Polygon }
 
 pub type Pairs { pieces: List<Piece>, parts: List<Part>, piece_tree: Node?, part_tree: Node? }
+  claim is_tree_of(@piece_tree, @pieces.map(piece => piece.polygon))
+  claim is_tree_of(@part_tree, @parts.map(part => part.polygon))
 
 // The obstacles that the shape overlaps, and those that it touches. They're in no order, and may
 // repeat.
@@ -23,19 +29,27 @@ pub data Hits { overlapped: List<Size> = [], touched: List<Size> = [] }
 
 // A container's walls count as one more obstacle, which comes after the caller's.
 pub fn Pairs.new(shape: [Polygon], obstacles: [List<Polygon>], walls: [Polygon]) -> Pairs {
-  var parts = List<Part>()
-  for index in 0..obstacles.size + 1 {
-    obstacle = if index < obstacles.size { obstacles[index][..] } else { walls }
-    for part in obstacle { parts.push(Part { obstacle: index, polygon: part }) }
+  claim every hit: Hit { result.gives(hit) == is_real(hit, shape, obstacles, walls) } by {
+    gives_what_is_real(result, shape, obstacles, walls, hit)
   }
 
-  piece_tree = tree.of(shape.map(piece => bounds.around_polygon(piece)))
-  part_tree = tree.of(parts.map(part => bounds.around_polygon(part.polygon)))
   pieces = shape.map(piece => Piece { polygon: piece, mirror: polygon.mirrored(piece) })
+  parts = parts_of(obstacles, walls)
+  piece_tree = tree.of(pieces.map(piece => bounds.around_polygon(piece.polygon)))
+  part_tree = tree.of(parts.map(part => bounds.around_polygon(part.polygon)))
   Pairs { pieces, parts, piece_tree, part_tree }
 }
 
 pub fn Pairs.hits(self, at: Position) -> Hits {
+  claim every obstacle: Size {
+    result.overlapped.has(obstacle) == @gives(Hit { position: at, obstacle, location: :inside })
+  }
+
+  claim every obstacle: Size {
+    result.touched.has(obstacle) == @gives(Hit { position: at, obstacle, location: :on_boundary })
+  }
+
+  proof trees_give_all(self)
   var hits = Hits {}
   if @piece_tree is some(moving) and @part_tree is some(fixed) {
     @gather(moving, at, fixed, edit hits)
@@ -46,14 +60,69 @@ pub fn Pairs.hits(self, at: Position) -> Hits {
 
 // Returns the region of some pair that overlaps at a position, or none if no pair does.
 pub fn Pairs.region_around(self, at: Position) -> Region? {
+  claim if result is none { not @blocks(at) }
+  claim if result is some(found) { @has_region(found) and found.has_inside(spot_of(at)) }
+
+  proof trees_give_all(self)
   @first_region(try @piece_tree, at, try @part_tree)
 }
 
+fn parts_of(obstacles: [List<Polygon>], walls: [Polygon]) -> List<Part> {
+  claim every part: Part { result.has(part) == is_part_of(part, obstacles, walls) }
+
+  var parts = List<Part>()
+  for index in 0..obstacles.size + 1 {
+    invariant every part: Part {
+      parts.has(part) == (part.obstacle < index and is_part_of(part, obstacles, walls))
+    }
+
+    obstacle = if index < obstacles.size { obstacles[index][..] } else { walls }
+    for part in obstacle { parts.push(Part { obstacle: index, polygon: part }) }
+  }
+
+  parts
+}
+
 fn Pairs.gather(self, moving: Node, at: Position, fixed: Node, edit hits: Hits) {
-  if are_apart(moving.bounds, at, fixed.bounds, 1) { return }
+  proved require @has_nodes(moving, fixed)
+  claim every hit: Hit {
+    if hit.position == at {
+      hits.has(hit) == ((old hits).has(hit) or @gives_under(moving, fixed, hit))
+    }
+  }
+
+  decreases tree.size_of(moving) + tree.size_of(fixed)
+
+  if are_apart(moving.bounds, at, fixed.bounds, 1) {
+    proof can_be_skipped(self, moving, at, fixed, 1)
+    return
+  }
+
+  proof children_give_all(self, moving, fixed)
+  proof leaves_give_one_pair(self, moving, fixed)
   match step_into(moving, fixed) {
-    :open_moving(children) => for child in children { @gather(child, at, fixed, edit hits) }
-    :open_fixed(children) => for child in children { @gather(moving, at, child, edit hits) }
+    :open_moving(children) => for done, child in children {
+      invariant every hit: Hit {
+        if hit.position == at {
+          hits.has(hit)
+            == ((old hits).has(hit)
+              or any seen in children[..done] { @gives_under(seen, fixed, hit) })
+        }
+      }
+
+      @gather(child, at, fixed, edit hits)
+    }
+    :open_fixed(children) => for done, child in children {
+      invariant every hit: Hit {
+        if hit.position == at {
+          hits.has(hit)
+            == ((old hits).has(hit)
+              or any seen in children[..done] { @gives_under(moving, seen, hit) })
+        }
+      }
+
+      @gather(moving, at, child, edit hits)
+    }
     :pair(piece, part) => match @grow(piece, part).locate(at) {
       :inside => hits.overlapped.push(@parts[part].obstacle)
       :on_boundary => hits.touched.push(@parts[part].obstacle)
@@ -65,17 +134,36 @@ fn Pairs.gather(self, moving: Node, at: Position, fixed: Node, edit hits: Hits) 
 // The best centered child goes first, since its regions rule out the most around the position. In
 // the tree's own order, each would only rule out a sliver more than the last.
 fn Pairs.first_region(self, moving: Node, at: Position, fixed: Node) -> Region? {
-  if are_apart(moving.bounds, at, fixed.bounds, 0) { return none }
+  proved require @has_nodes(moving, fixed)
+  claim if result is none { @are_clear(moving, at, fixed) }
+  claim if result is some(found) { @has_region(found) and found.has_inside(spot_of(at)) }
+  decreases tree.size_of(moving) + tree.size_of(fixed)
+
+  if are_apart(moving.bounds, at, fixed.bounds, 0) {
+    proof can_be_skipped(self, moving, at, fixed, 0)
+    return none
+  }
+
+  proof children_give_all(self, moving, fixed)
+  proof leaves_give_one_pair(self, moving, fixed)
   match step_into(moving, fixed) {
     :open_moving(children) => {
       first = try children.find_min_by(child => off_center(child.bounds, at, fixed.bounds))
       for turn in 0..children.size {
+        invariant every index, child in children {
+          in_turn(index, first) >= turn or @are_clear(child, at, fixed)
+        }
+
         if @first_region(children[in_turn(turn, first)], at, fixed) is some(found) { return found }
       }
     }
     :open_fixed(children) => {
       first = try children.find_min_by(child => off_center(moving.bounds, at, child.bounds))
       for turn in 0..children.size {
+        invariant every index, child in children {
+          in_turn(index, first) >= turn or @are_clear(moving, at, child)
+        }
+
         if @first_region(moving, at, children[in_turn(turn, first)]) is some(found) { return found }
       }
     }
@@ -106,27 +194,69 @@ fn step_into(moving: Node, fixed: Node) -> Step {
 }
 
 fn Pairs.grow(self, piece: Size, part: Size) -> Region {
+  proved require piece < @pieces.size and part < @parts.size
+  spec moving = @pieces[piece]
+  spec fixed = @parts[part].polygon
+  claim is_region_of(result, moving.polygon, fixed) by {
+    prove every at: Position {
+      meaning.overlaps(moving.polygon, at, fixed) == (result.locate(at) == :inside)
+        and meaning.touches(moving.polygon, at, fixed) == (result.locate(at) == :on_boundary)
+    } by {
+      region.sum_decides(result, fixed, moving.polygon, moving.mirror, at)
+    }
+  }
+
+  claim @has_region(result)
+
   region.grow(@parts[part].polygon, @pieces[piece].mirror)
+}
+
+// The shape overlaps an obstacle if a position is inside one of their regions, and touches it if
+// it's on one's boundary.
+pub spec data Hit { position: Position, obstacle: Size, location: Location }
+
+pub spec fn Pairs.gives(self, hit: Hit) -> Bool {
+  any part in @parts {
+    part.obstacle == hit.obstacle
+      and any piece in @pieces { meets(hit, piece.polygon, part.polygon) }
+  }
 }
 
 // Whether the shape overlaps any obstacle or wall there.
 pub spec fn Pairs.blocks(self, at: Position) -> Bool {
-  any part in @parts {
-    any piece in @pieces { meaning.overlaps(piece.polygon, at, part.polygon) }
+  any obstacle: Size { @gives(Hit { position: at, obstacle, location: :inside }) }
+}
+
+// Whether it's the region of one of the pairs.
+pub spec fn Pairs.has_region(self, grown: Region) -> Bool {
+  is_loop(grown.edges) and grown.is_outlined() and grown.has_its_corners() and any part in @parts {
+    any piece in @pieces { is_region_of(grown, piece.polygon, part.polygon) }
   }
 }
 
-pub spec fn Pairs.are_of(
-  self,
+// The shape really does overlap or touch that obstacle at that position.
+pub spec fn is_real(
+  hit: Hit,
   shape: [Polygon],
   obstacles: [List<Polygon>],
   walls: [Polygon],
 ) -> Bool {
-  @pieces.map(piece => piece.polygon) == shape
-    and every part: Part { @parts.has(part) == is_part_of(part, obstacles, walls) }
+  if hit.obstacle == obstacles.size { return meets_any(hit, shape, walls) }
+  hit.obstacle < obstacles.size and meets_any(hit, shape, obstacles[hit.obstacle])
 }
 
-spec fn is_part_of(part: Part, obstacles: [List<Polygon>], walls: [Polygon]) -> Bool {
-  if part.obstacle == obstacles.size { return walls.has(part.polygon) }
-  part.obstacle < obstacles.size and obstacles[part.obstacle].has(part.polygon)
+spec fn meets_any(hit: Hit, shape: [Polygon], parts: [Polygon]) -> Bool {
+  any part in parts { meets_part(hit, shape, part) }
+}
+
+spec fn meets_part(hit: Hit, shape: [Polygon], part: Polygon) -> Bool {
+  any piece in shape { meets(hit, piece, part) }
+}
+
+spec fn meets(hit: Hit, piece: Polygon, part: Polygon) -> Bool {
+  match hit.location {
+    :inside => meaning.overlaps(piece, hit.position, part)
+    :on_boundary => meaning.touches(piece, hit.position, part)
+    :outside => false
+  }
 }

@@ -13,9 +13,8 @@ part proofs/search
 import ./bounds
 import ./cover { Cover }
 import ./goal { Goal, Rank, ranks_agree, same_spots_tie }
-import ./pairs { Pairs }
+import ./pairs { Pairs, leaves_fewer_out, regions_block }
 import ./position { Position, Spot, is_same, spot_of, whole_spot }
-import ./proofs/loops { is_loop }
 import ./proofs/sliding { Stop, is_clear }
 import ./ratio { Ratio, is_amid }
 import ./region { Edge, Region }
@@ -25,8 +24,17 @@ import ./vector { Vector }
 // An edge that's still to be searched. No position on it is better than `ideal`.
 type Lead { edge: Edge, ideal: Vector, rank: Rank }
 
-type Search { goal: Goal, room: Region, cover: Cover, leads: Heap<Lead>, best: Position? }
+type Search {
+  goal: Goal,
+  room: read Region,
+  pairs: read Pairs,
+  cover: Cover,
+  leads: Heap<Lead>,
+  best: Position?,
+}
   claim are_sound(@leads.items(), @goal)  // So the first lead is the most promising.
+  claim every region in @cover.regions { @pairs.has_region(region) }
+  claim if @best is some(found) { is_free(@room, @pairs, found) }
 
 pub fn best_on_boundary(goal: Goal, room: Region, pairs: Pairs) -> Position? {
   proved require room.is_outlined() and room.has_floor()
@@ -37,39 +45,101 @@ pub fn best_on_boundary(goal: Goal, room: Region, pairs: Pairs) -> Position? {
     if is_free(room, pairs, other) { is_as_good(goal, result, spot_of(other)) }
   }
 
-  var search = Search { goal, room, cover: Cover(), leads: Heap(), best: none }
-  add_leads(edit search.leads, room, goal)
+  var leads = Heap<Lead>()
+  add_leads(edit leads, room, goal)
+  var search = Search { goal, room, pairs, cover: Cover(), leads, best: none }
   if goal is :nearest(target) and pairs.region_around(position.whole(target)) is some(region) {
     search.take_in(region)
   }
 
-  while search.next_edge() is some(edge) { search.follow(edge, pairs) }
-  search.best
+  loop {
+    invariant search.goal == goal
+      and identical(search.room, room)
+      and identical(search.pairs, pairs)
+    invariant if goal is :nearest(target) { not search.looks_free(whole_spot(target)) }
+    invariant every edge: Edge { not search.forgets(edge) }
+    decreases (search.regions_left(), search.leads.size)
+
+    edge = search.next_edge() else {
+      proof is_finished(search)
+      return search.best
+    }
+
+    search.follow(edge)
+  }
 }
 
 // Removes the most promising lead. Returns none if even that one can't improve on the best.
 fn Search.next_edge(edit self) -> Edge? {
+  claim identical(self, Search { ..old self, leads: @leads })
+  claim if result is not none { @leads.size < old @leads.size }
+  claim every edge: Edge {
+    if is_pending((old @leads).items(), edge) {
+      if result is none {
+        @is_done(edge)
+      } else {
+        result == edge or is_pending(@leads.items(), edge)
+      }
+    }
+  }
+
+  spec before = @leads.items()
   lead = try @leads.pop(is_sooner)
-  if improves(@goal, position.whole(lead.ideal), @best) { lead.edge } else { none }
+  if improves(@goal, position.whole(lead.ideal), @best) { return lead.edge }
+  prove every edge: Edge {
+    if is_pending(before, edge) { @is_done(edge) }
+  } by {
+    rest_can_be_skipped(@goal, @best, before, lead, edge)
+  }
+
+  none
 }
 
 // Makes `best` at least as good as every free point of an edge.
-fn Search.follow(edit self, edge: Edge, pairs: Pairs) {
+fn Search.follow(edit self, edge: Edge) {
+  claim @carries_on(old self) and @is_done(edge)
+  claim @regions_left() < (old self).regions_left()
+    or (@regions_left() == (old self).regions_left() and @leads.size == old @leads.size)
+
   var track = Track.within(edge, @room)
   @cover.cut_out_of(edit track)
-  while best_left(@goal, track) is some(found) and improves(@goal, found, @best) {
-    region = pairs.region_around(found) else {
+  loop {
+    invariant @carries_on(old self) and track.edge == edge
+    invariant every along: Ratio {
+      track.has(along) == (along.is_share() and @looks_free(edge.at(along)))
+    }
+
+    invariant @regions_left() < (old self).regions_left()
+      or (@regions_left() == (old self).regions_left() and @leads.size == old @leads.size)
+    decreases @regions_left()
+
+    found = best_left(@goal, track) else return
+    proof is_clear_on_edge(@room, @cover.regions, edge, found)
+    proof keeps_the_better(@goal, @best, found)
+    if not improves(@goal, found, @best) {
+      prove every along: Ratio {
+        if track.has(along) { is_as_good(@goal, @best, edge.at(along)) }
+      } by {
+        passes_on(@goal, @best, spot_of(found), edge.at(along))
+      }
+
+      return
+    }
+
+    region = @pairs.region_around(found) else {
       @best = found
       return
     }
 
+    proof leaves_fewer_out(@pairs, @cover.regions, region, found)
     track.cut_out(region)
     @take_in(region)
   }
 }
 
 fn Search.take_in(edit self, take region: Region) {
-  proved require is_loop(region.edges) and region.is_outlined() and region.has_its_corners()
+  proved require @pairs.has_region(region)
+  claim @carries_on(old self) and @cover.regions == old @cover.regions + [region]
 
   add_leads(edit @leads, region, @goal)
   @cover.add(region)

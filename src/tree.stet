@@ -16,6 +16,7 @@ pub type Node { pub readonly bounds: Bounds, pub readonly content: Content }
 
 pub fn leaf(index: Size, bounds: Bounds) -> Node {
   claim every entry: Entry { has(result, entry) == (entry == Entry { index, bounds }) }
+  claim lists(result, index) by { prove has(result, Entry { index, bounds }) }
 
   Node { bounds, content: :leaf(index) }
 }
@@ -24,6 +25,10 @@ pub fn leaf(index: Size, bounds: Bounds) -> Node {
 pub fn of(boxes: [Bounds]) -> Node? {
   claim every entry: Entry {
     (result is some(root) and has(root, entry)) == (boxes.get(entry.index) == entry.bounds)
+  }
+
+  claim every index, bounds in boxes { result is some(root) and lists(root, index) } by {
+    prove result is some(root) and has(root, Entry { index, bounds })
   }
 
   if boxes.is_empty() { return none }
@@ -53,6 +58,12 @@ fn grouped(take nodes: List<Node>) -> List<Node> {
 pub fn insert(edit roots: List<Node>, take added: Node) {
   claim every entry: Entry {
     any_has(roots, entry) == (any_has(old roots, entry) or has(added, entry))
+  }
+
+  claim every index: Size {
+    if lists(added, index) or any root in old roots { lists(root, index) } {
+      any root in roots { lists(root, index) }
+    }
   }
 
   roots = grouped(with_leaf(replace(edit roots, []), added))
@@ -103,4 +114,8 @@ pub spec fn has(node: Node, entry: Entry) -> Bool {
 
 pub spec fn any_has(nodes: [Node], entry: Entry) -> Bool {
   any node in nodes { has(node, entry) }
+}
+
+pub spec fn lists(node: Node, index: Int) -> Bool {
+  any entry: Entry { has(node, entry) and entry.index == index }
 }

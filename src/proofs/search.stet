@@ -10,14 +10,36 @@ spec fn is_pending(leads: [Lead], edge: Edge) -> Bool {
   any lead in leads { lead.edge == edge }
 }
 
-// No point of the edge that's clear of these regions is better than the best so far.
-spec fn is_done(goal: Goal, room: Region, regions: [Region], best: Position?, edge: Edge) -> Bool {
+// The spot is free as far as the search knows.
+spec fn Search.looks_free(self, spot: Spot) -> Bool { is_clear(@room, @cover.regions, spot) }
+
+// No point of the edge that looks free is better than the best so far.
+spec fn Search.is_done(self, edge: Edge) -> Bool {
   every along: Ratio {
-    if along.is_share() and is_clear(room, regions, edge.at(along)) {
-      is_as_good(goal, best, edge.at(along))
-    }
+    if along.is_share() and @looks_free(edge.at(along)) { is_as_good(@goal, @best, edge.at(along)) }
   }
 }
+
+spec fn Search.forgets(self, edge: Edge) -> Bool {
+  is_edge_of(@room, @cover.regions, edge)
+    and not is_pending(@leads.items(), edge)
+    and not @is_done(edge)
+}
+
+// It's the same search, and has lost nothing that it knew.
+spec fn Search.carries_on(self, before: Search) -> Bool {
+  @goal == before.goal
+    and identical(@room, before.room)
+    and identical(@pairs, before.pairs)
+    and (every spot: Spot {
+      if @looks_free(spot) { before.looks_free(spot) }
+    })
+    and every edge: Edge {
+      if @forgets(edge) { before.forgets(edge) }
+    }
+}
+
+spec fn Search.regions_left(self) -> Int { @pairs.left_out_of(@cover.regions) }
 
 spec fn is_sound(lead: Lead, goal: Goal) -> Bool {
   lead.ideal == goal.best_within(bounds.around_edge(lead.edge))
@@ -66,27 +88,42 @@ proof fn rest_can_be_skipped(goal: Goal, best: Position?, leads: [Lead], first: 
   }
 }
 
-proof fn edges_are_enough(
-  goal: Goal,
-  room: Region,
-  regions: [Region],
-  best: Position?,
-  spot: Spot,
-) {
-  require room.is_outlined(), room.has_floor(), is_clear(room, regions, spot)
-  require every region in regions { region.is_outlined() }
-  require if goal is :nearest(target) { not is_clear(room, regions, whole_spot(target)) }
+proof fn is_clear_on_edge(room: Region, regions: [Region], edge: Edge, found: Position) {
+  claim every along: Ratio {
+    if is_same(spot_of(found), edge.at(along)) and is_clear(room, regions, edge.at(along)) {
+      is_clear(room, regions, spot_of(found))
+    }
+  } by {
+    sliding.is_clear_in_any_terms(room, regions, edge.at(along), spot_of(found))
+  }
+}
+
+// Each free position looks free, and can slide to an edge that's done without getting worse.
+proof fn is_finished(search: Search) {
+  spec (goal, room, regions) = (search.goal, search.room, search.cover.regions)
+
+  require room.is_outlined(), room.has_floor()
+  require if goal is :nearest(target) { not search.looks_free(whole_spot(target)) }
   require every edge: Edge {
-    if is_edge_of(room, regions, edge) { is_done(goal, room, regions, best, edge) }
+    if is_edge_of(room, regions, edge) { search.is_done(edge) }
   }
 
-  claim is_as_good(goal, best, spot)
-
-  sliding.an_edge_does_as_well(goal, room, regions, spot)
-  prove every stop: Stop {
-    if sliding.is_stop_for(goal, room, regions, spot, stop) { is_as_good(goal, best, spot) }
+  claim every other: Position {
+    if is_free(room, search.pairs, other) { is_as_good(goal, search.best, spot_of(other)) }
   } by {
-    // The best is as good as the stop, which is as good as the spot.
-    passes_on(goal, best, stop.spot(), spot)
+    spot = spot_of(other)
+    prove every region in regions { not region.has_inside(spot) } by {
+      regions_block(search.pairs, region, other)
+    }
+
+    sliding.an_edge_does_as_well(goal, room, regions, spot)
+    prove every stop: Stop {
+      if sliding.is_stop_for(goal, room, regions, spot, stop) {
+        is_as_good(goal, search.best, spot)
+      }
+    } by {
+      // The best is as good as the stop, which is as good as the spot.
+      passes_on(goal, search.best, stop.spot(), spot)
+    }
   }
 }

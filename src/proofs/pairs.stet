@@ -1,0 +1,207 @@
+// Why walking the two trees misses no pair that meets.
+
+part of pairs
+
+spec fn is_part_of(part: Part, obstacles: [List<Polygon>], walls: [Polygon]) -> Bool {
+  if part.obstacle == obstacles.size { return walls.has(part.polygon) }
+  part.obstacle < obstacles.size and obstacles[part.obstacle].has(part.polygon)
+}
+
+spec fn is_region_of(grown: Region, piece: Polygon, part: Polygon) -> Bool {
+  every at: Position {
+    meaning.overlaps(piece, at, part) == (grown.locate(at) == :inside)
+      and meaning.touches(piece, at, part) == (grown.locate(at) == :on_boundary)
+  }
+}
+
+// Each leaf under the node stands for one of the polygons, and holds all of it.
+spec fn is_node_of(node: Node, polygons: [Polygon]) -> Bool {
+  every entry: Entry {
+    if tree.has(node, entry) {
+      entry.index < polygons.size and entry.bounds.holds_all(polygons[entry.index].corners)
+    }
+  }
+}
+
+spec fn is_tree_of(root: Node?, polygons: [Polygon]) -> Bool {
+  node = root else return polygons.is_empty()
+  is_node_of(node, polygons) and every index in 0..polygons.size { tree.lists(node, index) }
+}
+
+spec fn Pairs.has_nodes(self, moving: Node, fixed: Node) -> Bool {
+  is_node_of(moving, @pieces.map(piece => piece.polygon))
+    and is_node_of(fixed, @parts.map(part => part.polygon))
+}
+
+spec fn Pairs.gives_under(self, moving: Node, fixed: Node, hit: Hit) -> Bool {
+  any j, part in @parts {
+    tree.lists(fixed, j) and part.obstacle == hit.obstacle and any i, piece in @pieces {
+      tree.lists(moving, i) and meets(hit, piece.polygon, part.polygon)
+    }
+  }
+}
+
+spec fn Pairs.are_clear(self, moving: Node, at: Position, fixed: Node) -> Bool {
+  every obstacle: Size {
+    not @gives_under(moving, fixed, Hit { position: at, obstacle, location: :inside })
+  }
+}
+
+spec fn Hits.has(self, hit: Hit) -> Bool {
+  match hit.location {
+    :inside => @overlapped.has(hit.obstacle)
+    :on_boundary => @touched.has(hit.obstacle)
+    :outside => false
+  }
+}
+
+proof fn gives_what_is_real(
+  pairs: Pairs,
+  shape: [Polygon],
+  obstacles: [List<Polygon>],
+  walls: [Polygon],
+  hit: Hit,
+) {
+  require pairs.pieces.map(piece => piece.polygon) == shape
+  require every part: Part { pairs.parts.has(part) == is_part_of(part, obstacles, walls) }
+  claim pairs.gives(hit) == is_real(hit, shape, obstacles, walls)
+
+  prove pairs.gives(hit) == any part in pairs.parts {
+    part.obstacle == hit.obstacle and meets_part(hit, shape, part.polygon)
+  }
+
+  if hit.obstacle <= obstacles.size {
+    obstacle = if hit.obstacle < obstacles.size { obstacles[hit.obstacle][..] } else { walls }
+    if obstacle.first_where(part => meets_part(hit, shape, part)) is some(part) {
+      prove pairs.parts.has(Part { obstacle: hit.obstacle, polygon: part })
+    }
+  }
+}
+
+proof fn trees_give_all(pairs: Pairs) {
+  claim every hit: Hit {
+    pairs.gives(hit)
+      == (pairs.piece_tree is some(moving)
+        and pairs.part_tree is some(fixed)
+        and pairs.gives_under(moving, fixed, hit))
+  }
+}
+
+proof fn children_give_all(pairs: Pairs, moving: Node, fixed: Node) {
+  claim every hit: Hit {
+    if moving.content is :fork(children) {
+      pairs.gives_under(moving, fixed, hit)
+        == any child in children { pairs.gives_under(child, fixed, hit) }
+    }
+  }
+
+  claim every hit: Hit {
+    if fixed.content is :fork(children) {
+      pairs.gives_under(moving, fixed, hit)
+        == any child in children { pairs.gives_under(moving, child, hit) }
+    }
+  }
+}
+
+proof fn leaves_give_one_pair(pairs: Pairs, moving: Node, fixed: Node) {
+  require pairs.has_nodes(moving, fixed)
+  claim if moving.content is :leaf(i) and fixed.content is :leaf(j) {
+    i < pairs.pieces.size and j < pairs.parts.size and every hit: Hit {
+      pairs.gives_under(moving, fixed, hit)
+        == (pairs.parts[j].obstacle == hit.obstacle
+          and meets(hit, pairs.pieces[i].polygon, pairs.parts[j].polygon))
+    }
+  }
+
+  if moving.content is :leaf(i) and fixed.content is :leaf(j) {
+    prove tree.has(moving, Entry { index: i, bounds: moving.bounds })
+    prove tree.has(fixed, Entry { index: j, bounds: fixed.bounds })
+    prove tree.lists(moving, i) and tree.lists(fixed, j)
+  }
+}
+
+proof fn holds_what_it_lists(node: Node, polygons: [Polygon], index: Int) {
+  require is_node_of(node, polygons), tree.lists(node, index)
+  claim 0 <= index < polygons.size and node.bounds.holds_all(polygons[index].corners)
+
+  prove every entry: Entry {
+    if tree.has(node, entry) { bounds.encloses(node.bounds, entry.bounds) }
+  } by {
+    tree.encloses_its_entries(node, entry)
+  }
+}
+
+proof fn can_be_skipped(pairs: Pairs, moving: Node, at: Position, fixed: Node, margin: Margin) {
+  require pairs.has_nodes(moving, fixed), are_apart(moving.bounds, at, fixed.bounds, margin)
+  claim every hit: Hit {
+    if hit.position == at and (margin == 1 or hit.location == :inside) {
+      not pairs.gives_under(moving, fixed, hit)
+    }
+  }
+
+  prove every j, part in pairs.parts {
+    every i, piece in pairs.pieces {
+      if tree.lists(fixed, j) and tree.lists(moving, i) {
+        meaning.can_separate(piece.polygon, at, part.polygon, 0)
+          and meaning.can_separate(piece.polygon, at, part.polygon, margin)
+      }
+    }
+  } by {
+    holds_what_it_lists(moving, pairs.pieces.map(each => each.polygon), i)
+    holds_what_it_lists(fixed, pairs.parts.map(each => each.polygon), j)
+    bounds.sides_separate(moving.bounds, piece.polygon, at, fixed.bounds, part.polygon, 0)
+    bounds.sides_separate(moving.bounds, piece.polygon, at, fixed.bounds, part.polygon, margin)
+  }
+}
+
+pub proof fn regions_block(pairs: Pairs, grown: Region, at: Position) {
+  claim if pairs.has_region(grown) and grown.has_inside(spot_of(at)) { pairs.blocks(at) }
+
+  prove every part in pairs.parts {
+    every piece in pairs.pieces {
+      if is_region_of(grown, piece.polygon, part.polygon) and grown.has_inside(spot_of(at)) {
+        pairs.gives(Hit { position: at, obstacle: part.obstacle, location: :inside })
+      }
+    }
+  }
+}
+
+// Counts the pairs whose regions aren't among these.
+pub spec fn Pairs.left_out_of(self, regions: [Region]) -> Int {
+  opaque
+
+  claim result >= 0
+
+  @parts.sum(part => pieces_left(@pieces, part, regions))
+}
+
+spec fn pieces_left(pieces: [Piece], part: Part, regions: [Region]) -> Int {
+  pieces.count(piece => not is_among(piece, part, regions))
+}
+
+spec fn is_among(piece: Piece, part: Part, regions: [Region]) -> Bool {
+  any grown in regions { is_region_of(grown, piece.polygon, part.polygon) }
+}
+
+// A region that holds a position which the others don't is that of another pair.
+pub proof fn leaves_fewer_out(pairs: Pairs, regions: [Region], added: Region, at: Position) {
+  require pairs.has_region(added), added.has_inside(spot_of(at))
+  require every grown in regions { not grown.has_inside(spot_of(at)) }
+  claim pairs.left_out_of(regions + [added]) < pairs.left_out_of(regions)
+
+  more = regions + [added]
+  prove every part in pairs.parts {
+    pieces_left(pairs.pieces, part, more) <= pieces_left(pairs.pieces, part, regions)
+  }
+
+  prove every part in pairs.parts {
+    every piece in pairs.pieces {
+      if is_region_of(added, piece.polygon, part.polygon) {
+        pieces_left(pairs.pieces, part, more) < pieces_left(pairs.pieces, part, regions)
+      }
+    }
+  } by {
+    prove meaning.overlaps(piece.polygon, at, part.polygon)
+    prove is_among(piece, part, more) and not is_among(piece, part, regions)
+  }
+}
