@@ -49,7 +49,6 @@ pub fn Pairs.hits(self, at: Position) -> Hits {
     result.touched.has(obstacle) == @gives(Hit { position: at, obstacle, location: :on_boundary })
   }
 
-  proof trees_give_all(self)
   var hits = Hits {}
   if @piece_tree is some(moving) and @part_tree is some(fixed) {
     @gather(moving, at, fixed, edit hits)
@@ -63,7 +62,6 @@ pub fn Pairs.region_around(self, at: Position) -> Region? {
   claim if result is none { not @blocks(at) }
   claim if result is some(found) { @has_region(found) and found.has_inside(spot_of(at)) }
 
-  proof trees_give_all(self)
   @first_region(try @piece_tree, at, try @part_tree)
 }
 

@@ -53,10 +53,6 @@ pub fn best_on_boundary(goal: Goal, room: Region, pairs: Pairs) -> Position? {
   }
 
   loop {
-    invariant search.goal == goal
-      and identical(search.room, room)
-      and identical(search.pairs, pairs)
-    invariant if goal is :nearest(target) { not search.looks_free(whole_spot(target)) }
     invariant every edge: Edge { not search.forgets(edge) }
     decreases (search.regions_left(), search.leads.size)
 
@@ -109,8 +105,6 @@ fn Search.follow(edit self, edge: Edge) {
       track.has(along) == (along.is_share() and @looks_free(edge.at(along)))
     }
 
-    invariant @regions_left() < (old self).regions_left()
-      or (@regions_left() == (old self).regions_left() and @leads.size == old @leads.size)
     decreases @regions_left()
 
     found = best_left(@goal, track) else return

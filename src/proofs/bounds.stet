@@ -24,11 +24,6 @@ proof fn has_the_inside(bounds: Bounds, edges: [Edge], spot: Spot) {
   has_a_corner_beyond(bounds, edges, spot, Arrow { x: 0, y: -1 })
 }
 
-pub proof fn is_entered_at(outer: Bounds, inner: Bounds, reach: Bounds, spot: Spot) {
-  require encloses(outer, inner), inner.has_inside(spot), reach.includes(spot)
-  claim outer.is_entered_by(reach)
-}
-
 pub proof fn includes_edge(bounds: Bounds, edge: Edge, along: Ratio) {
   require encloses(bounds, around_edge(edge)), along.is_share()
   claim bounds.includes(edge.at(along))

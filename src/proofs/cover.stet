@@ -33,11 +33,11 @@ proof fn blocks_only_if_entered(cover: Cover, node: Node, reach: Bounds, spot: S
   require is_node_of(node, cover.regions), reach.includes(spot)
   claim if cover.blocks(node, spot) { node.bounds.is_entered_by(reach) }
 
+  // A node's bounds enclose those of every leaf under it.
   prove every entry: Entry {
-    if tree.has(node, entry) and entry.bounds.has_inside(spot) { node.bounds.is_entered_by(reach) }
+    if tree.has(node, entry) { bounds.encloses(node.bounds, entry.bounds) }
   } by {
     tree.encloses_its_entries(node, entry)
-    bounds.is_entered_at(node.bounds, entry.bounds, reach, spot)
   }
 }
 

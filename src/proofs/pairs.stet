@@ -66,24 +66,11 @@ proof fn gives_what_is_real(
   require every part: Part { pairs.parts.has(part) == is_part_of(part, obstacles, walls) }
   claim pairs.gives(hit) == is_real(hit, shape, obstacles, walls)
 
-  prove pairs.gives(hit) == any part in pairs.parts {
-    part.obstacle == hit.obstacle and meets_part(hit, shape, part.polygon)
-  }
-
   if hit.obstacle <= obstacles.size {
     obstacle = if hit.obstacle < obstacles.size { obstacles[hit.obstacle][..] } else { walls }
     if obstacle.first_where(part => meets_part(hit, shape, part)) is some(part) {
       prove pairs.parts.has(Part { obstacle: hit.obstacle, polygon: part })
     }
-  }
-}
-
-proof fn trees_give_all(pairs: Pairs) {
-  claim every hit: Hit {
-    pairs.gives(hit)
-      == (pairs.piece_tree is some(moving)
-        and pairs.part_tree is some(fixed)
-        and pairs.gives_under(moving, fixed, hit))
   }
 }
 
@@ -116,7 +103,6 @@ proof fn leaves_give_one_pair(pairs: Pairs, moving: Node, fixed: Node) {
   if moving.content is :leaf(i) and fixed.content is :leaf(j) {
     prove tree.has(moving, Entry { index: i, bounds: moving.bounds })
     prove tree.has(fixed, Entry { index: j, bounds: fixed.bounds })
-    prove tree.lists(moving, i) and tree.lists(fixed, j)
   }
 }
 
@@ -124,6 +110,7 @@ proof fn holds_what_it_lists(node: Node, polygons: [Polygon], index: Int) {
   require is_node_of(node, polygons), tree.lists(node, index)
   claim 0 <= index < polygons.size and node.bounds.holds_all(polygons[index].corners)
 
+  // A node's bounds enclose those of every leaf under it.
   prove every entry: Entry {
     if tree.has(node, entry) { bounds.encloses(node.bounds, entry.bounds) }
   } by {
@@ -147,9 +134,9 @@ proof fn can_be_skipped(pairs: Pairs, moving: Node, at: Position, fixed: Node, m
       }
     }
   } by {
+    // Each polygon is in its node's box, so what separates the boxes separates them too.
     holds_what_it_lists(moving, pairs.pieces.map(each => each.polygon), i)
     holds_what_it_lists(fixed, pairs.parts.map(each => each.polygon), j)
-    bounds.sides_separate(moving.bounds, piece.polygon, at, fixed.bounds, part.polygon, 0)
     bounds.sides_separate(moving.bounds, piece.polygon, at, fixed.bounds, part.polygon, margin)
   }
 }
@@ -202,6 +189,5 @@ pub proof fn leaves_fewer_out(pairs: Pairs, regions: [Region], added: Region, at
     }
   } by {
     prove meaning.overlaps(piece.polygon, at, part.polygon)
-    prove is_among(piece, part, more) and not is_among(piece, part, regions)
   }
 }
