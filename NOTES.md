@@ -1,11 +1,7 @@
 # Notes
 
 ## Open questions
-- **What should snapping do when the shape doesn't fit at the nearest grid position?** The ticket
-  says that the shape goes to the nearest one, but that can be in an obstacle or out of the container,
-  and a placement there would break rule 1. So it goes to the nearest grid position *where it fits*,
-  of those less than one step away along each axis. If it fits at none of those, I get none, even
-  though it fitted at the position that I gave.
+None.
 
 ## Rules that must always hold
 1. A position that's called free keeps my shape in the container, and out of every obstacle.
@@ -23,6 +19,7 @@
 11. A snapped position is exactly on the grid, and less than one step along each axis from the
     position that I gave.
 12. Snapping a snapped position again, by the same step, changes nothing.
+13. A part that fits in a hole, a bite or a pocket is found there, however tight.
 
 ## Other rules
 - A polygon, or a ring of a figure, may repeat a corner at once, end on its first one, or have points
@@ -44,5 +41,3 @@
 - A footprint that was lengthened may overlap its neighbors, or stick out, by less than 1 along each
   axis, which is up to √2 across a slanted edge. One that would have a coordinate out of range is
   refused.
-- Snapping only asks where the shape ends up, as a search does. With a step that's larger than the
-  shape, that may be on the other side of a thin obstacle or notch.

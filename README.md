@@ -63,6 +63,28 @@ fn main() {
 }
 ```
 
+Snapping takes the nearest grid position where the shape fits, of those that are less than a step
+away along each axis. Only where the shape ends up counts, so it may pass a thin wall or obstacle on
+the way.
+
+If the shape fits at none of those, `snap` gives none. **That doesn't mean that there's no room.** It
+can happen on an empty sheet, and only none from `lowest` or `nearest` says that the sheet is full.
+So keep the exact position when snapping gives none:
+
+```stet
+import local/shapefit { Polygon, Space }
+
+fn main() {
+  part = Polygon.rectangle(0, 0, 2, 2)
+  space = Space([part], Polygon([(0, 0), (20, 100), (80, 100)]), [])
+  exact = space.lowest() else return  // Only this would mean that there's no room.
+
+  // This gives none, since the part sticks out at (1, 4) and (2, 4), though (2, 5) is free.
+  spot = space.snap(exact.position) else exact
+  Console.print("{spot.position}")  // (6/5, 4)
+}
+```
+
 | Call | What it does |
 |-|-|
 | `Polygon(corners)`, `Polygon.rectangle(left, bottom, right, top)` | Makes a convex polygon, with its corners in either direction. Fails if it isn't convex, has no area, or has a coordinate beyond ±1,000,000,000. |
@@ -74,7 +96,7 @@ fn main() {
 | `space.check(position)` | Returns `:free(placement)`, `:outside_container` or `:overlaps(obstacles)`. `is_free` returns just a Bool. |
 | `space.lowest()` | Returns the placement with the least y, and then the least x, or none if the shape fits nowhere. |
 | `space.nearest(x, y)` | Returns the placement nearest to a whole position within ±2,000,000,000, or none. A tie goes to the lowest, and then the leftmost. A target beyond that range panics. |
-| `space.snap(position, step = 1)` | Returns the placement at the nearest free position whose x and y are multiples of the step, of those less than a step away along each axis. A tie goes to the lowest, and then the leftmost. Returns none if the shape doesn't fit at the given position, or fits at none of those, as in a tight gap that's off the grid. The step has to be from 1 to 1,000,000,000, or it panics. |
+| `space.snap(position, step = 1)` | Returns the placement at the nearest free position whose x and y are multiples of the step, of those less than a step away along each axis. A tie goes to the lowest, and then the leftmost. Returns none if the shape doesn't fit at the given position, or fits at none of those, though there may be room further away. The step has to be from 1 to 1,000,000,000, or it panics. |
 | `polygon.footprint(position)` | Returns a placed polygon, to use as an obstacle for the next shape. Corners are whole numbers, so it's 1 longer along an axis where the position is a fraction. |
 
 A `FigureError` has the first faulty `ring`, which is `:outline` or `:hole(index)`, and the first
@@ -86,8 +108,8 @@ A `FigureError` has the first faulty `ring`, which is `:outline` or `:hole(index
 5. `:meets_earlier_hole`: it's a hole that shares a point with an earlier one.
 
 A footprint that was lengthened takes more room than the part, so a later search can miss a gap
-that the next part would just fit. Use units that are small enough for that not to matter, or snap
-the position first, which makes its footprint exact.
+that the next part would just fit. Use units that are small enough for that not to matter, or try
+snapping the position, which makes its footprint exact. Keep the exact one if that gives none.
 
 A placement has its `position`, the indexes of the obstacles that are `touched` there, and
 `touches_container`. demo/main.stet nests drawn parts on an offcut, and prints the layout as an SVG:

@@ -117,6 +117,19 @@ test "a step that's larger than the shape can take it past a thin obstacle" {
   expect square_in(0, 20, [box(8, 0, 9, 20)]).snap(Position(6, 10), 10) == inside(10, 10)
 }
 
+test "a lowest position may not snap, though nothing is in the way and there's room on the grid" {
+  space = Space(box(0, 0, 2, 2), Polygon([(0, 0), (20, 100), (80, 100)]), [])
+  expect space.lowest()?.position == Position(6, 20, 5)
+  expect space.snap(Position(6, 20, 5)) is none and space.is_free(Position(2, 5))
+}
+
+test "a step that's larger than the shape can take it past a thin wall" {
+  right: List<(Int, Int)> = [(0, 0), (4000, 0), (4000, 3000), (1000, 3000)]
+  room = Figure(right + [(1000, 500), (950, 500), (950, 3000), (0, 3000)])
+  space = Space.in_figure(box(0, 0, 400, 400), room, [])
+  expect space.snap(Position(550, 2000), 1000) == at_edge(1000, 2000)
+}
+
 test "a step that's out of range panics, as a bad denominator does" {
   sim.allow_panics(2)
   denominator = each(0, -1)
