@@ -116,32 +116,49 @@ A placement has its `position`, the indexes of the obstacles that are `touched` 
 `stet build demo/main.stet -o tmp/demo && tmp/demo > tmp/layout.svg`.
 
 ## Size and speed
-A Space holds one region for each pair of a shape's polygon and an obstacle's, so give a part as a
-few large polygons if you can, and not as many thin triangles. test/large.stet times the scenes
-below, and peaks at about 120 MB. These are its times, making the Space included, over six runs on a
-shared four-core Xeon, built by `stet build test/large.stet`. They vary with the machine's load.
+A Space holds just the polygons, so its memory goes by their corners. Each question grows only the
+pairs of polygons that it runs into, and keeps none of them afterward.
+
+These times include making the figures and the Spaces. They're from six runs on a shared four-core
+Xeon, built by `stet build`, and vary with the machine's load. test/round.stet has the first scenes,
+and the memory is each one's peak when it runs alone.
+
+| Scene | Time | Memory |
+|-|-|-|
+| Nesting 20 plates with 50 round holes each | 0.5 to 0.7 s | 29 MB |
+| Nesting 20 plates with a half-round bite | under 0.1 s | 4 MB |
+| Nesting 20 plates with four bolt holes | under 0.1 s | 4 MB |
+| Nesting 20 washers with 64 corners to a ring | under 0.2 s | 4 MB |
+| A disc of 360 corners above 60,000 filled cells | under 0.2 s | 53 MB |
+| The same disc in a pocket that it just fits | under 0.1 s | 45 MB |
+
+test/large.stet has these, and peaks at about 145 MB.
 
 | Scene | Time |
 |-|-|
-| The one gap among 100,000 tiles, found by `lowest` and again by `nearest`, with 10,000 of `snap` | 1.4 to 2.5 s |
-| A large shape over 40,000 pegs, with one `lowest` and 180 of `nearest` | 2.1 to 2.9 s |
-| A shape that covers 10,000 of 60,000 filled cells | 1.7 to 2.8 s |
-| The one gap among 3,000 slats whose bounding boxes all overlap | 1.4 to 2.4 s |
-| A shape, a container and an obstacle of 10,001 corners each | 0.6 to 0.9 s |
-| The one gap among 500 discs of 2,000 corners each | 4 to 4.5 s |
+| The one gap among 100,000 tiles, found by `lowest` and again by `nearest`, with 10,000 of `snap` | 1.8 to 2.3 s |
+| A large shape over 40,000 pegs, with one `lowest` and 180 of `nearest` | under 0.1 s |
+| A shape that covers 10,000 of 60,000 filled cells | under 0.1 s |
+| The one gap among 3,000 slats whose bounding boxes all overlap | 1.5 to 1.9 s |
+| A shape, a container and an obstacle of 10,001 corners each | 0.6 s |
+| The one gap among 500 discs of 2,000 corners each | 2.4 to 2.8 s |
+
+A `check` takes time by the corners of the polygons whose bounding boxes meet. That's about 0.4 µs
+among rectangles, and 50 µs among discs of 2,000 corners.
 
 A figure is cut into few pieces, so a gear with 16 teeth becomes a hub and 16 teeth. test/drawn.stet
-nests 20 of those in about a second. It also makes five figures of 2,000 corners with 50 holes, and
-finds a small square's lowest position in each in under half a second. Making a figure takes
-quadratic time in its corners, about 8 s for 20,000, so make it once and keep it.
+nests 20 of those in about 10 ms. It also makes five figures of 2,000 corners with 50 holes, and
+finds a small square's lowest position in each in under a second. Making a figure takes quadratic
+time in its corners, about 8 s for 20,000, so make it once and keep it.
 
-Some scenes can still take quadratic time. These were measured by hand, for one search:
-- **Many long, thin polygons that lie close together,** like the slats. Placing a gear among 20
-  others takes 10 s if each is cut into 64 triangles, and 70 s with 128.
-- **Figures with many sharp notches,** which are cut into slivers. Nesting 20 stars of 32 points
-  takes 38 s in all.
-- **A container with thousands of corners.** One with 3,600, over 87,000 tiles, takes 13 s.
-- **Thousands of copies of one obstacle in the same place.** 8,000 take up to 30 s.
+Some scenes can still take quadratic time. These were measured by hand:
+- **Many long, thin polygons that lie close together,** like the slats.
+- **A container with thousands of corners.** One search in one with 3,600, over 87,000 tiles, takes
+  8 s.
+- **A round shape that has to be tried between each two of many obstacles.** A disc of 360 corners,
+  which spans 1,000 of a row of 3,000 pegs, takes 7 s to come to rest on them.
+- **A nest of many parts,** since each needs a new search. 200 gears take 1.5 s in all, and 300 discs
+  of 64 corners take 3 s.
 
 ## What's proved
 src/meaning.stet defines the words. There, two convex polygons overlap if no straight line separates
@@ -206,3 +223,5 @@ such as its heap and big integers.
   compared with the slow models in 600 convex containers and 200 drawn ones.
 - That a search doesn't slow down much when the shape covers more obstacles, or when the same number
   of edges is on fewer, rounder polygons. test/growth.stet compares such times.
+- That round parts take little time and memory. test/round.stet and test/curves.stet put limits on
+  both, and the second draws 24 random scenes with holes, bites and tabs.
