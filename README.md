@@ -99,8 +99,8 @@ fn main() {
 | `space.snap(position, step = 1)` | Returns the placement at the nearest free position whose x and y are multiples of the step, of those less than a step away along each axis. A tie goes to the lowest, and then the leftmost. Returns none if the shape doesn't fit at the given position, or fits at none of those, though there may be room further away. The step has to be from 1 to 1,000,000,000, or it panics. |
 | `polygon.footprint(position)` | Returns a placed polygon, to use as an obstacle for the next shape. Corners are whole numbers, so it's 1 longer along an axis where the position is a fraction. |
 
-A `FigureError` has the first faulty `ring`, which is `:outline` or `:hole(index)`, and the first
-`reason` that applies to that ring:
+A `FigureError` has the first faulty `ring`, which is `:outline` or `:hole(index)`. The outline comes
+first, and then the holes by index from 0. It also has the first `reason` that applies to that ring:
 1. `:out_of_range(number)`: a coordinate is beyond ±1,000,000,000.
 2. `:no_area`: it has no corners, or they're all on one line.
 3. `:meets_itself`: it crosses, touches or doubles back on itself.
