@@ -10,9 +10,6 @@ import ./region { Region }
 import ./track { Track }
 import ./tree { Entry, Node }
 
-// Each is 8 times the last, so that the earlier samples add little to the cost of the next.
-const sample_sizes: [Size; 4] = [16, 128, 1024, 8192]
-
 pub type Cover { pub readonly regions: List<Region> = [], roots: List<Node> = [] }
   claim every region in @regions { region.is_outlined() and region.has_its_corners() }
   claim every root in @roots { is_node_of(root, @regions) }
@@ -34,49 +31,29 @@ pub fn Cover.add(edit self, take region: Region) {
   @regions.push(region)
 }
 
-// Where regions pile up, a few that are spread out cover most edges. But in the tree's order, each
-// takes only a sliver more than the last, so this tries ever larger samples of them first.
+// Removes from the track what's inside any of the regions.
 pub fn Cover.cut_out_of(self, edit track: Track) {
   claim track.edge == old track.edge
   claim every along: Ratio {
     track.has(along) == ((old track).has(along) and not @has_inside(track.edge.at(along)))
   }
 
-  if track.stretches.is_empty() { return }
-
   proof roots_block_all(self)
-  reach = bounds.around_edge(track.edge)
-  for sample in sample_sizes {
-    if @cut_out_nearby(edit track, reach, @roots, sample) { return }
-  }
-
-  _ = @cut_out_nearby(edit track, reach, @roots, none)
+  @cut_out_nearby(edit track, bounds.around_edge(track.edge), @roots)
 }
 
-// Cuts out the regions that are near the edge, or at most `sample` of them. Returns true only if
-// the rest would take nothing more.
-fn Cover.cut_out_nearby(
-  self,
-  edit track: Track,
-  reach: Bounds,
-  nodes: [Node],
-  sample: Size?,
-) -> Bool {
+// Cuts out the regions under some nodes, and skips those whose boxes the edge doesn't reach. It
+// goes backward, since the tree tends to keep its newest leaves last. Where regions pile up, as
+// when a disc is pushed out of a ring of pegs, starting with those takes half as long.
+fn Cover.cut_out_nearby(self, edit track: Track, reach: Bounds, nodes: [Node]) {
   proved require reach == bounds.around_edge(track.edge)
   proved require every node in nodes { is_node_of(node, @regions) }
-  claim @keeps_what_is_clear(old track, nodes, track)
-  claim if result { @is_clear_of(track, nodes) }
-  claim result or sample is not none
+  claim @leaves_what_is_clear(old track, nodes, track)
 
-  // The nearby nodes share the sample evenly. If it's too small for that, the first takes it all.
-  nearby = nodes.count(node => node.bounds.is_entered_by(reach))
-  portion = sample.map(size => size / max(nearby, 1))
-  var is_complete = true
-  for at, node in nodes {
-    // A sample may leave blocked points in the track, but it never takes a free one.
-    invariant @keeps_what_is_clear(old track, nodes[..at], track)
-    invariant if is_complete { @is_clear_of(track, nodes[..at]) }
+  for at, node in reverse nodes {
+    invariant @leaves_what_is_clear(old track, nodes[at..], track)
 
+    if track.stretches.is_empty() { return }
     if not node.bounds.is_entered_by(reach) {
       prove every along: Ratio {
         if track.has(along) { not @blocks(node, track.edge.at(along)) }
@@ -91,16 +68,9 @@ fn Cover.cut_out_nearby(
     proof blocks_by_content(self, node)
     match node.content {
       :leaf(index) => track.cut_out(@regions[index])
-      :fork(children) => if not @cut_out_nearby(edit track, reach, children, portion) {
-        is_complete = false
-      }
+      :fork(children) => @cut_out_nearby(edit track, reach, children)
     }
-
-    if track.stretches.is_empty() { return true }
-    if portion == 0 { return false }
   }
-
-  is_complete
 }
 
 pub spec fn Cover.has_inside(self, spot: Spot) -> Bool {

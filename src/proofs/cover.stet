@@ -60,19 +60,9 @@ proof fn blocks_by_content(cover: Cover, node: Node) {
   if node.content is :leaf(index) { prove tree.has(node, Entry { index, bounds: node.bounds }) }
 }
 
-// The track has lost no point but those that the nodes block.
-spec fn Cover.keeps_what_is_clear(self, before: Track, nodes: [Node], after: Track) -> Bool {
+// The track has lost just the points that the nodes block.
+spec fn Cover.leaves_what_is_clear(self, before: Track, nodes: [Node], after: Track) -> Bool {
   after.edge == before.edge and every along: Ratio {
-    if @any_blocks(nodes, before.edge.at(along)) {
-      before.has(along) or not after.has(along)
-    } else {
-      after.has(along) == before.has(along)
-    }
-  }
-}
-
-spec fn Cover.is_clear_of(self, track: Track, nodes: [Node]) -> Bool {
-  every along: Ratio {
-    not (track.has(along) and @any_blocks(nodes, track.edge.at(along)))
+    after.has(along) == (before.has(along) and not @any_blocks(nodes, before.edge.at(along)))
   }
 }
