@@ -2,45 +2,26 @@
 // thousand corners on one side or the other, and many millions of pairs of them, so it only keeps
 // within the limits if neither time nor memory goes by the pairs.
 
-import math { tau }
 import random { Rng }
 import shapefit { Figure, Placement, Polygon, Space }
 import tasks
+import ./kit/outlines { Outline, circle, rectangle, turned }
 
 // No scene should come near these, even on a slow machine.
 const limits = tasks.Limits { cpu: :total(5s), memory: 64 << 20 }
 
 const unit = 100_000
 
-type Loop = List<(Int, Int)>
-
 data NoRoom {}
 
-fn rounded(number: F64) -> Int { number.round().to_int() else panic("it's finite") }
-
-// Turns points counterclockwise about (0, 0), by some fraction of a whole turn.
-fn turned(points: Loop, turns: F64) -> Loop {
-  (cos, sin) = ((tau * turns).cos(), (tau * turns).sin())
-  points.map(((x, y)) => {
-    (rounded(F64(x) * cos - F64(y) * sin), rounded(F64(x) * sin + F64(y) * cos))
-  })
-}
-
-fn circle(x: Int, y: Int, radius: Int, corners: Size) -> Loop {
-  List.filled_by(corners, at => {
-    (right, up) = turned([(radius, 0)], F64(at) / F64(corners))[0]
-    (x + right, y + up)
-  })
-}
-
 // A square around (0, 0), each of whose sides is straight, or has a round bite or a round tab.
-fn bitten_square(edit rng: Rng) -> Loop {
-  var outline = Loop()
+fn bitten_square(edit rng: Rng) -> Outline {
+  var outline = Outline()
   for side in 0..4 {
     (half, bend) = (rng.between(16, 48), rng.between(-1, 1))
     arc = circle(0, 0, rng.between(unit, 2 * unit), 2 * half)[..=half].reversed()
     bottom = [(-5 * unit, -5 * unit)] + arc.map(((x, y)) => (x, bend * y - 5 * unit))
-    outline.append(turned(bottom, F64(side) / 4.0))
+    outline.append(bottom.map(point => turned(point, F64(side) / 4.0)))
   }
 
   outline
@@ -54,7 +35,7 @@ fn random_part(edit rng: Rng) -> Figure {
     circle(0, 0, 5 * unit, rng.between(32, 128))
   }
 
-  var holes = List<Loop>()
+  var holes = List<Outline>()
   across = rng.between(1, 5)
   half_pitch = 3 * unit / across
   for x in half_pitch - 3 * unit..3 * unit by 2 * half_pitch {
@@ -65,7 +46,8 @@ fn random_part(edit rng: Rng) -> Figure {
   }
 
   turns = if rng.chance(0.5) { 0.0 } else { rng.float() }
-  Figure(turned(outline, turns), holes.map(hole => turned(hole, turns)))
+  rings = ([outline] + holes).map(ring => ring.map(point => turned(point, turns)))
+  Figure(rings[0], rings[1..])
 }
 
 fn search(edit rng: Rng, space: Space) -> Placement {
@@ -81,9 +63,8 @@ fn search(edit rng: Rng, space: Space) -> Placement {
 // Nests parts of two kinds, on a sheet that may have a round hole of its own.
 fn nest(edit rng: Rng) {
   kinds = [random_part(edit rng), random_part(edit rng)]
-  edge: Loop = [(0, 0), (50 * unit, 0), (50 * unit, 100 * unit), (0, 100 * unit)]
   cutouts = List.filled(rng.below(2), circle(20 * unit, 12 * unit, rng.between(1, 8) * unit, 128))
-  sheet = Figure(edge, cutouts)
+  sheet = Figure(rectangle(0, 0, 50 * unit, 100 * unit), cutouts)
   var obstacles = List<List<Polygon>>()
   for _ in 0..8 {
     pieces = kinds[rng.below(2)].pieces
@@ -100,7 +81,7 @@ fn cover_cells(edit rng: Rng) {
   var cells = List<List<Polygon>>()
   for x in 0..40 * unit by pitch {
     for y in 0..20 * unit by pitch {
-      cells.push([Polygon([(x, y), (x + size, y), (x + size, y + size), (x, y + size)][..corners])])
+      cells.push([Polygon(rectangle(x, y, x + size, y + size)[..corners])])
     }
   }
 

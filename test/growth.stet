@@ -1,9 +1,9 @@
 // Checks how a search's time grows. Each check compares two times on this machine, so it doesn't
 // matter how fast that is.
 
-import math { tau }
 import random { Rng }
 import shapefit { Placement, Polygon, Space }
+import ./kit/outlines { oval }
 
 data NoRoom { scene: Text }
 
@@ -77,17 +77,6 @@ fn piles_cost_little() -> Bool {
   is_quick
 }
 
-fn oval(x: Int, y: Int, width: Int, height: Int, corners: Size) -> Polygon {
-  Polygon(List.filled_by(corners, at => {
-    angle = tau * F64(at) / F64(corners)
-    (x + scaled(angle.cos(), width / 2), y + scaled(angle.sin(), height / 2))
-  }))
-}
-
-fn scaled(share: F64, size: Int) -> Int {
-  (share * F64(size)).round().to_int() else panic("it's finite")
-}
-
 // An oval shape, and a square grid of ovals of uneven sizes, with room for the shape above it.
 fn ovals(edit rng: Rng, across: Int, shape_corners: Size, obstacle_corners: Size) -> Space {
   pitch = 50_000_000
@@ -96,12 +85,13 @@ fn ovals(edit rng: Rng, across: Int, shape_corners: Size, obstacle_corners: Size
   for x in -edge..edge by pitch {
     for y in -edge..edge by pitch {
       (width, height) = (rng.between(pitch / 2, pitch), rng.between(pitch / 2, pitch))
-      obstacles.push([oval(x + pitch / 2, y + pitch / 2, width, height, obstacle_corners)])
+      outline = oval(x + pitch / 2, y + pitch / 2, width / 2, height / 2, obstacle_corners)
+      obstacles.push([Polygon(outline)])
     }
   }
 
   room = Polygon.rectangle(-edge, -edge, edge, edge + pitch)
-  Space([oval(0, 0, 2 * pitch, pitch, shape_corners)], room, obstacles)
+  Space([Polygon(oval(0, 0, pitch, pitch / 2, shape_corners))], room, obstacles)
 }
 
 // With 16 times the corners and a 16th of the obstacles, there are no more edges to rule out.

@@ -1,8 +1,8 @@
 // Runs scenes that are far larger than the tests', and prints how long each takes.
 
-import math { tau }
 import shapefit { Placement, Polygon, Position, Space }
 import tasks
+import ./kit/outlines { circle }
 
 // No scene should come near this, even on a slow machine.
 const limits = tasks.Limits { cpu: :total(30s) }
@@ -91,22 +91,10 @@ fn bowls() {
   expect_at(space.nearest(0, 0), Position(0, 25_000_000))
 }
 
-const radius = 10_000_000
-
-fn disc(corners: Size) -> Polygon {
-  Polygon(List.filled_by(corners, at => {
-    angle = tau * F64(at) / F64(corners)
-    (scaled(angle.cos()), scaled(angle.sin()))
-  }))
-}
-
-fn scaled(share: F64) -> Int {
-  (share * F64(radius)).round().to_int() else panic("it's finite")
-}
-
 // A tray of 500 round parts with 2,000 corners each, and one missing at the top.
 fn missing_disc() {
-  (part, pitch) = (disc(2000), 2 * radius)
+  radius = 10_000_000
+  (part, pitch) = (Polygon(circle(0, 0, radius, 2000)), 2 * radius)
   var parts = List<List<Polygon>>()
   for row in 0..25 {
     for column in 0..20 {

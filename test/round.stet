@@ -1,14 +1,12 @@
 // Places parts with round holes and edges, within limits on time and memory, and prints how long
 // each scene takes.
 
-import math { tau }
 import shapefit { Figure, Placement, Polygon, Position, Space }
 import tasks
+import ./kit/outlines { Outline, circle, rectangle }
 
 // No scene should come near these, even on a slow machine.
 const limits = tasks.Limits { cpu: :total(20s), memory: 200 << 20 }
-
-type Loop = List<(Int, Int)>
 
 data WrongAnswer { found: Text, expected: Text }
 
@@ -27,20 +25,10 @@ fn placed(x: Int, y: Int, touched: [Size], touches_container: Bool = true) -> Pl
   Placement { position: Position(x, y), touched, touches_container }
 }
 
-fn rounded(number: F64) -> Int { number.round().to_int() else panic("it's finite") }
-
-fn circle(x: Int, y: Int, radius: Int, corners: Size) -> Loop {
-  List.filled_by(corners, at => {
-    angle = tau * F64(at) / F64(corners)
-    (x + rounded(F64(radius) * angle.cos()), y + rounded(F64(radius) * angle.sin()))
-  })
-}
-
 fn pin(x: Int, y: Int, radius: Int = 500) -> List<Polygon> { [Polygon(circle(x, y, radius, 32))] }
 
 fn plate_with_holes(centers: [(Int, Int)]) -> List<Polygon> {
-  outline: Loop = [(0, 0), (20_000, 0), (20_000, 10_000), (0, 10_000)]
-  Figure(outline, centers.map(((x, y)) => circle(x, y, 500, 32))).pieces
+  Figure(rectangle(0, 0, 20_000, 10_000), centers.map(((x, y)) => circle(x, y, 500, 32))).pieces
 }
 
 fn sieve() -> List<Polygon> {
@@ -48,12 +36,12 @@ fn sieve() -> List<Polygon> {
 }
 
 // A half circle in the plate's top edge, from right to left.
-fn bite() -> Loop {
+fn bite() -> Outline {
   circle(10_000, 0, 5000, 180)[..=90].map(((x, y)) => (x, 10_000 - y))
 }
 
 // The plate with a bite, whose bottom edge goes by way of some more corners.
-fn bitten_plate(bottom: Loop) -> List<Polygon> {
+fn bitten_plate(bottom: Outline) -> List<Polygon> {
   Figure([(0, 10_000), (0, 0)] + bottom + [(20_000, 0), (20_000, 10_000)] + bite()).pieces
 }
 
@@ -120,12 +108,18 @@ fn tab_in_a_bite() {
 }
 
 // The lower left corners of 60,000 squares of 1,000.
-fn cells() -> Loop {
+fn cells() -> List<(Int, Int)> {
   List.filled_by(60_000, at => (at / 200 * 1000, at % 200 * 1000))
 }
 
 // The disc should go to (x, y), and touch just the cells that have one of the contacts as a corner.
-fn expect_disc_at(filled: Loop, x: Int, y: Int, contacts: Loop, touches_container: Bool) {
+fn expect_disc_at(
+  filled: [(Int, Int)],
+  x: Int,
+  y: Int,
+  contacts: [(Int, Int)],
+  touches_container: Bool,
+) {
   touched = List.filled_by(filled.size, at => Size(at)).filter(at => contacts.any(contact => {
     contact.0 - filled[at].0 is 0 | 1000 and contact.1 - filled[at].1 is 0 | 1000
   }))
@@ -145,7 +139,7 @@ fn disc_on_cells() {
 
 fn disc_in_a_pocket() {
   filled = cells().filter(((x, y)) => not (100_000 <= x < 200_000 and 50_000 <= y < 150_000))
-  contacts: Loop = [(150_000, 50_000), (200_000, 100_000), (150_000, 150_000), (100_000, 100_000)]
+  contacts = [(150_000, 50_000), (200_000, 100_000), (150_000, 150_000), (100_000, 100_000)]
   expect_disc_at(filled, 150_000, 100_000, contacts, false)
 }
 
