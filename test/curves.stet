@@ -6,13 +6,12 @@ import random { Rng }
 import shapefit { Figure, Placement, Polygon, Space }
 import tasks
 import ./kit/outlines { Outline, circle, rectangle, turned }
+import ./kit/runner { exit_code, expect_room, footprints, passes }
 
 // No scene should come near these, even on a slow machine.
 const limits = tasks.Limits { cpu: :total(5s), memory: 64 << 20 }
 
 const unit = 100_000
-
-data NoRoom {}
 
 // A square around (0, 0), each of whose sides is straight, or has a round bite or a round tab.
 fn bitten_square(edit rng: Rng) -> Outline {
@@ -57,11 +56,11 @@ fn search(edit rng: Rng, space: Space) -> Placement {
     space.nearest(rng.between(0, 20 * unit), rng.between(0, 20 * unit))
   }
 
-  found else fail NoRoom {}
+  expect_room(found)
 }
 
 // Nests parts of two kinds, on a sheet that may have a round hole of its own.
-fn nest(edit rng: Rng) {
+fn two_kinds_of_part(edit rng: Rng) {
   kinds = [random_part(edit rng), random_part(edit rng)]
   cutouts = List.filled(rng.below(2), circle(20 * unit, 12 * unit, rng.between(1, 8) * unit, 128))
   sheet = Figure(rectangle(0, 0, 50 * unit, 100 * unit), cutouts)
@@ -69,7 +68,7 @@ fn nest(edit rng: Rng) {
   for _ in 0..8 {
     pieces = kinds[rng.below(2)].pieces
     placement = search(edit rng, Space.in_figure(pieces, sheet, obstacles))
-    obstacles.push(pieces.map(piece => piece.footprint(placement.position)))
+    obstacles.push(footprints(pieces, placement.position))
   }
 }
 
@@ -96,21 +95,9 @@ fn cover_cells(edit rng: Rng) {
 
 fn run_scene(seed: Int) {
   var rng = random.new(seed)
-  if seed % 2 == 0 { nest(edit rng) } else { cover_cells(edit rng) }
+  if seed % 2 == 0 { two_kinds_of_part(edit rng) } else { cover_cells(edit rng) }
 }
 
 fn main() -> u8 {
-  var failures = 0
-  for seed in 0..24 {
-    start = Clock.monotonic()
-    tasks.isolated(limits, f: () => run_scene(seed)) catch e {
-      Console.print("scene {seed} failed: {e}")
-      failures += 1
-      continue
-    }
-
-    Console.print("scene {seed}: {Clock.monotonic() - start}")
-  }
-
-  if failures > 0 { 1 } else { 0 }
+  exit_code(List.filled_by(24, seed => passes("scene {seed}", limits, () => run_scene(seed))))
 }

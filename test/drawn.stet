@@ -1,13 +1,12 @@
 // Makes large figures and searches in them, nests gears, and prints how long each scene takes.
 
-import shapefit { Figure, Placement, Polygon, Position, Space }
+import shapefit { Figure, Polygon, Position, Space }
 import tasks
 import ./kit/outlines { Outline, circle, gear, polar, rectangle }
+import ./kit/runner { WrongAnswer, exit_code, expect_at, expect_nested_alike, expect_room, passes }
 
 // Each scene should take a few seconds at most, and this allows for a slow machine.
 const limits = tasks.Limits { cpu: :total(15s) }
-
-data WrongAnswer { reason: Text }
 
 // 50 round holes, within 70,000 of (0, 0).
 fn holes(corners: Size) -> List<Outline> {
@@ -41,8 +40,10 @@ fn spiral() -> Outline {
 fn lowest_in(outline: Outline, hole_corners: Size) {
   figure = Figure(outline, holes(hole_corners))
   for size in [4, 500] {
-    found = Space.in_figure([Polygon.rectangle(0, 0, size, size)], figure, []).lowest()
-    if found?.touches_container != true { fail WrongAnswer { reason: "{size} has no place" } }
+    found = expect_room(Space.in_figure([Polygon.rectangle(0, 0, size, size)], figure, []).lowest())
+    if not found.touches_container {
+      fail WrongAnswer { found: "{found}", expected: "a place against the container" }
+    }
   }
 }
 
@@ -53,47 +54,28 @@ fn last_hole() {
   edge = rectangle(-60_000, -30_000, 50_000, 30_000)
   shape = [Polygon.rectangle(0, 0, 8000, 8000)]
   found = Space(shape, Polygon(edge), [Figure(edge, cutouts).pieces]).lowest()
-  if found?.position != Position(36_000, 16_000) { fail WrongAnswer { reason: "not in the hole" } }
+  expect_at(found, Position(36_000, 16_000))
 }
 
-fn nest(pieces: [Polygon]) -> List<Placement> {
-  sheet = Polygon.rectangle(0, 0, 10_000, 100_000)
-  var placements = List<Placement>(), obstacles = List<List<Polygon>>()
-  for _ in 0..20 {
-    placement = Space(pieces, sheet, obstacles).lowest() else fail WrongAnswer { reason: "no room" }
-    obstacles.push(pieces.map(piece => piece.footprint(placement.position)))
-    placements.push(placement)
-  }
-
-  placements
-}
-
+// A drawn gear goes where one does that's cut by hand, into teeth and a hub.
 fn gears() {
   drawn = gear()
   teeth = drawn.chunks(4).list()
   hub = Polygon(teeth.flat_map(tooth => [tooth[0], tooth[3]]))
-  if nest(Figure(drawn).pieces) != nest(teeth.map(tooth => Polygon(tooth)) + [hub]) {
-    fail WrongAnswer { reason: "a gear isn't where it goes when it's cut by hand" }
-  }
+  by_hand = teeth.map(tooth => Polygon(tooth)) + [hub]
+  sheet = Polygon.rectangle(0, 0, 10_000, 100_000)
+  expect_nested_alike(Figure(drawn).pieces, by_hand, sheet, 20)
 }
 
-fn timed<E>(name: Str, scene: fn() fails E) fails E {
-  start = Clock.monotonic()
-  scene()
-  Console.print("{name}: {Clock.monotonic() - start}")
-}
-
-// Each of these has 2,000 corners, with those of its holes.
-fn disc() { lowest_in(circle(0, 0, 10_000_000, 1800), 4) }
-
-fn sieve() { lowest_in(circle(0, 0, 100_000, 50), 39) }
-
-fn main() {
-  timed("disc", () => tasks.isolated(limits, f: disc))
-  timed("sieve", () => tasks.isolated(limits, f: sieve))
-  timed("star", () => tasks.isolated(limits, f: () => lowest_in(star(), 4)))
-  timed("comb", () => tasks.isolated(limits, f: () => lowest_in(comb(), 4)))
-  timed("spiral", () => tasks.isolated(limits, f: () => lowest_in(spiral(), 4)))
-  timed("last hole", () => tasks.isolated(limits, f: last_hole))
-  timed("gears, drawn and then cut by hand", () => tasks.isolated(limits, f: gears))
+// Each of the first five figures has 2,000 corners, with those of its holes.
+fn main() -> u8 {
+  exit_code([
+    passes("disc", limits, () => lowest_in(circle(0, 0, 10_000_000, 1800), 4)),
+    passes("sieve", limits, () => lowest_in(circle(0, 0, 100_000, 50), 39)),
+    passes("star", limits, () => lowest_in(star(), 4)),
+    passes("comb", limits, () => lowest_in(comb(), 4)),
+    passes("spiral", limits, () => lowest_in(spiral(), 4)),
+    passes("last hole", limits, last_hole),
+    passes("gears, drawn and cut by hand", limits, gears),
+  ])
 }

@@ -3,38 +3,37 @@
 
 import random { Rng }
 import shapefit { Placement, Polygon, Space }
+import tasks
 import ./kit/outlines { oval }
+import ./kit/runner { WrongAnswer, exit_code, expect_room, passes }
 
-data NoRoom { scene: Text }
+// A scene only fails by comparison, however long it takes.
+const limits = tasks.Limits {}
 
 type Goal = lowest | nearest
 
 // Returns the quickest of three runs, which is the one that other programs disturbed least.
-fn search_time(scene: Str, space: Space, goal: Goal) -> Duration {
+fn search_time(space: Space, goal: Goal) -> Duration {
   var quickest = forever
   for _ in 0..3 {
     start = Clock.monotonic()
     found: Placement? = if goal == :lowest { space.lowest() } else { space.nearest(0, 0) }
     quickest = min(quickest, Clock.monotonic() - start)
-    if found is none { fail NoRoom { scene } }
+    _ = expect_room(found)
   }
 
   quickest
 }
 
-// Whether both searches take at most so many times as long in the second space as in the first.
-fn keeps_up(scene: Str, easy: Space, hard: Space, most: Int) -> Bool {
-  var is_quick = true
-  for goal in Goal.all {
-    (before, after) = (search_time(scene, easy, goal), search_time(scene, hard, goal))
-    is_slow = after > before * most
-    Console.print(
-      "{scene}, {goal}: {before}, then {after}{if is_slow { ", too slow" } else { "" }}"
-    )
-    if is_slow { is_quick = false }
-  }
-
-  is_quick
+// Whether each search takes at most so many times as long in the second space as in the first.
+fn keeps_up(scene: Str, easy: Space, hard: Space, most: Int) -> List<Bool> {
+  Goal.all.map(goal => passes("{scene}, {goal}", limits, () => {
+    (before, after) = (search_time(easy, goal), search_time(hard, goal))
+    Console.print("{scene}, {goal}, one search: {before}, then {after}")
+    if after > before * most {
+      fail WrongAnswer { found: "{after}", expected: "at most {before * most}" }
+    }
+  }))
 }
 
 type Form = square | diamond | wedge
@@ -62,19 +61,19 @@ fn field(edit rng: Rng, form: Form, scatter: Int) -> List<List<Polygon>> {
 }
 
 // A shape that covers 100 times as many obstacles has no more edges to rule out.
-fn piles_cost_little() -> Bool {
-  var rng = random.new(1), is_quick = true
+fn piles_cost_little() -> List<Bool> {
+  var rng = random.new(1), results = List<Bool>()
   room = Polygon.rectangle(-500, -500, 500, 1500)
   for form in Form.all {
     for scatter in [0, 9] {
       obstacles = field(edit rng, Form.all[rng.below(Form.all.size)], scatter)
       small = Space([form.polygon(0, 0, 60)], room, obstacles)
       large = Space([form.polygon(0, 0, 600)], room, obstacles)
-      if not keeps_up("a larger {form}, scatter {scatter}", small, large, 6) { is_quick = false }
+      results.append(keeps_up("a larger {form}, scatter {scatter}", small, large, 6))
     }
   }
 
-  is_quick
+  results
 }
 
 // An oval shape, and a square grid of ovals of uneven sizes, with room for the shape above it.
@@ -95,18 +94,15 @@ fn ovals(edit rng: Rng, across: Int, shape_corners: Size, obstacle_corners: Size
 }
 
 // With 16 times the corners and a 16th of the obstacles, there are no more edges to rule out.
-fn corners_cost_little() -> Bool {
-  var rng = random.new(2), is_quick = true
+fn corners_cost_little() -> List<Bool> {
+  var rng = random.new(2), results = List<Bool>()
   for (shape, obstacle) in [(64, 64), (128, 4), (4, 128)] {
     coarse = ovals(edit rng, 28, shape, obstacle)
     fine = ovals(edit rng, 7, 16 * shape, 16 * obstacle)
-    if not keeps_up("16 times {shape} and {obstacle} corners", coarse, fine, 4) { is_quick = false }
+    results.append(keeps_up("16 times {shape} and {obstacle} corners", coarse, fine, 4))
   }
 
-  is_quick
+  results
 }
 
-fn main() -> u8 {
-  results = [piles_cost_little(), corners_cost_little()]
-  if results.has(false) { 1 } else { 0 }
-}
+fn main() -> u8 { exit_code(piles_cost_little() + corners_cost_little()) }

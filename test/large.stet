@@ -1,20 +1,12 @@
 // Runs scenes that are far larger than the tests', and prints how long each takes.
 
-import shapefit { Placement, Polygon, Position, Space }
+import shapefit { Polygon, Position, Space }
 import tasks
 import ./kit/outlines { circle }
+import ./kit/runner { exit_code, expect_at, expect_same, passes, timed }
 
 // No scene should come near this, even on a slow machine.
 const limits = tasks.Limits { cpu: :total(30s) }
-
-data WrongAnswer { found: Text, expected: Text }
-
-fn expect_at(placement: Placement?, expected: Position) {
-  found = placement else fail WrongAnswer { found: "nothing", expected: "{expected}" }
-  if found.position != expected {
-    fail WrongAnswer { found: "{found.position}", expected: "{expected}" }
-  }
-}
 
 // A floor of 100,000 tiles, with one missing at the top. The search has to rule out all the rest.
 fn missing_tile() {
@@ -35,8 +27,8 @@ fn missing_tile() {
     snapped = space.snap(Position(3900, 2490), step)
     if 30 % step == 0 {
       expect_at(snapped, Position(3900, 2490))
-    } else if snapped is some(found) {
-      fail WrongAnswer { found: "{found.position}", expected: "nothing" }
+    } else {
+      expect_same(snapped, none)
     }
   }
 }
@@ -107,17 +99,13 @@ fn missing_disc() {
   expect_at(Space([part], tray, parts).lowest(), Position(15 * pitch, 24 * pitch))
 }
 
-fn timed<E>(name: Str, scene: fn() fails E) fails E {
-  start = Clock.monotonic()
-  scene()
-  Console.print("{name}: {Clock.monotonic() - start}")
-}
-
-fn main() {
-  timed("missing tile", () => tasks.isolated(limits, f: missing_tile))
-  timed("bed of pegs", () => tasks.isolated(limits, f: bed_of_pegs))
-  timed("filled cells", () => tasks.isolated(limits, f: filled_cells))
-  timed("slats", () => tasks.isolated(limits, f: slats))
-  timed("bowls", () => tasks.isolated(limits, f: bowls))
-  timed("missing disc", () => tasks.isolated(limits, f: missing_disc))
+fn main() -> u8 {
+  exit_code([
+    passes("missing tile", limits, missing_tile),
+    passes("bed of pegs", limits, bed_of_pegs),
+    passes("filled cells", limits, filled_cells),
+    passes("slats", limits, slats),
+    passes("bowls", limits, bowls),
+    passes("missing disc", limits, missing_disc),
+  ])
 }

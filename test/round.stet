@@ -4,22 +4,10 @@
 import shapefit { Figure, Placement, Polygon, Position, Space }
 import tasks
 import ./kit/outlines { Outline, circle, rectangle }
+import ./kit/runner { exit_code, expect_nested_alike, expect_same, nest, passes }
 
 // No scene should come near these, even on a slow machine.
 const limits = tasks.Limits { cpu: :total(20s), memory: 200 << 20 }
-
-data WrongAnswer { found: Text, expected: Text }
-
-fn describe(placement: Placement?) -> Text {
-  found = placement else return "nothing"
-  "{found}"
-}
-
-fn expect_same(found: Placement?, expected: Placement?) {
-  if found != expected {
-    fail WrongAnswer { found: describe(found), expected: describe(expected) }
-  }
-}
 
 fn placed(x: Int, y: Int, touched: [Size], touches_container: Bool = true) -> Placement {
   Placement { position: Position(x, y), touched, touches_container }
@@ -45,25 +33,11 @@ fn bitten_plate(bottom: Outline) -> List<Polygon> {
   Figure([(0, 10_000), (0, 0)] + bottom + [(20_000, 0), (20_000, 10_000)] + bite()).pieces
 }
 
-fn nest(pieces: [Polygon], sheet: Polygon, count: Size) -> List<Placement> {
-  var placements = List<Placement>(), obstacles = List<List<Polygon>>()
-  for _ in 0..count {
-    placement = Space(pieces, sheet, obstacles).lowest()
-      else fail WrongAnswer { found: "nothing", expected: "a place" }
-    obstacles.push(pieces.map(piece => piece.footprint(placement.position)))
-    placements.push(placement)
-  }
-
-  placements
-}
-
-fn nest_twenty(pieces: [Polygon]) -> List<Placement> {
-  nest(pieces, Polygon.rectangle(0, 0, 100_000, 100_000), 20)
-}
+fn large_sheet() -> Polygon { Polygon.rectangle(0, 0, 100_000, 100_000) }
 
 // Each plate touches the earlier ones beside it and below it, even if only at a corner.
 fn four_rows_of_five(plate: [Polygon]) {
-  for index, placement in nest_twenty(plate) {
+  for index, placement in nest(plate, large_sheet(), 20) {
     (column, row) = (index % 5, index / 5)
     touched = List
       .filled_by(index, earlier => Size(earlier))
@@ -80,10 +54,8 @@ fn bolt_holes() {
 // No washer fits in another's hole, so they go where plain discs do.
 fn washers() {
   rim = circle(0, 0, 10_000, 64)
-  discs = nest_twenty([Polygon(rim)])
-  for index, placement in nest_twenty(Figure(rim, [circle(0, 0, 5000, 64)]).pieces) {
-    expect_same(placement, discs[index])
-  }
+  washer = Figure(rim, [circle(0, 0, 5000, 64)])
+  expect_nested_alike(washer.pieces, [Polygon(rim)], large_sheet(), 20)
 }
 
 fn pin_in_a_hole() {
@@ -143,29 +115,16 @@ fn disc_in_a_pocket() {
   expect_disc_at(filled, 150_000, 100_000, contacts, false)
 }
 
-fn passes<E: Copy + Shown>(name: Str, scene: concurrent fn() fails E) -> Bool {
-  start = Clock.monotonic()
-  tasks.isolated(limits, f: scene) catch e {
-    Console.print("{name} failed: {e}")
-    return false
-  }
-
-  Console.print("{name}: {Clock.monotonic() - start}")
-  true
-}
-
 fn main() -> u8 {
-  results = [
-    passes("sieves", () => four_rows_of_five(sieve())),
-    passes("bites", () => four_rows_of_five(bitten_plate([]))),
-    passes("bolt holes", bolt_holes),
-    passes("washers", washers),
-    passes("a pin in a hole", pin_in_a_hole),
-    passes("a sieve over a pin", sieve_over_a_pin),
-    passes("a tab in a bite", tab_in_a_bite),
-    passes("a disc on cells", disc_on_cells),
-    passes("a disc in a pocket", disc_in_a_pocket),
-  ]
-
-  if results.has(false) { 1 } else { 0 }
+  exit_code([
+    passes("sieves", limits, () => four_rows_of_five(sieve())),
+    passes("bites", limits, () => four_rows_of_five(bitten_plate([]))),
+    passes("bolt holes", limits, bolt_holes),
+    passes("washers", limits, washers),
+    passes("a pin in a hole", limits, pin_in_a_hole),
+    passes("a sieve over a pin", limits, sieve_over_a_pin),
+    passes("a tab in a bite", limits, tab_in_a_bite),
+    passes("a disc on cells", limits, disc_on_cells),
+    passes("a disc in a pocket", limits, disc_in_a_pocket),
+  ])
 }
