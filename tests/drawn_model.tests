@@ -2,15 +2,16 @@
 // drawn, with none of the package's code.
 
 import shapefit { FigureError, RingFault }
-import ./drawings { Drawing, Loop }
-import ./model { Contact, Outline, Spot }
+import /test/kit/outlines { Outline }
+import ./drawings { Drawing }
+import ./model { Contact, Spot }
 
 type Pair = (Int, Int)
 
 fn turn(a: Pair, b: Pair, c: Pair) -> Int { (b.0 - a.0) * (c.1 - a.1) - (b.1 - a.1) * (c.0 - a.0) }
 
 // Leaves out the steps that go nowhere.
-fn steps(ring: Loop) -> List<(Pair, Pair)> {
+fn steps(ring: Outline) -> List<(Pair, Pair)> {
   List.filled_by(ring.size, at => (ring[at], ring[(at + 1) % ring.size])).filter(((a, b)) => a != b)
 }
 
@@ -24,17 +25,17 @@ fn steps_meet(p: (Pair, Pair), q: (Pair, Pair)) -> Bool {
     and turn(q.0, q.1, p.0).sign() * turn(q.0, q.1, p.1) < 0
 }
 
-fn rings_meet(a: Loop, b: Loop) -> Bool {
+fn rings_meet(a: Outline, b: Outline) -> Bool {
   others = steps(b)
   steps(a).any(p => others.any(q => steps_meet(p, q)))
 }
 
 // For a point that isn't on the ring. The line is too steep to pass through any corner.
-fn is_inside(point: Pair, ring: Loop) -> Bool {
+fn is_inside(point: Pair, ring: Outline) -> Bool {
   steps(ring).count(step => steps_meet(step, (point, (point.0 + 1, point.1 + 1_000_000)))) % 2 == 1
 }
 
-fn fault_of(ring: Loop) -> RingFault? {
+fn fault_of(ring: Outline) -> RingFault? {
   all = steps(ring)
   if all.all(((a, b)) => ring.all(c => turn(a, b, c) == 0)) { return :no_area }
   for at, step in all {
@@ -48,7 +49,7 @@ fn fault_of(ring: Loop) -> RingFault? {
   none
 }
 
-fn fault_of_hole(hole: Loop, outline: Loop, earlier: [Loop]) -> RingFault? {
+fn fault_of_hole(hole: Outline, outline: Outline, earlier: [Outline]) -> RingFault? {
   if fault_of(hole) is some(fault) { return fault }
   if rings_meet(hole, outline) or hole.any(point => not is_inside(point, outline)) {
     return :not_inside
@@ -77,7 +78,7 @@ pub fn refusal(drawing: Drawing) -> FigureError? {
 }
 
 // This is negative if the ring runs clockwise.
-pub fn twice_area(ring: Loop) -> Int { steps(ring).sum(((a, b)) => turn((0, 0), a, b)) }
+pub fn twice_area(ring: Outline) -> Int { steps(ring).sum(((a, b)) => turn((0, 0), a, b)) }
 
 // Counts the corners at which the material's angle exceeds 180 degrees.
 pub fn reflex_count(drawing: Drawing) -> Int {
@@ -85,7 +86,7 @@ pub fn reflex_count(drawing: Drawing) -> Int {
 }
 
 // Counts the turns toward the ring's inside if `way` is 1, and away from it if that's -1.
-fn turns(ring: Loop, way: Int) -> Int {
+fn turns(ring: Outline, way: Int) -> Int {
   all = steps(ring)
   amounts = List.filled_by(all.size, at => turn(all[at].0, all[at].1, all[(at + 1) % all.size].1))
   amounts.count(amount => amount * twice_area(ring) * way > 0)

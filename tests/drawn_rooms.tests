@@ -3,9 +3,10 @@
 
 import random { Rng }
 import shapefit { Placement, Polygon, Position, Space, Verdict }
+import /test/kit/outlines { Outline, square }
 import ./drawings { Drawing, random_drawing }
 import ./drawn_model { contact_with_outside }
-import ./model { Line, Outline, Scene, Spot, is_lower, is_nearer }
+import ./model { Line, Scene, Spot, is_lower, is_nearer }
 import ./scenes { polygons, random_group, random_spot }
 
 const reach = 8
@@ -23,7 +24,7 @@ fn random_room(edit rng: Rng) -> Room {
     obstacles.push(random_group(edit rng, left, bottom, 2))
   }
 
-  Room { drawing, scene: Scene { shape, container: drawings.square(reach), obstacles } }
+  Room { drawing, scene: Scene { shape, container: square(reach), obstacles } }
 }
 
 fn Room.space(self) -> Space {

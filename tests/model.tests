@@ -1,9 +1,9 @@
 // A slow model of SPEC.md, for small coordinates. It moves the shape and looks at what it has in
 // common with each obstacle, with no Minkowski sums and none of the package's code.
 
-// The corners of a convex polygon, counterclockwise.
-pub type Outline = List<(Int, Int)>
+import /test/kit/outlines { Outline }
 
+// Each outline is convex, and runs counterclockwise.
 pub data Scene { shape: List<Outline>, container: Outline, obstacles: List<List<Outline>> }
 
 // The point (x / scale, y / scale), where scale is positive.

@@ -1,16 +1,17 @@
 import random
 import shapefit { Figure, Polygon }
-import ./drawings { Drawing, Loop, ell, frame, gear, random_drawing }
+import /test/kit/outlines { Outline, gear }
+import ./drawings { Drawing, ell, frame, random_drawing }
 import ./drawn_model { has_point, reflex_count, twice_area }
 import ./model { Spot }
 
-fn outlines(figure: Figure) -> List<Loop> {
+fn outlines_of(figure: Figure) -> List<Outline> {
   figure.pieces.map(piece => piece.corners.map(corner => (Int(corner.x), Int(corner.y))))
 }
 
 test "the L and the frame give few pieces, with the right area" {
-  expect ell().pieces.size <= 3 and outlines(ell()).sum(twice_area) == 2 * 64
-  expect frame().pieces.size <= 9 and outlines(frame()).sum(twice_area) == 2 * 84
+  expect ell().pieces.size <= 3 and outlines_of(ell()).sum(twice_area) == 2 * 64
+  expect frame().pieces.size <= 9 and outlines_of(frame()).sum(twice_area) == 2 * 84
 }
 
 test "a convex outline gives one piece, however it's drawn" {
@@ -32,7 +33,7 @@ test "the pieces are few, don't overlap and have the drawing's area" {
   for seed in 0..2000 {
     var rng = random.new(seed)
     drawing = random_drawing(edit rng, 3 + seed % 12, seed % 70)
-    pieces = outlines(drawing.figure())
+    pieces = outlines_of(drawing.figure())
     area = twice_area(drawing.outline).abs() - drawing.holes.sum(hole => twice_area(hole).abs())
     expect (drawing, pieces.sum(twice_area)) == (drawing, area)
     expect (drawing, pieces.size <= 2 * reflex_count(drawing) + 1) == (drawing, true)
@@ -54,7 +55,7 @@ test "a point is in a piece exactly when it's on the drawing" {
   for seed in 2000..2100 {
     var rng = random.new(seed)
     drawing = random_drawing(edit rng, 8, 40).mapped(((x, y)) => (4 * x, 4 * y))
-    pieces = outlines(drawing.figure()).map(outline => Drawing { outline })
+    pieces = outlines_of(drawing.figure()).map(outline => Drawing { outline })
     for x in 0..=32 {
       for y in 0..=32 {
         is_covered = pieces.any(piece => has_point(piece, (x, y)))
@@ -72,7 +73,7 @@ test "a drawing that's enlarged to the limit has the same pieces, enlarged" {
   for seed in 3000..3300 {
     var rng = random.new(seed)
     drawing = random_drawing(edit rng, 10, 40)
-    expect outlines(drawing.mapped(enlarged).figure())
-      == outlines(drawing.figure()).map(piece => piece.map(enlarged))
+    expect outlines_of(drawing.mapped(enlarged).figure())
+      == outlines_of(drawing.figure()).map(piece => piece.map(enlarged))
   }
 }

@@ -1,9 +1,10 @@
 import random
 import shapefit { Figure, FigureError, RingFault, max_coordinate }
-import ./drawings { Drawing, Loop, box, scribble, square }
+import /test/kit/outlines { Outline, rectangle, square }
+import ./drawings { Drawing, scribble }
 import ./drawn_model
 
-fn refusal(outline: Loop, holes: [Loop] = []) -> FigureError? {
+fn refusal(outline: Outline, holes: [Outline] = []) -> FigureError? {
   _ = Figure(outline, holes) catch error { return error }
   none
 }
@@ -30,30 +31,33 @@ test "a bow tie, a pinch, a spike and a second lap meet themselves" {
 
 test "a ring's coordinates go up to a billion" {
   limit = max_coordinate
-  expect refusal(box(-limit, -limit, limit, limit), [box(1 - limit, 1 - limit, 0, 0)]) is none
-  expect refusal(square(10), [box(1, 1, limit + 1, 2)]) == of_hole(0, :out_of_range(limit + 1))
+  expect refusal(rectangle(-limit, -limit, limit, limit), [rectangle(1 - limit, 1 - limit, 0, 0)])
+    is none
+  expect refusal(square(10), [rectangle(1, 1, limit + 1, 2)])
+    == of_hole(0, :out_of_range(limit + 1))
   number = each(-limit - 1, Int.min_value(), Int.max_value())
   expect refusal([(0, number)]) == of_outline(:out_of_range(number))
 }
 
 test "a hole has to be strictly inside the outline" {
   expect refusal(square(10), [[(0, 5), (3, 4), (3, 6)]]) == of_hole(0, :not_inside)
-  hole = each(square(10), box(-1, -1, 11, 11), box(12, 0, 14, 2), box(8, 4, 12, 6))
+  hole =
+    each(square(10), rectangle(-1, -1, 11, 11), rectangle(12, 0, 14, 2), rectangle(8, 4, 12, 6))
   expect refusal(square(10), [hole]) == of_hole(0, :not_inside)
 }
 
 test "a hole may not touch, hold or lie in an earlier one" {
   shared = of_hole(1, :meets_earlier_hole)
-  expect refusal(square(10), [box(1, 1, 3, 3), box(3, 3, 5, 5)]) == shared
-  expect refusal(square(10), [box(4, 4, 5, 5), box(2, 2, 8, 8)]) == shared
-  expect refusal(square(10), [box(2, 2, 8, 8), box(4, 4, 5, 5)]) == shared
-  expect refusal(square(10), [box(1, 4, 9, 6), box(4, 1, 6, 9)]) == shared
+  expect refusal(square(10), [rectangle(1, 1, 3, 3), rectangle(3, 3, 5, 5)]) == shared
+  expect refusal(square(10), [rectangle(4, 4, 5, 5), rectangle(2, 2, 8, 8)]) == shared
+  expect refusal(square(10), [rectangle(2, 2, 8, 8), rectangle(4, 4, 5, 5)]) == shared
+  expect refusal(square(10), [rectangle(1, 4, 9, 6), rectangle(4, 1, 6, 9)]) == shared
 }
 
 test "the first faulty ring is named, even if a later one has an earlier reason" {
   far = square(max_coordinate + 1)
   expect refusal([], [far]) == of_outline(:no_area)
-  expect refusal(square(10), [box(1, 1, 3, 3), square(2), far]) == of_hole(1, :not_inside)
+  expect refusal(square(10), [rectangle(1, 1, 3, 3), square(2), far]) == of_hole(1, :not_inside)
 }
 
 test "a refusal prints as a sentence" {

@@ -3,11 +3,12 @@
 
 import random { Rng }
 import shapefit { Polygon, Space, max_coordinate }
-import ./model { Outline, Scene, Spot }
+import /test/kit/outlines { Outline, rectangle }
+import ./model { Scene, Spot }
 
 pub fn random_scene(edit rng: Rng) -> Scene {
   container = if rng.chance(0.5) {
-    rectangle(-3, -3, rng.between(3, 8), rng.between(3, 8))
+    rectangle(-3, -3, rng.between(3, 8) - 3, rng.between(3, 8) - 3)
   } else {
     random_hull(edit rng, -5, -5, 10, 9)
   }
@@ -90,7 +91,7 @@ pub fn random_group(edit rng: Rng, left: Int, bottom: Int, reach: Int) -> List<O
   for _ in 0..rng.between(1, 2) {
     (x, y) = (left + rng.below(2), bottom + rng.below(2))
     if rng.chance(0.4) {
-      group.push(rectangle(x, y, rng.between(1, reach), rng.between(1, reach)))
+      group.push(rectangle(x, y, x + rng.between(1, reach), y + rng.between(1, reach)))
     } else {
       count = rng.between(3, 5)
       group.push(random_hull(edit rng, x, y, reach, count))
@@ -98,10 +99,6 @@ pub fn random_group(edit rng: Rng, left: Int, bottom: Int, reach: Int) -> List<O
   }
 
   group
-}
-
-fn rectangle(x: Int, y: Int, width: Int, height: Int) -> Outline {
-  [(x, y), (x + width, y), (x + width, y + height), (x, y + height)]
 }
 
 // Wraps a string around some random points in a square.

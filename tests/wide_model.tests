@@ -3,7 +3,8 @@
 
 import big { Integer }
 import shapefit { Placement, Position }
-import ./model { Line, Outline, Scene, resting_against, resting_within }
+import /test/kit/outlines { Outline }
+import ./model { Line, Scene, resting_against, resting_within }
 
 // The point (x / scale, y / scale), where scale is positive.
 data Spot { x: Integer, y: Integer, scale: Integer }

@@ -9,6 +9,8 @@ pub fn rectangle(left: Int, bottom: Int, right: Int, top: Int) -> Outline {
   [(left, bottom), (right, bottom), (right, top), (left, top)]
 }
 
+pub fn square(size: Int) -> Outline { rectangle(0, 0, size, size) }
+
 pub fn circle(x: Int, y: Int, radius: Int, corners: Size) -> Outline {
   oval(x, y, radius, radius, corners)
 }
