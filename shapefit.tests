@@ -1,12 +1,4 @@
-fn box(left: Int, bottom: Int, right: Int, top: Int) -> List<Polygon> {
-  [Polygon.rectangle(left, bottom, right, top)]
-}
-
-fn sheet(width: Int, height: Int) -> Polygon { Polygon.rectangle(0, 0, width, height) }
-
-fn placed(position: Position, touched: [Size], touches_container: Bool = true) -> Placement {
-  Placement { position, touched, touches_container }
-}
+import /test/kit/shorthand { box, placed, sheet }
 
 test "a shape fits a gap of its own width, and not a hair to either side" {
   space = Space(box(0, 0, 2, 2), sheet(10, 10), [box(0, 0, 4, 5), box(6, 0, 10, 5)])

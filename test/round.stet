@@ -1,17 +1,14 @@
 // Places parts with round holes and edges, within limits on time and memory, and prints how long
 // each scene takes.
 
-import shapefit { Figure, Placement, Polygon, Position, Space }
+import shapefit { Figure, Polygon, Position, Space }
 import tasks
 import ./kit/outlines { Outline, circle, rectangle }
 import ./kit/runner { exit_code, expect_nested_alike, expect_same, nest, passes }
+import ./kit/shorthand { box, placed, sheet }
 
 // No scene should come near these, even on a slow machine.
 const limits = tasks.Limits { cpu: :total(20s), memory: 200 << 20 }
-
-fn placed(x: Int, y: Int, touched: [Size], touches_container: Bool = true) -> Placement {
-  Placement { position: Position(x, y), touched, touches_container }
-}
 
 fn pin(x: Int, y: Int, radius: Int = 500) -> List<Polygon> { [Polygon(circle(x, y, radius, 32))] }
 
@@ -33,17 +30,15 @@ fn bitten_plate(bottom: Outline) -> List<Polygon> {
   Figure([(0, 10_000), (0, 0)] + bottom + [(20_000, 0), (20_000, 10_000)] + bite()).pieces
 }
 
-fn large_sheet() -> Polygon { Polygon.rectangle(0, 0, 100_000, 100_000) }
-
 // Each plate touches the earlier ones beside it and below it, even if only at a corner.
 fn four_rows_of_five(plate: [Polygon]) {
-  for index, placement in nest(plate, large_sheet(), 20) {
+  for index, placement in nest(plate, sheet(100_000, 100_000), 20) {
     (column, row) = (index % 5, index / 5)
     touched = List
       .filled_by(index, earlier => Size(earlier))
       .filter(earlier => (earlier % 5 - column).abs() <= 1 and earlier / 5 >= row - 1)
     is_at_edge = row == 0 or column is 0 | 4
-    expect_same(placement, placed(20_000 * column, 10_000 * row, touched, is_at_edge))
+    expect_same(placement, placed(Position(20_000 * column, 10_000 * row), touched, is_at_edge))
   }
 }
 
@@ -55,28 +50,28 @@ fn bolt_holes() {
 fn washers() {
   rim = circle(0, 0, 10_000, 64)
   washer = Figure(rim, [circle(0, 0, 5000, 64)])
-  expect_nested_alike(washer.pieces, [Polygon(rim)], large_sheet(), 20)
+  expect_nested_alike(washer.pieces, [Polygon(rim)], sheet(100_000, 100_000), 20)
 }
 
 fn pin_in_a_hole() {
-  (plate, obstacles) = (Polygon.rectangle(0, 0, 20_000, 10_000), [sieve()])
+  (plate, obstacles) = (sheet(20_000, 10_000), [sieve()])
   space = Space(pin(0, 0), plate, obstacles)
-  expect_same(space.lowest(), placed(1000, 1000, [0], false))
-  expect_same(space.nearest(18_500, 8500), placed(19_000, 9000, [0], false))
+  expect_same(space.lowest(), placed(Position(1000, 1000), [0], false))
+  expect_same(space.nearest(18_500, 8500), placed(Position(19_000, 9000), [0], false))
   expect_same(Space(pin(0, 0, 501), plate, obstacles).lowest(), none)
 }
 
 fn sieve_over_a_pin() {
-  space = Space(sieve(), Polygon.rectangle(0, 0, 20_000, 100_000), [pin(3000, 3500)])
-  expect_same(space.lowest(), placed(0, 500, [0]))
+  space = Space(sieve(), sheet(20_000, 100_000), [pin(3000, 3500)])
+  expect_same(space.lowest(), placed(Position(0, 500), [0]))
 }
 
 fn tab_in_a_bite() {
   plate = bitten_plate(bite().reversed().map(((x, y)) => (x, y - 10_000)))
   placements = nest(plate, Polygon.rectangle(0, -5000, 20_000, 100_000), 3)
-  expect_same(placements[0], placed(0, 0, []))
-  expect_same(placements[1], placed(0, 10_000, [0]))
-  expect_same(placements[2], placed(0, 20_000, [1]))
+  expect_same(placements[0], placed(Position(0, 0), []))
+  expect_same(placements[1], placed(Position(0, 10_000), [0]))
+  expect_same(placements[2], placed(Position(0, 20_000), [1]))
 }
 
 // The lower left corners of 60,000 squares of 1,000.
@@ -96,13 +91,10 @@ fn expect_disc_at(
     contact.0 - filled[at].0 is 0 | 1000 and contact.1 - filled[at].1 is 0 | 1000
   }))
 
-  squares = filled.map(((left, bottom)) => {
-    List.filled(1, Polygon.rectangle(left, bottom, left + 1000, bottom + 1000))
-  })
-
+  squares = filled.map(((left, bottom)) => box(left, bottom, left + 1000, bottom + 1000))
   disc = [Polygon(circle(0, 0, 50_000, 360))]
-  found = Space(disc, Polygon.rectangle(0, 0, 300_000, 400_000), squares).lowest()
-  expect_same(found, placed(x, y, touched, touches_container))
+  found = Space(disc, sheet(300_000, 400_000), squares).lowest()
+  expect_same(found, placed(Position(x, y), touched, touches_container))
 }
 
 fn disc_on_cells() {

@@ -1,18 +1,9 @@
-import shapefit { Figure, Placement, Polygon, Position, Space }
+import shapefit { Figure, Position, Space }
+import /test/kit/shorthand { box, placed, sheet }
 import ./drawings { ell, frame }
 
-fn box(left: Int, bottom: Int, right: Int, top: Int) -> List<Polygon> {
-  [Polygon.rectangle(left, bottom, right, top)]
-}
-
-fn square(size: Int) -> Polygon { Polygon.rectangle(0, 0, size, size) }
-
-fn placed(position: Position, touched: [Size] = [], touches_container: Bool = true) -> Placement {
-  Placement { position, touched, touches_container }
-}
-
 test "a square moves in an L-shaped room" {
-  space = Space.in_figure([square(3)], ell(), [])
+  space = Space.in_figure(box(0, 0, 3, 3), ell(), [])
   expect space.check(Position(1, 1, 2)) == :free(placed(Position(1, 1, 2), [], false))
   expect space.check(Position(1, 1)) == :free(placed(Position(1, 1)))
   expect space.check(Position(2, 2)) == :outside_container
@@ -20,27 +11,27 @@ test "a square moves in an L-shaped room" {
 }
 
 test "a room's walls aren't listed as obstacles, and come before any overlap" {
-  space = Space.in_figure([square(3)], ell(), [[square(2)]])
+  space = Space.in_figure(box(0, 0, 3, 3), ell(), [box(0, 0, 2, 2)])
   expect space.lowest() == placed(Position(2, 0), [0])
   expect space.check(Position(1, 1)) == :overlaps([0])
   expect space.check(Position(3, 3, 2)) == :outside_container
 }
 
 test "a part rests in another's hole" {
-  expect Space([square(4)], square(10), [frame().pieces]).lowest()
+  expect Space(box(0, 0, 4, 4), sheet(10, 10), [frame().pieces]).lowest()
     == placed(Position(3, 3), [0], false)
-  expect Space(box(0, 0, 5, 4), square(10), [frame().pieces]).lowest() is none
+  expect Space(box(0, 0, 5, 4), sheet(10, 10), [frame().pieces]).lowest() is none
 }
 
 test "a footprint at a fraction has a narrower hole" {
-  sheet = Polygon.rectangle(0, 0, 11, 10)
   footprint = frame().pieces.map(piece => piece.footprint(Position(1, 0, 2)))
-  expect Space(box(0, 0, 3, 4), sheet, [footprint]).lowest() == placed(Position(4, 3), [0], false)
-  expect Space([square(4)], sheet, [footprint]).lowest() is none
+  expect Space(box(0, 0, 3, 4), sheet(11, 10), [footprint]).lowest()
+    == placed(Position(4, 3), [0], false)
+  expect Space(box(0, 0, 4, 4), sheet(11, 10), [footprint]).lowest() is none
 }
 
 test "a frame is set down around a post" {
-  space = Space(frame().pieces, square(30), [box(13, 13, 17, 17)])
+  space = Space(frame().pieces, sheet(30, 30), [box(13, 13, 17, 17)])
   around = placed(Position(10, 10), [0], false)
   expect space.check(Position(10, 10)) == :free(around)
   expect space.check(Position(11, 10)) == :overlaps([0])
@@ -48,15 +39,15 @@ test "a frame is set down around a post" {
 }
 
 test "a shape may not lie in a container's hole, or cover it" {
-  expect Space.in_figure([square(2)], frame(), []).nearest(4, 4) == placed(Position(4, 1))
-  covering = Space.in_figure([square(10)], frame(), [])
+  expect Space.in_figure(box(0, 0, 2, 2), frame(), []).nearest(4, 4) == placed(Position(4, 1))
+  covering = Space.in_figure(box(0, 0, 10, 10), frame(), [])
   expect covering.check(Position(0, 0)) == :outside_container and covering.lowest() is none
-  expect Space.in_figure([square(4)], frame(), []).check(Position(3, 3)) == :outside_container
+  expect Space.in_figure(box(0, 0, 4, 4), frame(), []).check(Position(3, 3)) == :outside_container
   expect Space.in_figure(frame().pieces, frame(), []).lowest() == placed(Position(0, 0))
 }
 
 test "a square settles in either of two slanted pockets" {
-  space = Space.in_figure([square(2)], Figure([(0, 6), (3, 0), (6, 4), (10, 0), (12, 6)]), [])
+  space = Space.in_figure(box(0, 0, 2, 2), Figure([(0, 6), (3, 0), (6, 4), (10, 0), (12, 6)]), [])
   expect space.lowest() == placed(Position(17, 3, 2))
   expect space.nearest(2, 0) == placed(Position(11, 8, 5))
   expect space.check(Position(5, 4)) == :free(placed(Position(5, 4)))

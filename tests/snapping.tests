@@ -1,43 +1,32 @@
-import shapefit { Figure, Placement, Polygon, Position, Space }
+import shapefit { Figure, Polygon, Position, Space }
 import sim
 import tasks
+import /test/kit/shorthand { box, placed, sheet }
 
 const billion = 1_000_000_000
-
-fn box(left: Int, bottom: Int, right: Int, top: Int) -> List<Polygon> {
-  [Polygon.rectangle(left, bottom, right, top)]
-}
 
 fn square_in(low: Int, high: Int, obstacles: [List<Polygon>] = []) -> Space {
   Space(box(0, 0, 2, 2), Polygon.rectangle(low, low, high, high), obstacles)
 }
 
-fn inside(x: Int, y: Int, touched: [Size] = []) -> Placement {
-  Placement { position: Position(x, y), touched, touches_container: false }
-}
-
-fn at_edge(x: Int, y: Int, touched: [Size] = []) -> Placement {
-  Placement { position: Position(x, y), touched, touches_container: true }
-}
-
 test "a position snaps to the nearest whole numbers" {
   space = square_in(-10, 10)
-  expect space.snap(Position(10, 14, 3)) == inside(3, 5)
-  expect space.snap(Position(-7, -8, 3)) == inside(-2, -3)
-  expect space.snap(Position(4, 7)) == inside(4, 7)
+  expect space.snap(Position(10, 14, 3)) == placed(Position(3, 5), [], false)
+  expect space.snap(Position(-7, -8, 3)) == placed(Position(-2, -3), [], false)
+  expect space.snap(Position(4, 7)) == placed(Position(4, 7), [], false)
 }
 
 test "a tie snaps to the lowest, and then the leftmost" {
   space = square_in(-10, 10)
-  expect space.snap(Position(5, 7, 2)) == inside(2, 3)
-  expect space.snap(Position(-5, -7, 2)) == inside(-3, -4)
+  expect space.snap(Position(5, 7, 2)) == placed(Position(2, 3), [], false)
+  expect space.snap(Position(-5, -7, 2)) == placed(Position(-3, -4), [], false)
 }
 
 test "a snapped placement says what's touched at the new position" {
   space = square_in(0, 10, [box(0, 0, 3, 3)])
   start = Position(13, 1, 4)
-  expect space.check(start) == :free(Placement { ..inside(0, 0), position: start })
-  expect space.snap(start) == at_edge(3, 0, [0])
+  expect space.check(start) == :free(placed(start, [], false))
+  expect space.snap(start) == placed(Position(3, 0), [0])
 }
 
 test "a shape that doesn't fit where it starts isn't snapped" {
@@ -49,62 +38,63 @@ test "a shape that doesn't fit where it starts isn't snapped" {
 }
 
 test "a desk snaps to a floor plan's grid" {
-  room = Polygon.rectangle(0, 0, 4000, 3000)
+  room = sheet(4000, 3000)
   space = Space(box(0, 0, 1200, 600), room, [box(0, 0, 1830, 900)])
-  expect space.lowest() == at_edge(1830, 0, [0])
-  expect space.snap(Position(1830, 0), 50) == at_edge(1850, 0)
-  expect space.snap(Position(2025, 1080), 50) == inside(2000, 1100)
+  expect space.lowest() == placed(Position(1830, 0), [0])
+  expect space.snap(Position(1830, 0), 50) == placed(Position(1850, 0))
+  expect space.snap(Position(2025, 1080), 50) == placed(Position(2000, 1100), [], false)
 }
 
 test "a shape snaps in a drawn container" {
   figure = Figure([(0, 6), (3, 0), (6, 4), (10, 0), (12, 6)])
   space = Space.in_figure(box(0, 0, 2, 2), figure, [])
   expect space.nearest(2, 0)?.position == Position(11, 8, 5)
-  expect space.snap(Position(11, 8, 5)) == at_edge(2, 2)
+  expect space.snap(Position(11, 8, 5)) == placed(Position(2, 2))
 }
 
 test "large numbers snap exactly" {
   space = square_in(-billion, billion)
   denominator = billion * billion
   x = i128(999_999_990) * denominator + denominator / 2
-  expect space.snap(Position(x, 0, denominator)) == inside(999_999_990, 0)
-  expect space.snap(Position(x + 1, 0, denominator)) == inside(999_999_991, 0)
-  expect space.snap(Position(-600_000_000, 400_000_000), billion) == at_edge(-billion, 0)
+  expect space.snap(Position(x, 0, denominator)) == placed(Position(999_999_990, 0), [], false)
+  expect space.snap(Position(x + 1, 0, denominator)) == placed(Position(999_999_991, 0), [], false)
+  expect space.snap(Position(-600_000_000, 400_000_000), billion) == placed(Position(-billion, 0))
 }
 
 test "the largest denominator snaps by the largest step" {
   denominator = Int.max_value()
   half = i128(billion / 2) * denominator
   expect square_in(-billion, billion).snap(Position(1 - half, -1 - half, denominator), billion)
-    == at_edge(0, -billion)
+    == placed(Position(0, -billion))
 }
 
 test "the furthest positions snap without overflow" {
   shape = box(-billion, -billion, 1 - billion, 1 - billion)
-  space = Space(shape, Polygon.rectangle(0, 0, billion, billion), [])
+  space = Space(shape, sheet(billion, billion), [])
   expect space.snap(Position(1_999_999_999, 1_999_999_999), 999_999_999)
-    == inside(1_999_999_998, 1_999_999_998)
+    == placed(Position(1_999_999_998, 1_999_999_998), [], false)
 
   last: i128 = 20_000_000_000_000_000_000_000_000_000
   expect space.snap(Position(last, -last), each(1, 3, billion)) is none
 }
 
 test "a shape is never snapped into an obstacle" {
-  room = Polygon.rectangle(0, 0, 4000, 3000)
+  room = sheet(4000, 3000)
   space = Space(box(0, 0, 1200, 600), room, [box(0, 0, 1810, 900)])
-  expect space.snap(Position(1810, 0), 50) == at_edge(1850, 0)
+  expect space.snap(Position(1810, 0), 50) == placed(Position(1850, 0))
 }
 
 test "a shape is never snapped out of its container, or over a hole" {
-  expect square_in(1, 20).snap(Position(1, 18), 5) == inside(5, 15)
+  expect square_in(1, 20).snap(Position(1, 18), 5) == placed(Position(5, 15), [], false)
 
   plate = Figure([(0, 0), (20, 0), (20, 20), (0, 20)], [[(4, 4), (11, 4), (11, 11), (4, 11)]])
-  expect Space.in_figure(box(0, 0, 2, 2), plate, []).snap(Position(11, 5), 5) == inside(15, 5)
+  expect Space.in_figure(box(0, 0, 2, 2), plate, []).snap(Position(11, 5), 5)
+    == placed(Position(15, 5), [], false)
 }
 
 test "when the nearest grid position is blocked, a tie among the others goes to the lowest" {
   slope: List<Polygon> = [Polygon([(0, 0), (7, 0), (0, 7)])]
-  expect square_in(-20, 20, [slope]).snap(Position(4, 4), 10) == inside(10, 0)
+  expect square_in(-20, 20, [slope]).snap(Position(4, 4), 10) == placed(Position(10, 0), [], false)
 }
 
 test "a shape in a gap that's off the grid isn't snapped, though there's room further away" {
@@ -114,7 +104,8 @@ test "a shape in a gap that's off the grid isn't snapped, though there's room fu
 }
 
 test "a step that's larger than the shape can take it past a thin obstacle" {
-  expect square_in(0, 20, [box(8, 0, 9, 20)]).snap(Position(6, 10), 10) == inside(10, 10)
+  expect square_in(0, 20, [box(8, 0, 9, 20)]).snap(Position(6, 10), 10)
+    == placed(Position(10, 10), [], false)
 }
 
 test "a lowest position may not snap, though nothing is in the way and there's room on the grid" {
@@ -127,7 +118,7 @@ test "a step that's larger than the shape can take it past a thin wall" {
   right: List<(Int, Int)> = [(0, 0), (4000, 0), (4000, 3000), (1000, 3000)]
   room = Figure(right + [(1000, 500), (950, 500), (950, 3000), (0, 3000)])
   space = Space.in_figure(box(0, 0, 400, 400), room, [])
-  expect space.snap(Position(550, 2000), 1000) == at_edge(1000, 2000)
+  expect space.snap(Position(550, 2000), 1000) == placed(Position(1000, 2000))
 }
 
 test "a step that's out of range panics, as a bad denominator does" {
