@@ -1,3 +1,5 @@
+import sim
+import tasks
 import /test/kit/shorthand { box, placed, sheet }
 
 test "a shape fits a gap of its own width, and not a hair to either side" {
@@ -27,8 +29,22 @@ test "an obstacle is listed once, however many of its polygons are met" {
   expect space.check(Position(1, 2)) == :free(placed(Position(1, 2), [0], false))
 }
 
+test "obstacles beyond the container's edge are touched too" {
+  obstacles = [box(-5, 0, 0, 10), box(20, 20, 30, 30), box(-3, -3, 0, 0)]
+  expect Space(box(0, 0, 2, 2), sheet(10, 10), obstacles).lowest() == placed(Position(0, 0), [0, 2])
+}
+
+test "every obstacle in a pile is listed" {
+  space = Space(box(0, 0, 2, 2), sheet(10, 10), List.filled(1000, box(0, 0, 4, 4)))
+  all = List.filled_by(1000, at => Size(at))
+  expect space.lowest() == placed(Position(4, 0), all)
+  expect space.nearest(1, 1) == placed(Position(4, 1), all, false)
+  expect space.check(Position(1, 1)) == :overlaps(all)
+}
+
 test "a shape needs at least one polygon" {
   expect Space([], sheet(10, 10), []) fails EmptyShape {}
+  expect "{EmptyShape {}}" == "the moving shape has no polygons"
 }
 
 test "the lowest position on a flat floor is the leftmost" {
@@ -64,6 +80,17 @@ test "a target that's free is its own nearest position" {
   space = Space(box(0, 0, 2, 2), sheet(10, 10), [box(0, 0, 3, 3)])
   expect space.nearest(5, 6) == placed(Position(5, 6), [], false)
   expect space.nearest(-50, 70) == placed(Position(0, 8), [])
+}
+
+test "a target or a position that's past the furthest panics" {
+  space = Space(box(0, 0, 2, 2), sheet(10, 10), [])
+  expect space.nearest(2_000_000_000, -2_000_000_000) == placed(Position(8, 0))
+
+  sim.allow_panics(2)
+  x = each(2_000_000_001, -2_000_000_001)
+  expect tasks.isolated(f: () => space.nearest(x, 0)) fails tasks.StopReport { .. }
+  numerator = i128(x.sign()) * 20_000_000_000_000_000_000_000_000_001
+  expect tasks.isolated(f: () => Position(numerator, 0)) fails tasks.StopReport { .. }
 }
 
 test "a shape leaves a slope at right angles to it" {

@@ -4,7 +4,7 @@
 import shapefit { Figure, Polygon, Position, Space }
 import tasks
 import ./kit/outlines { Outline, circle, rectangle }
-import ./kit/runner { exit_code, expect_nested_alike, expect_same, nest, passes }
+import ./kit/runner { exit_code, expect_nested_alike, expect_same, footprints, nest, passes }
 import ./kit/shorthand { box, placed, sheet }
 
 // No scene should come near these, even on a slow machine.
@@ -42,8 +42,20 @@ fn four_rows_of_five(plate: [Polygon]) {
   }
 }
 
-fn bolt_holes() {
-  four_rows_of_five(plate_with_holes([(2000, 2000), (18_000, 2000), (2000, 8000), (18_000, 8000)]))
+const bolt_centers = [(2000, 2000), (18_000, 2000), (2000, 8000), (18_000, 8000)]
+
+fn bolt_holes() { four_rows_of_five(plate_with_holes(bolt_centers)) }
+
+// Each pin goes to the next hole, and a fifth fits nowhere.
+fn pins_in_bolt_holes() {
+  var obstacles: List<List<Polygon>> = [plate_with_holes(bolt_centers)]
+  for (x, y) in bolt_centers {
+    found = Space(pin(0, 0), sheet(20_000, 10_000), obstacles).lowest()
+    expect_same(found, placed(Position(x, y), [0], false))
+    obstacles.push(footprints(pin(0, 0), Position(x, y)))
+  }
+
+  expect_same(Space(pin(0, 0), sheet(20_000, 10_000), obstacles).lowest(), none)
 }
 
 // No washer fits in another's hole, so they go where plain discs do.
@@ -112,6 +124,7 @@ fn main() -> u8 {
     passes("sieves", limits, () => four_rows_of_five(sieve())),
     passes("bites", limits, () => four_rows_of_five(bitten_plate([]))),
     passes("bolt holes", limits, bolt_holes),
+    passes("pins in the bolt holes", limits, pins_in_bolt_holes),
     passes("washers", limits, washers),
     passes("a pin in a hole", limits, pin_in_a_hole),
     passes("a sieve over a pin", limits, sieve_over_a_pin),

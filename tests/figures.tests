@@ -1,6 +1,10 @@
-import shapefit { Figure, Position, Space }
+import shapefit { Figure, Polygon, Position, Space }
 import /test/kit/shorthand { box, placed, sheet }
 import ./drawings { ell, frame }
+
+fn notched() -> Figure {
+  Figure([(0, 0), (9, 0), (9, 9), (5, 9), (5, 2), (4, 2), (4, 9), (0, 9)])
+}
 
 test "a square moves in an L-shaped room" {
   space = Space.in_figure(box(0, 0, 3, 3), ell(), [])
@@ -55,8 +59,22 @@ test "a square settles in either of two slanted pockets" {
 }
 
 test "a shape that bridges a notch is outside, though all its corners are in" {
-  notched = Figure([(0, 0), (9, 0), (9, 9), (5, 9), (5, 2), (4, 2), (4, 9), (0, 9)])
-  expect Space.in_figure(box(0, 0, 5, 1), notched, []).check(Position(2, 5)) == :outside_container
+  expect Space.in_figure(box(0, 0, 5, 1), notched(), []).check(Position(2, 5)) == :outside_container
+}
+
+test "a shape in two pieces stands astride a notch" {
+  space = Space.in_figure(box(0, 0, 1, 1) + box(2, 0, 3, 1), notched(), [box(0, 0, 9, 5), []])
+  expect space.nearest(4, 5) == placed(Position(3, 5), [0])
+  expect space.check(Position(3, 4)) == :overlaps([0])
+  expect space.check(each(Position(4, 5), Position(7, 8, 2))) == :outside_container
+}
+
+test "a convex figure is like its polygon" {
+  (shape, funnel) = (box(0, 0, 2, 2), [(0, 0), (7, 7), (-14, 7)])
+  for space in [Space(shape, Polygon(funnel), []), Space.in_figure(shape, Figure(funnel), [])] {
+    expect space.lowest() == placed(Position(-4, 2, 3))
+    expect space.snap(Position(-4, 2, 3)) == placed(Position(-1, 1))
+  }
 }
 
 test "a shape in a figure needs at least one polygon" {

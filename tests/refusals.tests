@@ -1,5 +1,5 @@
 import random
-import shapefit { Figure, FigureError, RingFault, max_coordinate }
+import shapefit { Figure, FigureError, Polygon, RingFault, max_coordinate }
 import /test/kit/outlines { Outline, rectangle, square }
 import ./drawings { Drawing, scribble }
 import ./drawn_model
@@ -7,6 +7,15 @@ import ./drawn_model
 fn refusal(outline: Outline, holes: [Outline] = []) -> FigureError? {
   _ = Figure(outline, holes) catch error { return error }
   none
+}
+
+fn polygon_message(outline: Outline) -> Text {
+  _ = Polygon(outline) catch error { return "{error}" }
+  "accepted"
+}
+
+fn figure_message(outline: Outline, holes: [Outline] = []) -> Text {
+  if refusal(outline, holes) is some(error) { "{error}" } else { "accepted" }
 }
 
 fn of_outline(reason: RingFault) -> FigureError { FigureError { ring: :outline, reason } }
@@ -63,6 +72,19 @@ test "the first faulty ring is named, even if a later one has an earlier reason"
 test "a refusal prints as a sentence" {
   expect "{of_outline(:no_area)}" == "the outline has no area"
   expect "{of_hole(2, :not_inside)}" == "hole 2 isn't strictly inside the outline"
+  expect polygon_message([(0, 0), (1, 1), (3, 3)]) == "the polygon has no area"
+  expect polygon_message([(0, 0), (4, 0), (4, 4), (2, 3), (0, 4)]) == "the polygon isn't convex"
+  expect figure_message([(0, 0), (4, 4), (4, 0), (0, 4)])
+    == "the outline crosses, touches or doubles back on itself"
+  expect figure_message(square(10), [rectangle(1, 1, 3, 3), rectangle(3, 3, 5, 5)])
+    == "hole 1 shares a point with an earlier hole"
+}
+
+test "the first number that's out of range is named, even in an outline that's flat too" {
+  flat: Outline = [(0, 0), (1_000_000_001, -1_000_000_002), (2_000_000_002, -2_000_000_004)]
+  expect polygon_message(flat) == "the coordinate 1000000001 is further than 1000000000 from 0"
+  expect figure_message(flat)
+    == "the outline has the coordinate 1000000001, further than 1000000000 from 0"
 }
 
 test "every outline of up to five points on a 3 by 3 grid gets the model's answer" {
