@@ -7,8 +7,8 @@
 
 part proofs/cutting
 
-import ./meaning { crossing, crossings, winding }
-import ./polygon { Polygon, corner_at, layers, nth_corner }
+import ./meaning { crossing, crossings, nth_corner, winding }
+import ./polygon { Polygon, corner_at, layers }
 import ./position { Spot }
 import ./proofs/rings
 import ./segment { Segment }

@@ -1,9 +1,10 @@
-// What it means for a shape to fit, in terms of its corners alone. Only claims use these.
+// The words of the public claims: what it means for a shape to fit, in terms of its corners alone,
+// and for a polygon, a figure or a footprint to be right. Only claims use these.
 
-import ./polygon { Polygon, nth_corner, nth_step, points_of }
+import ./polygon { Polygon }
 import ./position { Position, Spot }
 import ./ratio { Ratio, is_less }
-import ./vector { Point, Vector }
+import ./vector { Coordinate, Point, Vector, between, cross, has_smaller_angle }
 
 // A container is a convex hull, less any walls that fill its notches and holes.
 pub spec data Layout {
@@ -120,6 +121,90 @@ pub spec fn are_apart(a: Polygon, a_at: Position, b: Polygon, b_at: Position) ->
 pub spec fn leftness_at(direction: Arrow, corner: Point, at: Position) -> Ratio {
   (x, y) = (corner.x * at.denominator + at.x_numerator, corner.y * at.denominator + at.y_numerator)
   Ratio { part: direction.x * y - direction.y * x, whole: at.denominator }
+}
+
+// Any part that's clear of the cover is clear of the moved polygon, where that really is.
+pub spec fn keeps_parts_apart(cover: Polygon, polygon: Polygon, at: Position) -> Bool {
+  every next: Polygon {
+    every next_at: Position {
+      overlaps(next, next_at, cover) or are_apart(polygon, at, next, next_at)
+    }
+  }
+}
+
+// Along each axis, the point is less than 1 from the same one of the moved corners.
+pub spec fn is_close(point: Point, corners: [Point], at: Position) -> Bool {
+  any corner in corners {
+    rounds_to(at.x_numerator, at.denominator, point.x - corner.x)
+      and rounds_to(at.y_numerator, at.denominator, point.y - corner.y)
+  }
+}
+
+pub spec fn rounds_to(numerator: Int, denominator: Int, whole: Int) -> Bool {
+  -denominator < whole * denominator - numerator < denominator
+}
+
+// These two count on around a list of corners, and have a value for every index.
+pub spec fn nth_corner(corners: [Point], at: Int) -> Point {
+  corners.get(if at < corners.size { at } else { at - corners.size }) else Point { x: 0, y: 0 }
+}
+
+pub spec fn nth_step(corners: [Point], at: Int) -> Vector {
+  between(nth_corner(corners, at), nth_corner(corners, at + 1))
+}
+
+pub spec fn point_of(pair: (Int, Int)) -> Point? {
+  Point { x: try Coordinate.of(pair.0), y: try Coordinate.of(pair.1) }
+}
+
+pub spec fn points_of(outline: [(Int, Int)]) -> [Point] {
+  outline.map(pair => point_of(pair) else Point { x: 0, y: 0 })
+}
+
+// Each edge has a larger angle than the last, so the corners go once around a convex polygon.
+pub spec fn is_in_angle_order(corners: [Point]) -> Bool {
+  every at in 1..corners.size {
+    has_smaller_angle(nth_step(corners, at - 1), nth_step(corners, at))
+  }
+}
+
+// The outline is the polygon's boundary. It visits every corner, and each of its steps, including
+// the one back to its start, goes along an edge. Either they all go forward, or they all go back.
+pub spec fn traces(outline: [Point], corners: [Point]) -> Bool {
+  (every corner in corners { outline.has(corner) })
+    and (runs_along(outline, corners) or runs_against(outline, corners))
+}
+
+pub spec fn runs_along(outline: [Point], corners: [Point]) -> Bool {
+  every at, point in outline {
+    is_along_an_edge(point, nth_corner(outline, at + 1), corners)
+  }
+}
+
+pub spec fn runs_against(outline: [Point], corners: [Point]) -> Bool {
+  every at, point in outline {
+    is_along_an_edge(nth_corner(outline, at + 1), point, corners)
+  }
+}
+
+pub spec fn is_along_an_edge(a: Point, b: Point, corners: [Point]) -> Bool {
+  any at, corner in corners { are_in_line(corner, a, b, nth_corner(corners, at + 1)) }
+}
+
+// Going straight from one point to another, you come to a and then to b. Any of them may coincide.
+pub spec fn are_in_line(from: Point, a: Point, b: Point, to: Point) -> Bool {
+  opaque
+  cross(between(from, to), between(from, a)) == 0
+    and cross(between(from, to), between(from, b)) == 0
+    and (from.x <= a.x <= b.x <= to.x or from.x >= a.x >= b.x >= to.x)
+    and (from.y <= a.y <= b.y <= to.y or from.y >= a.y >= b.y >= to.y)
+}
+
+pub proof fn is_in_line_both_ways(from: Point, a: Point, b: Point, to: Point) {
+  about are_in_line(from, a, b, to)
+  claim if are_in_line(from, a, b, to) {
+    are_in_line(to, b, a, from) and are_in_line(from, a, a, to)
+  }
 }
 
 // This is positive if the spot is to the left of the line through two points, and 0 if it's on it.

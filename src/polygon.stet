@@ -3,8 +3,10 @@
 part proofs/footprint, proofs/interior, proofs/polygon, proofs/straightening, proofs/tracing
 
 import ./meaning {
-  Arrow, are_apart, crossing, crossings, holds, is_above, is_within, leftness_at, overlaps,
-  separates, side_at, side_seen, winding,
+  Arrow, are_apart, are_in_line, crossing, crossings, holds, is_above, is_along_an_edge, is_close,
+  is_in_angle_order, is_within, keeps_parts_apart, leftness_at, nth_corner, nth_step, overlaps,
+  point_of, points_of, rounds_to, runs_against, runs_along, separates, side_at, side_seen, traces,
+  winding,
 }
 import ./position { Denominator, Numerator, Position, Spot }
 import ./proofs/angles { in_between, is_up_to, is_zero }
@@ -317,80 +319,4 @@ fn goes_around_once(corners: [Point]) -> Bool {
   every at in 1..corners.size {
     has_smaller_angle(step_from(corners, at - 1), step_from(corners, at))
   }
-}
-
-pub spec fn is_in_angle_order(corners: [Point]) -> Bool {
-  every at in 1..corners.size {
-    has_smaller_angle(nth_step(corners, at - 1), nth_step(corners, at))
-  }
-}
-
-// These two are `corner_at` and `step_from` for claims, and have a value for every index.
-pub spec fn nth_corner(corners: [Point], at: Int) -> Point {
-  corners.get(if at < corners.size { at } else { at - corners.size }) else Point { x: 0, y: 0 }
-}
-
-pub spec fn nth_step(corners: [Point], at: Int) -> Vector {
-  between(nth_corner(corners, at), nth_corner(corners, at + 1))
-}
-
-pub spec fn point_of(pair: (Int, Int)) -> Point? {
-  Point { x: try Coordinate.of(pair.0), y: try Coordinate.of(pair.1) }
-}
-
-pub spec fn points_of(outline: [(Int, Int)]) -> [Point] {
-  outline.map(pair => point_of(pair) else Point { x: 0, y: 0 })
-}
-
-// The outline is the polygon's boundary. It visits every corner, and each of its steps, including
-// the one back to its start, goes along an edge. Either they all go forward, or they all go back.
-pub spec fn traces(outline: [Point], corners: [Point]) -> Bool {
-  (every corner in corners { outline.has(corner) })
-    and (runs_along(outline, corners) or runs_against(outline, corners))
-}
-
-spec fn runs_along(outline: [Point], corners: [Point]) -> Bool {
-  every at, point in outline {
-    is_along_an_edge(point, nth_corner(outline, at + 1), corners)
-  }
-}
-
-spec fn runs_against(outline: [Point], corners: [Point]) -> Bool {
-  every at, point in outline {
-    is_along_an_edge(nth_corner(outline, at + 1), point, corners)
-  }
-}
-
-spec fn is_along_an_edge(a: Point, b: Point, corners: [Point]) -> Bool {
-  any at, corner in corners { are_in_line(corner, a, b, nth_corner(corners, at + 1)) }
-}
-
-// Going straight from one point to another, you come to a and then to b. Any of them may coincide.
-spec fn are_in_line(from: Point, a: Point, b: Point, to: Point) -> Bool {
-  opaque
-  cross(between(from, to), between(from, a)) == 0
-    and cross(between(from, to), between(from, b)) == 0
-    and (from.x <= a.x <= b.x <= to.x or from.x >= a.x >= b.x >= to.x)
-    and (from.y <= a.y <= b.y <= to.y or from.y >= a.y >= b.y >= to.y)
-}
-
-// Any part that's clear of the cover is clear of the moved polygon, where that really is.
-pub spec fn keeps_parts_apart(cover: Polygon, polygon: Polygon, at: Position) -> Bool {
-  every next: Polygon {
-    every next_at: Position {
-      overlaps(next, next_at, cover) or are_apart(polygon, at, next, next_at)
-    }
-  }
-}
-
-// Along each axis, the point is less than 1 from the same one of the moved corners.
-pub spec fn is_close(point: Point, corners: [Point], at: Position) -> Bool {
-  any corner in corners {
-    rounds_to(at.x_numerator, at.denominator, point.x - corner.x)
-      and rounds_to(at.y_numerator, at.denominator, point.y - corner.y)
-  }
-}
-
-spec fn rounds_to(numerator: Int, denominator: Int, whole: Int) -> Bool {
-  -denominator < whole * denominator - numerator < denominator
 }

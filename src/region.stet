@@ -3,9 +3,10 @@
 part proofs/fan, proofs/outline, proofs/region, proofs/room
 
 import ./meaning {
-  Arrow, can_separate, is_within, keeps_left, overlaps, separates, side_seen, touches,
+  Arrow, can_separate, is_in_angle_order, is_within, keeps_left, nth_corner, nth_step, overlaps,
+  separates, side_seen, touches,
 }
-import ./polygon { Polygon, corner_at, leftness, nth_corner, nth_step, step_from, turns_through }
+import ./polygon { Polygon, corner_at, leftness, step_from, turns_through }
 import ./position { Position, Spot, is_same, spot_of, whole_spot }
 import ./proofs/angles { is_up_to, is_zero }
 import ./proofs/loops { arrow, arrow_to, is_loop, side, surrounds, turn }

@@ -1,7 +1,7 @@
 // The outline of a figure, or one of its holes, and the checks that a drawing has to pass.
 
-import ./meaning { goes_around, winding }
-import ./polygon { corner_at, points_of }
+import ./meaning { goes_around, points_of, winding }
+import ./polygon { corner_at }
 import ./position { Spot }
 import ./segment { Segment }
 import ./vector { Coordinate, Point, max_coordinate, side_of }

@@ -1,9 +1,10 @@
 // Why a shape that's in a figure's hull, and overlaps none of its walls, is all on its material.
 
 import ../meaning {
-  Arrow, Drawing, Layout, holds, keeps_left, moved, separates, side_at, side_seen,
+  Arrow, Drawing, Layout, holds, keeps_left, moved, nth_corner, nth_step, separates, side_at,
+  side_seen,
 }
-import ../polygon { Polygon, has_a_corner_to_the_right, nth_corner, nth_step, seen_from }
+import ../polygon { Polygon, has_a_corner_to_the_right, seen_from }
 import ../position { Position, Spot }
 import ../vector { Point }
 

@@ -39,8 +39,8 @@ spec fn is_merged_up_to(first: [Point], i: Int, second: [Point], j: Int) -> Bool
 }
 
 proof fn take_from_first(first: [Point], i: Int, second: [Point], j: Int) {
-  require polygon.is_in_angle_order(first), first.size >= 3, 0 <= i < first.size
-  require polygon.is_in_angle_order(second), second.size >= 3, 0 <= j <= second.size
+  require is_in_angle_order(first), first.size >= 3, 0 <= i < first.size
+  require is_in_angle_order(second), second.size >= 3, 0 <= j <= second.size
   require is_merged_up_to(first, i, second, j)
   require j == second.size or not has_smaller_angle(nth_step(second, j), nth_step(first, i))
 
@@ -59,8 +59,8 @@ proof fn take_from_first(first: [Point], i: Int, second: [Point], j: Int) {
 }
 
 proof fn take_from_second(first: [Point], i: Int, second: [Point], j: Int) {
-  require polygon.is_in_angle_order(first), first.size >= 3, 0 <= i <= first.size
-  require polygon.is_in_angle_order(second), second.size >= 3, 0 <= j < second.size
+  require is_in_angle_order(first), first.size >= 3, 0 <= i <= first.size
+  require is_in_angle_order(second), second.size >= 3, 0 <= j < second.size
   require is_merged_up_to(first, i, second, j)
   require i == first.size or has_smaller_angle(nth_step(second, j), nth_step(first, i))
 
@@ -76,7 +76,7 @@ proof fn take_from_second(first: [Point], i: Int, second: [Point], j: Int) {
 
 // Two of a polygon's first three edges are in the same half turn, so they aren't parallel.
 proof fn has_a_turn(corners: [Point], edges: [Edge]) {
-  require polygon.is_in_angle_order(corners), corners.size >= 3
+  require is_in_angle_order(corners), corners.size >= 3
   require every at in 0..3 { has_step(edges, nth_step(corners, at)) }
   claim any a in edges {
     any b in edges { cross(a.step, b.step) != 0 }

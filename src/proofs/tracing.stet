@@ -135,13 +135,6 @@ spec fn is_reversed_loop(a: [Point], b: [Point]) -> Bool {
   every at, point in a { has_step(b, nth_corner(a, at + 1), point) }
 }
 
-proof fn is_in_line_both_ways(from: Point, a: Point, b: Point, to: Point) {
-  about are_in_line(from, a, b, to)
-  claim if are_in_line(from, a, b, to) {
-    are_in_line(to, b, a, from) and are_in_line(from, a, a, to)
-  }
-}
-
 proof fn stages_trace(given: [Point], points: [Point], turns: [Point], corners: [Point]) {
   require every point: Point { points.has(point) == given.has(point) }
   require every at, point in given {
