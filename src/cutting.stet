@@ -8,7 +8,8 @@
 part proofs/cutting
 
 import ./meaning { crossing, crossings, nth_corner, winding }
-import ./polygon { Polygon, corner_at, layers }
+import ./outline { corner_at }
+import ./polygon { Polygon, layers }
 import ./position { Spot }
 import ./proofs/rings
 import ./segment { Segment }

@@ -4,7 +4,8 @@ part proofs/figure
 
 import ./cutting { depth }
 import ./meaning { Drawing, crossing, winding }
-import ./polygon { Polygon, corner_at, layers }
+import ./outline { corner_at }
+import ./polygon { Polygon, layers }
 import ./position { Spot }
 import ./proofs/rings
 import ./ring { Ring, RingFault, follows }

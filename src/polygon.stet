@@ -1,12 +1,16 @@
 // Convex polygons, which are checked and put in one standard form as they're made.
 
-part proofs/footprint, proofs/interior, proofs/polygon, proofs/straightening, proofs/tracing
+part proofs/footprint, proofs/interior, proofs/polygon
 
 import ./meaning {
   Arrow, are_apart, are_in_line, crossing, crossings, holds, is_above, is_along_an_edge, is_close,
   is_in_angle_order, is_within, keeps_parts_apart, leftness_at, nth_corner, nth_step, overlaps,
   point_of, points_of, rounds_to, runs_against, runs_along, separates, side_at, side_seen, traces,
   winding,
+}
+import ./outline {
+  OutOfRange, checked_point, checked_points, cleaned, cleaned_counterclockwise, corner_at,
+  step_from,
 }
 import ./position { Denominator, Numerator, Position, Spot }
 import ./proofs/angles { in_between, is_up_to, is_zero }
@@ -43,22 +47,9 @@ pub fn Polygon.new(outline: [(Int, Int)]) -> Polygon fails PolygonError {
   claim (fails :out_of_range(_)) == any pair in outline { point_of(pair) is none }
   claim if succeeds { traces(points_of(outline), result.corners) }
 
-  var given = List<Point>()
-  for at, (x, y) in outline {
-    invariant given == points_of(outline[..at])
-      and every pair in outline[..at] { point_of(pair) is not none }
-
-    given.push(checked_point(x, y))
-  }
-
-  spec all = given
-  points = without_repeats(given)
-  if is_flat(points) { fail :no_area }
-
-  turns = turning_points(points)
-  corners = in_standard_order(turns)
+  points = checked_points(outline) catch error { fail :out_of_range(error.number) }
+  corners = cleaned_counterclockwise(points) else fail :no_area
   if corners.size < 3 or not goes_around_once(corners) { fail :not_convex }
-  proof stages_trace(all, points, turns, corners)
   Polygon { corners }
 }
 
@@ -84,7 +75,7 @@ pub fn Polygon.footprint(self, at: Position) -> Polygon fails PolygonError {
   var points = List<Point>()
   for x in floor_and_ceiling(at.x_numerator, at.denominator) {
     for y in floor_and_ceiling(at.y_numerator, at.denominator) {
-      add_moved(edit points, @corners, x, y)
+      add_moved(edit points, @corners, x, y) catch error { fail :out_of_range(error.number) }
     }
   }
 
@@ -99,14 +90,8 @@ pub fn Polygon.footprint(self, at: Position) -> Polygon fails PolygonError {
 pub fn to_the_left_of(take ring: List<Point>) -> Polygon? {
   claim if result is some(polygon) { rings.wind_alike(polygon.corners, ring) }
 
-  points = without_repeats(ring)
-  if is_flat(points) { return none }
-
-  turns = turning_points(points)
-  lowest = try turns.find_min_by(corner => (corner.y, corner.x))
-  corners = turns[lowest..] + turns[..lowest]
+  corners = try cleaned(ring)
   if corners.size < 3 or not goes_around_once(corners) { return none }
-  proof rings.may_start_anywhere(turns, lowest, corners)
   Polygon { corners }
 }
 
@@ -132,34 +117,6 @@ pub fn mirrored(polygon: Polygon) -> Polygon {
   Polygon { corners: reflected }
 }
 
-// Counts on around the polygon, for up to one more lap.
-pub fn corner_at(corners: [Point], at: Int) -> Point {
-  require 0 <= at < 2 * corners.size
-
-  corners[if at < corners.size { at } else { at - corners.size }]
-}
-
-// Returns the vector from a corner to the next one.
-pub fn step_from(corners: [Point], at: Size) -> Vector {
-  require at < corners.size
-  claim result == nth_step(corners, at)
-
-  between(corners[at], corner_at(corners, at + 1))
-}
-
-fn step_to(corners: [Point], at: Size) -> Vector {
-  require at < corners.size
-
-  step_from(corners, if at == 0 { corners.size - 1 } else { at - 1 })
-}
-
-fn checked_point(x: i128, y: i128) -> Point fails PolygonError {
-  Point {
-    x: Coordinate.of(x) else fail :out_of_range(x),
-    y: Coordinate.of(y) else fail :out_of_range(y),
-  }
-}
-
 fn floor_and_ceiling(numerator: Numerator, denominator: Denominator) -> [Numerator; 2] {
   claim result[0] * denominator <= numerator <= result[1] * denominator
   claim every whole in result { rounds_to(numerator, denominator, whole) }
@@ -168,7 +125,7 @@ fn floor_and_ceiling(numerator: Numerator, denominator: Denominator) -> [Numerat
 }
 
 fn add_moved(edit points: List<Point>, corners: [Point], x: Numerator, y: Numerator)
-    fails PolygonError {
+    fails OutOfRange {
   claim if succeeds {
     every point: Point {
       points.has(point)
@@ -235,80 +192,6 @@ fn half_hull(points: [Point]) -> List<Point> {
   }
 
   hull
-}
-
-// Leaves out each point that's the same as the one before it, and a last one that repeats the
-// first.
-pub fn without_repeats(take points: List<Point>) -> List<Point> {
-  claim every point: Point { result.has(point) == points.has(point) }
-  claim result.size < 2 or always_moves(result)
-  claim rings.wind_alike(result, points)
-  claim every at, point in points {
-    nth_corner(points, at + 1) == point or has_step(result, point, nth_corner(points, at + 1))
-  }
-
-  spec given = points
-  points.dedup()
-  proof dedup_keeps_steps(given)
-  proof rings.repeats_add_nothing(given)
-  if points.size > 1 and points[0] == points[points.size - 1] { _ = points.pop() }
-  points
-}
-
-// Whether the points are all on one line. The first two have to differ.
-pub fn is_flat(points: [Point]) -> Bool {
-  [first, second, ..] = points else return true
-  points.all(point => cross(between(first, second), between(first, point)) == 0)
-}
-
-// Leaves out the points where the outline carries straight on. One where it doubles back is kept,
-// so that the outline is then refused.
-pub fn turning_points(points: [Point]) -> List<Point> {
-  proved require always_moves(points)
-  claim every corner in result { points.has(corner) }
-  claim result.is_empty() or runs_along(points, result)
-  claim result.is_empty() or rings.wind_alike(result, points)
-
-  var corners = List<Point>()
-  spec var first = 0
-  spec var last = -1
-  for at, point in points {
-    invariant -1 <= last < at and (last == -1) == corners.is_empty()
-    invariant every skipped in last + 1..at { goes_straight(points, skipped) }
-    invariant corners.is_empty() or spans(points, first, last, corners)
-
-    (before, after) = (step_to(points, at), step_from(points, at))
-    if cross(before, after) != 0 or dot(before, after) < 0 {
-      proof if last >= 0 { spans_one_more(points, first, last, corners, at) }
-      proof if last >= 0 { crosses_one_more(points, first, last, corners, at) }
-      spec first = if last < 0 { at } else { first }
-      spec last = at
-      corners.push(point)
-    }
-  }
-
-  proof if last >= 0 { closes_up(points, first, last, corners) }
-  proof if last >= 0 { crosses_all_around(points, first, last, corners) }
-  corners
-}
-
-// Starts an outline at its lowest corner, and has it turn left there.
-pub fn in_standard_order(corners: [Point]) -> List<Point> {
-  claim result.size == corners.size and every corner in result { corners.has(corner) }
-  claim is_same_loop(corners, result) or is_reversed_loop(corners, result)
-  claim rings.wind_alike(result, corners) or rings.wind_oppositely(result, corners)
-
-  lowest = corners.find_min_by(corner => (corner.y, corner.x)) else return []
-  var ordered = copy corners[lowest..]
-  ordered.extend(corners[..lowest])
-  spec rotated = ordered
-  proof rings.may_start_anywhere(corners, lowest, rotated)
-  if cross(step_to(corners, lowest), step_from(corners, lowest)) < 0 {
-    ordered[1..].reverse()
-    proof rings.turning_back_negates(rotated, ordered)
-  }
-
-  ordered
 }
 
 // Whether each edge has a larger angle than the last. Turning left at each corner isn't enough to

@@ -1,7 +1,8 @@
 // The outline of a figure, or one of its holes, and the checks that a drawing has to pass.
 
 import ./meaning { goes_around, points_of, winding }
-import ./polygon { corner_at }
+import ./outline { checked_points, cleaned_counterclockwise, corner_at }
+import ./polygon
 import ./position { Spot }
 import ./segment { Segment }
 import ./vector { Coordinate, Point, max_coordinate, side_of }
@@ -28,20 +29,8 @@ RingFault is Shown {
 pub fn Ring.new(drawn: [(Int, Int)]) -> Ring fails RingFault {
   claim if succeeds { follows(result.corners, drawn) }
 
-  var given = List<Point>()
-  for at, (x, y) in drawn {
-    invariant given == points_of(drawn[..at])
-
-    given.push(Point {
-      x: Coordinate.of(x) else fail :out_of_range(x),
-      y: Coordinate.of(y) else fail :out_of_range(y),
-    })
-  }
-
-  points = polygon.without_repeats(given)
-  if polygon.is_flat(points) { fail :no_area }
-
-  corners = polygon.in_standard_order(polygon.turning_points(points))
+  points = checked_points(drawn) catch error { fail :out_of_range(Int(error.number)) }
+  corners = cleaned_counterclockwise(points) else fail :no_area
   if corners.size < 3 or meets_itself(edges_of(corners)) { fail :meets_itself }
   Ring { corners }
 }

@@ -1,6 +1,6 @@
 // Why leaving out the points along an edge changes no winding.
 
-part of polygon
+part of outline
 
 // An edge passes a spot just as any part of it does that spans the spot's height.
 proof fn part_passes_alike(from: Point, middle: Point, to: Point, spot: Spot) {

@@ -1,6 +1,6 @@
-// Why putting an outline in the standard form leaves it on the same path.
+// Why cleaning an outline leaves it on the same path.
 
-part of polygon
+part of outline
 
 spec fn has_step(points: [Point], from: Point, to: Point) -> Bool {
   any at, point in points { point == from and nth_corner(points, at + 1) == to }
@@ -135,6 +135,11 @@ spec fn is_reversed_loop(a: [Point], b: [Point]) -> Bool {
   every at, point in a { has_step(b, nth_corner(a, at + 1), point) }
 }
 
+// This is `traces`, for an outline that runs the same way as the corners.
+spec fn traces_forward(given: [Point], corners: [Point]) -> Bool {
+  (every corner in corners { given.has(corner) }) and runs_along(given, corners)
+}
+
 proof fn stages_trace(given: [Point], points: [Point], turns: [Point], corners: [Point]) {
   require every point: Point { points.has(point) == given.has(point) }
   require every at, point in given {
@@ -143,10 +148,16 @@ proof fn stages_trace(given: [Point], points: [Point], turns: [Point], corners: 
 
   require runs_along(points, turns), every turn in turns { points.has(turn) }
   require every corner in corners { turns.has(corner) }
-  require is_same_loop(turns, corners) or is_reversed_loop(turns, corners)
-  claim traces(given, corners)
+  require is_same_loop(turns, corners)
+  claim traces_forward(given, corners)
 
   prove runs_along(given, turns)
-  prove if is_same_loop(turns, corners) { runs_along(given, corners) }
-  prove if is_reversed_loop(turns, corners) { runs_against(given, corners) }
+}
+
+proof fn turning_back_traces(given: [Point], forward: [Point], back: [Point]) {
+  require traces_forward(given, forward), is_reversed_loop(forward, back)
+  require every corner in back { forward.has(corner) }
+  claim traces(given, back)
+
+  prove runs_against(given, back)
 }
