@@ -7,7 +7,7 @@
 
 part proofs/cutting
 
-import ./meaning { crossing, crossings, nth_corner, winding }
+import ./meaning { crossing, winding }
 import ./outline { corner_at }
 import ./polygon { Polygon, layers }
 import ./position { Spot }

@@ -3,7 +3,8 @@
 part proofs/figure
 
 import ./cutting { depth }
-import ./meaning { Drawing, crossing, winding }
+import ./hull { hull_of }
+import ./meaning { Drawing, winding }
 import ./outline { corner_at }
 import ./polygon { Polygon, layers }
 import ./position { Spot }
@@ -98,7 +99,7 @@ fn notched_hull(outline: [Point]) -> Container {
   require outline.size > 0
   claim every spot: Spot { result.depth_at(spot) == winding(outline, spot) }
 
-  guide = polygon.hull_of(outline) catch _ { panic("a ring has some area") }
+  guide = hull_of(outline) catch _ { panic("a ring has some area") }
   var rim: List<Point> = [outline[0]], notch: List<Point> = [outline[0]], walls = List<Polygon>()
   for at in 1..outline.size {
     // The outline so far is the rim, less the walls, and then a notch that's still open.

@@ -1,13 +1,13 @@
 // Convex sets of positions. These turn a question about a whole shape into one about a point.
 
-part proofs/fan, proofs/boundary, proofs/region, proofs/room
+part proofs/boundary, proofs/fan, proofs/region, proofs/room
 
 import ./meaning {
   Arrow, can_separate, is_in_angle_order, is_within, keeps_left, nth_corner, nth_step, overlaps,
   separates, side_seen, touches,
 }
 import ./outline { corner_at, step_from }
-import ./polygon { Polygon, leftness, turns_through }
+import ./polygon { Polygon, leftness }
 import ./position { Position, Spot, is_same, spot_of, whole_spot }
 import ./proofs/angles { is_up_to, is_zero }
 import ./proofs/loops { arrow, arrow_to, is_loop, side, surrounds, turn }

@@ -1,11 +1,10 @@
 // The outline of a figure, or one of its holes, and the checks that a drawing has to pass.
 
-import ./meaning { goes_around, points_of, winding }
+import ./meaning { goes_around, winding }
 import ./outline { checked_points, cleaned_counterclockwise, corner_at }
-import ./polygon
 import ./position { Spot }
 import ./segment { Segment }
-import ./vector { Coordinate, Point, max_coordinate, side_of }
+import ./vector { Point, max_coordinate, side_of }
 
 // A loop that never meets itself. It runs counterclockwise from its lowest corner, and turns at
 // every corner.

@@ -1,7 +1,6 @@
 // How a ring's winding changes when it's extended, restarted or reversed.
 
 import ../meaning { crossing, crossings, nth_corner, winding }
-import ../polygon
 import ../position { Spot }
 import ../vector { Point }
 
