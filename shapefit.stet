@@ -11,8 +11,10 @@ must terminate
 import ./src/figure
 import ./src/goal { Goal }
 import ./src/grid
-import ./src/meaning { Layout, is_in_reach, is_lower, is_nearer, is_nearer_to }
-import ./src/pairs { Hit, Pairs, is_real }
+import ./src/meaning {
+  Layout, is_in_reach, is_lower, is_nearer, is_nearer_to, overlaps_obstacle, touches_obstacle,
+}
+import ./src/pairs { Hit, Hits, Pairs, is_real }
 import ./src/polygon
 import ./src/position { spot_of }
 import ./src/proofs/material
@@ -54,13 +56,8 @@ EmptyShape is Shown {
 
 // All the positions of one shape, in one container, among some obstacles. Make it once, and then
 // ask it as many questions as you like.
-pub type Space {
-  room: Region,
-  pairs: Pairs,
-  walls_index: Size,  // The pairs have the container's walls as the obstacle with this index.
-  layout: ProofOnly<Layout>,
-}
-  claim @walls_index == @layout.obstacles.size and @walls_index <= Size.max_items()
+pub type Space { room: Region, pairs: Pairs, layout: ProofOnly<Layout> }
+  claim @layout.obstacles.size <= Size.max_items()
   claim region.is_room(@room.edges, @layout.hull, @layout.shape)
   claim @room.is_outlined() and @room.has_floor()
   claim every hit: Hit {
@@ -115,7 +112,6 @@ fn Space.among(
   Space {
     room: region.shrink(hull, shape),
     pairs: Pairs(shape, obstacles, walls),
-    walls_index: obstacles.size,
     layout: proof_only(Layout { shape, hull, walls, obstacles }),
   }
 }
@@ -133,16 +129,18 @@ pub fn Space.check(self, position: Position) -> Verdict {
   in_room = @room.locate(position)
   if in_room == :outside { return :outside_container }
 
-  var hits = @pairs.hits(position)
+  Hits { overlapped, touched } = @pairs.hits(position)
   prove every index: Size {
-    index == @walls_index or hits.overlapped.has(index) == @layout.overlaps(position, index)
+    overlapped.has(:obstacle(index)) == @layout.overlaps(position, index)
   }
 
-  if hits.overlapped.has(@walls_index) { return :outside_container }
-  if not hits.overlapped.is_empty() { return :overlaps(distinct(hits.overlapped)) }
-  touches_container = in_room == :on_boundary or hits.touched.has(@walls_index)
-  hits.touched.retain(index => index != @walls_index)
-  :free(Placement { position, touched: distinct(hits.touched), touches_container })
+  prove overlapped.has(:container) == overlaps_obstacle(@layout.shape, position, @layout.walls)
+  prove touched.has(:container) == touches_obstacle(@layout.shape, position, @layout.walls)
+
+  if overlapped.any_wall { return :outside_container }
+  if not overlapped.obstacles.is_empty() { return :overlaps(distinct(overlapped.obstacles)) }
+  touches_container = in_room == :on_boundary or touched.any_wall
+  :free(Placement { position, touched: distinct(touched.obstacles), touches_container })
 }
 
 pub fn Space.is_free(self, position: Position) -> Bool {
@@ -298,13 +296,11 @@ proof fn fits_where_free(space: Space, at: Position) {
   claim space.layout.fits(at) == search.is_free(space.room, space.pairs, at)
 
   region.room_decides(space.room, space.layout.hull, space.layout.shape, at)
-  prove every obstacle: Size {
-    space.pairs.gives(Hit { position: at, obstacle, location: :inside })
-      == if obstacle == space.walls_index {
-        meaning.overlaps_obstacle(space.layout.shape, at, space.layout.walls)
-      } else {
-        space.layout.overlaps(at, obstacle)
-      }
+  prove space.pairs.gives(Hit { position: at, owner: :container, location: :inside })
+    == overlaps_obstacle(space.layout.shape, at, space.layout.walls)
+  prove every index: Size {
+    space.pairs.gives(Hit { position: at, owner: :obstacle(index), location: :inside })
+      == space.layout.overlaps(at, index)
   }
 }
 

@@ -1,4 +1,5 @@
-// Finds which pieces of a shape meet which polygons of the obstacles, at one position.
+// Finds which pieces of a shape meet which polygons of the obstacles, or which walls, at one
+// position.
 //
 // Each such pair has a region, but there can be far too many to keep, or even to list. So the two
 // sides have a tree each, and a pair's region is only grown if their boxes meet.
@@ -16,18 +17,31 @@ import ./tree { Entry, Node }
 type Piece { polygon: Polygon, mirror: Polygon }
   claim region.is_mirror(@mirror, @polygon)
 
-// One polygon of an obstacle.
-type Part { obstacle: Size, polygon: Polygon }
+// What a fixed polygon belongs to: the container, as one of its walls, or the obstacle at an index.
+pub type Owner = container | obstacle(Size)
+
+// A wall, or one polygon of an obstacle.
+type Part { owner: Owner, polygon: Polygon }
 
 pub type Pairs { pieces: List<Piece>, parts: List<Part>, piece_tree: Node?, part_tree: Node? }
   claim is_tree_of(@piece_tree, @pieces.map(piece => piece.polygon))
   claim is_tree_of(@part_tree, @parts.map(part => part.polygon))
 
-// The obstacles that the shape overlaps, and those that it touches. They're in no order, and may
-// repeat.
-pub data Hits { overlapped: List<Size> = [], touched: List<Size> = [] }
+// What the shape overlaps at some position, and what it touches.
+pub data Hits { overlapped: Met = Met {}, touched: Met = Met {} }
 
-// A container's walls count as one more obstacle, which comes after the caller's.
+// The obstacles are in no order, and may repeat.
+pub data Met { obstacles: List<Size> = [], any_wall: Bool = false }
+
+fn Met.add(edit self, owner: Owner) {
+  claim every other: Owner { @has(other) == ((old self).has(other) or other == owner) }
+
+  match owner {
+    :container => @any_wall = true
+    :obstacle(index) => @obstacles.push(index)
+  }
+}
+
 pub fn Pairs.new(shape: [Polygon], obstacles: [List<Polygon>], walls: [Polygon]) -> Pairs {
   claim every hit: Hit { result.gives(hit) == is_real(hit, shape, obstacles, walls) } by {
     gives_what_is_real(result, shape, obstacles, walls, hit)
@@ -41,12 +55,12 @@ pub fn Pairs.new(shape: [Polygon], obstacles: [List<Polygon>], walls: [Polygon])
 }
 
 pub fn Pairs.hits(self, at: Position) -> Hits {
-  claim every obstacle: Size {
-    result.overlapped.has(obstacle) == @gives(Hit { position: at, obstacle, location: :inside })
+  claim every owner: Owner {
+    result.overlapped.has(owner) == @gives(Hit { position: at, owner, location: :inside })
   }
 
-  claim every obstacle: Size {
-    result.touched.has(obstacle) == @gives(Hit { position: at, obstacle, location: :on_boundary })
+  claim every owner: Owner {
+    result.touched.has(owner) == @gives(Hit { position: at, owner, location: :on_boundary })
   }
 
   var hits = Hits {}
@@ -69,15 +83,16 @@ fn parts_of(obstacles: [List<Polygon>], walls: [Polygon]) -> List<Part> {
   claim every part: Part { result.has(part) == is_part_of(part, obstacles, walls) }
 
   var parts = List<Part>()
-  for index in 0..obstacles.size + 1 {
+  for index, obstacle in obstacles {
     invariant every part: Part {
-      parts.has(part) == (part.obstacle < index and is_part_of(part, obstacles, walls))
+      parts.has(part)
+        == (part.owner is :obstacle(done) and done < index and is_part_of(part, obstacles, walls))
     }
 
-    obstacle = if index < obstacles.size { obstacles[index][..] } else { walls }
-    for part in obstacle { parts.push(Part { obstacle: index, polygon: part }) }
+    for polygon in obstacle { parts.push(Part { owner: :obstacle(index), polygon }) }
   }
 
+  for wall in walls { parts.push(Part { owner: :container, polygon: wall }) }
   parts
 }
 
@@ -122,8 +137,8 @@ fn Pairs.gather(self, moving: Node, at: Position, fixed: Node, edit hits: Hits) 
       @gather(moving, at, child, edit hits)
     }
     :pair(piece, part) => match @grow(piece, part).locate(at) {
-      :inside => hits.overlapped.push(@parts[part].obstacle)
-      :on_boundary => hits.touched.push(@parts[part].obstacle)
+      :inside => hits.overlapped.add(@parts[part].owner)
+      :on_boundary => hits.touched.add(@parts[part].owner)
       :outside => {}
     }
   }
@@ -209,20 +224,26 @@ fn Pairs.grow(self, piece: Size, part: Size) -> Region {
   region.grow(@parts[part].polygon, @pieces[piece].mirror)
 }
 
-// The shape overlaps an obstacle if a position is inside one of their regions, and touches it if
-// it's on one's boundary.
-pub spec data Hit { position: Position, obstacle: Size, location: Location }
+// The shape overlaps an obstacle or the walls if a position is inside one of their regions, and
+// touches them if it's on one's boundary.
+pub spec data Hit { position: Position, owner: Owner, location: Location }
+
+pub spec fn Met.has(self, owner: Owner) -> Bool {
+  match owner {
+    :container => @any_wall
+    :obstacle(index) => @obstacles.has(index)
+  }
+}
 
 pub spec fn Pairs.gives(self, hit: Hit) -> Bool {
   any part in @parts {
-    part.obstacle == hit.obstacle
-      and any piece in @pieces { meets(hit, piece.polygon, part.polygon) }
+    part.owner == hit.owner and any piece in @pieces { meets(hit, piece.polygon, part.polygon) }
   }
 }
 
 // Whether the shape overlaps any obstacle or wall there.
 pub spec fn Pairs.blocks(self, at: Position) -> Bool {
-  any obstacle: Size { @gives(Hit { position: at, obstacle, location: :inside }) }
+  any owner: Owner { @gives(Hit { position: at, owner, location: :inside }) }
 }
 
 // Whether it's the region of one of the pairs.
@@ -232,15 +253,17 @@ pub spec fn Pairs.has_region(self, grown: Region) -> Bool {
   }
 }
 
-// The shape really does overlap or touch that obstacle at that position.
+// The shape really does overlap or touch that obstacle, or a wall, at that position.
 pub spec fn is_real(
   hit: Hit,
   shape: [Polygon],
   obstacles: [List<Polygon>],
   walls: [Polygon],
 ) -> Bool {
-  if hit.obstacle == obstacles.size { return meets_any(hit, shape, walls) }
-  hit.obstacle < obstacles.size and meets_any(hit, shape, obstacles[hit.obstacle])
+  match hit.owner {
+    :container => meets_any(hit, shape, walls)
+    :obstacle(index) => index < obstacles.size and meets_any(hit, shape, obstacles[index])
+  }
 }
 
 spec fn meets_any(hit: Hit, shape: [Polygon], parts: [Polygon]) -> Bool {

@@ -21,8 +21,8 @@ test "the trees find just the pairs that a scan does" (
       at = Position(x, y, 2)
       around = regions.filter(pair => pair.1.locate(at) == :inside)
       beside = regions.filter(pair => pair.1.locate(at) == :on_boundary)
-      expect pairs.hits(at).overlapped.sorted() == around.map(pair => pair.0)
-      expect pairs.hits(at).touched.sorted() == beside.map(pair => pair.0)
+      expect pairs.hits(at).overlapped.obstacles.sorted() == around.map(pair => pair.0)
+      expect pairs.hits(at).touched.obstacles.sorted() == beside.map(pair => pair.0)
       if pairs.region_around(at) is some(found) {
         expect around.any(pair => pair.1 == found)
       } else {
@@ -30,4 +30,12 @@ test "the trees find just the pairs that a scan does" (
       }
     }
   }
+}
+
+test "a wall is told apart from an obstacle" {
+  pairs =
+    Pairs([triangle(0, 0)], [[Polygon.rectangle(0, 0, 2, 2)]], [Polygon.rectangle(2, 0, 4, 2)])
+  (obstacle, wall) = (Met { obstacles: [0] }, Met { any_wall: true })
+  expect pairs.hits(Position(0, 0)) == Hits { overlapped: obstacle, touched: wall }
+  expect pairs.hits(Position(2, 0)) == Hits { overlapped: wall, touched: obstacle }
 }

@@ -3,8 +3,10 @@
 part of pairs
 
 spec fn is_part_of(part: Part, obstacles: [List<Polygon>], walls: [Polygon]) -> Bool {
-  if part.obstacle == obstacles.size { return walls.has(part.polygon) }
-  part.obstacle < obstacles.size and obstacles[part.obstacle].has(part.polygon)
+  match part.owner {
+    :container => walls.has(part.polygon)
+    :obstacle(index) => index < obstacles.size and obstacles[index].has(part.polygon)
+  }
 }
 
 spec fn is_region_of(grown: Region, piece: Polygon, part: Polygon) -> Bool {
@@ -35,22 +37,22 @@ spec fn Pairs.has_nodes(self, moving: Node, fixed: Node) -> Bool {
 
 spec fn Pairs.gives_under(self, moving: Node, fixed: Node, hit: Hit) -> Bool {
   any j, part in @parts {
-    tree.lists(fixed, j) and part.obstacle == hit.obstacle and any i, piece in @pieces {
+    tree.lists(fixed, j) and part.owner == hit.owner and any i, piece in @pieces {
       tree.lists(moving, i) and meets(hit, piece.polygon, part.polygon)
     }
   }
 }
 
 spec fn Pairs.are_clear(self, moving: Node, at: Position, fixed: Node) -> Bool {
-  every obstacle: Size {
-    not @gives_under(moving, fixed, Hit { position: at, obstacle, location: :inside })
+  every owner: Owner {
+    not @gives_under(moving, fixed, Hit { position: at, owner, location: :inside })
   }
 }
 
 spec fn Hits.has(self, hit: Hit) -> Bool {
   match hit.location {
-    :inside => @overlapped.has(hit.obstacle)
-    :on_boundary => @touched.has(hit.obstacle)
+    :inside => @overlapped.has(hit.owner)
+    :on_boundary => @touched.has(hit.owner)
     :outside => false
   }
 }
@@ -66,11 +68,13 @@ proof fn gives_what_is_real(
   require every part: Part { pairs.parts.has(part) == is_part_of(part, obstacles, walls) }
   claim pairs.gives(hit) == is_real(hit, shape, obstacles, walls)
 
-  if hit.obstacle <= obstacles.size {
-    obstacle = if hit.obstacle < obstacles.size { obstacles[hit.obstacle][..] } else { walls }
-    if obstacle.first_where(part => meets_part(hit, shape, part)) is some(part) {
-      prove pairs.parts.has(Part { obstacle: hit.obstacle, polygon: part })
-    }
+  owned = match hit.owner {
+    :container => walls
+    :obstacle(index) => if index < obstacles.size { obstacles[index][..] } else { [] }
+  }
+
+  if owned.first_where(part => meets_part(hit, shape, part)) is some(part) {
+    prove pairs.parts.has(Part { owner: hit.owner, polygon: part })
   }
 }
 
@@ -95,7 +99,7 @@ proof fn leaves_give_one_pair(pairs: Pairs, moving: Node, fixed: Node) {
   claim if moving.content is :leaf(i) and fixed.content is :leaf(j) {
     i < pairs.pieces.size and j < pairs.parts.size and every hit: Hit {
       pairs.gives_under(moving, fixed, hit)
-        == (pairs.parts[j].obstacle == hit.obstacle
+        == (pairs.parts[j].owner == hit.owner
           and meets(hit, pairs.pieces[i].polygon, pairs.parts[j].polygon))
     }
   }
@@ -147,7 +151,7 @@ pub proof fn regions_block(pairs: Pairs, grown: Region, at: Position) {
   prove every part in pairs.parts {
     every piece in pairs.pieces {
       if is_region_of(grown, piece.polygon, part.polygon) and grown.has_inside(spot_of(at)) {
-        pairs.gives(Hit { position: at, obstacle: part.obstacle, location: :inside })
+        pairs.gives(Hit { position: at, owner: part.owner, location: :inside })
       }
     }
   }
