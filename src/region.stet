@@ -140,13 +140,13 @@ fn Edge.side_of(self, position: Position) -> i128 {
 }
 
 // Lines from the first corner to the others cut a region into a fan of triangles, one for each
-// wall. This finds the wall whose triangle is in the point's direction, by a binary search.
-pub fn Region.wall_facing(self, point: Vector) -> Edge {
+// edge. This finds the edge whose triangle is in the point's direction, by a binary search.
+pub fn Region.edge_facing(self, point: Vector) -> Edge {
   require @edges.size > 0
   claim @edges.has(result)
 
   hub = @edges[0].start
-  @edges[@edges[1..].partition_point(wall => twice_area(hub, wall.start, point) >= 0)]
+  @edges[@edges[1..].partition_point(edge => twice_area(hub, edge.start, point) >= 0)]
 }
 
 // Whether each end of an edge is strictly inside a triangle of the fan. An edge that ends on a line
@@ -168,9 +168,9 @@ fn Region.is_in_fan(self, point: Vector) -> Bool {
   proved require @has_its_corners()
   claim if result { @has_inside(whole_spot(point)) }
 
-  wall = @wall_facing(point)
-  (a, b, c) = (@edges[0].start, wall.start, wall.end())
-  proof has_its_triangles(self, @edges[0], wall, point)
+  edge = @edge_facing(point)
+  (a, b, c) = (@edges[0].start, edge.start, edge.end())
+  proof has_its_triangles(self, @edges[0], edge, point)
   twice_area(a, b, point) > 0 and twice_area(b, c, point) > 0 and twice_area(c, a, point) > 0
 }
 

@@ -1,4 +1,5 @@
-// Works out which parts of one edge are free, by clipping it to one region and cutting others out.
+// Works out which stretches of one edge are free, by clipping it to one region and cutting others
+// out. To tell them from that edge, the regions' own edges are called borders here.
 
 part proofs/track
 
@@ -16,8 +17,8 @@ pub const at_end = Share { part: 1, whole: 1 }
 const before_start = Share { part: -1, whole: 1 }
 const after_end = Share { part: 2, whole: 1 }
 
-// Up to this many walls, it's quicker to look at them all than to search them.
-const few_walls = 16
+// Up to this many borders, it's quicker to look at them all than to search them.
+const few_borders = 16
 
 pub data Stretch { from: Share, to: Share }
 
@@ -34,14 +35,14 @@ pub fn Track.within(edge: Edge, room: Region) -> Track {
   }
 
   var from = at_start, to = at_end
-  for at, wall in room.edges {
+  for at, border in room.edges {
     invariant every along: Ratio {
       Stretch { from, to }.has(along)
         == (along.is_share() and every seen in room.edges[..at] { side(seen, edge.at(along)) >= 0 })
     }
 
-    (first, last) = sides_of_ends(edge, wall)
-    proof crossing_decides(edge, wall)
+    (first, last) = sides_of_ends(edge, border)
+    proof crossing_decides(edge, border)
     if first < 0 and last < 0 { return Track { edge, stretches: [] } }
     if first < 0 { from = later(from, crossing(first, last)) }
     if last < 0 { to = earlier(to, crossing(first, last)) }
@@ -110,17 +111,17 @@ fn covered(edge: Edge, region: Region) -> Stretch? {
     }
   }
 
-  // Most edges are wholly beyond one wall, or wholly inside. Only the rest need every wall.
-  if region.edges.size > few_walls {
-    wall = region.wall_facing(edge.start)
-    (first, last) = sides_of_ends(edge, wall)
-    proof crossing_decides(edge, wall)
+  // Most edges are wholly beyond one border, or wholly inside. Only the rest need every border.
+  if region.edges.size > few_borders {
+    border = region.edge_facing(edge.start)
+    (first, last) = sides_of_ends(edge, border)
+    proof crossing_decides(edge, border)
     if first <= 0 and last <= 0 { return none }
     if region.surely_holds(edge) { return Stretch { from: before_start, to: after_end } }
   }
 
   var from = before_start, to = after_end
-  for at, wall in region.edges {
+  for at, border in region.edges {
     invariant every along: Ratio {
       if along.is_share() {
         Stretch { from, to }.has_inside(along)
@@ -128,8 +129,8 @@ fn covered(edge: Edge, region: Region) -> Stretch? {
       }
     }
 
-    (first, last) = sides_of_ends(edge, wall)
-    proof crossing_decides(edge, wall)
+    (first, last) = sides_of_ends(edge, border)
+    proof crossing_decides(edge, border)
     if first <= 0 and last <= 0 { return none }
     if first <= 0 { from = later(from, crossing(first, last)) }
     if last <= 0 { to = earlier(to, crossing(first, last)) }
@@ -138,10 +139,10 @@ fn covered(edge: Edge, region: Region) -> Stretch? {
   if is_before(from, to) { Stretch { from, to } } else { none }
 }
 
-// Measures how far each end of an edge is to the left of a wall's line, in the same unit.
-inline fn sides_of_ends(edge: Edge, wall: Edge) -> (i128, i128) {
-  first = i128(cross(wall.step, edge.start)) - cross(wall.step, wall.start)
-  (first, first + cross(wall.step, edge.step))
+// Measures how far each end of an edge is to the left of a border's line, in the same unit.
+inline fn sides_of_ends(edge: Edge, border: Edge) -> (i128, i128) {
+  first = i128(cross(border.step, edge.start)) - cross(border.step, border.start)
+  (first, first + cross(border.step, edge.step))
 }
 
 // Finds where a measure that changes evenly along the edge passes through 0.

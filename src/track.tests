@@ -21,7 +21,7 @@ fn Track.text(self) -> Text {
   @stretches.map(each => "{position_at(@edge, each.from)}-{position_at(@edge, each.to)}").join(" ")
 }
 
-test "an edge is clipped to the room, and may run along its wall or meet its corner" {
+test "an edge is clipped to the room, and may run along its border or meet its corner" {
   expect Track.within(along_x, block(2, -1, 7, 1)).text() == "(2, 0)-(7, 0)"
   expect Track.within(along_x, block(-5, 0, 7, 1)).text() == "(0, 0)-(7, 0)"
   expect Track.within(along_x, block(10, 0, 12, 1)).text() == "(10, 0)-(10, 0)"
@@ -47,12 +47,12 @@ test "a point remains exactly when no cut covers it" (cuts: List<(Mark, Width)>)
   }
 }
 
-// The grid has the region's corners, and points on its walls and on the lines of its fan.
-test "a region with many walls takes just the points that are inside it" {
+// The grid has the region's corners, and points on its borders and on the lines of its fan.
+test "a region with many borders takes just the points that are inside it" {
   octagon = Polygon([(0, 0), (2, 0), (3, 1), (3, 2), (2, 3), (0, 3), (-1, 2), (-1, 1)])
   other = Polygon([(0, 0), (2, 1), (3, 2), (4, 4), (4, 5), (3, 6), (1, 5), (-1, 3), (-1, 1)])
   grown = region.grow(octagon, other)
-  expect grown.edges.size > few_walls
+  expect grown.edges.size > few_borders
 
   step = Vector { x: each(-7, -1, 0, 2), y: each(-3, 0, 1, 9) }
   for x in -4..=9 {

@@ -35,13 +35,13 @@ fn gap(piece: Outline, at: Spot, part: Outline) -> Int {
   resting_against(piece, part).map(line => height(line, at).sign()).max() else panic("it has edges")
 }
 
-fn walls(scene: Scene) -> List<Line> {
+fn container_lines(scene: Scene) -> List<Line> {
   scene.shape.flat_map(piece => resting_within(piece, scene.container))
 }
 
 fn first_free(scene: Scene, take spots: List<Spot>, order: fn(Spot, Spot) -> Int) -> Placement? {
-  limits = walls(scene)
-  spots.retain(spot => limits.all(wall => height(wall, spot).sign() >= 0))
+  limits = container_lines(scene)
+  spots.retain(spot => limits.all(line => height(line, spot).sign() >= 0))
   spots.sort_with((a, b) => order(a, b) < 0)
   parts = scene.obstacles.flat_map(obstacle => obstacle)
   at = try spots.first_where(spot => {
@@ -55,7 +55,7 @@ fn first_free(scene: Scene, take spots: List<Spot>, order: fn(Spot, Spot) -> Int
     }
   }
 
-  touches_container = limits.any(wall => height(wall, at).is_zero())
+  touches_container = limits.any(line => height(line, at).is_zero())
   Placement { position: position_of(at), touched, touches_container }
 }
 

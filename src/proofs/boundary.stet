@@ -147,69 +147,75 @@ proof fn sum_is_outlined(region: Region, first: [Point], second: [Point]) {
   }
 }
 
-// A point of the wall's line that's on or beyond another wall is on that wall's side of the spot.
-proof fn is_cut_off(wall: Edge, point: Vector, other: Edge, spot: Spot) {
-  require side(wall, spot) == 0, side(other, spot) >= 0, point == wall.start or point == wall.end()
+// A point of the edge's line that's on or beyond another edge is on that edge's side of the spot.
+proof fn is_cut_off(edge: Edge, point: Vector, other: Edge, spot: Spot) {
+  require side(edge, spot) == 0, side(other, spot) >= 0, point == edge.start or point == edge.end()
   require cross(other.step, point) <= cross(other.step, other.start)
-  claim ahead(wall.step, point, spot) * cross(wall.step, other.step) >= 0
+  claim ahead(edge.step, point, spot) * cross(edge.step, other.step) >= 0
 
   to_point = arrow_to(point, spot)
-  prove turn(to_point, arrow(wall.step)) == 0
+  prove turn(to_point, arrow(edge.step)) == 0
   prove turn(to_point, arrow(other.step))
     == side(other, spot) + (cross(other.step, other.start) - cross(other.step, point)) * spot.scale
   prove turn(to_point, arrow(other.step)) >= 0
-  prove ahead(wall.step, point, spot) * cross(wall.step, other.step)
-    == vector.dot(wall.step, wall.step) * turn(to_point, arrow(other.step))
-      - vector.dot(wall.step, other.step) * turn(to_point, arrow(wall.step))
+  prove ahead(edge.step, point, spot) * cross(edge.step, other.step)
+    == vector.dot(edge.step, edge.step) * turn(to_point, arrow(other.step))
+      - vector.dot(edge.step, other.step) * turn(to_point, arrow(edge.step))
 }
 
-// Returns the corner of the shape that a wall was made for.
-spec fn wall_corner(wall: Edge, container: Polygon, index: Int, shape: [Polygon]) -> Point {
-  require 0 <= index < container.corners.size, is_wall(wall, container, index, shape)
-  claim wall.start == between(result, container.corners[index])
-  claim is_corner_of(shape, result) and is_right_of_all(shape, wall.step, result)
+// Returns the corner of the shape that an edge was made for.
+spec fn outer_corner(edge: Edge, container: Polygon, index: Int, shape: [Polygon]) -> Point {
+  require 0 <= index < container.corners.size, is_room_edge(edge, container, index, shape)
+  claim edge.start == between(result, container.corners[index])
+  claim is_corner_of(shape, result) and is_right_of_all(shape, edge.step, result)
 
   from = container.corners[index]
-  Point { x: from.x - wall.start.x, y: from.y - wall.start.y }
+  Point { x: from.x - edge.start.x, y: from.y - edge.start.y }
 }
 
-// Each of two neighboring walls reaches at least as far as the other's line.
-proof fn walls_meet(wall: Edge, next: Edge, container: Polygon, index: Int, shape: [Polygon]) {
-  require 0 <= index < container.corners.size, is_wall(wall, container, index, shape)
-  require is_wall(
+// Each of two neighboring edges reaches at least as far as the other's line.
+proof fn neighbors_meet(edge: Edge, next: Edge, container: Polygon, index: Int, shape: [Polygon]) {
+  require 0 <= index < container.corners.size, is_room_edge(edge, container, index, shape)
+  require is_room_edge(
     next,
     container,
     if index + 1 < container.corners.size { index + 1 } else { 0 },
     shape,
   )
-  claim cross(wall.step, next.step) > 0
-  claim cross(next.step, wall.end()) <= cross(next.step, next.start)
-  claim cross(wall.step, next.start) <= cross(wall.step, wall.start)
+  claim cross(edge.step, next.step) > 0
+  claim cross(next.step, edge.end()) <= cross(next.step, next.start)
+  claim cross(edge.step, next.start) <= cross(edge.step, edge.start)
 
   polygon.turns_left(container, index)
   after = if index + 1 < container.corners.size { index + 1 } else { 0 }
   (from, to) = (container.corners[index], container.corners[after])
-  prove wall.step == between(from, to)
-  outer = wall_corner(wall, container, index, shape)
-  next_outer = wall_corner(next, container, after, shape)
+  prove edge.step == between(from, to)
+  outer = outer_corner(edge, container, index, shape)
+  next_outer = outer_corner(next, container, after, shape)
   prove leftness(next.step, next_outer) <= leftness(next.step, outer)
-  prove leftness(wall.step, outer) <= leftness(wall.step, next_outer)
-  prove wall.end() == between(outer, to) and next.start == between(next_outer, to)
+  prove leftness(edge.step, outer) <= leftness(edge.step, next_outer)
+  prove edge.end() == between(outer, to) and next.start == between(next_outer, to)
 }
 
-proof fn wall_passes(room: Region, container: Polygon, shape: [Polygon], spot: Spot, index: Int) {
+proof fn room_edge_passes(
+  room: Region,
+  container: Polygon,
+  shape: [Polygon],
+  spot: Spot,
+  index: Int,
+) {
   require is_room(room.edges, container, shape), room.includes(spot)
   require 0 <= index < room.edges.size, side(room.edges[index], spot) == 0
   claim room.edges[index].passes(spot)
 
-  walls = room.edges
-  before = if index > 0 { index - 1 } else { walls.size - 1 }
-  after = if index + 1 < walls.size { index + 1 } else { 0 }
-  walls_meet(walls[before], walls[index], container, before, shape)
-  walls_meet(walls[index], walls[after], container, index, shape)
-  is_cut_off(walls[index], walls[index].start, walls[before], spot)
-  is_cut_off(walls[index], walls[index].end(), walls[after], spot)
-  is_on_edge(walls[index], spot)
+  edges = room.edges
+  before = if index > 0 { index - 1 } else { edges.size - 1 }
+  after = if index + 1 < edges.size { index + 1 } else { 0 }
+  neighbors_meet(edges[before], edges[index], container, before, shape)
+  neighbors_meet(edges[index], edges[after], container, index, shape)
+  is_cut_off(edges[index], edges[index].start, edges[before], spot)
+  is_cut_off(edges[index], edges[index].end(), edges[after], spot)
+  is_on_edge(edges[index], spot)
 }
 
 proof fn room_is_outlined(room: Region, container: Polygon, shape: [Polygon]) {
@@ -222,7 +228,7 @@ proof fn room_is_outlined(room: Region, container: Polygon, shape: [Polygon]) {
     }
   } by {
     if room.edges.find_where(edge => side(edge, spot) <= 0) is some(index) {
-      wall_passes(room, container, shape, spot, index)
+      room_edge_passes(room, container, shape, spot, index)
     }
   }
 

@@ -14,20 +14,20 @@ spec fn is_in_triangle(a: Vector, b: Vector, c: Vector, point: Vector) -> Bool {
   twice_area(a, b, point) > 0 and twice_area(b, c, point) > 0 and twice_area(c, a, point) > 0
 }
 
-spec fn height(wall: Edge, point: Vector) -> Int { side(wall, whole_spot(point)) }
+spec fn height(edge: Edge, point: Vector) -> Int { side(edge, whole_spot(point)) }
 
-// A wall that has a triangle's corners on its left, or on its line, has the inside on its left.
-proof fn triangle_is_above(wall: Edge, a: Vector, b: Vector, c: Vector, point: Vector) {
-  require not is_zero(wall.step), is_in_triangle(a, b, c, point)
-  require height(wall, a) >= 0, height(wall, b) >= 0, height(wall, c) >= 0
-  claim height(wall, point) > 0
+// An edge that has a triangle's corners on its left, or on its line, has the inside on its left.
+proof fn triangle_is_above(edge: Edge, a: Vector, b: Vector, c: Vector, point: Vector) {
+  require not is_zero(edge.step), is_in_triangle(a, b, c, point)
+  require height(edge, a) >= 0, height(edge, b) >= 0, height(edge, c) >= 0
+  claim height(edge, point) > 0
 
-  (facing, spot) = (arrow(wall.step), whole_spot(point))
+  (facing, spot) = (arrow(edge.step), whole_spot(point))
   (to_a, to_b, to_c) = (arrow_to(a, spot), arrow_to(b, spot), arrow_to(c, spot))
   loops.triangle_surrounds(facing, to_a, to_b, to_c)
-  prove height(wall, point) == height(wall, a) - turn(facing, to_a)
-  prove height(wall, point) == height(wall, b) - turn(facing, to_b)
-  prove height(wall, point) == height(wall, c) - turn(facing, to_c)
+  prove height(edge, point) == height(edge, a) - turn(facing, to_a)
+  prove height(edge, point) == height(edge, b) - turn(facing, to_b)
+  prove height(edge, point) == height(edge, c) - turn(facing, to_c)
 }
 
 proof fn has_its_triangles(region: Region, first: Edge, far: Edge, point: Vector) {
@@ -37,8 +37,8 @@ proof fn has_its_triangles(region: Region, first: Edge, far: Edge, point: Vector
   }
 
   if is_in_triangle(first.start, far.start, far.end(), point) {
-    prove every wall in region.edges { height(wall, point) > 0 } by {
-      triangle_is_above(wall, first.start, far.start, far.end(), point)
+    prove every edge in region.edges { height(edge, point) > 0 } by {
+      triangle_is_above(edge, first.start, far.start, far.end(), point)
     }
   }
 }
@@ -48,9 +48,9 @@ proof fn has_all_between(region: Region, edge: Edge, along: Ratio) {
   require along.is_share()
   claim region.has_inside(edge.at(along))
 
-  prove every wall in region.edges { side(wall, edge.at(along)) > 0 } by {
-    prove side(wall, edge.at(along))
-      == height(wall, edge.start) * (along.whole - along.part)
-        + height(wall, edge.end()) * along.part
+  prove every other in region.edges { side(other, edge.at(along)) > 0 } by {
+    prove side(other, edge.at(along))
+      == height(other, edge.start) * (along.whole - along.part)
+        + height(other, edge.end()) * along.part
   }
 }

@@ -1,5 +1,6 @@
 // Why it's enough to search the edges. Slide any free spot straight toward where the goal would
-// like to be. It gets no worse on the way, and comes to rest against a wall or a region.
+// like to be. It gets no worse on the way, and comes to rest against the room's boundary or a
+// region's.
 
 import ../goal { Goal, chain, is_no_worse_on_the_way, same_spots_tie }
 import ../meaning { x_of, y_of }
@@ -70,36 +71,36 @@ proof fn mix_is_between(a: Spot, c: Spot, of_a: Int, of_c: Int) {
   mix_is_amid(y_of(a), y_of(b), y_of(c), of_a, of_c)
 }
 
-// Returns where the way from one spot to another crosses a wall's line.
-spec fn crossing(from: Spot, to: Spot, wall: Edge) -> Spot {
+// Returns where the way from one spot to another crosses an edge's line.
+spec fn crossing(from: Spot, to: Spot, edge: Edge) -> Spot {
   opaque
 
-  require side(wall, from) >= 0, side(wall, to) < 0
-  claim is_between(from, result, to) and side(wall, result) == 0 by {
-    mix_is_between(from, to, -side(wall, to), side(wall, from))
-    mixes_sides(wall, from, to, -side(wall, to), side(wall, from))
+  require side(edge, from) >= 0, side(edge, to) < 0
+  claim is_between(from, result, to) and side(edge, result) == 0 by {
+    mix_is_between(from, to, -side(edge, to), side(edge, from))
+    mixes_sides(edge, from, to, -side(edge, to), side(edge, from))
   }
 
-  mix(from, to, -side(wall, to), side(wall, from))
+  mix(from, to, -side(edge, to), side(edge, from))
 }
 
-// Goes as far toward `to` as it can without passing any of the first `count` walls.
-spec fn clipped(from: Spot, to: Spot, walls: [Edge], count: Int) -> Spot {
+// Goes as far toward `to` as it can without passing any of the first `count` edges.
+spec fn clipped(from: Spot, to: Spot, edges: [Edge], count: Int) -> Spot {
   opaque
 
-  require 0 <= count <= walls.size, every wall in walls { side(wall, from) >= 0 }
-  claim is_between(from, result, to) and every at in 0..count { side(walls[at], result) >= 0 }
-  claim result == to or any wall in walls { side(wall, result) == 0 and side(wall, to) < 0 }
+  require 0 <= count <= edges.size, every edge in edges { side(edge, from) >= 0 }
+  claim is_between(from, result, to) and every at in 0..count { side(edges[at], result) >= 0 }
+  claim result == to or any edge in edges { side(edge, result) == 0 and side(edge, to) < 0 }
   decreases count
 
   proof ends_are_between(from, to)
 
   if count == 0 { return to }
-  reached = clipped(from, to, walls, count - 1)
-  if side(walls[count - 1], reached) >= 0 { return reached }
-  stop = crossing(from, reached, walls[count - 1])
-  proof keeps_sides(from, reached, to, walls)
-  proof keeps_sides(from, stop, reached, walls)
+  reached = clipped(from, to, edges, count - 1)
+  if side(edges[count - 1], reached) >= 0 { return reached }
+  stop = crossing(from, reached, edges[count - 1])
+  proof keeps_sides(from, reached, to, edges)
+  proof keeps_sides(from, stop, reached, edges)
   proof narrows(from, stop, reached, to)
   stop
 }

@@ -1,4 +1,4 @@
-// Why one crossing settles which side of a wall each point of an edge is on.
+// Why one crossing settles which side of a border each point of an edge is on.
 
 part of track
 
@@ -26,14 +26,14 @@ proof fn level_is_settled(level: Int, first: Int, last: Int, along: Ratio) {
   claim is_settled(level, first, last, along)
 }
 
-proof fn crossing_decides(edge: Edge, wall: Edge) {
-  spec ends = sides_of_ends(edge, wall)
+proof fn crossing_decides(edge: Edge, border: Edge) {
+  spec ends = sides_of_ends(edge, border)
   claim every along: Ratio {
     if along.is_share() {
-      is_settled(side(wall, edge.at(along)), ends.0, ends.1, along)
+      is_settled(side(border, edge.at(along)), ends.0, ends.1, along)
     }
   } by {
-    level_is_settled(side(wall, edge.at(along)), ends.0, ends.1, along)
+    level_is_settled(side(border, edge.at(along)), ends.0, ends.1, along)
   }
 }
 
