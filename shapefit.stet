@@ -95,8 +95,8 @@ pub fn Space.in_figure(shape: [Polygon], container: Figure, obstacles: [List<Pol
     )
   }
 
-  parts = figure.container_of(container)
-  Space.among(shape, parts.hull, parts.walls, obstacles)
+  walled = figure.container_of(container)
+  Space.among(shape, walled.hull, walled.walls, obstacles)
 }
 
 fn Space.among(

@@ -6,7 +6,8 @@ import ./position { Position, Spot }
 import ./ratio { Ratio, is_less }
 import ./vector { Coordinate, Point, Vector, between, cross, has_smaller_angle }
 
-// A container is a convex hull, less any walls that fill its notches and holes.
+// A container is a convex hull, less any walls that fill its notches and holes. Each polygon of the
+// shape is called a piece, and each that's in its way, as a wall or in an obstacle, a barrier.
 pub spec data Layout {
   shape: List<Polygon>,
   hull: Polygon,
@@ -45,42 +46,42 @@ pub spec fn side_seen(direction: Arrow, corner: Point, at: Position, fixed: Poin
   direction.x * y - direction.y * x
 }
 
-// Whether some straight line has the moved piece on one side, and the fixed part on the other. With
+// Whether some straight line has the moved piece on one side, and the barrier on the other. With
 // a margin of 0, both may touch the line. With a margin of 1, there has to be a gap, however small.
-pub spec fn can_separate(piece: Polygon, at: Position, part: Polygon, margin: Int) -> Bool {
-  any direction: Arrow { separates(direction, piece, at, part, margin) }
+pub spec fn can_separate(piece: Polygon, at: Position, barrier: Polygon, margin: Int) -> Bool {
+  any direction: Arrow { separates(direction, piece, at, barrier, margin) }
 }
 
 pub spec fn separates(
   direction: Arrow,
   piece: Polygon,
   at: Position,
-  part: Polygon,
+  barrier: Polygon,
   margin: Int,
 ) -> Bool {
   (direction.x != 0 or direction.y != 0) and every corner in piece.corners {
-    every fixed in part.corners { side_seen(direction, corner, at, fixed) >= margin }
+    every fixed in barrier.corners { side_seen(direction, corner, at, fixed) >= margin }
   }
 }
 
 // Two convex polygons share no interior point exactly when a line separates them.
-pub spec fn overlaps(piece: Polygon, at: Position, part: Polygon) -> Bool {
-  not can_separate(piece, at, part, 0)
+pub spec fn overlaps(piece: Polygon, at: Position, barrier: Polygon) -> Bool {
+  not can_separate(piece, at, barrier, 0)
 }
 
-pub spec fn touches(piece: Polygon, at: Position, part: Polygon) -> Bool {
-  can_separate(piece, at, part, 0) and not can_separate(piece, at, part, 1)
+pub spec fn touches(piece: Polygon, at: Position, barrier: Polygon) -> Bool {
+  can_separate(piece, at, barrier, 0) and not can_separate(piece, at, barrier, 1)
 }
 
 pub spec fn overlaps_obstacle(shape: [Polygon], at: Position, obstacle: [Polygon]) -> Bool {
-  any part in obstacle {
-    any piece in shape { overlaps(piece, at, part) }
+  any barrier in obstacle {
+    any piece in shape { overlaps(piece, at, barrier) }
   }
 }
 
 pub spec fn touches_obstacle(shape: [Polygon], at: Position, obstacle: [Polygon]) -> Bool {
-  any part in obstacle {
-    any piece in shape { touches(piece, at, part) }
+  any barrier in obstacle {
+    any piece in shape { touches(piece, at, barrier) }
   }
 }
 

@@ -1,5 +1,4 @@
-// Finds which pieces of a shape meet which polygons of the obstacles, or which walls, at one
-// position.
+// Finds which pieces of a shape meet which barriers, at one position.
 //
 // Each such pair has a region, but there can be far too many to keep, or even to list. So the two
 // sides have a tree each, and a pair's region is only grown if their boxes meet.
@@ -17,15 +16,20 @@ import ./tree { Entry, Node }
 type Piece { polygon: Polygon, mirror: Polygon }
   claim region.is_mirror(@mirror, @polygon)
 
-// What a fixed polygon belongs to: the container, as one of its walls, or the obstacle at an index.
+// What a barrier belongs to: the container, as one of its walls, or the obstacle at an index.
 pub type Owner = container | obstacle(Size)
 
 // A wall, or one polygon of an obstacle.
-type Part { owner: Owner, polygon: Polygon }
+type Barrier { owner: Owner, polygon: Polygon }
 
-pub type Pairs { pieces: List<Piece>, parts: List<Part>, piece_tree: Node?, part_tree: Node? }
+pub type Pairs {
+  pieces: List<Piece>,
+  barriers: List<Barrier>,
+  piece_tree: Node?,
+  barrier_tree: Node?,
+}
   claim is_tree_of(@piece_tree, @pieces.map(piece => piece.polygon))
-  claim is_tree_of(@part_tree, @parts.map(part => part.polygon))
+  claim is_tree_of(@barrier_tree, @barriers.map(barrier => barrier.polygon))
 
 // What the shape overlaps at some position, and what it touches.
 pub data Hits { overlapped: Met = Met {}, touched: Met = Met {} }
@@ -48,10 +52,10 @@ pub fn Pairs.new(shape: [Polygon], obstacles: [List<Polygon>], walls: [Polygon])
   }
 
   pieces = shape.map(piece => Piece { polygon: piece, mirror: polygon.mirrored(piece) })
-  parts = parts_of(obstacles, walls)
+  barriers = barriers_of(obstacles, walls)
   piece_tree = tree.of(pieces.map(piece => bounds.around_polygon(piece.polygon)))
-  part_tree = tree.of(parts.map(part => bounds.around_polygon(part.polygon)))
-  Pairs { pieces, parts, piece_tree, part_tree }
+  barrier_tree = tree.of(barriers.map(barrier => bounds.around_polygon(barrier.polygon)))
+  Pairs { pieces, barriers, piece_tree, barrier_tree }
 }
 
 pub fn Pairs.hits(self, at: Position) -> Hits {
@@ -64,7 +68,7 @@ pub fn Pairs.hits(self, at: Position) -> Hits {
   }
 
   var hits = Hits {}
-  if @piece_tree is some(moving) and @part_tree is some(fixed) {
+  if @piece_tree is some(moving) and @barrier_tree is some(fixed) {
     @gather(moving, at, fixed, edit hits)
   }
 
@@ -76,24 +80,28 @@ pub fn Pairs.region_around(self, at: Position) -> Region? {
   claim if result is none { not @blocks(at) }
   claim if result is some(found) { @has_region(found) and found.has_inside(spot_of(at)) }
 
-  @first_region(try @piece_tree, at, try @part_tree)
+  @first_region(try @piece_tree, at, try @barrier_tree)
 }
 
-fn parts_of(obstacles: [List<Polygon>], walls: [Polygon]) -> List<Part> {
-  claim every part: Part { result.has(part) == is_part_of(part, obstacles, walls) }
-
-  var parts = List<Part>()
-  for index, obstacle in obstacles {
-    invariant every part: Part {
-      parts.has(part)
-        == (part.owner is :obstacle(done) and done < index and is_part_of(part, obstacles, walls))
-    }
-
-    for polygon in obstacle { parts.push(Part { owner: :obstacle(index), polygon }) }
+fn barriers_of(obstacles: [List<Polygon>], walls: [Polygon]) -> List<Barrier> {
+  claim every barrier: Barrier {
+    result.has(barrier) == is_barrier_of(barrier, obstacles, walls)
   }
 
-  for wall in walls { parts.push(Part { owner: :container, polygon: wall }) }
-  parts
+  var barriers = List<Barrier>()
+  for index, obstacle in obstacles {
+    invariant every barrier: Barrier {
+      barriers.has(barrier)
+        == (barrier.owner is :obstacle(done)
+          and done < index
+          and is_barrier_of(barrier, obstacles, walls))
+    }
+
+    for polygon in obstacle { barriers.push(Barrier { owner: :obstacle(index), polygon }) }
+  }
+
+  for wall in walls { barriers.push(Barrier { owner: :container, polygon: wall }) }
+  barriers
 }
 
 fn Pairs.gather(self, moving: Node, at: Position, fixed: Node, edit hits: Hits) {
@@ -136,9 +144,9 @@ fn Pairs.gather(self, moving: Node, at: Position, fixed: Node, edit hits: Hits) 
 
       @gather(moving, at, child, edit hits)
     }
-    :pair(piece, part) => match @grow(piece, part).locate(at) {
-      :inside => hits.overlapped.add(@parts[part].owner)
-      :on_boundary => hits.touched.add(@parts[part].owner)
+    :pair(piece, barrier) => match @grow(piece, barrier).locate(at) {
+      :inside => hits.overlapped.add(@barriers[barrier].owner)
+      :on_boundary => hits.touched.add(@barriers[barrier].owner)
       :outside => {}
     }
   }
@@ -180,8 +188,8 @@ fn Pairs.first_region(self, moving: Node, at: Position, fixed: Node) -> Region? 
         if @first_region(moving, at, children[in_turn(turn, first)]) is some(found) { return found }
       }
     }
-    :pair(piece, part) => {
-      grown = @grow(piece, part)
+    :pair(piece, barrier) => {
+      grown = @grow(piece, barrier)
       if grown.locate(at) == :inside { return grown }
     }
   }
@@ -199,17 +207,17 @@ type Step = open_moving([Node]) | open_fixed([Node]) | pair(Size, Size)
 // Of two forks, the larger is opened.
 fn step_into(moving: Node, fixed: Node) -> Step {
   match (moving.content, fixed.content) {
-    (:leaf(piece), :leaf(part)) => :pair(piece, part)
+    (:leaf(piece), :leaf(barrier)) => :pair(piece, barrier)
     (:fork(children), :leaf(_)) => :open_moving(children)
     (:fork(children), _) if moving.bounds.span() > fixed.bounds.span() => :open_moving(children)
     (_, :fork(children)) => :open_fixed(children)
   }
 }
 
-fn Pairs.grow(self, piece: Size, part: Size) -> Region {
-  proved require piece < @pieces.size and part < @parts.size
+fn Pairs.grow(self, piece: Size, barrier: Size) -> Region {
+  proved require piece < @pieces.size and barrier < @barriers.size
   spec moving = @pieces[piece]
-  spec fixed = @parts[part].polygon
+  spec fixed = @barriers[barrier].polygon
   claim is_region_of(result, moving.polygon, fixed) by {
     prove every at: Position {
       meaning.overlaps(moving.polygon, at, fixed) == (result.locate(at) == :inside)
@@ -221,7 +229,7 @@ fn Pairs.grow(self, piece: Size, part: Size) -> Region {
 
   claim @has_region(result)
 
-  region.grow(@parts[part].polygon, @pieces[piece].mirror)
+  region.grow(@barriers[barrier].polygon, @pieces[piece].mirror)
 }
 
 // The shape overlaps an obstacle or the walls if a position is inside one of their regions, and
@@ -236,8 +244,9 @@ pub spec fn Met.has(self, owner: Owner) -> Bool {
 }
 
 pub spec fn Pairs.gives(self, hit: Hit) -> Bool {
-  any part in @parts {
-    part.owner == hit.owner and any piece in @pieces { meets(hit, piece.polygon, part.polygon) }
+  any barrier in @barriers {
+    barrier.owner == hit.owner
+      and any piece in @pieces { meets(hit, piece.polygon, barrier.polygon) }
   }
 }
 
@@ -248,9 +257,12 @@ pub spec fn Pairs.blocks(self, at: Position) -> Bool {
 
 // Whether it's the region of one of the pairs.
 pub spec fn Pairs.has_region(self, grown: Region) -> Bool {
-  is_loop(grown.edges) and grown.is_outlined() and grown.has_its_corners() and any part in @parts {
-    any piece in @pieces { is_region_of(grown, piece.polygon, part.polygon) }
-  }
+  is_loop(grown.edges)
+    and grown.is_outlined()
+    and grown.has_its_corners()
+    and any barrier in @barriers {
+      any piece in @pieces { is_region_of(grown, piece.polygon, barrier.polygon) }
+    }
 }
 
 // The shape really does overlap or touch that obstacle, or a wall, at that position.
@@ -266,18 +278,18 @@ pub spec fn is_real(
   }
 }
 
-spec fn meets_any(hit: Hit, shape: [Polygon], parts: [Polygon]) -> Bool {
-  any part in parts { meets_part(hit, shape, part) }
+spec fn meets_any(hit: Hit, shape: [Polygon], barriers: [Polygon]) -> Bool {
+  any barrier in barriers { meets_barrier(hit, shape, barrier) }
 }
 
-spec fn meets_part(hit: Hit, shape: [Polygon], part: Polygon) -> Bool {
-  any piece in shape { meets(hit, piece, part) }
+spec fn meets_barrier(hit: Hit, shape: [Polygon], barrier: Polygon) -> Bool {
+  any piece in shape { meets(hit, piece, barrier) }
 }
 
-spec fn meets(hit: Hit, piece: Polygon, part: Polygon) -> Bool {
+spec fn meets(hit: Hit, piece: Polygon, barrier: Polygon) -> Bool {
   match hit.location {
-    :inside => meaning.overlaps(piece, hit.position, part)
-    :on_boundary => meaning.touches(piece, hit.position, part)
+    :inside => meaning.overlaps(piece, hit.position, barrier)
+    :on_boundary => meaning.touches(piece, hit.position, barrier)
     :outside => false
   }
 }

@@ -1,8 +1,9 @@
 // Finds the best position that's in the room and inside no grown obstacle.
 //
 // The free positions form a closed set, so unless the best one is the target itself, it's on that
-// set's boundary. The boundary is made of parts of the regions' edges, so it's enough to find the
-// best free point of each edge. The most promising edges go first, and the rest are often skipped.
+// set's boundary. The boundary is made of stretches of the regions' edges, so it's enough to find
+// the best free point of each edge. The most promising edges go first, and the rest are often
+// skipped.
 //
 // Most regions are buried under others, so the search starts out as if there were none. Whenever
 // the position that it would choose is blocked, it takes in one region that blocks it. Leaving

@@ -27,7 +27,7 @@ pub data Stretch { from: Share, to: Share }
 pub type Track { pub readonly edge: Edge, pub readonly stretches: List<Stretch> }
   claim are_in_order(@stretches)
 
-// Starts with the part of an edge that's in a region or on its boundary.
+// Starts with the stretch of an edge that's in a region or on its boundary.
 pub fn Track.within(edge: Edge, room: Region) -> Track {
   claim result.edge == edge
   claim every along: Ratio {
@@ -100,8 +100,8 @@ pub fn Track.positions_around(self, point: Share) -> List<Position> {
   found
 }
 
-// Returns the part of an edge that's in a region's interior. It doesn't include its two ends, so it
-// reaches past any end of the edge that's covered.
+// Returns the stretch of an edge that's in a region's interior. It doesn't include its two ends, so
+// it reaches past any end of the edge that's covered.
 fn covered(edge: Edge, region: Region) -> Stretch? {
   proved require region.has_its_corners()
   claim if result is some(stretch) { is_before(stretch.from, stretch.to) }

@@ -40,9 +40,9 @@ pub fn crossings(lines: [Line]) -> List<Spot> {
 
 // Finds the corners of what two polygons share. If each edge has one of those strictly on its inner
 // side, then their average is in both interiors. Otherwise all that's shared is on an edge.
-pub fn contact(piece: Outline, at: Spot, part: Outline) -> Contact {
+pub fn contact(piece: Outline, at: Spot, barrier: Outline) -> Contact {
   moved = piece.map(((x, y)) => (x * at.scale + at.x, y * at.scale + at.y))
-  fixed = part.map(((x, y)) => (x * at.scale, y * at.scale))
+  fixed = barrier.map(((x, y)) => (x * at.scale, y * at.scale))
 
   // Dividing out the scale keeps the numbers small, and leaves the lines where they are.
   lines = (lines_of(moved) + lines_of(fixed)).map(line => {
@@ -74,7 +74,7 @@ pub fn Scene.margin(self, at: Spot) -> Int {
 }
 
 fn Scene.has_contact(self, at: Spot, obstacle: [Outline], kind: Contact) -> Bool {
-  obstacle.any(part => @shape.any(piece => contact(piece, at, part) == kind))
+  obstacle.any(barrier => @shape.any(piece => contact(piece, at, barrier) == kind))
 }
 
 // Returns the obstacles that have this kind of contact with some piece of the shape.
@@ -97,8 +97,8 @@ pub fn Scene.resting_lines(self) -> List<Line> {
   var lines = List<Line>()
   for piece in @shape {
     for line in resting_within(piece, @container) { lines.push_unique(line) }
-    for part in @obstacles.flat_map(obstacle => obstacle) {
-      for line in resting_against(piece, part) { lines.push_unique(line) }
+    for barrier in @obstacles.flat_map(obstacle => obstacle) {
+      for line in resting_against(piece, barrier) { lines.push_unique(line) }
     }
   }
 
@@ -111,9 +111,9 @@ pub fn resting_within(piece: Outline, container: Outline) -> List<Line> {
 }
 
 // Each line is positive where one polygon is wholly beyond an edge of the other.
-pub fn resting_against(piece: Outline, part: Outline) -> List<Line> {
-  lines_of(part).map(line => Line { ..line.outward(), c: least_height(line.outward(), piece) })
-    + lines_of(piece).map(line => Line { ..line, c: least_height(line.outward(), part) })
+pub fn resting_against(piece: Outline, barrier: Outline) -> List<Line> {
+  lines_of(barrier).map(line => Line { ..line.outward(), c: least_height(line.outward(), piece) })
+    + lines_of(piece).map(line => Line { ..line, c: least_height(line.outward(), barrier) })
 }
 
 fn Line.outward(self) -> Line { Line { a: -@a, b: -@b, c: -@c } }

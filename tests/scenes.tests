@@ -66,7 +66,7 @@ pub fn slanted(edit rng: Rng, scene: Scene, nudge: Int) -> Scene {
   var large = mapped(scene, ((x, y)) => (a * x + b * y, c * x + d * y))
   for edit obstacle in large.obstacles {
     (right, up) = (rng.between(-nudge, nudge), rng.between(-nudge, nudge))
-    obstacle = obstacle.map(part => part.map(((x, y)) => (x + right, y + up)))
+    obstacle = obstacle.map(barrier => barrier.map(((x, y)) => (x + right, y + up)))
   }
 
   large
@@ -80,7 +80,7 @@ fn mapped(scene: Scene, move: fn((Int, Int)) -> (Int, Int)) -> Scene {
   Scene {
     shape: scene.shape.map(piece => piece.map(move)),
     container: scene.container.map(move),
-    obstacles: scene.obstacles.map(obstacle => obstacle.map(part => part.map(move))),
+    obstacles: scene.obstacles.map(obstacle => obstacle.map(barrier => barrier.map(move))),
   }
 }
 

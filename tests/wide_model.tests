@@ -31,8 +31,9 @@ fn crossings(lines: [Line]) -> List<Spot> {
 }
 
 // Returns 1 if the two polygons are apart, 0 if they touch and -1 if they overlap.
-fn gap(piece: Outline, at: Spot, part: Outline) -> Int {
-  resting_against(piece, part).map(line => height(line, at).sign()).max() else panic("it has edges")
+fn gap(piece: Outline, at: Spot, barrier: Outline) -> Int {
+  resting_against(piece, barrier).map(line => height(line, at).sign()).max()
+    else panic("it has edges")
 }
 
 fn container_lines(scene: Scene) -> List<Line> {
@@ -43,14 +44,14 @@ fn first_free(scene: Scene, take spots: List<Spot>, order: fn(Spot, Spot) -> Int
   limits = container_lines(scene)
   spots.retain(spot => limits.all(line => height(line, spot).sign() >= 0))
   spots.sort_with((a, b) => order(a, b) < 0)
-  parts = scene.obstacles.flat_map(obstacle => obstacle)
+  barriers = scene.obstacles.flat_map(obstacle => obstacle)
   at = try spots.first_where(spot => {
-    parts.all(part => scene.shape.all(piece => gap(piece, spot, part) >= 0))
+    barriers.all(barrier => scene.shape.all(piece => gap(piece, spot, barrier) >= 0))
   })
 
   var touched = List<Size>()
   for index, obstacle in scene.obstacles {
-    if obstacle.any(part => scene.shape.any(piece => gap(piece, at, part) == 0)) {
+    if obstacle.any(barrier => scene.shape.any(piece => gap(piece, at, barrier) == 0)) {
       touched.push(index)
     }
   }

@@ -10,7 +10,7 @@ pub spec fn is_up_to(a: Vector, b: Vector) -> Bool {
 }
 
 // b is between a and c. So the order is transitive, and if the turn from a to c is a left turn,
-// then so are its two parts.
+// then so are the turns to b and from it.
 pub proof fn in_between(a: Vector, b: Vector, c: Vector) {
   require is_up_to(a, b), is_up_to(b, c)
   claim is_up_to(a, c)

@@ -35,15 +35,15 @@ pub proof fn sides_separate(
   piece: Polygon,
   at: Position,
   fixed: Bounds,
-  part: Polygon,
+  barrier: Polygon,
   margin: Margin,
 ) {
-  require moving.holds_all(piece.corners), fixed.holds_all(part.corners)
+  require moving.holds_all(piece.corners), fixed.holds_all(barrier.corners)
   require are_apart(moving, at, fixed, margin)
-  claim can_separate(piece, at, part, margin)
+  claim can_separate(piece, at, barrier, margin)
 
-  prove separates(Arrow { x: 0, y: -1 }, piece, at, part, margin)
-    or separates(Arrow { x: 0, y: 1 }, piece, at, part, margin)
-    or separates(Arrow { x: 1, y: 0 }, piece, at, part, margin)
-    or separates(Arrow { x: -1, y: 0 }, piece, at, part, margin)
+  prove separates(Arrow { x: 0, y: -1 }, piece, at, barrier, margin)
+    or separates(Arrow { x: 0, y: 1 }, piece, at, barrier, margin)
+    or separates(Arrow { x: 1, y: 0 }, piece, at, barrier, margin)
+    or separates(Arrow { x: -1, y: 0 }, piece, at, barrier, margin)
 }

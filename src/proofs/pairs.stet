@@ -2,17 +2,17 @@
 
 part of pairs
 
-spec fn is_part_of(part: Part, obstacles: [List<Polygon>], walls: [Polygon]) -> Bool {
-  match part.owner {
-    :container => walls.has(part.polygon)
-    :obstacle(index) => index < obstacles.size and obstacles[index].has(part.polygon)
+spec fn is_barrier_of(barrier: Barrier, obstacles: [List<Polygon>], walls: [Polygon]) -> Bool {
+  match barrier.owner {
+    :container => walls.has(barrier.polygon)
+    :obstacle(index) => index < obstacles.size and obstacles[index].has(barrier.polygon)
   }
 }
 
-spec fn is_region_of(grown: Region, piece: Polygon, part: Polygon) -> Bool {
+spec fn is_region_of(grown: Region, piece: Polygon, barrier: Polygon) -> Bool {
   every at: Position {
-    meaning.overlaps(piece, at, part) == (grown.locate(at) == :inside)
-      and meaning.touches(piece, at, part) == (grown.locate(at) == :on_boundary)
+    meaning.overlaps(piece, at, barrier) == (grown.locate(at) == :inside)
+      and meaning.touches(piece, at, barrier) == (grown.locate(at) == :on_boundary)
   }
 }
 
@@ -32,13 +32,13 @@ spec fn is_tree_of(root: Node?, polygons: [Polygon]) -> Bool {
 
 spec fn Pairs.has_nodes(self, moving: Node, fixed: Node) -> Bool {
   is_node_of(moving, @pieces.map(piece => piece.polygon))
-    and is_node_of(fixed, @parts.map(part => part.polygon))
+    and is_node_of(fixed, @barriers.map(barrier => barrier.polygon))
 }
 
 spec fn Pairs.gives_under(self, moving: Node, fixed: Node, hit: Hit) -> Bool {
-  any j, part in @parts {
-    tree.lists(fixed, j) and part.owner == hit.owner and any i, piece in @pieces {
-      tree.lists(moving, i) and meets(hit, piece.polygon, part.polygon)
+  any j, barrier in @barriers {
+    tree.lists(fixed, j) and barrier.owner == hit.owner and any i, piece in @pieces {
+      tree.lists(moving, i) and meets(hit, piece.polygon, barrier.polygon)
     }
   }
 }
@@ -65,7 +65,10 @@ proof fn gives_what_is_real(
   hit: Hit,
 ) {
   require pairs.pieces.map(piece => piece.polygon) == shape
-  require every part: Part { pairs.parts.has(part) == is_part_of(part, obstacles, walls) }
+  require every barrier: Barrier {
+    pairs.barriers.has(barrier) == is_barrier_of(barrier, obstacles, walls)
+  }
+
   claim pairs.gives(hit) == is_real(hit, shape, obstacles, walls)
 
   owned = match hit.owner {
@@ -73,8 +76,8 @@ proof fn gives_what_is_real(
     :obstacle(index) => if index < obstacles.size { obstacles[index][..] } else { [] }
   }
 
-  if owned.first_where(part => meets_part(hit, shape, part)) is some(part) {
-    prove pairs.parts.has(Part { owner: hit.owner, polygon: part })
+  if owned.first_where(barrier => meets_barrier(hit, shape, barrier)) is some(barrier) {
+    prove pairs.barriers.has(Barrier { owner: hit.owner, polygon: barrier })
   }
 }
 
@@ -97,10 +100,10 @@ proof fn children_give_all(pairs: Pairs, moving: Node, fixed: Node) {
 proof fn leaves_give_one_pair(pairs: Pairs, moving: Node, fixed: Node) {
   require pairs.has_nodes(moving, fixed)
   claim if moving.content is :leaf(i) and fixed.content is :leaf(j) {
-    i < pairs.pieces.size and j < pairs.parts.size and every hit: Hit {
+    i < pairs.pieces.size and j < pairs.barriers.size and every hit: Hit {
       pairs.gives_under(moving, fixed, hit)
-        == (pairs.parts[j].owner == hit.owner
-          and meets(hit, pairs.pieces[i].polygon, pairs.parts[j].polygon))
+        == (pairs.barriers[j].owner == hit.owner
+          and meets(hit, pairs.pieces[i].polygon, pairs.barriers[j].polygon))
     }
   }
 
@@ -130,28 +133,28 @@ proof fn can_be_skipped(pairs: Pairs, moving: Node, at: Position, fixed: Node, m
     }
   }
 
-  prove every j, part in pairs.parts {
+  prove every j, barrier in pairs.barriers {
     every i, piece in pairs.pieces {
       if tree.lists(fixed, j) and tree.lists(moving, i) {
-        meaning.can_separate(piece.polygon, at, part.polygon, 0)
-          and meaning.can_separate(piece.polygon, at, part.polygon, margin)
+        meaning.can_separate(piece.polygon, at, barrier.polygon, 0)
+          and meaning.can_separate(piece.polygon, at, barrier.polygon, margin)
       }
     }
   } by {
     // Each polygon is in its node's box, so what separates the boxes separates them too.
     holds_what_it_lists(moving, pairs.pieces.map(each => each.polygon), i)
-    holds_what_it_lists(fixed, pairs.parts.map(each => each.polygon), j)
-    bounds.sides_separate(moving.bounds, piece.polygon, at, fixed.bounds, part.polygon, margin)
+    holds_what_it_lists(fixed, pairs.barriers.map(each => each.polygon), j)
+    bounds.sides_separate(moving.bounds, piece.polygon, at, fixed.bounds, barrier.polygon, margin)
   }
 }
 
 pub proof fn regions_block(pairs: Pairs, grown: Region, at: Position) {
   claim if pairs.has_region(grown) and grown.has_inside(spot_of(at)) { pairs.blocks(at) }
 
-  prove every part in pairs.parts {
+  prove every barrier in pairs.barriers {
     every piece in pairs.pieces {
-      if is_region_of(grown, piece.polygon, part.polygon) and grown.has_inside(spot_of(at)) {
-        pairs.gives(Hit { position: at, owner: part.owner, location: :inside })
+      if is_region_of(grown, piece.polygon, barrier.polygon) and grown.has_inside(spot_of(at)) {
+        pairs.gives(Hit { position: at, owner: barrier.owner, location: :inside })
       }
     }
   }
@@ -163,15 +166,15 @@ pub spec fn Pairs.left_out_of(self, regions: [Region]) -> Int {
 
   claim result >= 0
 
-  @parts.sum(part => pieces_left(@pieces, part, regions))
+  @barriers.sum(barrier => pieces_left(@pieces, barrier, regions))
 }
 
-spec fn pieces_left(pieces: [Piece], part: Part, regions: [Region]) -> Int {
-  pieces.count(piece => not is_among(piece, part, regions))
+spec fn pieces_left(pieces: [Piece], barrier: Barrier, regions: [Region]) -> Int {
+  pieces.count(piece => not is_among(piece, barrier, regions))
 }
 
-spec fn is_among(piece: Piece, part: Part, regions: [Region]) -> Bool {
-  any grown in regions { is_region_of(grown, piece.polygon, part.polygon) }
+spec fn is_among(piece: Piece, barrier: Barrier, regions: [Region]) -> Bool {
+  any grown in regions { is_region_of(grown, piece.polygon, barrier.polygon) }
 }
 
 // A region that holds a position which the others don't is that of another pair.
@@ -181,17 +184,17 @@ pub proof fn leaves_fewer_out(pairs: Pairs, regions: [Region], added: Region, at
   claim pairs.left_out_of(regions + [added]) < pairs.left_out_of(regions)
 
   more = regions + [added]
-  prove every part in pairs.parts {
-    pieces_left(pairs.pieces, part, more) <= pieces_left(pairs.pieces, part, regions)
+  prove every barrier in pairs.barriers {
+    pieces_left(pairs.pieces, barrier, more) <= pieces_left(pairs.pieces, barrier, regions)
   }
 
-  prove every part in pairs.parts {
+  prove every barrier in pairs.barriers {
     every piece in pairs.pieces {
-      if is_region_of(added, piece.polygon, part.polygon) {
-        pieces_left(pairs.pieces, part, more) < pieces_left(pairs.pieces, part, regions)
+      if is_region_of(added, piece.polygon, barrier.polygon) {
+        pieces_left(pairs.pieces, barrier, more) < pieces_left(pairs.pieces, barrier, regions)
       }
     }
   } by {
-    prove meaning.overlaps(piece.polygon, at, part.polygon)
+    prove meaning.overlaps(piece.polygon, at, barrier.polygon)
   }
 }

@@ -91,19 +91,19 @@ pub spec fn is_mirror(mirror: Polygon, piece: Polygon) -> Bool {
 // An edge that doesn't have the position to its left gives a line that separates the two polygons.
 proof fn edge_separates(
   edge: Edge,
-  part: Polygon,
+  barrier: Polygon,
   piece: Polygon,
   mirror: Polygon,
   at: Position,
   margin: Int,
 ) {
-  require bounds_sum(edge, part.corners, mirror.corners), is_mirror(mirror, piece)
+  require bounds_sum(edge, barrier.corners, mirror.corners), is_mirror(mirror, piece)
   require side(edge, spot_of(at)) <= -margin
-  claim can_separate(piece, at, part, margin)
+  claim can_separate(piece, at, barrier, margin)
 
   direction = loops.arrow(edge.step)
   prove every corner in piece.corners {
-    every fixed in part.corners { side_seen(direction, corner, at, fixed) >= margin }
+    every fixed in barrier.corners { side_seen(direction, corner, at, fixed) >= margin }
   } by {
     slack = leftness(edge.step, fixed)
       + leftness(edge.step, opposite(corner))
@@ -115,18 +115,18 @@ proof fn edge_separates(
 // A line that separates the two polygons has all the corners of their sum to one side.
 proof fn corner_is_beyond(
   edge: Edge,
-  part: Polygon,
+  barrier: Polygon,
   piece: Polygon,
   mirror: Polygon,
   at: Position,
   direction: Arrow,
   margin: Int,
 ) {
-  require bounds_sum(edge, part.corners, mirror.corners), is_mirror(mirror, piece)
-  require separates(direction, piece, at, part, margin)
+  require bounds_sum(edge, barrier.corners, mirror.corners), is_mirror(mirror, piece)
+  require separates(direction, piece, at, barrier, margin)
   claim loops.turn(direction, arrow_to(edge.start, spot_of(at))) >= margin
 
-  prove every a in part.corners {
+  prove every a in barrier.corners {
     every b in mirror.corners {
       loops.turn(direction, arrow_to(sum(a, b), spot_of(at))) >= margin
     }
@@ -135,45 +135,45 @@ proof fn corner_is_beyond(
   }
 }
 
-// The piece overlaps the part just inside their sum, and touches it just on the sum's boundary.
+// The piece overlaps the barrier just inside their sum, and touches it just on the sum's boundary.
 pub proof fn sum_decides(
   region: Region,
-  part: Polygon,
+  barrier: Polygon,
   piece: Polygon,
   mirror: Polygon,
   at: Position,
 ) {
-  require is_sum(region.edges, part.corners, mirror.corners), is_mirror(mirror, piece)
-  claim overlaps(piece, at, part) == (region.locate(at) == :inside)
-  claim touches(piece, at, part) == (region.locate(at) == :on_boundary)
+  require is_sum(region.edges, barrier.corners, mirror.corners), is_mirror(mirror, piece)
+  claim overlaps(piece, at, barrier) == (region.locate(at) == :inside)
+  claim touches(piece, at, barrier) == (region.locate(at) == :on_boundary)
 
   edges = region.edges
   if edges.first_where(edge => side(edge, spot_of(at)) <= 0) is some(edge) {
-    edge_separates(edge, part, piece, mirror, at, 0)
+    edge_separates(edge, barrier, piece, mirror, at, 0)
   } else {
     prove every direction: Arrow {
-      if separates(direction, piece, at, part, 0) { false }
+      if separates(direction, piece, at, barrier, 0) { false }
     } by {
       loops.strictly_surrounds(edges, spot_of(at), direction)
       prove every edge in edges {
         loops.turn(direction, arrow_to(edge.start, spot_of(at))) >= 0
       } by {
-        corner_is_beyond(edge, part, piece, mirror, at, direction, 0)
+        corner_is_beyond(edge, barrier, piece, mirror, at, direction, 0)
       }
     }
   }
 
   if edges.first_where(edge => side(edge, spot_of(at)) < 0) is some(edge) {
-    edge_separates(edge, part, piece, mirror, at, 1)
+    edge_separates(edge, barrier, piece, mirror, at, 1)
   } else {
     prove every direction: Arrow {
-      if separates(direction, piece, at, part, 1) { false }
+      if separates(direction, piece, at, barrier, 1) { false }
     } by {
       surrounds(edges, spot_of(at), direction)
       prove every edge in edges {
         loops.turn(direction, arrow_to(edge.start, spot_of(at))) >= 1
       } by {
-        corner_is_beyond(edge, part, piece, mirror, at, direction, 1)
+        corner_is_beyond(edge, barrier, piece, mirror, at, direction, 1)
       }
     }
   }

@@ -2,8 +2,8 @@
 
 part of outline
 
-// An edge passes a spot just as any part of it does that spans the spot's height.
-proof fn part_passes_alike(from: Point, middle: Point, to: Point, spot: Spot) {
+// An edge passes a spot just as any stretch of it does that spans the spot's height.
+proof fn stretch_passes_alike(from: Point, middle: Point, to: Point, spot: Spot) {
   require cross(between(from, to), between(from, middle)) == 0, from.y <= middle.y <= to.y
   claim crossing(from, middle, spot) + crossing(middle, to, spot) == crossing(from, to, spot)
 
@@ -18,9 +18,9 @@ proof fn joins_in_line(from: Point, middle: Point, to: Point, spot: Spot) {
   claim crossing(from, middle, spot) + crossing(middle, to, spot) == crossing(from, to, spot)
 
   if from.y <= to.y {
-    part_passes_alike(from, middle, to, spot)
+    stretch_passes_alike(from, middle, to, spot)
   } else {
-    part_passes_alike(to, middle, from, spot)
+    stretch_passes_alike(to, middle, from, spot)
   }
 }
 
