@@ -71,11 +71,11 @@ pub fn Goal.best_along(self, edge: Edge) -> Share {
 }
 
 fn nearest_along(edge: Edge, target: Vector) -> Share {
-  part = i128(dot(edge.step, target)) - dot(edge.step, edge.start)
-  whole = dot(edge.step, edge.step)
-  if part <= 0 { return track.at_start }
-  if part >= whole { return track.at_end }
-  Share { part: Int(part), whole }
+  numerator = i128(dot(edge.step, target)) - dot(edge.step, edge.start)
+  denominator = dot(edge.step, edge.step)
+  if numerator <= 0 { return track.at_start }
+  if numerator >= denominator { return track.at_end }
+  Share { numerator: Int(numerator), denominator }
 }
 
 // Returns -1, 0 or 1. Each distance is squared, and multiplied by both denominators squared.
@@ -90,7 +90,7 @@ fn compare_distances(a: Position, b: Position, target: Vector) -> Int {
 
 // Returns the square of the distance times the position's denominator.
 fn scaled_distance(position: Position, target: Vector) -> Integer {
-  claim result.value() == distance_squared(spot_of(position), target).part
+  claim result.value() == distance_squared(spot_of(position), target).numerator
 
   x = position.x_numerator - i128(target.x) * position.denominator
   y = position.y_numerator - i128(target.y) * position.denominator
@@ -111,8 +111,8 @@ fn compare_fractions(
   b: Numerator,
   under_b: Denominator,
 ) -> Int {
-  spec first = Ratio { part: a, whole: under_a }
-  spec second = Ratio { part: b, whole: under_b }
+  spec first = Ratio { numerator: a, denominator: under_a }
+  spec second = Ratio { numerator: b, denominator: under_b }
   claim (result < 0) == is_less(first, second) and (result > 0) == is_less(second, first)
 
   Integer.from_i128(a).mul_int(under_b).compare(Integer.from_i128(b).mul_int(under_a))

@@ -121,7 +121,7 @@ pub spec fn are_apart(a: Polygon, a_at: Position, b: Polygon, b_at: Position) ->
 // Measures how far a moved corner is to the left, for someone who faces in the given direction.
 pub spec fn leftness_at(direction: Arrow, corner: Point, at: Position) -> Ratio {
   (x, y) = (corner.x * at.denominator + at.x_numerator, corner.y * at.denominator + at.y_numerator)
-  Ratio { part: direction.x * y - direction.y * x, whole: at.denominator }
+  Ratio { numerator: direction.x * y - direction.y * x, denominator: at.denominator }
 }
 
 // Any part that's clear of the cover is clear of the moved polygon, where that really is.
@@ -311,13 +311,13 @@ pub spec fn is_nearer(a: Spot, b: Spot, target: Vector) -> Bool {
   is_less(for_a, for_b) or (not is_less(for_b, for_a) and is_lower(a, b))
 }
 
-pub spec fn x_of(spot: Spot) -> Ratio { Ratio { part: spot.x, whole: spot.scale } }
+pub spec fn x_of(spot: Spot) -> Ratio { Ratio { numerator: spot.x, denominator: spot.scale } }
 
-pub spec fn y_of(spot: Spot) -> Ratio { Ratio { part: spot.y, whole: spot.scale } }
+pub spec fn y_of(spot: Spot) -> Ratio { Ratio { numerator: spot.y, denominator: spot.scale } }
 
 pub spec fn distance_squared(spot: Spot, target: Vector) -> Ratio {
   (x, y) = (spot.x - target.x * spot.scale, spot.y - target.y * spot.scale)
-  Ratio { part: x * x + y * y, whole: spot.scale * spot.scale }
+  Ratio { numerator: x * x + y * y, denominator: spot.scale * spot.scale }
 }
 
 // Both coordinates are whole multiples of the step.

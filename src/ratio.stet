@@ -1,14 +1,14 @@
 // Fractions of any size, and their order. Only claims use these.
 
-pub spec data Ratio { part: Int, whole: Int } where whole > 0
+pub spec data Ratio { numerator: Int, denominator: Int } where denominator > 0
 
-pub spec fn whole(number: Int) -> Ratio { Ratio { part: number, whole: 1 } }
+pub spec fn whole(number: Int) -> Ratio { Ratio { numerator: number, denominator: 1 } }
 
-pub spec fn Ratio.is_share(self) -> Bool { 0 <= @part <= @whole }
+pub spec fn Ratio.is_share(self) -> Bool { 0 <= @numerator <= @denominator }
 
 pub spec fn is_less(a: Ratio, b: Ratio) -> Bool {
   opaque
-  a.part * b.whole < b.part * a.whole
+  a.numerator * b.denominator < b.numerator * a.denominator
 }
 
 // b is between the other two, which may be in either order, or is equal to one of them.

@@ -190,9 +190,9 @@ pub spec fn Region.has_inside(self, spot: Spot) -> Bool {
 // The spot that's some fraction of the way along the edge.
 pub spec fn Edge.at(self, along: Ratio) -> Spot {
   Spot {
-    x: @start.x * along.whole + @step.x * along.part,
-    y: @start.y * along.whole + @step.y * along.part,
-    scale: along.whole,
+    x: @start.x * along.denominator + @step.x * along.numerator,
+    y: @start.y * along.denominator + @step.y * along.numerator,
+    scale: along.denominator,
   }
 }
 

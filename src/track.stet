@@ -10,12 +10,12 @@ import ./region { Edge, Region }
 import ./vector { cross }
 
 // A point on an edge's line, as a fraction of the way from its start to its end.
-pub data Share { part: Int, whole: Denominator }
+pub data Share { numerator: Int, denominator: Denominator }
 
-pub const at_start = Share { part: 0, whole: 1 }
-pub const at_end = Share { part: 1, whole: 1 }
-const before_start = Share { part: -1, whole: 1 }
-const after_end = Share { part: 2, whole: 1 }
+pub const at_start = Share { numerator: 0, denominator: 1 }
+pub const at_end = Share { numerator: 1, denominator: 1 }
+const before_start = Share { numerator: -1, denominator: 1 }
+const after_end = Share { numerator: 2, denominator: 1 }
 
 // Up to this many borders, it's quicker to look at them all than to search them.
 const few_borders = 16
@@ -147,23 +147,26 @@ inline fn sides_of_ends(edge: Edge, border: Edge) -> (i128, i128) {
 
 // Finds where a measure that changes evenly along the edge passes through 0.
 inline fn crossing(first: i128, last: i128) -> Share {
-  Share { part: Int(first.abs()), whole: Int((last - first).abs()) }
+  Share { numerator: Int(first.abs()), denominator: Int((last - first).abs()) }
 }
 
 fn position_at(edge: Edge, share: Share) -> Position {
   proved require share.ratio().is_share()
   claim is_same(spot_of(result), edge.at(share.ratio()))
 
-  if not (0 <= share.part <= share.whole) { panic("what's left of an edge is on that edge") }
-  x = i128(edge.start.x) * share.whole + i128(edge.step.x) * share.part
-  y = i128(edge.start.y) * share.whole + i128(edge.step.y) * share.part
-  Position(Numerator(x), Numerator(y), share.whole)
+  if not (0 <= share.numerator <= share.denominator) {
+    panic("what's left of an edge is on that edge")
+  }
+
+  x = i128(edge.start.x) * share.denominator + i128(edge.step.x) * share.numerator
+  y = i128(edge.start.y) * share.denominator + i128(edge.step.y) * share.numerator
+  Position(Numerator(x), Numerator(y), share.denominator)
 }
 
 fn is_before(a: Share, b: Share) -> Bool {
   claim result == is_less(a.ratio(), b.ratio())
 
-  i128(a.part) * b.whole < i128(b.part) * a.whole
+  i128(a.numerator) * b.denominator < i128(b.numerator) * a.denominator
 }
 
 fn earlier(a: Share, b: Share) -> Share {
@@ -174,7 +177,9 @@ fn later(a: Share, b: Share) -> Share {
   if is_before(a, b) { b } else { a }
 }
 
-pub spec fn Share.ratio(self) -> Ratio { Ratio { part: @part, whole: @whole } }
+pub spec fn Share.ratio(self) -> Ratio {
+  Ratio { numerator: @numerator, denominator: @denominator }
+}
 
 // Whether the point that's this far along the edge remains.
 pub spec fn Track.has(self, along: Ratio) -> Bool { any_has(@stretches, along) }

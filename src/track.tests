@@ -34,7 +34,8 @@ test "the point between two regions that meet remains, and so does what runs alo
   track.cut_out(block(4, -1, 6, 1))
   track.cut_out(block(5, 0, 9, 1))
   expect track.text() == "(0, 0)-(0, 0) (4, 0)-(4, 0) (6, 0)-(10, 0)"
-  expect track.positions_around(Share { part: 1, whole: 2 }) == [Position(4, 0), Position(6, 0)]
+  expect track.positions_around(Share { numerator: 1, denominator: 2 })
+    == [Position(4, 0), Position(6, 0)]
 }
 
 test "a point remains exactly when no cut covers it" (cuts: List<(Mark, Width)>) {
@@ -42,7 +43,7 @@ test "a point remains exactly when no cut covers it" (cuts: List<(Mark, Width)>)
   for (left, width) in cuts { track.cut_out(block(left, -1, left + width, 1)) }
   for halves in 0..=20 {
     is_covered = cuts.any(((left, width)) => 2 * left < halves < 2 * (left + width))
-    around = track.positions_around(Share { part: halves, whole: 20 })
+    around = track.positions_around(Share { numerator: halves, denominator: 20 })
     expect around.has(Position(halves, 0, 2)) == not is_covered
   }
 }
@@ -60,8 +61,8 @@ test "a region with many borders takes just the points that are inside it" {
       edge = Edge { start: Vector { x, y }, step }
       var track = Track.within(edge, block(-20, -20, 20, 20))
       track.cut_out(grown)
-      for part in 0..=6 {
-        share = Share { part, whole: 6 }
+      for numerator in 0..=6 {
+        share = Share { numerator, denominator: 6 }
         at = position_at(edge, share)
         expect track.positions_around(share).has(at) == (grown.locate(at) != :inside)
       }

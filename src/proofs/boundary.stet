@@ -13,7 +13,7 @@ proof fn is_on_edge(edge: Edge, spot: Spot) {
   claim edge.passes(spot)
 
   length = vector.dot(edge.step, edge.step)
-  along = Ratio { part: -ahead(edge.step, edge.start, spot), whole: length * spot.scale }
+  along = Ratio { numerator: -ahead(edge.step, edge.start, spot), denominator: length * spot.scale }
   prove along.is_share()
 }
 

@@ -50,7 +50,7 @@ proof fn has_all_between(region: Region, edge: Edge, along: Ratio) {
 
   prove every other in region.edges { side(other, edge.at(along)) > 0 } by {
     prove side(other, edge.at(along))
-      == height(other, edge.start) * (along.whole - along.part)
-        + height(other, edge.end()) * along.part
+      == height(other, edge.start) * (along.denominator - along.numerator)
+        + height(other, edge.end()) * along.numerator
   }
 }

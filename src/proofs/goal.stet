@@ -22,7 +22,7 @@ pub spec fn is_on_the_way(goal: Goal, far: Spot, near: Spot) -> Bool {
 
 // Returns how far one number is from a whole one, times both denominators.
 spec fn gap(number: Ratio, to: Int, other: Ratio) -> Int {
-  (number.part - to * number.whole) * other.whole
+  (number.numerator - to * number.denominator) * other.denominator
 }
 
 proof fn gap_shrinks(far: Ratio, near: Ratio, to: Int) {
@@ -73,12 +73,14 @@ proof fn is_best_within(goal: Goal, bounds: Bounds, best: Vector, spot: Spot) {
 }
 
 // This is positive if a is after b.
-spec fn lead_of(a: Ratio, b: Ratio) -> Int { a.part * b.whole - b.part * a.whole }
+spec fn lead_of(a: Ratio, b: Ratio) -> Int {
+  a.numerator * b.denominator - b.numerator * a.denominator
+}
 
 // Distance changes between two points of an edge by how far apart they are, times this.
 spec fn slope(edge: Edge, target: Vector, a: Ratio, b: Ratio) -> Int {
-  dot(edge.step, edge.step) * (a.part * b.whole + b.part * a.whole)
-    - 2 * (dot(edge.step, target) - dot(edge.step, edge.start)) * a.whole * b.whole
+  dot(edge.step, edge.step) * (a.numerator * b.denominator + b.numerator * a.denominator)
+    - 2 * (dot(edge.step, target) - dot(edge.step, edge.start)) * a.denominator * b.denominator
 }
 
 proof fn distance_changes(edge: Edge, target: Vector, a: Ratio, b: Ratio) {
@@ -93,8 +95,8 @@ proof fn slopes_away(edge: Edge, target: Vector, near: Ratio, far: Ratio) {
   claim if is_less(far, near) { slope(edge, target, far, near) < 0 }
 
   foot = Ratio {
-    part: dot(edge.step, target) - dot(edge.step, edge.start),
-    whole: dot(edge.step, edge.step),
+    numerator: dot(edge.step, target) - dot(edge.step, edge.start),
+    denominator: dot(edge.step, edge.step),
   }
 
   prove if is_less(near, far) { not is_less(near, foot) and is_less(foot, far) }

@@ -41,7 +41,8 @@ proof fn narrows(a: Spot, inner: Spot, b: Spot, c: Spot) {
 
 proof fn mix_is_amid(a: Ratio, b: Ratio, c: Ratio, of_a: Int, of_c: Int) {
   require of_a >= 0, of_c >= 0
-  require b.part == a.part * of_a + c.part * of_c, b.whole == a.whole * of_a + c.whole * of_c
+  require b.numerator == a.numerator * of_a + c.numerator * of_c,
+    b.denominator == a.denominator * of_a + c.denominator * of_c
   claim is_amid(a, b, c)
 }
 

@@ -10,7 +10,7 @@ spec fn is_settled(level: Int, first: Int, last: Int, along: Ratio) -> Bool {
 
   if first < 0 and last < 0 { return level < 0 }
   if first > 0 and last > 0 { return level > 0 }
-  zero = Ratio { part: max(first, -first), whole: max(last - first, first - last) }
+  zero = Ratio { numerator: max(first, -first), denominator: max(last - first, first - last) }
   (is_earlier, is_later) = (is_less(along, zero), is_less(zero, along))
   (if first < last {
     (level < 0) == is_earlier and (level > 0) == is_later
@@ -22,7 +22,8 @@ spec fn is_settled(level: Int, first: Int, last: Int, along: Ratio) -> Bool {
 }
 
 proof fn level_is_settled(level: Int, first: Int, last: Int, along: Ratio) {
-  require along.is_share(), level == first * (along.whole - along.part) + last * along.part
+  require along.is_share(),
+    level == first * (along.denominator - along.numerator) + last * along.numerator
   claim is_settled(level, first, last, along)
 }
 
