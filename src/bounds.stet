@@ -59,7 +59,7 @@ pub fn Bounds.is_entered_by(self, other: Bounds) -> Bool {
 
 // Whether the moving box is clear of the fixed one at a position. With a margin of 0 they may
 // touch, and with 1 they may not.
-pub fn are_apart(moving: Bounds, at: Position, fixed: Bounds, margin: Margin) -> Bool {
+pub fn boxes_are_apart(moving: Bounds, at: Position, fixed: Bounds, margin: Margin) -> Bool {
   scale = i128(at.denominator)
   scale * (fixed.left - moving.right) - at.x_numerator >= margin
     or at.x_numerator - scale * (fixed.right - moving.left) >= margin

@@ -1,4 +1,4 @@
-// The regions that a search has run into so far. They cover all that it has ruled out.
+// A cover is the regions that a search has run into so far, which hold all that it has ruled out.
 
 part proofs/cover
 
@@ -12,7 +12,7 @@ import ./tree { Entry, Node }
 
 pub type Cover { pub readonly regions: List<Region> = [], roots: List<Node> = [] }
   claim every region in @regions { region.is_outlined() and region.has_its_corners() }
-  claim every root in @roots { is_node_of(root, @regions) }
+  claim every root in @roots { is_region_node(root, @regions) }
   claim every index in 0..@regions.size {
     any root in @roots { tree.lists(root, index) }
   }
@@ -47,7 +47,7 @@ pub fn Cover.cut_out_of(self, edit track: Track) {
 // when a disc is pushed out of a ring of pegs, starting with those takes half as long.
 fn Cover.cut_out_nearby(self, edit track: Track, reach: Bounds, nodes: [Node]) {
   proved require reach == bounds.around_edge(track.edge)
-  proved require every node in nodes { is_node_of(node, @regions) }
+  proved require every node in nodes { is_region_node(node, @regions) }
   claim @leaves_what_is_clear(old track, nodes, track)
 
   for at, node in reverse nodes {

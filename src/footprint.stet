@@ -21,9 +21,9 @@ pub fn Polygon.footprint(self, at: Position) -> Polygon fails PolygonError {
 
   proof rounding_surrounds(points, @corners, at)
   spec moved = points
-  cover = hull_of(points)
-  proof hull_covers(cover, moved, self, at)
-  cover
+  footprint = hull_of(points)
+  proof hull_covers(footprint, moved, self, at)
+  footprint
 }
 
 fn floor_and_ceiling(numerator: Numerator, denominator: Denominator) -> [Numerator; 2] {

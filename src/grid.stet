@@ -17,12 +17,12 @@ pub fn around(target: Position, step: GridStep) -> List<Position> {
   rows = multiples_around(target.y_numerator, target.denominator, step)
   var found = List<Position>()
   for row, y in rows {
-    invariant every at: Position { found.has(at) == is_crossing(at, columns, rows[..row]) }
+    invariant every at: Position { found.has(at) == is_grid_point(at, columns, rows[..row]) }
 
     for column, x in columns {
       invariant every at: Position {
         found.has(at)
-          == (is_crossing(at, columns, rows[..row]) or is_crossing(at, columns[..column], [y]))
+          == (is_grid_point(at, columns, rows[..row]) or is_grid_point(at, columns[..column], [y]))
       }
 
       found.push(Position(x, y))

@@ -124,11 +124,11 @@ pub spec fn leftness_at(direction: Arrow, corner: Point, at: Position) -> Ratio 
   Ratio { numerator: direction.x * y - direction.y * x, denominator: at.denominator }
 }
 
-// Any part that's clear of the cover is clear of the moved polygon, where that really is.
-pub spec fn keeps_parts_apart(cover: Polygon, polygon: Polygon, at: Position) -> Bool {
+// Any part that's clear of the footprint is clear of the moved polygon, where that really is.
+pub spec fn keeps_parts_apart(footprint: Polygon, polygon: Polygon, at: Position) -> Bool {
   every next: Polygon {
     every next_at: Position {
-      overlaps(next, next_at, cover) or are_apart(polygon, at, next, next_at)
+      overlaps(next, next_at, footprint) or are_apart(polygon, at, next, next_at)
     }
   }
 }

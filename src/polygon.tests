@@ -57,11 +57,12 @@ test "a footprint is only widened along an axis where the position is a fraction
 test "a footprint covers the moved polygon" (points: [(i8, i8); 3], x: i16, y: i16, below: u8) {
   triangle = Polygon(points.map(((a, b)) => (Int(a), Int(b)))) catch :no_area { return }
   scale = Int(below) + 1
-  cover = outline(triangle.footprint(Position(x, y, scale))).map(((a, b)) => (a * scale, b * scale))
+  footprint =
+    outline(triangle.footprint(Position(x, y, scale))).map(((a, b)) => (a * scale, b * scale))
   for (a, b) in points {
     moved = (Int(a) * scale + x, Int(b) * scale + y)
-    for at, corner in cover {
-      expect turn(corner, cover[(at + 1) % cover.size], moved) >= 0
+    for at, corner in footprint {
+      expect turn(corner, footprint[(at + 1) % footprint.size], moved) >= 0
     }
   }
 }

@@ -57,7 +57,7 @@ pub fn grow(obstacle: Polygon, mirrored_piece: Polygon) -> Region {
       sum(nth_corner(first, i), nth_corner(second, j)),
     )
     invariant every edge in edges { bounds_sum(edge, first, second) }
-    invariant every at in 0..i { has_step(edges, nth_step(first, at)) }
+    invariant every at in 0..i { has_edge_by(edges, nth_step(first, at)) }
 
     start = sum(corner_at(first, i), corner_at(second, j))
     is_seconds_turn = i == first.size

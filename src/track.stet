@@ -42,10 +42,10 @@ pub fn Track.within(edge: Edge, room: Region) -> Track {
     }
 
     (first, last) = sides_of_ends(edge, border)
-    proof crossing_decides(edge, border)
+    proof zero_decides(edge, border)
     if first < 0 and last < 0 { return Track { edge, stretches: [] } }
-    if first < 0 { from = later(from, crossing(first, last)) }
-    if last < 0 { to = earlier(to, crossing(first, last)) }
+    if first < 0 { from = later(from, zero_between(first, last)) }
+    if last < 0 { to = earlier(to, zero_between(first, last)) }
   }
 
   Track { edge, stretches: if is_before(to, from) { [] } else { [Stretch { from, to }] } }
@@ -115,7 +115,7 @@ fn covered(edge: Edge, region: Region) -> Stretch? {
   if region.edges.size > few_borders {
     border = region.edge_facing(edge.start)
     (first, last) = sides_of_ends(edge, border)
-    proof crossing_decides(edge, border)
+    proof zero_decides(edge, border)
     if first <= 0 and last <= 0 { return none }
     if region.surely_holds(edge) { return Stretch { from: before_start, to: after_end } }
   }
@@ -130,10 +130,10 @@ fn covered(edge: Edge, region: Region) -> Stretch? {
     }
 
     (first, last) = sides_of_ends(edge, border)
-    proof crossing_decides(edge, border)
+    proof zero_decides(edge, border)
     if first <= 0 and last <= 0 { return none }
-    if first <= 0 { from = later(from, crossing(first, last)) }
-    if last <= 0 { to = earlier(to, crossing(first, last)) }
+    if first <= 0 { from = later(from, zero_between(first, last)) }
+    if last <= 0 { to = earlier(to, zero_between(first, last)) }
   }
 
   if is_before(from, to) { Stretch { from, to } } else { none }
@@ -146,7 +146,7 @@ inline fn sides_of_ends(edge: Edge, border: Edge) -> (i128, i128) {
 }
 
 // Finds where a measure that changes evenly along the edge passes through 0.
-inline fn crossing(first: i128, last: i128) -> Share {
+inline fn zero_between(first: i128, last: i128) -> Share {
   Share { numerator: Int(first.abs()), denominator: Int((last - first).abs()) }
 }
 
@@ -182,9 +182,9 @@ pub spec fn Share.ratio(self) -> Ratio {
 }
 
 // Whether the point that's this far along the edge remains.
-pub spec fn Track.has(self, along: Ratio) -> Bool { any_has(@stretches, along) }
+pub spec fn Track.has(self, along: Ratio) -> Bool { any_stretch_has(@stretches, along) }
 
-spec fn any_has(stretches: [Stretch], along: Ratio) -> Bool {
+spec fn any_stretch_has(stretches: [Stretch], along: Ratio) -> Bool {
   any stretch in stretches { stretch.has(along) }
 }
 

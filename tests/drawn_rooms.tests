@@ -93,7 +93,7 @@ test "both searches in a drawn room give the model's answers" {
     room = random_room(edit rng)
     (space, lines) = (room.space(), room.resting_lines())
     lowest = space.lowest()
-    expect (seed, lowest) == (seed, room.best(model.crossings(lines), is_lower))
+    expect (seed, lowest) == (seed, room.best(model.intersections(lines), is_lower))
 
     target = Spot { x: rng.between(-2, reach + 2), y: rng.between(-2, reach + 2), scale: 1 }
     nearest = room.best(model.spots_for(target, lines), (a, b) => is_nearer(a, b, target))

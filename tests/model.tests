@@ -24,7 +24,7 @@ fn lines_of(outline: Outline) -> List<Line> {
 }
 
 // Returns every point where two of the lines cross.
-pub fn crossings(lines: [Line]) -> List<Spot> {
+pub fn intersections(lines: [Line]) -> List<Spot> {
   var spots = List<Spot>()
   for at, p in lines {
     for q in lines[..at] {
@@ -49,7 +49,7 @@ pub fn contact(piece: Outline, at: Spot, barrier: Outline) -> Contact {
     Line { a: line.a / at.scale, b: line.b / at.scale, c: line.c / at.scale }
   })
 
-  shared = crossings(lines).filter(spot => lines.all(line => line.height(spot) >= 0))
+  shared = intersections(lines).filter(spot => lines.all(line => line.height(spot) >= 0))
   if shared.is_empty() { return :apart }
   if lines.all(line => shared.any(spot => line.height(spot) > 0)) {
     :overlapping
@@ -137,7 +137,7 @@ fn Scene.first_free(self, take spots: List<Spot>, is_better: fn(Spot, Spot) -> B
 }
 
 // The lowest position rests in two ways at once, so this tries every pair.
-pub fn Scene.lowest(self) -> Spot? { @first_free(crossings(@resting_lines()), is_lower) }
+pub fn Scene.lowest(self) -> Spot? { @first_free(intersections(@resting_lines()), is_lower) }
 
 // Returns the square of the distance, as a numerator and a denominator.
 fn distance(spot: Spot, target: Spot) -> (i128, i128) {
@@ -159,7 +159,7 @@ pub fn Scene.nearest(self, target: Spot) -> Spot? {
 
 // The nearest position is the target, or rests in one way straight across from it, or rests in two.
 pub fn spots_for(target: Spot, lines: [Line]) -> List<Spot> {
-  var spots = crossings(lines)
+  var spots = intersections(lines)
   spots.push(target)
   for line in lines {
     (scale, height) = (line.a * line.a + line.b * line.b, line.height(target))

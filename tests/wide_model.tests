@@ -15,7 +15,7 @@ fn height(line: Line, spot: Spot) -> Integer {
   spot.x.mul_int(line.a).add(spot.y.mul_int(line.b)).add(spot.scale.mul_int(line.c))
 }
 
-fn crossings(lines: [Line]) -> List<Spot> {
+fn intersections(lines: [Line]) -> List<Spot> {
   var spots = List<Spot>()
   for at, p in lines {
     for q in lines[..at] {
@@ -80,13 +80,13 @@ fn distance(a: Spot, target: Spot, b: Spot) -> Integer {
 }
 
 pub fn lowest(scene: Scene) -> Placement? {
-  first_free(scene, crossings(scene.resting_lines()), by_height)
+  first_free(scene, intersections(scene.resting_lines()), by_height)
 }
 
 pub fn nearest(scene: Scene, x: Int, y: Int) -> Placement? {
   target = Spot { x: wide(x), y: wide(y), scale: wide(1) }
   lines = scene.resting_lines()
-  var spots = crossings(lines)
+  var spots = intersections(lines)
   spots.push(target)
   for line in lines {
     (scale, above) = (wide(line.a * line.a + line.b * line.b), height(line, target))

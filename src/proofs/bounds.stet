@@ -39,7 +39,7 @@ pub proof fn sides_separate(
   margin: Margin,
 ) {
   require moving.holds_all(piece.corners), fixed.holds_all(barrier.corners)
-  require are_apart(moving, at, fixed, margin)
+  require boxes_are_apart(moving, at, fixed, margin)
   claim can_separate(piece, at, barrier, margin)
 
   prove separates(Arrow { x: 0, y: -1 }, piece, at, barrier, margin)

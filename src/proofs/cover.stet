@@ -3,7 +3,7 @@
 part of cover
 
 // Each leaf under the node stands for one of the regions, and holds its inside.
-spec fn is_node_of(node: Node, regions: [Region]) -> Bool {
+spec fn is_region_node(node: Node, regions: [Region]) -> Bool {
   every entry: Entry {
     if tree.has(node, entry) {
       entry.index < regions.size and is_boxed(regions[entry.index], entry.bounds)
@@ -30,7 +30,7 @@ spec fn Cover.any_blocks(self, nodes: [Node], spot: Spot) -> Bool {
 
 // A node whose bounds aren't entered can be skipped.
 proof fn blocks_only_if_entered(cover: Cover, node: Node, reach: Bounds, spot: Spot) {
-  require is_node_of(node, cover.regions), reach.includes(spot)
+  require is_region_node(node, cover.regions), reach.includes(spot)
   claim if cover.blocks(node, spot) { node.bounds.is_entered_by(reach) }
 
   // A node's bounds enclose those of every leaf under it.
@@ -48,12 +48,12 @@ proof fn roots_block_all(cover: Cover) {
 }
 
 proof fn blocks_by_content(cover: Cover, node: Node) {
-  require is_node_of(node, cover.regions)
+  require is_region_node(node, cover.regions)
   claim match node.content {
     :leaf(index) => index < cover.regions.size and every spot: Spot {
       cover.blocks(node, spot) == cover.regions[index].has_inside(spot)
     }
-    :fork(children) => (every child in children { is_node_of(child, cover.regions) })
+    :fork(children) => (every child in children { is_region_node(child, cover.regions) })
       and every spot: Spot { cover.blocks(node, spot) == cover.any_blocks(children, spot) }
   }
 

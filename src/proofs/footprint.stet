@@ -60,37 +60,49 @@ proof fn rounding_surrounds(points: [Point], corners: [Point], at: Position) {
   }
 }
 
-proof fn hull_covers(cover: Polygon, points: [Point], polygon: Polygon, at: Position) {
+proof fn hull_covers(footprint: Polygon, points: [Point], polygon: Polygon, at: Position) {
   require surround(points, polygon.corners, at)
-  require every direction: Arrow { reaches_all(cover.corners, direction, points) }
-  claim is_within([polygon], at, cover, 0) and keeps_parts_apart(cover, polygon, at)
+  require every direction: Arrow { reaches_all(footprint.corners, direction, points) }
+  claim is_within([polygon], at, footprint, 0) and keeps_parts_apart(footprint, polygon, at)
 
   prove every direction: Arrow {
     every corner in polygon.corners {
-      any fixed in cover.corners { side_seen(direction, corner, at, fixed) <= 0 }
+      any fixed in footprint.corners { side_seen(direction, corner, at, fixed) <= 0 }
     }
   }
 
-  prove every index in 0..cover.corners.size {
-    meaning.keeps_left([polygon], at, cover.corners[index], nth_step(cover.corners, index), 0)
+  prove every index in 0..footprint.corners.size {
+    meaning.keeps_left(
+      [polygon],
+      at,
+      footprint.corners[index],
+      nth_step(footprint.corners, index),
+      0,
+    )
   } by {
-    edge_keeps_it_left(cover, index, polygon, at)
+    edge_keeps_it_left(footprint, index, polygon, at)
   }
 
   prove every next: Polygon {
     every next_at: Position {
-      overlaps(next, next_at, cover) or are_apart(polygon, at, next, next_at)
+      overlaps(next, next_at, footprint) or are_apart(polygon, at, next, next_at)
     }
   } by {
-    cover_keeps_apart(cover, polygon, at, next, next_at)
+    footprint_keeps_apart(footprint, polygon, at, next, next_at)
   }
 }
 
-proof fn edge_keeps_it_left(cover: Polygon, index: Int, polygon: Polygon, at: Position) {
-  require surround(cover.corners, polygon.corners, at), 0 <= index < cover.corners.size
-  claim meaning.keeps_left([polygon], at, cover.corners[index], nth_step(cover.corners, index), 0)
+proof fn edge_keeps_it_left(footprint: Polygon, index: Int, polygon: Polygon, at: Position) {
+  require surround(footprint.corners, polygon.corners, at), 0 <= index < footprint.corners.size
+  claim meaning.keeps_left(
+    [polygon],
+    at,
+    footprint.corners[index],
+    nth_step(footprint.corners, index),
+    0,
+  )
 
-  is_convex(cover, index)
+  is_convex(footprint, index)
 }
 
 proof fn compares_with_fixed(direction: Arrow, corner: Point, at: Position, fixed: Point) {
@@ -99,20 +111,21 @@ proof fn compares_with_fixed(direction: Arrow, corner: Point, at: Position, fixe
   claim (side_seen(direction, corner, at, fixed) < 0) == is_less(mark, moved)
 }
 
-proof fn cover_keeps_apart(
-  cover: Polygon,
+proof fn footprint_keeps_apart(
+  footprint: Polygon,
   first: Polygon,
   first_at: Position,
   next: Polygon,
   next_at: Position,
 ) {
-  require surround(cover.corners, first.corners, first_at), not overlaps(next, next_at, cover)
+  require surround(footprint.corners, first.corners, first_at),
+    not overlaps(next, next_at, footprint)
   claim are_apart(first, first_at, next, next_at)
 
   prove every direction: Arrow {
     every left in first.corners {
       every right in next.corners {
-        if separates(direction, next, next_at, cover, 0) {
+        if separates(direction, next, next_at, footprint, 0) {
           not is_less(
             leftness_at(direction, left, first_at),
             leftness_at(direction, right, next_at),
@@ -121,7 +134,7 @@ proof fn cover_keeps_apart(
       }
     }
   } by {
-    if cover.corners.first_where(fixed => side_seen(direction, left, first_at, fixed) <= 0)
+    if footprint.corners.first_where(fixed => side_seen(direction, left, first_at, fixed) <= 0)
         is some(fixed) {
       compares_with_fixed(direction, left, first_at, fixed)
       compares_with_fixed(direction, right, next_at, fixed)

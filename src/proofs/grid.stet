@@ -7,7 +7,7 @@ spec fn is_beside(whole: Int, numerator: Int, denominator: Denominator, step: Gr
   whole % step == 0 and (whole * denominator - numerator).abs() < step * denominator
 }
 
-spec fn is_crossing(at: Position, columns: [Numerator], rows: [Numerator]) -> Bool {
+spec fn is_grid_point(at: Position, columns: [Numerator], rows: [Numerator]) -> Bool {
   at.denominator == 1 and columns.has(at.x_numerator) and rows.has(at.y_numerator)
 }
 

@@ -17,7 +17,7 @@ spec fn is_region_of(grown: Region, piece: Polygon, barrier: Polygon) -> Bool {
 }
 
 // Each leaf under the node stands for one of the polygons, and holds all of it.
-spec fn is_node_of(node: Node, polygons: [Polygon]) -> Bool {
+spec fn is_polygon_node(node: Node, polygons: [Polygon]) -> Bool {
   every entry: Entry {
     if tree.has(node, entry) {
       entry.index < polygons.size and entry.bounds.holds_all(polygons[entry.index].corners)
@@ -27,12 +27,12 @@ spec fn is_node_of(node: Node, polygons: [Polygon]) -> Bool {
 
 spec fn is_tree_of(root: Node?, polygons: [Polygon]) -> Bool {
   node = root else return polygons.is_empty()
-  is_node_of(node, polygons) and every index in 0..polygons.size { tree.lists(node, index) }
+  is_polygon_node(node, polygons) and every index in 0..polygons.size { tree.lists(node, index) }
 }
 
 spec fn Pairs.has_nodes(self, moving: Node, fixed: Node) -> Bool {
-  is_node_of(moving, @pieces.map(piece => piece.polygon))
-    and is_node_of(fixed, @barriers.map(barrier => barrier.polygon))
+  is_polygon_node(moving, @pieces.map(piece => piece.polygon))
+    and is_polygon_node(fixed, @barriers.map(barrier => barrier.polygon))
 }
 
 spec fn Pairs.gives_under(self, moving: Node, fixed: Node, hit: Hit) -> Bool {
@@ -114,7 +114,7 @@ proof fn leaves_give_one_pair(pairs: Pairs, moving: Node, fixed: Node) {
 }
 
 proof fn holds_what_it_lists(node: Node, polygons: [Polygon], index: Int) {
-  require is_node_of(node, polygons), tree.lists(node, index)
+  require is_polygon_node(node, polygons), tree.lists(node, index)
   claim 0 <= index < polygons.size and node.bounds.holds_all(polygons[index].corners)
 
   // A node's bounds enclose those of every leaf under it.
@@ -126,7 +126,7 @@ proof fn holds_what_it_lists(node: Node, polygons: [Polygon], index: Int) {
 }
 
 proof fn can_be_skipped(pairs: Pairs, moving: Node, at: Position, fixed: Node, margin: Margin) {
-  require pairs.has_nodes(moving, fixed), are_apart(moving.bounds, at, fixed.bounds, margin)
+  require pairs.has_nodes(moving, fixed), boxes_are_apart(moving.bounds, at, fixed.bounds, margin)
   claim every hit: Hit {
     if hit.position == at and (margin == 1 or hit.location == :inside) {
       not pairs.gives_under(moving, fixed, hit)

@@ -28,7 +28,7 @@ spec fn is_path(edges: [Edge], from: Vector, to: Vector) -> Bool {
     and edges[edges.size - 1].end() == to
 }
 
-spec fn has_step(edges: [Edge], step: Vector) -> Bool {
+spec fn has_edge_by(edges: [Edge], step: Vector) -> Bool {
   any edge in edges { edge.step == step }
 }
 
@@ -77,7 +77,7 @@ proof fn take_from_second(first: [Point], i: Int, second: [Point], j: Int) {
 // Two of a polygon's first three edges are in the same half turn, so they aren't parallel.
 proof fn has_a_turn(corners: [Point], edges: [Edge]) {
   require is_in_angle_order(corners), corners.size >= 3
-  require every at in 0..3 { has_step(edges, nth_step(corners, at)) }
+  require every at in 0..3 { has_edge_by(edges, nth_step(corners, at)) }
   claim any a in edges {
     any b in edges { cross(a.step, b.step) != 0 }
   }

@@ -73,7 +73,7 @@ proof fn mix_is_between(a: Spot, c: Spot, of_a: Int, of_c: Int) {
 }
 
 // Returns where the way from one spot to another crosses an edge's line.
-spec fn crossing(from: Spot, to: Spot, edge: Edge) -> Spot {
+spec fn meeting_spot(from: Spot, to: Spot, edge: Edge) -> Spot {
   opaque
 
   require side(edge, from) >= 0, side(edge, to) < 0
@@ -99,7 +99,7 @@ spec fn clipped(from: Spot, to: Spot, edges: [Edge], count: Int) -> Spot {
   if count == 0 { return to }
   reached = clipped(from, to, edges, count - 1)
   if side(edges[count - 1], reached) >= 0 { return reached }
-  stop = crossing(from, reached, edges[count - 1])
+  stop = meeting_spot(from, reached, edges[count - 1])
   proof keeps_sides(from, reached, to, edges)
   proof keeps_sides(from, stop, reached, edges)
   proof narrows(from, stop, reached, to)

@@ -1,4 +1,4 @@
-// Why one crossing settles which side of a border each point of an edge is on.
+// Why the place where an edge meets a border's line settles which side of it each point is on.
 
 part of track
 
@@ -27,7 +27,7 @@ proof fn level_is_settled(level: Int, first: Int, last: Int, along: Ratio) {
   claim is_settled(level, first, last, along)
 }
 
-proof fn crossing_decides(edge: Edge, border: Edge) {
+proof fn zero_decides(edge: Edge, border: Edge) {
   spec ends = sides_of_ends(edge, border)
   claim every along: Ratio {
     if along.is_share() {
@@ -61,23 +61,26 @@ proof fn cut_removes(
   require after == before[..first] + head + tail + before[past_last..]
 
   claim every along: Ratio {
-    any_has(after, along) == (any_has(before, along) and not cut.has_inside(along))
+    any_stretch_has(after, along) == (any_stretch_has(before, along) and not cut.has_inside(along))
   } by {
     met = before[first..past_last]
-    prove any_has(after, along)
-      == (any_has(before[..first], along)
-        or any_has(head, along)
-        or any_has(tail, along)
-        or any_has(before[past_last..], along))
-    prove any_has(before, along)
-      == (any_has(before[..first], along)
-        or any_has(met, along)
-        or any_has(before[past_last..], along))
+    prove any_stretch_has(after, along)
+      == (any_stretch_has(before[..first], along)
+        or any_stretch_has(head, along)
+        or any_stretch_has(tail, along)
+        or any_stretch_has(before[past_last..], along))
+    prove any_stretch_has(before, along)
+      == (any_stretch_has(before[..first], along)
+        or any_stretch_has(met, along)
+        or any_stretch_has(before[past_last..], along))
     prove if cut.has_inside(along) {
-      not any_has(before[..first], along) and not any_has(before[past_last..], along)
+      not any_stretch_has(before[..first], along)
+        and not any_stretch_has(before[past_last..], along)
     }
 
-    prove any_has(head, along) == (any_has(met, along) and not is_less(cut.from.ratio(), along))
-    prove any_has(tail, along) == (any_has(met, along) and not is_less(along, cut.to.ratio()))
+    prove any_stretch_has(head, along)
+      == (any_stretch_has(met, along) and not is_less(cut.from.ratio(), along))
+    prove any_stretch_has(tail, along)
+      == (any_stretch_has(met, along) and not is_less(along, cut.to.ratio()))
   }
 }
