@@ -2,6 +2,7 @@
 
 part proofs/bounds
 
+import ./clearance { Clearance }
 import ./meaning { Arrow, can_separate, separates }
 import ./polygon { Polygon }
 import ./position { Position, Spot }
@@ -11,8 +12,6 @@ import ./region { Edge, Region }
 import ./vector { Offset, Point, Vector }
 
 pub data Bounds { left: Offset, bottom: Offset, right: Offset, top: Offset }
-
-pub type Margin = Int where 0 <= it <= 1
 
 pub fn around(point: Vector) -> Bounds {
   Bounds { left: point.x, bottom: point.y, right: point.x, top: point.y }
@@ -57,14 +56,14 @@ pub fn Bounds.is_entered_by(self, other: Bounds) -> Bool {
   other.left < @right and @left < other.right and other.bottom < @top and @bottom < other.top
 }
 
-// Whether the moving box is clear of the fixed one at a position. With a margin of 0 they may
-// touch, and with 1 they may not.
-pub fn boxes_are_apart(moving: Bounds, at: Position, fixed: Bounds, margin: Margin) -> Bool {
+// Whether the moving box is clear of the fixed one at a position.
+pub fn boxes_are_apart(moving: Bounds, at: Position, fixed: Bounds, clearance: Clearance) -> Bool {
+  least_gap = if clearance == :needs_gap { 1 } else { 0 }
   scale = i128(at.denominator)
-  scale * (fixed.left - moving.right) - at.x_numerator >= margin
-    or at.x_numerator - scale * (fixed.right - moving.left) >= margin
-    or scale * (fixed.bottom - moving.top) - at.y_numerator >= margin
-    or at.y_numerator - scale * (fixed.top - moving.bottom) >= margin
+  scale * (fixed.left - moving.right) - at.x_numerator >= least_gap
+    or at.x_numerator - scale * (fixed.right - moving.left) >= least_gap
+    or scale * (fixed.bottom - moving.top) - at.y_numerator >= least_gap
+    or at.y_numerator - scale * (fixed.top - moving.bottom) >= least_gap
 }
 
 // Measures how far apart the centers of the two boxes are then, in a unit that only depends on the

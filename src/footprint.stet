@@ -6,7 +6,7 @@ part of polygon
 // That's exact if the position is whole. Corners have to be whole, so along an axis where it isn't,
 // the result covers the polygon at the whole numbers on both sides, and is 1 longer.
 pub fn Polygon.footprint(self, at: Position) -> Polygon fails PolygonError {
-  claim if succeeds { is_within([self], at, result, 0) }
+  claim if succeeds { is_within([self], at, result, :may_touch) }
   claim if succeeds { keeps_parts_apart(result, self, at) }
   claim if succeeds {
     every corner in result.corners { is_close(corner, @corners, at) }

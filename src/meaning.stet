@@ -1,6 +1,7 @@
 // The words of the public claims: what it means for a shape to fit, in terms of its corners alone,
 // and for a polygon, a figure or a footprint to be right. Only claims use these.
 
+import ./clearance { Clearance }
 import ./polygon { Polygon }
 import ./position { Position, Spot }
 import ./ratio { Ratio, is_less }
@@ -20,11 +21,11 @@ pub spec fn Layout.fits(self, at: Position) -> Bool {
 }
 
 pub spec fn Layout.contains(self, at: Position) -> Bool {
-  is_within(@shape, at, @hull, 0) and not overlaps_obstacle(@shape, at, @walls)
+  is_within(@shape, at, @hull, :may_touch) and not overlaps_obstacle(@shape, at, @walls)
 }
 
 pub spec fn Layout.touches_container(self, at: Position) -> Bool {
-  not is_within(@shape, at, @hull, 1) or touches_obstacle(@shape, at, @walls)
+  not is_within(@shape, at, @hull, :needs_gap) or touches_obstacle(@shape, at, @walls)
 }
 
 pub spec fn Layout.overlaps(self, at: Position, index: Int) -> Bool {
@@ -46,10 +47,23 @@ pub spec fn side_seen(direction: Arrow, corner: Point, at: Position, fixed: Poin
   direction.x * y - direction.y * x
 }
 
-// Whether some straight line has the moved piece on one side, and the barrier on the other. With
-// a margin of 0, both may touch the line. With a margin of 1, there has to be a gap, however small.
-pub spec fn can_separate(piece: Polygon, at: Position, barrier: Polygon, margin: Int) -> Bool {
-  any direction: Arrow { separates(direction, piece, at, barrier, margin) }
+// The least that a measure of sides may be. Those are whole numbers, so any gap gives at least 1.
+pub spec fn least_side(clearance: Clearance) -> Int {
+  match clearance {
+    :may_touch => 0
+    :needs_gap => 1
+  }
+}
+
+// Whether some straight line has the moved piece on one side, and the barrier on the other. Either
+// both may touch the line, or there has to be a gap, however small.
+pub spec fn can_separate(
+  piece: Polygon,
+  at: Position,
+  barrier: Polygon,
+  clearance: Clearance,
+) -> Bool {
+  any direction: Arrow { separates(direction, piece, at, barrier, clearance) }
 }
 
 pub spec fn separates(
@@ -57,20 +71,22 @@ pub spec fn separates(
   piece: Polygon,
   at: Position,
   barrier: Polygon,
-  margin: Int,
+  clearance: Clearance,
 ) -> Bool {
   (direction.x != 0 or direction.y != 0) and every corner in piece.corners {
-    every fixed in barrier.corners { side_seen(direction, corner, at, fixed) >= margin }
+    every fixed in barrier.corners {
+      side_seen(direction, corner, at, fixed) >= least_side(clearance)
+    }
   }
 }
 
 // Two convex polygons share no interior point exactly when a line separates them.
 pub spec fn overlaps(piece: Polygon, at: Position, barrier: Polygon) -> Bool {
-  not can_separate(piece, at, barrier, 0)
+  not can_separate(piece, at, barrier, :may_touch)
 }
 
 pub spec fn touches(piece: Polygon, at: Position, barrier: Polygon) -> Bool {
-  can_separate(piece, at, barrier, 0) and not can_separate(piece, at, barrier, 1)
+  can_separate(piece, at, barrier, :may_touch) and not can_separate(piece, at, barrier, :needs_gap)
 }
 
 pub spec fn overlaps_obstacle(shape: [Polygon], at: Position, obstacle: [Polygon]) -> Bool {
@@ -85,11 +101,15 @@ pub spec fn touches_obstacle(shape: [Polygon], at: Position, obstacle: [Polygon]
   }
 }
 
-// Whether every corner of the moved shape is on the inner side of every edge of the container. With
-// a margin of 0 it may be on the edge, and with 1 it may not.
-pub spec fn is_within(shape: [Polygon], at: Position, container: Polygon, margin: Int) -> Bool {
+// Whether every corner of the moved shape is on the inner side of every edge of the container.
+pub spec fn is_within(
+  shape: [Polygon],
+  at: Position,
+  container: Polygon,
+  clearance: Clearance,
+) -> Bool {
   every index, fixed in container.corners {
-    keeps_left(shape, at, fixed, nth_step(container.corners, index), margin)
+    keeps_left(shape, at, fixed, nth_step(container.corners, index), clearance)
   }
 }
 
@@ -98,11 +118,11 @@ pub spec fn keeps_left(
   at: Position,
   from: Point,
   step: Vector,
-  margin: Int,
+  clearance: Clearance,
 ) -> Bool {
   every piece in shape {
     every corner in piece.corners {
-      side_seen(Arrow { x: step.x, y: step.y }, corner, at, from) <= -margin
+      side_seen(Arrow { x: step.x, y: step.y }, corner, at, from) <= -least_side(clearance)
     }
   }
 }
@@ -214,10 +234,10 @@ pub spec fn side_at(from: Point, to: Point, spot: Spot) -> Int {
     - (to.y - from.y) * (spot.x - from.x * spot.scale)
 }
 
-// With a margin of 0, the spot is in the polygon or on its edge. With 1, it's strictly inside.
-pub spec fn holds(polygon: Polygon, spot: Spot, margin: Int) -> Bool {
+// Whether the spot is in the polygon. It may only be on an edge if it may touch.
+pub spec fn holds(polygon: Polygon, spot: Spot, clearance: Clearance) -> Bool {
   every at, corner in polygon.corners {
-    side_at(corner, nth_corner(polygon.corners, at + 1), spot) >= margin
+    side_at(corner, nth_corner(polygon.corners, at + 1), spot) >= least_side(clearance)
   }
 }
 
@@ -236,25 +256,28 @@ pub spec fn goes_around(drawn: [(Int, Int)], spot: Spot) -> Bool {
 // No material is lost, none is gained, and none is inside two pieces.
 pub spec fn Drawing.is_cut_into(self, pieces: [Polygon], spot: Spot) -> Bool {
   if @is_material(spot) {
-    pieces.any(piece => holds(piece, spot, 0)) and pieces.count(piece => holds(piece, spot, 1)) <= 1
+    pieces.any(piece => holds(piece, spot, :may_touch))
+      and pieces.count(piece => holds(piece, spot, :needs_gap)) <= 1
   } else {
-    not pieces.any(piece => holds(piece, spot, 1))
+    not pieces.any(piece => holds(piece, spot, :needs_gap))
   }
 }
 
 // The material is what's in the hull and in no wall.
 pub spec fn Drawing.is_bounded_by(self, hull: Polygon, walls: [Polygon], spot: Spot) -> Bool {
   if @is_material(spot) {
-    holds(hull, spot, 0) and not walls.any(wall => holds(wall, spot, 1))
+    holds(hull, spot, :may_touch) and not walls.any(wall => holds(wall, spot, :needs_gap))
   } else {
-    not holds(hull, spot, 1) or walls.any(wall => holds(wall, spot, 0))
+    not holds(hull, spot, :needs_gap) or walls.any(wall => holds(wall, spot, :may_touch))
   }
 }
 
 // Every spot inside the moved shape's pieces is on the material.
 pub spec fn Drawing.carries(self, shape: [Polygon], at: Position) -> Bool {
   every piece in shape {
-    every spot: Spot { not holds(piece, spot, 1) or @is_material(moved(spot, at)) }
+    every spot: Spot {
+      not holds(piece, spot, :needs_gap) or @is_material(moved(spot, at))
+    }
   }
 }
 

@@ -5,7 +5,8 @@
 
 part proofs/pairs
 
-import ./bounds { Margin, boxes_are_apart, off_center }
+import ./bounds { boxes_are_apart, off_center }
+import ./clearance { Clearance }
 import ./meaning
 import ./polygon { Polygon }
 import ./position { Position, spot_of }
@@ -114,8 +115,8 @@ fn Pairs.gather(self, moving: Node, at: Position, fixed: Node, edit hits: Hits) 
 
   decreases tree.size_of(moving) + tree.size_of(fixed)
 
-  if boxes_are_apart(moving.bounds, at, fixed.bounds, 1) {
-    proof can_be_skipped(self, moving, at, fixed, 1)
+  if boxes_are_apart(moving.bounds, at, fixed.bounds, :needs_gap) {
+    proof can_be_skipped(self, moving, at, fixed, :needs_gap)
     return
   }
 
@@ -160,8 +161,8 @@ fn Pairs.first_region(self, moving: Node, at: Position, fixed: Node) -> Region? 
   claim if result is some(found) { @has_region(found) and found.has_inside(spot_of(at)) }
   decreases tree.size_of(moving) + tree.size_of(fixed)
 
-  if boxes_are_apart(moving.bounds, at, fixed.bounds, 0) {
-    proof can_be_skipped(self, moving, at, fixed, 0)
+  if boxes_are_apart(moving.bounds, at, fixed.bounds, :may_touch) {
+    proof can_be_skipped(self, moving, at, fixed, :may_touch)
     return none
   }
 

@@ -2,11 +2,12 @@
 
 part footprint, proofs/footprint, proofs/interior, proofs/polygon
 
+import ./clearance { Clearance }
 import ./hull { height, hull_of, reaches_all }
 import ./meaning {
   Arrow, are_apart, crossing, crossings, holds, is_above, is_close, is_in_angle_order, is_within,
-  keeps_parts_apart, leftness_at, nth_corner, nth_step, overlaps, point_of, points_of, rounds_to,
-  separates, side_at, side_seen, traces, winding,
+  keeps_parts_apart, least_side, leftness_at, nth_corner, nth_step, overlaps, point_of, points_of,
+  rounds_to, separates, side_at, side_seen, traces, winding,
 }
 import ./outline {
   OutOfRange, checked_point, checked_points, cleaned, cleaned_counterclockwise, corner_at,

@@ -2,9 +2,10 @@
 
 part proofs/boundary, proofs/fan, proofs/region, proofs/room
 
+import ./clearance { Clearance }
 import ./meaning {
-  Arrow, can_separate, is_in_angle_order, is_within, keeps_left, nth_corner, nth_step, overlaps,
-  separates, side_seen, touches,
+  Arrow, can_separate, is_in_angle_order, is_within, keeps_left, least_side, nth_corner, nth_step,
+  overlaps, separates, side_seen, touches,
 }
 import ./outline { corner_at, step_from }
 import ./polygon { Polygon, leftness }

@@ -36,14 +36,14 @@ pub proof fn sides_separate(
   at: Position,
   fixed: Bounds,
   barrier: Polygon,
-  margin: Margin,
+  clearance: Clearance,
 ) {
   require moving.holds_all(piece.corners), fixed.holds_all(barrier.corners)
-  require boxes_are_apart(moving, at, fixed, margin)
-  claim can_separate(piece, at, barrier, margin)
+  require boxes_are_apart(moving, at, fixed, clearance)
+  claim can_separate(piece, at, barrier, clearance)
 
-  prove separates(Arrow { x: 0, y: -1 }, piece, at, barrier, margin)
-    or separates(Arrow { x: 0, y: 1 }, piece, at, barrier, margin)
-    or separates(Arrow { x: 1, y: 0 }, piece, at, barrier, margin)
-    or separates(Arrow { x: -1, y: 0 }, piece, at, barrier, margin)
+  prove separates(Arrow { x: 0, y: -1 }, piece, at, barrier, clearance)
+    or separates(Arrow { x: 0, y: 1 }, piece, at, barrier, clearance)
+    or separates(Arrow { x: 1, y: 0 }, piece, at, barrier, clearance)
+    or separates(Arrow { x: -1, y: 0 }, piece, at, barrier, clearance)
 }

@@ -63,7 +63,8 @@ proof fn rounding_surrounds(points: [Point], corners: [Point], at: Position) {
 proof fn hull_covers(footprint: Polygon, points: [Point], polygon: Polygon, at: Position) {
   require surround(points, polygon.corners, at)
   require every direction: Arrow { reaches_all(footprint.corners, direction, points) }
-  claim is_within([polygon], at, footprint, 0) and keeps_parts_apart(footprint, polygon, at)
+  claim is_within([polygon], at, footprint, :may_touch)
+    and keeps_parts_apart(footprint, polygon, at)
 
   prove every direction: Arrow {
     every corner in polygon.corners {
@@ -77,7 +78,7 @@ proof fn hull_covers(footprint: Polygon, points: [Point], polygon: Polygon, at: 
       at,
       footprint.corners[index],
       nth_step(footprint.corners, index),
-      0,
+      :may_touch,
     )
   } by {
     edge_keeps_it_left(footprint, index, polygon, at)
@@ -99,7 +100,7 @@ proof fn edge_keeps_it_left(footprint: Polygon, index: Int, polygon: Polygon, at
     at,
     footprint.corners[index],
     nth_step(footprint.corners, index),
-    0,
+    :may_touch,
   )
 
   is_convex(footprint, index)
@@ -125,7 +126,7 @@ proof fn footprint_keeps_apart(
   prove every direction: Arrow {
     every left in first.corners {
       every right in next.corners {
-        if separates(direction, next, next_at, footprint, 0) {
+        if separates(direction, next, next_at, footprint, :may_touch) {
           not is_less(
             leftness_at(direction, left, first_at),
             leftness_at(direction, right, next_at),

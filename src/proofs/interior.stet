@@ -14,14 +14,19 @@ pub spec fn seen_from(spot: Spot, facing: Arrow, corner: Point) -> Int {
 
 // Whichever way you face from in a polygon, some corner isn't to your left. From strictly inside,
 // one is to your right.
-pub proof fn has_a_corner_to_the_right(polygon: Polygon, spot: Spot, facing: Arrow, margin: Int) {
-  require holds(polygon, spot, margin), 0 <= margin <= 1, facing.x != 0 or facing.y != 0
-  claim any corner in polygon.corners { seen_from(spot, facing, corner) <= -margin }
+pub proof fn has_a_corner_to_the_right(
+  polygon: Polygon,
+  spot: Spot,
+  facing: Arrow,
+  clearance: Clearance,
+) {
+  require holds(polygon, spot, clearance), facing.x != 0 or facing.y != 0
+  claim any corner in polygon.corners { seen_from(spot, facing, corner) <= -least_side(clearance) }
 
   corners = polygon.corners
   edges = range_list(0, corners.size).map(at => nth_edge(corners, at))
   turns_left(polygon, 0)
-  prove every at, edge in edges { loops.side(edge, spot) >= margin } by {
+  prove every at, edge in edges { loops.side(edge, spot) >= least_side(clearance) } by {
     prove loops.side(edge, spot) == side_at(corners[at], nth_corner(corners, at + 1), spot)
   }
 
@@ -30,7 +35,7 @@ pub proof fn has_a_corner_to_the_right(polygon: Polygon, spot: Spot, facing: Arr
   }
 
   loops.surrounds(edges, spot, facing)
-  if margin == 1 { loops.strictly_surrounds(edges, spot, facing) }
+  if clearance == :needs_gap { loops.strictly_surrounds(edges, spot, facing) }
 }
 
 // The corners rise, and then fall.
@@ -93,8 +98,8 @@ proof fn is_between_two_edges(polygon: Polygon, up: Int, down: Int, spot: Spot) 
   require 0 <= up < corners.size, 0 <= down < corners.size
   require not is_above(a, spot), is_above(b, spot), is_above(c, spot), not is_above(d, spot)
 
-  claim total == 0 or (total == 1 and holds(polygon, spot, 0))
-  claim if holds(polygon, spot, 1) { total == 1 }
+  claim total == 0 or (total == 1 and holds(polygon, spot, :may_touch))
+  claim if holds(polygon, spot, :needs_gap) { total == 1 }
 
   is_convex(polygon, up)
   prove b.y > a.y and side_at(d, c, spot) == -side_at(c, d, spot)
@@ -110,8 +115,9 @@ proof fn is_between_two_edges(polygon: Polygon, up: Int, down: Int, spot: Spot) 
 
 pub proof fn winds_once(polygon: Polygon, spot: Spot) {
   spec corners = polygon.corners
-  claim winding(corners, spot) == 0 or (winding(corners, spot) == 1 and holds(polygon, spot, 0))
-  claim if holds(polygon, spot, 1) { winding(corners, spot) == 1 }
+  claim winding(corners, spot) == 0
+    or (winding(corners, spot) == 1 and holds(polygon, spot, :may_touch))
+  claim if holds(polygon, spot, :needs_gap) { winding(corners, spot) == 1 }
 
   if is_above(corners[0], spot) {
     prove every at in 0..=corners.size { is_above(nth_corner(corners, at), spot) } by {
@@ -119,8 +125,8 @@ pub proof fn winds_once(polygon: Polygon, spot: Spot) {
     }
 
     stays_on_one_side(corners, 0, corners.size, spot, true)
-    if holds(polygon, spot, 1) {
-      has_a_corner_to_the_right(polygon, spot, Arrow { x: 1, y: 0 }, 1)
+    if holds(polygon, spot, :needs_gap) {
+      has_a_corner_to_the_right(polygon, spot, Arrow { x: 1, y: 0 }, :needs_gap)
     }
   } else if corners.find_where(corner => is_above(corner, spot)) is some(first)
       and corners.find_last_where(corner => is_above(corner, spot)) is some(last) {
@@ -134,8 +140,8 @@ pub proof fn winds_once(polygon: Polygon, spot: Spot) {
     is_between_two_edges(polygon, first - 1, last, spot)
   } else {
     stays_on_one_side(corners, 0, corners.size, spot, false)
-    if holds(polygon, spot, 1) {
-      has_a_corner_to_the_right(polygon, spot, Arrow { x: -1, y: 0 }, 1)
+    if holds(polygon, spot, :needs_gap) {
+      has_a_corner_to_the_right(polygon, spot, Arrow { x: -1, y: 0 }, :needs_gap)
     }
   }
 }
@@ -146,8 +152,8 @@ pub spec fn layers(polygons: [Polygon], spot: Spot) -> Int {
 }
 
 pub proof fn layers_are_counted(polygons: [Polygon], spot: Spot) {
-  claim polygons.count(polygon => holds(polygon, spot, 1)) <= layers(polygons, spot)
-  claim layers(polygons, spot) <= polygons.count(polygon => holds(polygon, spot, 0))
+  claim polygons.count(polygon => holds(polygon, spot, :needs_gap)) <= layers(polygons, spot)
+  claim layers(polygons, spot) <= polygons.count(polygon => holds(polygon, spot, :may_touch))
   decreases polygons.size
 
   if polygons.size > 0 {

@@ -20,30 +20,32 @@ proof fn views_add_up(facing: Arrow, spot: Spot, corner: Point, at: Position, fi
 proof fn is_left_of_edge(piece: Polygon, spot: Spot, at: Position, hull: Polygon, index: Int) {
   spec (from, step) = (nth_corner(hull.corners, index), nth_step(hull.corners, index))
 
-  require 0 <= index < hull.corners.size, holds(piece, spot, 1)
-  require keeps_left([piece], at, from, step, 0)
+  require 0 <= index < hull.corners.size, holds(piece, spot, :needs_gap)
+  require keeps_left([piece], at, from, step, :may_touch)
 
   claim side_at(from, nth_corner(hull.corners, index + 1), moved(spot, at)) > 0
 
   facing = Arrow { x: step.x, y: step.y }
-  has_a_corner_to_the_right(piece, spot, facing, 1)
+  has_a_corner_to_the_right(piece, spot, facing, :needs_gap)
   if piece.corners.first_where(corner => seen_from(spot, facing, corner) < 0) is some(corner) {
     views_add_up(facing, spot, corner, at, from)
   }
 }
 
 proof fn is_clear_of_wall(piece: Polygon, spot: Spot, at: Position, wall: Polygon, line: Arrow) {
-  require holds(piece, spot, 1), separates(line, piece, at, wall, 0)
-  claim not holds(wall, moved(spot, at), 0)
+  require holds(piece, spot, :needs_gap), separates(line, piece, at, wall, :may_touch)
+  claim not holds(wall, moved(spot, at), :may_touch)
 
   back = Arrow { x: -line.x, y: -line.y }
-  has_a_corner_to_the_right(piece, spot, back, 1)
+  has_a_corner_to_the_right(piece, spot, back, :needs_gap)
   if piece.corners.first_where(corner => seen_from(spot, back, corner) < 0) is some(corner) {
     prove every fixed in wall.corners { seen_from(moved(spot, at), line, fixed) > 0 } by {
       views_add_up(line, spot, corner, at, fixed)
     }
 
-    if holds(wall, moved(spot, at), 0) { has_a_corner_to_the_right(wall, moved(spot, at), line, 0) }
+    if holds(wall, moved(spot, at), :may_touch) {
+      has_a_corner_to_the_right(wall, moved(spot, at), line, :may_touch)
+    }
   }
 }
 
@@ -55,7 +57,7 @@ proof fn lands_on_material(
   spot: Spot,
 ) {
   require drawing.is_bounded_by(layout.hull, layout.walls, moved(spot, at))
-  require layout.contains(at), layout.shape.has(piece), holds(piece, spot, 1)
+  require layout.contains(at), layout.shape.has(piece), holds(piece, spot, :needs_gap)
   claim drawing.is_material(moved(spot, at))
 
   corners = layout.hull.corners
@@ -67,7 +69,9 @@ proof fn lands_on_material(
 
   prove every wall in layout.walls {
     every line: Arrow {
-      if separates(line, piece, at, wall, 0) { not holds(wall, moved(spot, at), 0) }
+      if separates(line, piece, at, wall, :may_touch) {
+        not holds(wall, moved(spot, at), :may_touch)
+      }
     }
   } by {
     is_clear_of_wall(piece, spot, at, wall, line)
@@ -80,7 +84,9 @@ pub proof fn carries_what_it_contains(layout: Layout, drawing: Drawing, at: Posi
 
   prove every piece in layout.shape {
     every spot: Spot {
-      if layout.contains(at) and holds(piece, spot, 1) { drawing.is_material(moved(spot, at)) }
+      if layout.contains(at) and holds(piece, spot, :needs_gap) {
+        drawing.is_material(moved(spot, at))
+      }
     }
   } by {
     lands_on_material(layout, drawing, at, piece, spot)

@@ -125,10 +125,17 @@ proof fn holds_what_it_lists(node: Node, polygons: [Polygon], index: Int) {
   }
 }
 
-proof fn can_be_skipped(pairs: Pairs, moving: Node, at: Position, fixed: Node, margin: Margin) {
-  require pairs.has_nodes(moving, fixed), boxes_are_apart(moving.bounds, at, fixed.bounds, margin)
+proof fn can_be_skipped(
+  pairs: Pairs,
+  moving: Node,
+  at: Position,
+  fixed: Node,
+  clearance: Clearance,
+) {
+  require pairs.has_nodes(moving, fixed),
+    boxes_are_apart(moving.bounds, at, fixed.bounds, clearance)
   claim every hit: Hit {
-    if hit.position == at and (margin == 1 or hit.location == :inside) {
+    if hit.position == at and (clearance == :needs_gap or hit.location == :inside) {
       not pairs.gives_under(moving, fixed, hit)
     }
   }
@@ -136,15 +143,17 @@ proof fn can_be_skipped(pairs: Pairs, moving: Node, at: Position, fixed: Node, m
   prove every j, barrier in pairs.barriers {
     every i, piece in pairs.pieces {
       if tree.lists(fixed, j) and tree.lists(moving, i) {
-        meaning.can_separate(piece.polygon, at, barrier.polygon, 0)
-          and meaning.can_separate(piece.polygon, at, barrier.polygon, margin)
+        meaning.can_separate(piece.polygon, at, barrier.polygon, :may_touch)
+          and meaning.can_separate(piece.polygon, at, barrier.polygon, clearance)
       }
     }
   } by {
     // Each polygon is in its node's box, so what separates the boxes separates them too.
     holds_what_it_lists(moving, pairs.pieces.map(each => each.polygon), i)
     holds_what_it_lists(fixed, pairs.barriers.map(each => each.polygon), j)
-    bounds.sides_separate(moving.bounds, piece.polygon, at, fixed.bounds, barrier.polygon, margin)
+    bounds.sides_separate(
+      moving.bounds, piece.polygon, at, fixed.bounds, barrier.polygon, clearance,
+    )
   }
 }
 

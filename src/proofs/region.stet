@@ -95,15 +95,17 @@ proof fn edge_separates(
   piece: Polygon,
   mirror: Polygon,
   at: Position,
-  margin: Int,
+  clearance: Clearance,
 ) {
   require bounds_sum(edge, barrier.corners, mirror.corners), is_mirror(mirror, piece)
-  require side(edge, spot_of(at)) <= -margin
-  claim can_separate(piece, at, barrier, margin)
+  require side(edge, spot_of(at)) <= -least_side(clearance)
+  claim can_separate(piece, at, barrier, clearance)
 
   direction = loops.arrow(edge.step)
   prove every corner in piece.corners {
-    every fixed in barrier.corners { side_seen(direction, corner, at, fixed) >= margin }
+    every fixed in barrier.corners {
+      side_seen(direction, corner, at, fixed) >= least_side(clearance)
+    }
   } by {
     slack = leftness(edge.step, fixed)
       + leftness(edge.step, opposite(corner))
@@ -120,15 +122,15 @@ proof fn corner_is_beyond(
   mirror: Polygon,
   at: Position,
   direction: Arrow,
-  margin: Int,
+  clearance: Clearance,
 ) {
   require bounds_sum(edge, barrier.corners, mirror.corners), is_mirror(mirror, piece)
-  require separates(direction, piece, at, barrier, margin)
-  claim loops.turn(direction, arrow_to(edge.start, spot_of(at))) >= margin
+  require separates(direction, piece, at, barrier, clearance)
+  claim loops.turn(direction, arrow_to(edge.start, spot_of(at))) >= least_side(clearance)
 
   prove every a in barrier.corners {
     every b in mirror.corners {
-      loops.turn(direction, arrow_to(sum(a, b), spot_of(at))) >= margin
+      loops.turn(direction, arrow_to(sum(a, b), spot_of(at))) >= least_side(clearance)
     }
   } by {
     prove piece.corners.has(opposite(b))
@@ -149,31 +151,31 @@ pub proof fn sum_decides(
 
   edges = region.edges
   if edges.first_where(edge => side(edge, spot_of(at)) <= 0) is some(edge) {
-    edge_separates(edge, barrier, piece, mirror, at, 0)
+    edge_separates(edge, barrier, piece, mirror, at, :may_touch)
   } else {
     prove every direction: Arrow {
-      if separates(direction, piece, at, barrier, 0) { false }
+      if separates(direction, piece, at, barrier, :may_touch) { false }
     } by {
       loops.strictly_surrounds(edges, spot_of(at), direction)
       prove every edge in edges {
         loops.turn(direction, arrow_to(edge.start, spot_of(at))) >= 0
       } by {
-        corner_is_beyond(edge, barrier, piece, mirror, at, direction, 0)
+        corner_is_beyond(edge, barrier, piece, mirror, at, direction, :may_touch)
       }
     }
   }
 
   if edges.first_where(edge => side(edge, spot_of(at)) < 0) is some(edge) {
-    edge_separates(edge, barrier, piece, mirror, at, 1)
+    edge_separates(edge, barrier, piece, mirror, at, :needs_gap)
   } else {
     prove every direction: Arrow {
-      if separates(direction, piece, at, barrier, 1) { false }
+      if separates(direction, piece, at, barrier, :needs_gap) { false }
     } by {
       surrounds(edges, spot_of(at), direction)
       prove every edge in edges {
         loops.turn(direction, arrow_to(edge.start, spot_of(at))) >= 1
       } by {
-        corner_is_beyond(edge, barrier, piece, mirror, at, direction, 1)
+        corner_is_beyond(edge, barrier, piece, mirror, at, direction, :needs_gap)
       }
     }
   }

@@ -32,11 +32,12 @@ proof fn edge_decides(
   outermost: Point,
   shape: [Polygon],
   at: Position,
-  margin: Int,
+  clearance: Clearance,
 ) {
   require edge.start == between(outermost, from)
   require is_corner_of(shape, outermost), is_right_of_all(shape, edge.step, outermost)
-  claim keeps_left(shape, at, from, edge.step, margin) == (side(edge, spot_of(at)) >= margin)
+  claim keeps_left(shape, at, from, edge.step, clearance)
+    == (side(edge, spot_of(at)) >= least_side(clearance))
 }
 
 proof fn edges_decide(
@@ -44,34 +45,35 @@ proof fn edges_decide(
   container: Polygon,
   shape: [Polygon],
   at: Position,
-  margin: Int,
+  clearance: Clearance,
 ) {
   require is_room(edges, container, shape)
-  claim is_within(shape, at, container, margin)
-    == every edge in edges { side(edge, spot_of(at)) >= margin }
+  claim is_within(shape, at, container, clearance)
+    == every edge in edges { side(edge, spot_of(at)) >= least_side(clearance) }
 
   prove every index, from in container.corners {
-    keeps_left(shape, at, from, nth_step(container.corners, index), margin)
-      == (side(edges[index], spot_of(at)) >= margin)
+    keeps_left(shape, at, from, nth_step(container.corners, index), clearance)
+      == (side(edges[index], spot_of(at)) >= least_side(clearance))
   } by {
     edge = edges[index]
     prove every corner: Point {
       if edge.start == between(corner, from)
           and is_corner_of(shape, corner)
           and is_right_of_all(shape, edge.step, corner) {
-        keeps_left(shape, at, from, edge.step, margin) == (side(edge, spot_of(at)) >= margin)
+        keeps_left(shape, at, from, edge.step, clearance)
+          == (side(edge, spot_of(at)) >= least_side(clearance))
       }
     } by {
-      edge_decides(edge, from, corner, shape, at, margin)
+      edge_decides(edge, from, corner, shape, at, clearance)
     }
   }
 }
 
 pub proof fn room_decides(room: Region, container: Polygon, shape: [Polygon], at: Position) {
   require is_room(room.edges, container, shape)
-  claim is_within(shape, at, container, 0) == (room.locate(at) != :outside)
-  claim is_within(shape, at, container, 1) == (room.locate(at) == :inside)
+  claim is_within(shape, at, container, :may_touch) == (room.locate(at) != :outside)
+  claim is_within(shape, at, container, :needs_gap) == (room.locate(at) == :inside)
 
-  edges_decide(room.edges, container, shape, at, 0)
-  edges_decide(room.edges, container, shape, at, 1)  // The same, with touching ruled out.
+  edges_decide(room.edges, container, shape, at, :may_touch)
+  edges_decide(room.edges, container, shape, at, :needs_gap)
 }
