@@ -38,7 +38,6 @@ pub fn Cover.cut_out_of(self, edit track: Track) {
     track.has(along) == ((old track).has(along) and not @has_inside(track.edge.at(along)))
   }
 
-  proof roots_block_all(self)
   @cut_out_nearby(edit track, bounds.around_edge(track.edge), @roots)
 }
 
@@ -51,6 +50,7 @@ fn Cover.cut_out_nearby(self, edit track: Track, reach: Bounds, nodes: [Node]) {
   claim @leaves_what_is_clear(old track, nodes, track)
 
   for at, node in reverse nodes {
+    // The track has lost just what the nodes so far block, which are the last ones.
     invariant @leaves_what_is_clear(old track, nodes[at..], track)
 
     if track.stretches.is_empty() { return }

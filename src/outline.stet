@@ -4,7 +4,7 @@ part proofs/straightening, proofs/tracing
 
 import ./meaning {
   are_in_line, crossing, crossings, is_along_an_edge, nth_corner, nth_step, point_of, points_of,
-  runs_against, runs_along, side_at, traces, winding,
+  runs_along, side_at, traces, winding,
 }
 import ./position { Spot }
 import ./proofs/angles { is_zero }
@@ -20,13 +20,7 @@ pub fn checked_points(pairs: [(Int, Int)]) -> List<Point> fails OutOfRange {
   claim if succeeds { result == points_of(pairs) }
 
   var points = List<Point>()
-  for at, (x, y) in pairs {
-    invariant points == points_of(pairs[..at])
-      and every pair in pairs[..at] { point_of(pair) is not none }
-
-    points.push(checked_point(x, y))
-  }
-
+  for (x, y) in pairs { points.push(checked_point(x, y)) }
   points
 }
 

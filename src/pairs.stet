@@ -91,13 +91,6 @@ fn barriers_of(obstacles: [List<Polygon>], walls: [Polygon]) -> List<Barrier> {
 
   var barriers = List<Barrier>()
   for index, obstacle in obstacles {
-    invariant every barrier: Barrier {
-      barriers.has(barrier)
-        == (barrier.owner is :obstacle(done)
-          and done < index
-          and is_barrier_of(barrier, obstacles, walls))
-    }
-
     for polygon in obstacle { barriers.push(Barrier { owner: :obstacle(index), polygon }) }
   }
 

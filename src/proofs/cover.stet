@@ -41,12 +41,6 @@ proof fn blocks_only_if_entered(cover: Cover, node: Node, reach: Bounds, spot: S
   }
 }
 
-proof fn roots_block_all(cover: Cover) {
-  claim every spot: Spot {
-    cover.any_blocks(cover.roots, spot) == cover.has_inside(spot)
-  }
-}
-
 proof fn blocks_by_content(cover: Cover, node: Node) {
   require is_region_node(node, cover.regions)
   claim match node.content {

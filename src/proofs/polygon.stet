@@ -170,6 +170,7 @@ proof fn never_doubles_back(polygon: Polygon, at: Int, next: Int) {
     is_convex(polygon, next)
     step_has_length(corners, at)
     prove every corner in corners { leftness(a, corner) == leftness(a, corners[next]) } by {
+      // No corner is to the right of either edge, and they point opposite ways.
       angles.are_opposite(a, b, between(corners[next], corner))
     }
 

@@ -46,6 +46,7 @@ pub proof fn one_more(ring: [Point], added: Point) {
     winding(ring + [added], spot)
       == winding(ring, spot) + detour(ring[ring.size - 1], added, ring[0], spot)
   } by {
+    // The two rings only differ after the last corner.
     same_walk(ring, 0, ring + [added], 0, ring.size - 1, spot)
   }
 }

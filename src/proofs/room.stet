@@ -75,5 +75,5 @@ pub proof fn room_decides(room: Region, container: Polygon, shape: [Polygon], at
   claim is_within(shape, at, container, :needs_gap) == (room.locate(at) == :inside)
 
   edges_decide(room.edges, container, shape, at, :may_touch)
-  edges_decide(room.edges, container, shape, at, :needs_gap)
+  edges_decide(room.edges, container, shape, at, :needs_gap)  // This gives the second claim.
 }

@@ -158,6 +158,4 @@ proof fn turning_back_traces(given: [Point], forward: [Point], back: [Point]) {
   require traces_forward(given, forward), is_reversed_loop(forward, back)
   require every corner in back { forward.has(corner) }
   claim traces(given, back)
-
-  prove runs_against(given, back)
 }
