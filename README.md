@@ -1,10 +1,51 @@
 # shapefit
-Finds where a shape can be set down, without turning, inside a container and clear of obstacles: for
-nesting cut parts, or dropping furniture into a plan. It grows each obstacle by the mirrored shape
-(a Minkowski sum), so that the question is about a single point. Touching is allowed and positions
-are exact fractions, so a gap of exactly the right size is found.
+This Stet package finds where a shape can be set down, without turning, inside a container and clear
+of obstacles. Use it to nest cut parts on a sheet, or to drop furniture into a floor plan. Touching
+is allowed and positions are exact fractions, so a gap of exactly the right size is found. It works
+by growing each obstacle by the mirrored shape (a Minkowski sum), so that the question is about a
+single point.
 
-Add it with `stet add PATH/TO/THIS/FOLDER local/shapefit`, and then:
+## Nesting parts
+In your project, run `stet add PATH/TO/THIS/FOLDER local/shapefit`. This program then puts brackets
+on a sheet until it's full. Each goes as low as it can, and becomes an obstacle for the rest. Save it
+as src/main.stet, and run it with `stet run src/main.stet`.
+
+```stet
+import local/shapefit { Figure, Polygon, Space }
+
+fn main() {
+  sheet = Polygon.rectangle(0, 0, 100, 70)
+  bracket = Figure([(0, 0), (40, 0), (40, 10), (10, 10), (10, 30), (0, 30)])  // An L.
+
+  var placed = List<List<Polygon>>()
+  while Space(bracket.pieces, sheet, placed).lowest() is some(spot) {
+    Console.print("Bracket {placed.size} goes at {spot.position}, and touches {spot.touched}.")
+    placed.push(bracket.pieces.map(piece => piece.footprint(spot.position)))
+  }
+
+  Console.print("The sheet is full, with {placed.size} brackets.")
+}
+```
+
+It prints:
+
+```text
+Bracket 0 goes at (0, 0), and touches [].
+Bracket 1 goes at (40, 0), and touches [0].
+Bracket 2 goes at (50, 10), and touches [1].
+Bracket 3 goes at (60, 20), and touches [2].
+Bracket 4 goes at (0, 30), and touches [0, 1].
+Bracket 5 goes at (10, 40), and touches [2, 4].
+The sheet is full, with 6 brackets.
+```
+
+For a larger example, demo/main.stet nests five kinds of part on an offcut, and prints the layout as
+an SVG picture. In this folder, run
+`stet build demo/main.stet -o tmp/demo && tmp/demo > tmp/layout.svg`.
+
+## Asking where a shape fits
+A shape or an obstacle is a list of convex polygons. A `Space` holds one shape, its container and the
+obstacles, and answers any number of questions about them:
 
 ```stet
 import local/shapefit { Polygon, Position, Space }
@@ -28,6 +69,7 @@ fn main() {
 }
 ```
 
+## Drawn parts and rooms
 A part or a room that isn't convex can be given as it's drawn, as a `Figure`:
 
 ```stet
@@ -45,6 +87,7 @@ fn main() {
 }
 ```
 
+## Snapping to a grid
 To get whole numbers, or multiples of a step, snap a position to a grid:
 
 ```stet
@@ -85,6 +128,7 @@ fn main() {
 }
 ```
 
+## Calls and limits
 | Call | What it does |
 |-|-|
 | `Polygon(corners)`, `Polygon.rectangle(left, bottom, right, top)` | Makes a convex polygon, with its corners in either direction. Fails if it isn't convex, has no area, or has a coordinate beyond ±1,000,000,000. |
@@ -112,8 +156,7 @@ that the next part would just fit. Use units that are small enough for that not 
 snapping the position, which makes its footprint exact. Keep the exact one if that gives none.
 
 A placement has its `position`, the indexes of the obstacles that are `touched` there, and
-`touches_container`. demo/main.stet nests drawn parts on an offcut, and prints the layout as an SVG:
-`stet build demo/main.stet -o tmp/demo && tmp/demo > tmp/layout.svg`.
+`touches_container`.
 
 ## Size and speed
 A Space holds just the polygons, so its memory goes by their corners. Each question grows only the
@@ -125,7 +168,7 @@ and the memory is each one's peak when it runs alone.
 
 | Scene | Time | Memory |
 |-|-|-|
-| Nesting 20 plates with 50 round holes each | 0.5 to 0.7 s | 29 MB |
+| Nesting 20 plates with 50 round holes each | 0.4 to 0.6 s | 29 MB |
 | Nesting 20 plates with a half-round bite | under 0.1 s | 4 MB |
 | Nesting 20 plates with four bolt holes | under 0.1 s | 4 MB |
 | Nesting 20 washers with 64 corners to a ring | under 0.2 s | 4 MB |
@@ -136,12 +179,12 @@ test/large.stet has these, and peaks at about 145 MB.
 
 | Scene | Time |
 |-|-|
-| The one gap among 100,000 tiles, found by `lowest` and again by `nearest`, with 10,000 of `snap` | 1.8 to 2.3 s |
+| The one gap among 100,000 tiles, found by `lowest` and again by `nearest`, with 10,000 of `snap` | 1.5 to 2.2 s |
 | A large shape over 40,000 pegs, with one `lowest` and 180 of `nearest` | under 0.1 s |
 | A shape that covers 10,000 of 60,000 filled cells | under 0.1 s |
-| The one gap among 3,000 slats whose bounding boxes all overlap | 1.5 to 1.9 s |
+| The one gap among 3,000 slats whose bounding boxes all overlap | 1.0 to 1.2 s |
 | A shape, a container and an obstacle of 10,001 corners each | 0.6 s |
-| The one gap among 500 discs of 2,000 corners each | 2.4 to 2.8 s |
+| The one gap among 500 discs of 2,000 corners each | 2.2 to 2.4 s |
 
 A `check` takes time by the corners of the polygons whose bounding boxes meet. That's about 0.4 µs
 among rectangles, and 50 µs among discs of 2,000 corners.
@@ -149,23 +192,23 @@ among rectangles, and 50 µs among discs of 2,000 corners.
 A figure is cut into few pieces, so a gear with 16 teeth becomes a hub and 16 teeth. test/drawn.stet
 nests 20 of those in about 10 ms. It also makes five figures of 2,000 corners with 50 holes, and
 finds a small square's lowest position in each in under a second. Making a figure takes quadratic
-time in its corners, about 8 s for 20,000, so make it once and keep it.
+time in its corners, 8 to 17 s for 20,000, so make it once and keep it.
 
 Some scenes can still take quadratic time. These were measured by hand:
 - **Many long, thin polygons that lie close together,** like the slats.
 - **A container with thousands of corners.** One search in one with 3,600, over 87,000 tiles, takes
-  8 s.
+  8 to 10 s.
 - **A round shape that has to be tried between each two of many obstacles.** A disc of 360 corners,
-  which spans 1,000 of a row of 3,000 pegs, takes 7 s to come to rest on them.
+  which spans 1,000 of a row of 3,000 square pegs, takes 0.7 s to come to rest on them. If it covers
+  a ring of 3,000 pegs, `nearest` takes 5 s to push it out from the middle.
 - **A nest of many parts,** since each needs a new search. 200 gears take 1.5 s in all, and 300 discs
-  of 64 corners take 3 s.
+  of 64 corners take 3 to 5 s.
 
 ## What's proved
 src/meaning.stet defines the words. There, two convex polygons overlap if no straight line separates
 them, and touch if a line does but none leaves a gap. A position is any that a `Position` can hold.
 
-The first four rules are proved in full for a convex container. For a drawn one, they're proved
-about obstacles, but only in part about its outline and holes: see **Drawn containers**.
+### In a convex container
 - **Fitting.** A position is called free exactly when the shape stays in the container and overlaps
   no obstacle.
 - **Searching.** If any position is free, however tight the fit, `lowest` and `nearest` return one.
@@ -178,11 +221,19 @@ about obstacles, but only in part about its outline and holes: see **Drawn conta
 - **Touching.** A placement names just the obstacles that the shape touches, and `:overlaps` just
   those that it overlaps, in rising order and once each. `:outside_container` and
   `touches_container` are right too.
-- **Drawn containers.** Wherever a shape is called free, every point inside its polygons is on the
-  material. The rules above are proved for a stand-in: the figure's convex hull, less convex walls
-  that fill its notches and holes. The stand-in is proved to have the same material, edges aside.
-  It's only tested that a shape which is all on the material is never called outside, or passed over
-  by a search or a snap, and that `touches_container` means meeting the outline or a hole's edge.
+
+### In a drawn container
+- **A free position is safe.** Every point inside the shape's polygons is on the material there, and
+  the shape overlaps no obstacle.
+- **Searches and snaps agree with `check`.** Of the positions that it calls free, they return the
+  best, as described above, and never miss one.
+- **The obstacles that are named are right,** whether they're touched or overlapped.
+
+Two things are only tested there. One is that a shape which is all on the material is never called
+outside, and so is never passed over by a search or a snap. The other is that `touches_container`
+means meeting the outline or a hole's edge.
+
+### Everywhere
 - **Polygons.** Every Polygon is convex. If an outline is accepted, it's that polygon's boundary: it
   visits every corner, and each of its steps goes along an edge, all the same way around. So one
   with a dent, a spike or a crossing is refused. `Polygon(corners)` fails with `:out_of_range`
@@ -206,17 +257,18 @@ such as its heap and big integers.
   points on a 3 by 3 grid, and on 30,000 random drawings with holes.
 - That a sound drawing is always cut without a panic, into at most 2r + 1 pieces.
   That's tried on over 2,000 random drawings.
-- That a shape which is all on the material never counts as overlapping a wall, that touching a wall
-  or the hull is the same as meeting a ring, and that cuts never show. Verdicts and searches are
-  compared with a model that never cuts the drawing, on 700 rooms, and with the same parts cut another
-  way, on 200.
+- That a drawn container never refuses a shape that's all on its material, that `touches_container`
+  is right there, and that it never shows where a figure was cut. Verdicts and searches are compared
+  with a model that never cuts the drawing, on 700 rooms, and with the same parts cut another way, on
+  200.
 - That every convex outline is accepted, that one which goes around twice is refused, and which of
   `:no_area` and `:not_convex` a refusal gives. That's tried on all outlines of up to six points on
   a 3 by 3 grid, and on long ones with large coordinates.
 - That `footprint` only fails when it's out of range, and covers the polygon at the whole positions
   on both sides.
-- That a step or a denominator that's out of range panics.
-- That polygons which cover the same points are equal, how a Position prints, and `to_floats`.
+- That a step, a target, a numerator or a denominator that's out of range panics.
+- That polygons which cover the same points are equal, how a Position or a refusal prints, and
+  `to_floats`.
 - That the words in src/meaning.stet mean what they should. Verdicts and searches are compared with
   a slow model that intersects the polygons, on thousands of small scenes. The searches are also
   compared with one in big integers, on 700 scenes with large, unrelated coordinates. Snapping is
@@ -225,3 +277,25 @@ such as its heap and big integers.
   of edges is on fewer, rounder polygons. test/growth.stet compares such times.
 - That round parts take little time and memory. test/round.stet and test/curves.stet put limits on
   both, and the second draws 24 random scenes with holes, bites and tabs.
+
+## Running the tests and proofs
+Run these in this folder. A change has to pass the last two, which .ci/run runs.
+
+| Command | What it does |
+|-|-|
+| `stet test` | Runs the tests, in about 15 seconds. |
+| `stet build test/round.stet -o tmp/round && tmp/round` | Runs one script, and prints how long each of its scenes takes. |
+| `stet prove --thorough` | Proves the claims. That takes a few minutes the first time, and seconds after that. |
+| `stet test --thorough --scripts` | Runs the tests with more inputs, and then all the scripts. |
+
+| Where | What's there |
+|-|-|
+| shapefit.stet | It has everything that a caller can use, with the claims about a Space. |
+| src/ | These are the private modules. The longer proofs are in src/proofs/. |
+| shapefit.tests, src/*.tests | These test the module of the same name. |
+| tests/ | These tests check the package's answers, mostly against slow models. The models share no logic with the package, so that one slip can't change both. |
+| test/ | These scripts are programs that run large scenes, and check their answers, time and memory. |
+| test/kit/ | These helpers draw outlines, write expected answers and run scenes, for the scripts and the tests. |
+| proofs/found/ | `stet prove` saves its slowest proofs here, to repeat them sooner. Commit what it writes. |
+
+NOTES.md lists the rules that must always hold.
