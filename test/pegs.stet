@@ -1,6 +1,7 @@
 // Pushes a large disc off a ring or a row of pegs, and prints how long each scene takes. The disc
 // has to be tried between each two pegs, so thousands of regions pile up.
 
+import random
 import shapefit { Placement, Polygon, Position, Space }
 import tasks
 import ./kit/outlines { circle }
@@ -77,4 +78,14 @@ fn known_answers() -> List<Bool> {
   ]
 }
 
-fn main() -> u8 { exit_code(known_answers()) }
+// Any ring of a few thousand pegs should keep up, under any large, finely drawn disc.
+fn random_ring(seed: Int) {
+  var rng = random.new(seed)
+  (pegs, corners) = (rng.between(1500, 2500), rng.between(500, 1000))
+  _ = push_off_in_time(pegs, rng.between(1_200_000, 4_000_000), corners)
+}
+
+fn main() -> u8 {
+  drawn = List.filled_by(4, seed => passes("random ring {seed}", limits, () => random_ring(seed)))
+  exit_code(known_answers() + drawn)
+}
