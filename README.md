@@ -162,7 +162,7 @@ A placement has its `position`, the indexes of the obstacles that are `touched` 
 A Space holds just the polygons, so its memory goes by their corners. Each question grows only the
 pairs of polygons that it runs into, and keeps none of them afterward.
 
-These times include making the figures and the Spaces. They're from six runs on a shared four-core
+These times include making the figures and the Spaces. They're from many runs on a shared four-core
 Xeon, built by `stet build`, and vary with the machine's load. test/round.stet has the first scenes,
 and the memory is each one's peak when it runs alone.
 
@@ -182,9 +182,9 @@ test/large.stet has these, and peaks at about 145 MB.
 | The one gap among 100,000 tiles, found by `lowest` and again by `nearest`, with 10,000 of `snap` | 1.5 to 2.2 s |
 | A large shape over 40,000 pegs, with one `lowest` and 180 of `nearest` | under 0.1 s |
 | A shape that covers 10,000 of 60,000 filled cells | under 0.1 s |
-| The one gap among 3,000 slats whose bounding boxes all overlap | 1.0 to 1.2 s |
-| A shape, a container and an obstacle of 10,001 corners each | 0.6 s |
-| The one gap among 500 discs of 2,000 corners each | 2.2 to 2.4 s |
+| The one gap among 3,000 slats whose bounding boxes all overlap | 1.0 to 1.6 s |
+| A shape, a container and an obstacle of 10,001 corners each | 0.6 to 0.8 s |
+| The one gap among 500 discs of 2,000 corners each | 2.2 to 3.2 s |
 
 A `check` takes time by the corners of the polygons whose bounding boxes meet. That's about 0.4 µs
 among rectangles, and 50 µs among discs of 2,000 corners.
@@ -199,10 +199,11 @@ Some scenes can still take quadratic time. These were measured by hand:
 - **A container with thousands of corners.** One search in one with 3,600, over 87,000 tiles, takes
   8 to 10 s.
 - **A round shape that has to be tried between each two of many obstacles.** A disc of 360 corners,
-  which spans 1,000 of a row of 3,000 square pegs, takes 0.7 s to come to rest on them. If it covers
-  a ring of 3,000 pegs, `nearest` takes 5 s to push it out from the middle.
-- **A nest of many parts,** since each needs a new search. 200 gears take 1.5 s in all, and 300 discs
-  of 64 corners take 3 to 5 s.
+  which spans 1,000 of a row of 3,000 square pegs, takes 0.4 to 0.7 s to come to rest on them. If it
+  covers a ring of 3,000 pegs, `nearest` takes about 2 s to push it out from the middle. With 6,000
+  pegs it takes 7 to 13 s. test/pegs.stet runs the row and several rings.
+- **A nest of many parts,** since each needs a new search. 200 gears take 1 to 1.5 s in all, and 300
+  discs of 64 corners take 3 to 5 s.
 
 ## What's proved
 src/meaning.stet defines the words. There, two convex polygons overlap if no straight line separates
@@ -275,6 +276,8 @@ such as its heap and big integers.
   compared with the slow models in 600 convex containers and 200 drawn ones.
 - That a search doesn't slow down much when the shape covers more obstacles, or when the same number
   of edges is on fewer, rounder polygons. test/growth.stet compares such times.
+- That pushing a disc off a ring of a few thousand pegs takes at most 8 times as long, edge for edge,
+  as resting one on a row of them. test/pegs.stet compares five rings with the row.
 - That round parts take little time and memory. test/round.stet and test/curves.stet put limits on
   both, and the second draws 24 random scenes with holes, bites and tabs.
 
